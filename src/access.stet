@@ -1,0 +1,87 @@
+// Who is calling, and what they may write. Everyone who's signed in works for the one business, and
+// may read all of its books. A statement takes each table from one of these functions.
+
+import error
+import json { Json }
+import keys
+import sql { Row }
+import server/auth
+import server/db { Tx }
+import server/http { SignedIn, Staff }
+import server/row
+import server/row_ids { Id }
+import server/tables
+import server/verbs
+
+// ## Callers
+
+// The library knows a role by its position, and takes the last for its `Staff`. No role includes
+// another, so that one account can't both enter a contract and record the work that earns it.
+pub type Role = delivery | finance | admin
+pub Role is Json
+pub Role is Row
+
+// The first migration adds this account, which is the admin.
+const admin_id: Str = "1"
+
+data TokenOwner is Row { id: Int, role: Role }
+
+// The admin's token is a setting. Every other is stored, as its hash.
+pub fn sign_in(request: http.SignInRequest, admin_token: keys.Key) -> auth.SignIn<Text> {
+  proof = auth.verify_key("ADMIN_TOKEN", request.bearer(), admin_token) catch e {
+    return auth.key_unavailable(e)
+  }
+
+  if proof is not none {
+    return auth.by_proof_lookup(proof, _ => :found(copy admin_id, Int(Role.admin)))
+  }
+
+  auth.by_hash(request.bearer(), hash => {
+    owner = Accounts.whole().find_by_token<TokenOwner>("token_hash", hash) else return :unknown
+    :found("{owner.id}", Int(owner.role))
+  })
+}
+
+// Someone in finance, whose turn it is to write.
+pub check Finance { pub account_id: Int }
+
+pub Finance is verbs.Caller<Text> {
+  checks = ["finance"]
+  fn admit(take by: SignedIn<Text>, _given: (), edit tx: Tx) -> Finance {
+    Finance { account_id: take_turn(edit tx, by, :finance) }
+  }
+}
+
+// Admits a caller who has the role, and returns their account's id. It locks the books until the
+// transaction ends, so whatever a handler reads is still true when it commits. Every write needs a
+// caller who came through here.
+fn take_turn(edit tx: Tx, by: SignedIn<Text>, role: Role) -> Int {
+  if by.role != Int(role) {
+    fail error.forbidden("This isn't for your role.", code: "wrong_role")
+  }
+
+  _ = row.required(tx.one<Int>("select id from {Books.rows()} for update"))
+  by.id.to_int() else panic("sign_in gives an account's id")
+}
+
+// ## Tables
+
+pub type Accounts {}
+Accounts is tables.Shared { name = "account" }
+
+pub fn accounts_to_write(_: Staff<Text>) -> sql.Writable<Accounts, sql.Everyone> { Accounts.rows() }
+
+type Books {}
+Books is tables.Shared { name = "books" }
+
+pub type Contracts {}
+Contracts is tables.Shared { name = "contract" }
+
+pub Contracts is row_ids.Table {
+  Key = Int
+  fn column() -> row_ids.Column { Contracts.whole().ids_in("id") }
+}
+
+pub fn contracts() -> sql.Rows<Contracts> { Contracts.rows().read_only() }
+
+pub fn contracts_to_write(_: Finance) -> sql.Writable<Contracts, sql.Everyone> { Contracts.rows() }

@@ -1,0 +1,46 @@
+// The tables. `stet test` checks every statement in the program against them.
+import server/db
+import server/idempotency_sql
+
+pub type Migrations {}
+
+// At startup the server runs any of these that it hasn't run before. To change a table, add a step
+// at the end, and never edit one that has run. For a rule that spans rows, such as a total, add a
+// step from server/db_rules (`stet doc SQL-RULES.checked`).
+pub Migrations is db.Schema {
+  steps = [
+    // Another app has another id, so neither starts on the other's database. Only change it if you
+    // copy this project to begin a new app.
+    db.app_id("0fc4527972f2f3a5"),
+    idempotency_sql.create_table,
+    db.step(
+      "create_account",
+      """
+        create table account (
+          id bigserial primary key,
+          name text not null,
+          role text not null,
+          token_hash bytea unique);
+        insert into account (name, role) values ('admin', 'admin')
+        """,
+    ),
+    // Writers take turns by locking its one row.
+    db.step(
+      "create_books",
+      "create table books (id bigint primary key check (id = 1)); insert into books values (1)",
+    ),
+    db.step(
+      "create_contract",
+      """
+        create table contract (
+          id bigserial primary key,
+          reference text not null unique,
+          customer text not null,
+          signed_on date not null,
+          price_cents bigint not null check (price_cents >= 0),
+          entered_by bigint not null references account,
+          entered_at timestamptz not null default now())
+        """,
+    ),
+  ]
+}

@@ -1,0 +1,23 @@
+// What several routes read from their requests.
+import error
+import time { Date }
+
+pub type Name = Text
+  where it.char_count() <= 200 and not it.is_blank(), "must have 1 to 200 characters"
+
+// What people know a contract or a document by. It's compared exactly, so stray spaces are refused.
+pub type Reference = Text
+  where 1 <= it.char_count() <= 100 and it == it.trim(),
+    "must have 1 to 100 characters, with no spaces around them"
+
+pub fn today() -> Date { time.date(Clock.now()) }
+
+// Only what has already happened is recorded.
+pub fn check_has_come(field: Str, day: Date) {
+  if day > today() {
+    fail error.with_field(
+      error.bad_request("That date hasn't come yet.", code: "future_date"),
+      field,
+    )
+  }
+}
