@@ -85,3 +85,10 @@ pub Contracts is row_ids.Table {
 pub fn contracts() -> sql.Rows<Contracts> { Contracts.rows().read_only() }
 
 pub fn contracts_to_write(_: Finance) -> sql.Writable<Contracts, sql.Everyone> { Contracts.rows() }
+
+pub type Lines {}
+Lines is tables.Shared { name = "line" }
+
+pub fn lines() -> sql.Rows<Lines> { Lines.rows().read_only() }
+
+pub fn lines_to_write(_: Finance) -> sql.Writable<Lines, sql.Everyone> { Lines.rows() }

@@ -1,34 +1,55 @@
-// Finance enters contracts.
+// Finance enters contracts, and everyone reads them.
 import error
+import format
 import json { Json }
-import sql { Row }
 import time { Date }
-import server/db { Tx }
-import server/http { Created }
-import server/row_ids { Id }
+import server/db { Page, Tx }
+import server/http { Created, SignedIn }
+import server/row_ids
 import server/verbs { Verbs }
-import ./access { Contracts, Finance }
-import ./inputs { Name, Reference }
+import ./access { Finance }
+import ./contract { Contract }
+import ./contract_rows { Heading, Stored }
+import ./inputs { Name, Paging, Reference }
 import ./money { Cents }
+import ./promise { Terms }
 
-pub fn add_routes(edit router: http.Router<Text>) { router.change("POST /contracts", enter) }
+pub fn add_routes(edit router: http.Router<Text>) {
+  router.change("POST /contracts", enter)
+  router.read("GET /contracts", list)
+  router.query("GET /contracts/:id", show)
+}
+
+data LineView { number: Int, terms: format.Flat<Terms>, share_cents: Cents }
+
+// A line is part of its contract, so the contract's id covers it in a reply that's repeated.
+data ContractView is Json { heading: format.Flat<Heading>, lines: List<LineView> }
+ContractView is row_ids.Searchable { skip lines }
+
+fn view(stored: Stored) -> ContractView {
+  lines = stored.contract.lines
+  ContractView {
+    heading: format.Flat(stored.heading),
+    lines: List.filled_by(lines.size, at => LineView {
+      number: at + 1,
+      terms: format.Flat(lines[at].terms),
+      share_cents: lines[at].share_cents,
+    }),
+  }
+}
+
+const max_lines = 200
+type NewLines = List<Terms> where 1 <= it.size <= max_lines
 
 data NewContract is Json {
   reference: Reference,
   customer: Name,
   signed_on: Date,
   price_cents: Cents,
+  lines: NewLines,
 }
 
-data Heading is Json, Row {
-  id: Id<Contracts>,
-  reference: Text,
-  customer: Text,
-  signed_on: Date,
-  price_cents: Cents,
-}
-
-fn enter(finance: Finance, edit tx: Tx, new: NewContract) -> Created<Heading> {
+fn enter(finance: Finance, edit tx: Tx, new: NewContract) -> Created<ContractView> {
   inputs.check_has_come("signed_on", new.signed_on)
   heading = tx.execute_one<Heading>("""
     insert into {access.contracts_to_write(finance)}
@@ -38,5 +59,19 @@ fn enter(finance: Finance, edit tx: Tx, new: NewContract) -> Created<Heading> {
     """)
     else fail error.conflict("Another contract has that reference.", code: "reference_taken")
 
-  Created(heading)
+  entered = Contract.new(new.price_cents, new.lines)
+  contract_rows.save_lines(edit tx, finance, heading.id.value, entered.lines)
+  Created(view(Stored { heading, contract: entered }))
+}
+
+data Filter is http.Query { reference: Text? = none }
+
+fn list(_: SignedIn<Text>, filter: Filter, paging: Paging) -> Page<Heading> {
+  var rows = access.contracts()
+  if filter.reference is some(reference) { rows = rows.where("reference = {reference}") }
+  db.page<Heading>(rows, "id", paging.page())
+}
+
+fn show(_: SignedIn<Text>, edit tx: Tx, id: Int) -> ContractView {
+  view(contract_rows.load(edit tx, id))
 }

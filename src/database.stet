@@ -1,5 +1,6 @@
 // The tables. `stet test` checks every statement in the program against them.
 import server/db
+import server/db_rules
 import server/idempotency_sql
 
 pub type Migrations {}
@@ -41,6 +42,30 @@ pub Migrations is db.Schema {
           entered_by bigint not null references account,
           entered_at timestamptz not null default now())
         """,
+    ),
+    db.step(
+      "create_line",
+      """
+        create table line (
+          contract_id bigint not null references contract,
+          number bigint not null,
+          name text not null,
+          list_price_cents bigint not null check (list_price_cents > 0),
+          earns_by text not null,
+          units bigint check (units > 0),
+          first_day date,
+          last_day date check (last_day >= first_day),
+          needs_sign_off boolean not null,
+          share_cents bigint not null check (share_cents >= 0),
+          primary key (contract_id, number),
+          check ((earns_by = 'delivery') = (units is not null)),
+          check ((earns_by = 'day') = (first_day is not null and last_day is not null)))
+        """,
+    ),
+    db_rules.always(
+      "shares_add_up",
+      "contract",
+      "price_cents = (select sum(share_cents) from line where contract_id = contract.id)",
     ),
   ]
 }

@@ -1,6 +1,7 @@
 // What several routes read from their requests.
 import error
 import time { Date }
+import server/owned
 
 pub type Name = Text
   where it.char_count() <= 200 and not it.is_blank(), "must have 1 to 200 characters"
@@ -9,6 +10,9 @@ pub type Name = Text
 pub type Reference = Text
   where 1 <= it.char_count() <= 100 and it == it.trim(),
     "must have 1 to 100 characters, with no spaces around them"
+
+// Reads a list's `after` and `limit` from the query string.
+pub type Paging = owned.Wanted<100>
 
 pub fn today() -> Date { time.date(Clock.now()) }
 

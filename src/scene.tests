@@ -24,3 +24,22 @@ pub fn hire(name: Str, role: Str) -> TestClient {
 
 // A refusal's status and code, as in "409 reference_taken".
 pub fn refusal(reply: Reply) -> Text { "{reply.status()} {reply.text_at("code")}" }
+
+// $12,000 at list prices, sold for $9,000. The shares are $6,000, $1,500 and $1,500.
+pub const bundle: Str = """
+  \{"reference":"C-1","customer":"Acme","signed_on":"2026-12-15","price_cents":900000,"lines":[
+    \{"name":"Equipment","list_price_cents":800000,"needs_sign_off":false,
+     "earns":\{"by":"delivery","units":4}},
+    \{"name":"Installation","list_price_cents":200000,"needs_sign_off":true,
+     "earns":\{"by":"progress"}},
+    \{"name":"Support","list_price_cents":200000,"needs_sign_off":false,
+     "earns":\{"by":"day","first_day":"2027-01-01","last_day":"2027-12-31"}}]}
+  """
+
+// One number from each of the lines in a reply, or from those of the object at `within`.
+pub fn of_lines(reply: Reply, field: Str, within: Str = "") -> List<Int> {
+  List.filled_by(
+    Size(reply.int_at("{within}lines.size")),
+    at => reply.int_at("{within}lines.{at}.{field}"),
+  )
+}
