@@ -1,11 +1,15 @@
-// What one line of a contract promises. Nothing here is about how much money it earns.
+// What one line of a contract promises, and how much of that has been done. Work is counted in
+// units shipped, in percent or in days. line.stet turns it into money.
+import error
 import json { Json }
+import sql { Row }
 import time { Date }
 import ./inputs { Name }
 import ./money { Cents }
 
 pub type ListPrice = Cents where it >= 1
-pub type Units = Int where 1 <= it <= 1_000_000_000
+pub type Work = Int where 0 <= it <= 1_000_000_000
+pub type Units = Work where it >= 1
 
 pub data Goods { units: Units }
 
@@ -23,4 +27,108 @@ pub data Terms is Json {
   list_price_cents: ListPrice,
   earns: Method,
   needs_sign_off: Bool,
+}
+
+// All of the work that's promised.
+pub fn Method.size(self) -> Work {
+  match self {
+    :delivery(goods) => goods.units
+    :progress => 100
+    :day(period) => Work(time.days_between(period.first_day, period.last_day) + 1)
+  }
+}
+
+pub type Kind = shipment | progress | sign_off
+pub Kind is Json
+pub Kind is Row
+
+// `amount` is the units in a shipment, the percent that's complete so far, or 0 for a sign-off.
+pub data Record is Row { kind: Kind, dated: Date, amount: Work }
+
+// The records are in no particular order, since they can be entered late.
+pub data Promise { terms: Terms, records: List<Record> = [] }
+
+pub fn Promise.size(self) -> Work { @terms.earns.size() }
+
+// The work that had been done by the end of `day`, whether or not it was signed off.
+pub fn Promise.performed_by(self, day: Date) -> Int {
+  claim result >= 0
+
+  match @terms.earns {
+    :delivery(_) => @records.sum(record => record.amount_by(:shipment, day))
+    :progress => @records.map(record => record.amount_by(:progress, day)).max() else 0
+    :day(period) => (time.days_between(period.first_day, day) + 1).clamp(0, @size())
+  }
+}
+
+fn Record.amount_by(self, kind: Kind, day: Date) -> Work {
+  if @kind == kind and @dated <= day { @amount } else { 0 }
+}
+
+pub fn Promise.awaits_sign_off(self, day: Date) -> Bool {
+  @terms.needs_sign_off
+    and not @records.any(record => record.kind == :sign_off and record.dated <= day)
+}
+
+// The work that has earned something by the end of `day`.
+pub fn Promise.counted_by(self, day: Date) -> Work {
+  claim result <= @size()
+
+  if @awaits_sign_off(day) { return 0 }
+  performed = @performed_by(day)
+  if performed > @size() { panic("Promise.record refuses more than was promised") }
+  Work(performed)
+}
+
+const end_of_time = Date { year: 9999, month: 12, day: 31 }
+
+// Adds a record, or fails with 409 if it doesn't fit the terms or the other records.
+pub fn Promise.record(edit self, new: Record) {
+  claim @terms == old @terms
+  claim @records == if succeeds { old @records + [new] } else { old @records }
+
+  match new.kind {
+    :shipment => @check_shipment(new)
+    :progress => @check_progress(new)
+    :sign_off => @check_sign_off()
+  }
+
+  @records.push(new)
+}
+
+fn Promise.check_shipment(self, new: Record) {
+  if @terms.earns is not :delivery(_) {
+    fail error.conflict("That line isn't earned on delivery.", code: "wrong_method")
+  }
+
+  left = @size() - @performed_by(end_of_time)
+  if new.amount > left {
+    fail error.conflict("That's more than the {left} left to ship.", code: "over_shipped")
+  }
+}
+
+fn Promise.check_progress(self, new: Record) {
+  require new.amount <= 100
+
+  if @terms.earns is not :progress {
+    fail error.conflict("That line isn't earned by progress.", code: "wrong_method")
+  }
+
+  falls_later = @records.any(other => {
+    other.kind == :progress and other.dated > new.dated and other.amount < new.amount
+  })
+
+  if new.amount < @performed_by(new.dated) or falls_later {
+    fail error.conflict("Progress can't fall from one report to the next.", code: "progress_falls")
+  }
+}
+
+fn Promise.check_sign_off(self) {
+  if not @terms.needs_sign_off {
+    fail error.conflict("That line doesn't need a sign-off.", code: "no_sign_off_needed")
+  }
+
+  if not @awaits_sign_off(end_of_time) {
+    fail error.conflict("That line has already been signed off.", code: "already_signed_off")
+  }
 }
