@@ -1,8 +1,7 @@
 // A contract's price, and how it's shared among the lines.
+import ./line { Line }
 import ./money { Cents, is_in_proportion }
-import ./promise { Terms }
-
-pub data Line { terms: Terms, share_cents: Cents }
+import ./promise { Promise, Terms }
 
 // A line's number is its position, counting from 1.
 pub type Contract { pub readonly price_cents: Cents, pub readonly lines: List<Line> }
@@ -12,7 +11,7 @@ pub fn Contract.new(price_cents: Cents, terms: [Terms]) -> Contract {
   require not terms.is_empty()
   claim result.price_cents == price_cents and result.lines.size == terms.size
   claim every i in 0..terms.size {
-    result.lines[i].terms == terms[i]
+    result.lines[i].promise.terms == terms[i]
       and is_in_proportion(
         result.lines[i].share_cents,
         price_cents,
@@ -28,7 +27,7 @@ pub fn Contract.new(price_cents: Cents, terms: [Terms]) -> Contract {
   for at, share_cents in shares {
     invariant lines.size == at and lines.sum(line => line.share_cents) == shares[..at].sum()
 
-    lines.push(Line { terms: terms[at], share_cents })
+    lines.push(Line { promise: Promise { terms: terms[at] }, share_cents })
   }
 
   Contract { price_cents, lines }

@@ -11,6 +11,7 @@ import ./access { Finance }
 import ./contract { Contract }
 import ./contract_rows { Heading, Stored }
 import ./inputs { Name, Paging, Reference }
+import ./line { Line }
 import ./money { Cents }
 import ./promise { Terms }
 
@@ -20,21 +21,38 @@ pub fn add_routes(edit router: http.Router<Text>) {
   router.query("GET /contracts/:id", show)
 }
 
-data LineView { number: Int, terms: format.Flat<Terms>, share_cents: Cents }
+data LineView {
+  number: Int,
+  terms: format.Flat<Terms>,
+  share_cents: Cents,
+  work_promised: Int,
+  work_performed: Int,
+  awaits_sign_off: Bool,
+  earned_cents: Cents,
+}
+
+fn line_view(number: Int, line: Line, today: Date) -> LineView {
+  LineView {
+    number,
+    terms: format.Flat(line.promise.terms),
+    share_cents: line.share_cents,
+    work_promised: line.promise.size(),
+    work_performed: line.promise.performed_by(today),
+    awaits_sign_off: line.promise.awaits_sign_off(today),
+    earned_cents: line.earned_by(today),
+  }
+}
 
 // A line is part of its contract, so the contract's id covers it in a reply that's repeated.
 data ContractView is Json { heading: format.Flat<Heading>, lines: List<LineView> }
 ContractView is row_ids.Searchable { skip lines }
 
+// The contract as it stands at the end of today.
 fn view(stored: Stored) -> ContractView {
-  lines = stored.contract.lines
+  (lines, today) = (stored.contract.lines, inputs.today())
   ContractView {
     heading: format.Flat(stored.heading),
-    lines: List.filled_by(lines.size, at => LineView {
-      number: at + 1,
-      terms: format.Flat(lines[at].terms),
-      share_cents: lines[at].share_cents,
-    }),
+    lines: List.filled_by(lines.size, at => line_view(at + 1, lines[at], today)),
   }
 }
 

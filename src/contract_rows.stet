@@ -6,10 +6,11 @@ import time { Date }
 import server/db { Tx }
 import server/row_ids { Id }
 import ./access { Contracts, Finance }
-import ./contract { Contract, Line }
+import ./contract { Contract }
 import ./inputs { Name }
+import ./line { Line }
 import ./money { Cents }
-import ./promise { Goods, ListPrice, Method, Period, Terms, Units }
+import ./promise { Goods, ListPrice, Method, Period, Promise, Terms, Units }
 
 pub data Heading is Json, Row {
   id: Id<Contracts>,
@@ -38,7 +39,7 @@ data LineRow is Row {
 }
 
 fn LineRow.of(contract_id: Int, number: Int, line: Line) -> LineRow {
-  terms = line.terms
+  terms = line.promise.terms
   row = LineRow {
     contract_id,
     number,
@@ -82,7 +83,8 @@ fn LineRow.terms(self) -> Terms {
 pub fn load(edit tx: Tx, id: Int) -> Stored {
   heading = error.found(tx.find<Heading>(access.contracts(), id))
   rows = tx.all<LineRow>("select * from {access.lines()} where contract_id = {id} order by number")
-  lines = rows.map(row => Line { terms: row.terms(), share_cents: row.share_cents })
+  lines =
+    rows.map(row => Line { promise: Promise { terms: row.terms() }, share_cents: row.share_cents })
   Stored { heading, contract: Contract.restore(heading.price_cents, lines) }
 }
 

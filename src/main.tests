@@ -3,7 +3,7 @@ import sql
 import server/db { Db, Schema }
 import server/scenarios { anonymous }
 import server/test_db
-import ./scene { admin, bundle, hire, of_lines, refusal }
+import ./scene { admin, bundle, hire, of_lines, refusal, skip_days }
 
 with scenarios
 with Keys, KeyChecks = scene.fake_keys()
@@ -89,5 +89,14 @@ test "a contract with a bad field is refused" {
 
     expect fay.post("/contracts", bundle.cut('[').0 + "[]}").status() == 400
     expect fay.get("/contracts").int_at("items.size") == 0
+  })
+}
+
+test "support is earned as the days pass" {
+  with_server(() => {
+    fay = hire("fay", "finance")
+    expect of_lines(fay.post("/contracts", bundle), "earned_cents") == [0, 0, 24_657]  // 60 days
+    skip_days(1)
+    expect of_lines(fay.get("/contracts/1"), "earned_cents") == [0, 0, 25_068]
   })
 }

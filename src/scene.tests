@@ -1,7 +1,7 @@
 // Helpers for tests that call the server. Its clock starts on 2027-03-01.
 import json
 import keys { FakeKeys }
-import server/scenarios { Reply, TestClient, as_user }
+import server/scenarios { Reply, TestClient, as_user, day, kill, start, wait }
 
 const admin_token: Str = "the admin's token for tests"
 
@@ -20,6 +20,13 @@ pub fn hire(name: Str, role: Str) -> TestClient {
   body = json.object().text("name", name).text("role", role).finish()
   id = admin().post("/accounts", body).int_at("id")
   with_token(name, admin().post("/accounts/{id}/token", "").text_at("token"))
+}
+
+// Time passes quickest while the server is off.
+pub fn skip_days(count: Int) {
+  kill()
+  wait(day * count)
+  start([])
 }
 
 // A refusal's status and code, as in "409 reference_taken".

@@ -1,0 +1,23 @@
+import ./samples { date, days, shipment, terms, units }
+
+test "a share is earned by the day, rounded down, and in full on the last day" {
+  line = Line {
+    promise: Promise { terms: terms(days("2027-01-01", "2027-12-31")) },
+    share_cents: 150_000,
+  }
+
+  earned = ["2026-12-31", "2027-01-31", "2027-12-30", "2027-12-31"].map(
+    day => Int(line.earned_by(date(day)))
+  )
+  expect earned == [0, 12_739, 149_589, 150_000]
+}
+
+test "the largest share and the most units don't overflow" {
+  promise = Promise {
+    terms: terms(units(1_000_000_000)),
+    records: [shipment(999_999_999, "2027-01-05")],
+  }
+
+  line = Line { promise, share_cents: money.max_cents }
+  expect line.earned_by(date("2027-01-05")) == 999_999_999_000
+}
