@@ -52,6 +52,16 @@ pub Finance is verbs.Caller<Text> {
   }
 }
 
+// One of the delivery staff, whose turn it is to write.
+pub check Delivery { pub account_id: Int }
+
+pub Delivery is verbs.Caller<Text> {
+  checks = ["delivery"]
+  fn admit(take by: SignedIn<Text>, _given: (), edit tx: Tx) -> Delivery {
+    Delivery { account_id: take_turn(edit tx, by, :delivery) }
+  }
+}
+
 // Admits a caller who has the role, and returns their account's id. It locks the books until the
 // transaction ends, so whatever a handler reads is still true when it commits. Every write needs a
 // caller who came through here.
@@ -92,3 +102,15 @@ Lines is tables.Shared { name = "line" }
 pub fn lines() -> sql.Rows<Lines> { Lines.rows().read_only() }
 
 pub fn lines_to_write(_: Finance) -> sql.Writable<Lines, sql.Everyone> { Lines.rows() }
+
+pub type Records {}
+Records is tables.Shared { name = "work_record" }
+
+pub Records is row_ids.Table {
+  Key = Int
+  fn column() -> row_ids.Column { Records.whole().ids_in("id") }
+}
+
+pub fn records() -> sql.Rows<Records> { Records.rows().read_only() }
+
+pub fn records_to_write(_: Delivery) -> sql.Writable<Records, sql.Everyone> { Records.rows() }

@@ -1,7 +1,11 @@
 // A contract's price, and how it's shared among the lines.
+import error
 import ./line { Line }
 import ./money { Cents, is_in_proportion }
-import ./promise { Promise, Terms }
+import ./promise { Promise, Record, Terms }
+
+// Every request loads a whole contract, so its size has a quota.
+const max_records = 10_000
 
 // A line's number is its position, counting from 1.
 pub type Contract { pub readonly price_cents: Cents, pub readonly lines: List<Line> }
@@ -38,4 +42,21 @@ pub fn Contract.restore(price_cents: Cents, take lines: List<Line>) -> Contract 
   require lines.sum(line => line.share_cents) == price_cents
 
   Contract { price_cents, lines }
+}
+
+// Fails with 404 if there's no such line.
+fn Contract.position_of(self, number: Int) -> Size {
+  claim if succeeds { result == number - 1 and result < @lines.size }
+
+  if not (1 <= number <= @lines.size) { fail error.not_found("The contract has no such line.") }
+  number - 1
+}
+
+pub fn Contract.record(edit self, number: Int, new: Record) {
+  at = @position_of(number)
+  if @lines.sum(line => line.promise.records.size) >= max_records {
+    fail error.conflict("The contract has too many records.", code: "over_quota")
+  }
+
+  @lines[at].promise.record(new)
 }

@@ -10,7 +10,7 @@ import ./contract { Contract }
 import ./inputs { Name }
 import ./line { Line }
 import ./money { Cents }
-import ./promise { Goods, ListPrice, Method, Period, Promise, Terms, Units }
+import ./promise { Goods, ListPrice, Method, Period, Promise, Record, Terms, Units }
 
 pub data Heading is Json, Row {
   id: Id<Contracts>,
@@ -79,13 +79,25 @@ fn LineRow.terms(self) -> Terms {
   }
 }
 
+data RecordRow is Row { line: Int, record: Record }
+
 // Fails with 404 if there's no such contract.
+pub fn heading(edit tx: Tx, id: Int) -> Heading {
+  error.found(tx.find<Heading>(access.contracts(), id))
+}
+
 pub fn load(edit tx: Tx, id: Int) -> Stored {
-  heading = error.found(tx.find<Heading>(access.contracts(), id))
+  found = heading(edit tx, id)
   rows = tx.all<LineRow>("select * from {access.lines()} where contract_id = {id} order by number")
-  lines =
+  var lines =
     rows.map(row => Line { promise: Promise { terms: row.terms() }, share_cents: row.share_cents })
-  Stored { heading, contract: Contract.restore(heading.price_cents, lines) }
+  for row in tx.all<RecordRow>(
+    "select line, kind, dated, amount from {access.records()} where contract_id = {id}"
+  ) {
+    lines[row.line - 1].promise.records.push(row.record)
+  }
+
+  Stored { heading: found, contract: Contract.restore(found.price_cents, lines) }
 }
 
 pub fn save_lines(edit tx: Tx, finance: Finance, id: Int, lines: [Line]) {

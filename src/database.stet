@@ -67,5 +67,23 @@ pub Migrations is db.Schema {
       "contract",
       "price_cents = (select sum(share_cents) from line where contract_id = contract.id)",
     ),
+    db.step(
+      "create_work_record",
+      """
+        create table work_record (
+          id bigserial primary key,
+          contract_id bigint not null,
+          line bigint not null,
+          kind text not null,
+          dated date not null,
+          amount bigint not null check (amount >= 0),
+          signed_by text check ((signed_by is not null) = (kind = 'sign_off')),
+          note text,
+          entered_by bigint not null references account,
+          entered_at timestamptz not null default now(),
+          foreign key (contract_id, line) references line);
+        create index work_record_by_contract on work_record (contract_id, id)
+        """,
+    ),
   ]
 }

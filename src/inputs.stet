@@ -11,6 +11,9 @@ pub type Reference = Text
   where 1 <= it.char_count() <= 100 and it == it.trim(),
     "must have 1 to 100 characters, with no spaces around them"
 
+pub type Note = Text
+  where it.char_count() <= 1000 and not it.is_blank(), "must have 1 to 1000 characters"
+
 // Reads a list's `after` and `limit` from the query string.
 pub type Paging = owned.Wanted<100>
 
@@ -23,5 +26,13 @@ pub fn check_has_come(field: Str, day: Date) {
       error.bad_request("That date hasn't come yet.", code: "future_date"),
       field,
     )
+  }
+}
+
+// Checks the date of something that happened under a contract.
+pub fn check_dated(dated: Date, signed_on: Date) {
+  check_has_come("dated", dated)
+  if dated < signed_on {
+    fail error.conflict("That date is before the contract was signed.", code: "before_signing")
   }
 }

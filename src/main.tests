@@ -1,9 +1,10 @@
 // These tests run the real server beside an empty database, on a simulated network and clock.
 import sql
+import tasks
 import server/db { Db, Schema }
 import server/scenarios { anonymous }
 import server/test_db
-import ./scene { admin, bundle, hire, of_lines, refusal, skip_days }
+import ./scene { Office, admin, bundle, hire, of_lines, open_office, refusal, skip_days }
 
 with scenarios
 with Keys, KeyChecks = scene.fake_keys()
@@ -98,5 +99,56 @@ test "support is earned as the days pass" {
     expect of_lines(fay.post("/contracts", bundle), "earned_cents") == [0, 0, 24_657]  // 60 days
     skip_days(1)
     expect of_lines(fay.get("/contracts/1"), "earned_cents") == [0, 0, 25_068]
+  })
+}
+
+// ## Work
+
+test "equipment is earned as it ships, and installation only once it's signed off" {
+  with_server(() => {
+    office = open_office()
+    expect office.ship(3, "2027-01-10").status() == 201
+    expect office.progress(100, "2027-02-10").status() == 201
+    expect of_lines(office.contract(), "work_performed") == [3, 100, 60]
+    expect of_lines(office.contract(), "earned_cents") == [450_000, 0, 24_657]
+    expect office.sign_off("2027-03-01").status() == 201
+    expect of_lines(office.contract(), "earned_cents") == [450_000, 150_000, 24_657]
+
+    records = office.finance.get("/contracts/1/records")
+    expect records.int_at("items.size") == 3 and records.int_at("items.2.entered_by") == 3
+    expect records.text_at("items.2.signed_by") == "Ann at Acme"
+    expect office.finance.get("/contracts/2/records").status() == 404
+  })
+}
+
+test "work that can't have happened is refused" {
+  with_server(() => {
+    office = open_office()
+    expect refusal(office.ship(5, "2027-01-10")) == "409 over_shipped"
+    expect refusal(office.ship(1, "2027-03-02")) == "400 future_date"
+    expect refusal(office.ship(1, "2026-12-14")) == "409 before_signing"
+    expect refusal(office.ship(1, "2027-01-10", line: 3)) == "409 wrong_method"
+    for line in [0, 4] { expect office.ship(1, "2027-01-10", line).status() == 404 }
+    expect office.ship(0, "2027-01-10").status() == 400
+    expect office.progress(101, "2027-01-10").status() == 400
+    expect office.finance.get("/contracts/1/records").int_at("items.size") == 0
+  })
+}
+
+test "finance can't record the work that earns its contracts" {
+  with_server(() => {
+    office = open_office()
+    posing = Office { ..office, delivery: office.finance }
+    expect refusal(posing.ship(1, "2027-01-10")) == "403 wrong_role"
+    expect refusal(posing.progress(1, "2027-01-10")) == "403 wrong_role"
+    expect refusal(posing.sign_off("2027-01-10")) == "403 wrong_role"
+  })
+}
+
+test "shipments that are recorded at once never come to more than was promised" {
+  with_server(() => {
+    office = open_office()
+    statuses = tasks.map_index(7, _ => office.ship(1, "2027-01-10").status())
+    expect statuses.sorted() == [201, 201, 201, 201, 409, 409, 409]
   })
 }

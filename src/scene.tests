@@ -50,3 +50,29 @@ pub fn of_lines(reply: Reply, field: Str, within: Str = "") -> List<Int> {
     at => reply.int_at("{within}lines.{at}.{field}"),
   )
 }
+
+// The people of a business that has entered `bundle` as contract 1.
+pub data Office { finance: TestClient, delivery: TestClient }
+
+pub fn open_office() -> Office {
+  office = Office { finance: hire("fay", "finance"), delivery: hire("dan", "delivery") }
+  expect office.finance.post("/contracts", bundle).status() == 201
+  office
+}
+
+pub fn Office.ship(self, units: Int, dated: Str, line: Int = 1) -> Reply {
+  body = json.object().put("dated", dated).put("units", units).finish()
+  @delivery.post("/contracts/1/lines/{line}/shipments", body)
+}
+
+pub fn Office.progress(self, percent: Int, dated: Str, line: Int = 2) -> Reply {
+  body = json.object().put("dated", dated).put("percent", percent).finish()
+  @delivery.post("/contracts/1/lines/{line}/progress", body)
+}
+
+pub fn Office.sign_off(self, dated: Str, line: Int = 2) -> Reply {
+  body = json.object().put("dated", dated).put("signed_by", "Ann at Acme").finish()
+  @delivery.post("/contracts/1/lines/{line}/sign-off", body)
+}
+
+pub fn Office.contract(self) -> Reply { @finance.get("/contracts/1") }
