@@ -114,3 +114,15 @@ pub Records is row_ids.Table {
 pub fn records() -> sql.Rows<Records> { Records.rows().read_only() }
 
 pub fn records_to_write(_: Delivery) -> sql.Writable<Records, sql.Everyone> { Records.rows() }
+
+pub type Invoices {}
+Invoices is tables.Shared { name = "invoice" }
+
+pub Invoices is row_ids.Table {
+  Key = Int
+  fn column() -> row_ids.Column { Invoices.whole().ids_in("id") }
+}
+
+pub fn invoices() -> sql.Rows<Invoices> { Invoices.rows().read_only() }
+
+pub fn invoices_to_write(_: Finance) -> sql.Writable<Invoices, sql.Everyone> { Invoices.rows() }

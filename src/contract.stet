@@ -1,5 +1,8 @@
-// A contract's price, and how it's shared among the lines.
+// A contract's price, how it's shared among the lines, and what has been billed of it.
 import error
+import time { Date }
+import ./balance { Balance }
+import ./billing { Billing, Invoice }
 import ./line { Line }
 import ./money { Cents, is_in_proportion }
 import ./promise { Promise, Record, Terms }
@@ -8,7 +11,11 @@ import ./promise { Promise, Record, Terms }
 const max_records = 10_000
 
 // A line's number is its position, counting from 1.
-pub type Contract { pub readonly price_cents: Cents, pub readonly lines: List<Line> }
+pub type Contract {
+  pub readonly price_cents: Cents,
+  pub readonly lines: List<Line>,
+  pub readonly billing: Billing,
+}
   claim @lines.sum(line => line.share_cents) == @price_cents
 
 pub fn Contract.new(price_cents: Cents, terms: [Terms]) -> Contract {
@@ -34,14 +41,18 @@ pub fn Contract.new(price_cents: Cents, terms: [Terms]) -> Contract {
     lines.push(Line { promise: Promise { terms: terms[at] }, share_cents })
   }
 
-  Contract { price_cents, lines }
+  Contract { price_cents, lines, billing: Billing {} }
 }
 
 // Rebuilds a contract that was saved.
-pub fn Contract.restore(price_cents: Cents, take lines: List<Line>) -> Contract {
+pub fn Contract.restore(
+  price_cents: Cents,
+  take lines: List<Line>,
+  take billing: Billing,
+) -> Contract {
   require lines.sum(line => line.share_cents) == price_cents
 
-  Contract { price_cents, lines }
+  Contract { price_cents, lines, billing }
 }
 
 // Fails with 404 if there's no such line.
@@ -53,10 +64,22 @@ fn Contract.position_of(self, number: Int) -> Size {
 }
 
 pub fn Contract.record(edit self, number: Int, new: Record) {
+  claim @billing == old @billing
+
   at = @position_of(number)
   if @lines.sum(line => line.promise.records.size) >= max_records {
     fail error.conflict("The contract has too many records.", code: "over_quota")
   }
 
   @lines[at].promise.record(new)
+}
+
+pub fn Contract.bill(edit self, new: Invoice) {
+  claim @lines == old @lines and @price_cents == old @price_cents
+
+  @billing.add(new, @price_cents)
+}
+
+pub fn Contract.balance_on(self, day: Date) -> Balance {
+  Balance.of(@price_cents, @lines.sum(line => line.earned_by(day)), @billing.billed_by(day))
 }

@@ -8,6 +8,7 @@ import server/http { Created, SignedIn }
 import server/row_ids
 import server/verbs { Verbs }
 import ./access { Finance }
+import ./balance { Balance }
 import ./contract { Contract }
 import ./contract_rows { Heading, Stored }
 import ./inputs { Name, Paging, Reference }
@@ -44,7 +45,7 @@ fn line_view(number: Int, line: Line, today: Date) -> LineView {
 }
 
 // A line is part of its contract, so the contract's id covers it in a reply that's repeated.
-data ContractView is Json { heading: format.Flat<Heading>, lines: List<LineView> }
+data ContractView is Json { heading: format.Flat<Heading>, balance: Balance, lines: List<LineView> }
 ContractView is row_ids.Searchable { skip lines }
 
 // The contract as it stands at the end of today.
@@ -52,6 +53,7 @@ fn view(stored: Stored) -> ContractView {
   (lines, today) = (stored.contract.lines, inputs.today())
   ContractView {
     heading: format.Flat(stored.heading),
+    balance: stored.contract.balance_on(today),
     lines: List.filled_by(lines.size, at => line_view(at + 1, lines[at], today)),
   }
 }

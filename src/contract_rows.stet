@@ -6,6 +6,7 @@ import time { Date }
 import server/db { Tx }
 import server/row_ids { Id }
 import ./access { Contracts, Finance }
+import ./billing { Billing, Invoice }
 import ./contract { Contract }
 import ./inputs { Name }
 import ./line { Line }
@@ -97,7 +98,12 @@ pub fn load(edit tx: Tx, id: Int) -> Stored {
     lines[row.line - 1].promise.records.push(row.record)
   }
 
-  Stored { heading: found, contract: Contract.restore(found.price_cents, lines) }
+  invoices =
+    tx.all<Invoice>("select dated, amount_cents from {access.invoices()} where contract_id = {id}")
+  Stored {
+    heading: found,
+    contract: Contract.restore(found.price_cents, lines, Billing { invoices }),
+  }
 }
 
 pub fn save_lines(edit tx: Tx, finance: Finance, id: Int, lines: [Line]) {

@@ -85,5 +85,22 @@ pub Migrations is db.Schema {
         create index work_record_by_contract on work_record (contract_id, id)
         """,
     ),
+    db.step(
+      "create_invoice",
+      """
+        create table invoice (
+          id bigserial primary key,
+          contract_id bigint not null references contract,
+          reference text not null,
+          dated date not null,
+          amount_cents bigint not null check (amount_cents <> 0),
+          note text,
+          entered_by bigint not null references account,
+          entered_at timestamptz not null default now(),
+          unique (contract_id, reference))
+        """,
+    ),
+    db_rules.on_update("invoice_is_final", "invoice", "false"),
+    db_rules.on_delete("invoice_is_kept", "invoice", "false"),
   ]
 }

@@ -13,12 +13,14 @@ import ./access { Role }
 import ./accounts
 import ./contract_routes
 import ./database
+import ./invoice_routes
 import ./work_routes
 
 fn add_routes(edit router: http.Router<Text>) {
   accounts.add_routes(edit router)
   contract_routes.add_routes(edit router)
   work_routes.add_routes(edit router)
+  invoice_routes.add_routes(edit router)
   router.health("/healthz", () => true)
 }
 

@@ -1,5 +1,6 @@
 // Short ways to write the values that tests of the rules need.
 import time { Date }
+import ./billing { Amount, Invoice }
 import ./promise { Goods, ListPrice, Method, Period, Record, Terms, Units, Work }
 
 pub fn date(text: Str) -> Date { Date.parse(text) else panic("{text} isn't a date") }
@@ -27,3 +28,7 @@ pub fn progress(amount: Work, day: Str) -> Record {
 }
 
 pub fn sign_off(day: Str) -> Record { Record { kind: :sign_off, dated: date(day), amount: 0 } }
+
+pub fn invoice(amount_cents: Amount, day: Str) -> Invoice {
+  Invoice { dated: date(day), amount_cents }
+}

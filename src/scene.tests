@@ -76,3 +76,15 @@ pub fn Office.sign_off(self, dated: Str, line: Int = 2) -> Reply {
 }
 
 pub fn Office.contract(self) -> Reply { @finance.get("/contracts/1") }
+
+pub fn Office.bill(self, reference: Str, cents: Int, dated: Str, contract: Int = 1) -> Reply {
+  body = json.object().put("reference", reference).put("dated", dated).put("amount_cents", cents)
+  @finance.post("/contracts/{contract}/invoices", body.finish())
+}
+
+// What's earned, billed, billed ahead, earned ahead and remaining.
+pub fn balance_of(reply: Reply, within: Str = "") -> List<Int> {
+  ["earned", "billed", "billed_ahead", "earned_ahead", "remaining"].map(
+    name => reply.int_at("{within}balance.{name}_cents")
+  )
+}
