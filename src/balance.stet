@@ -24,3 +24,26 @@ pub fn Balance.of(price: Int, earned: Int, billed: Int) -> Balance {
     remaining_cents: price - earned,
   }
 }
+
+// What a close reports: the month's own amounts, and the balance at its end.
+pub data Figures is Json, Row {
+  earned_in_month_cents: Int = 0,
+  billed_in_month_cents: Int = 0,
+  balance: Balance = Balance {},
+}
+
+// Each column is added by itself, so one contract's billing ahead never offsets another's work.
+pub fn Figures.plus(self, other: Figures) -> Figures {
+  (a, b) = (@balance, other.balance)
+  Figures {
+    earned_in_month_cents: @earned_in_month_cents + other.earned_in_month_cents,
+    billed_in_month_cents: @billed_in_month_cents + other.billed_in_month_cents,
+    balance: Balance {
+      earned_cents: a.earned_cents + b.earned_cents,
+      billed_cents: a.billed_cents + b.billed_cents,
+      billed_ahead_cents: a.billed_ahead_cents + b.billed_ahead_cents,
+      earned_ahead_cents: a.earned_ahead_cents + b.earned_ahead_cents,
+      remaining_cents: a.remaining_cents + b.remaining_cents,
+    },
+  }
+}

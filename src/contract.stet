@@ -1,20 +1,24 @@
 // A contract's price, how it's shared among the lines, and what has been billed of it.
 import error
 import time { Date }
-import ./balance { Balance }
+import ./balance { Balance, Figures }
 import ./billing { Billing, Invoice }
 import ./line { Line }
 import ./money { Cents, is_in_proportion }
-import ./promise { Promise, Record, Terms }
+import ./promise { Record, Terms }
 
 // Every request loads a whole contract, so its size has a quota.
 const max_records = 10_000
+
+// The last day of the latest close that listed a contract, and what had been billed by then.
+pub data LastClose { last_day: Date, billed_cents: Int }
 
 // A line's number is its position, counting from 1.
 pub type Contract {
   pub readonly price_cents: Cents,
   pub readonly lines: List<Line>,
   pub readonly billing: Billing,
+  pub readonly last_close: LastClose?,
 }
   claim @lines.sum(line => line.share_cents) == @price_cents
 
@@ -38,10 +42,10 @@ pub fn Contract.new(price_cents: Cents, terms: [Terms]) -> Contract {
   for at, share_cents in shares {
     invariant lines.size == at and lines.sum(line => line.share_cents) == shares[..at].sum()
 
-    lines.push(Line { promise: Promise { terms: terms[at] }, share_cents })
+    lines.push(Line.new(terms[at], share_cents))
   }
 
-  Contract { price_cents, lines, billing: Billing {} }
+  Contract { price_cents, lines, billing: Billing {}, last_close: none }
 }
 
 // Rebuilds a contract that was saved.
@@ -49,10 +53,11 @@ pub fn Contract.restore(
   price_cents: Cents,
   take lines: List<Line>,
   take billing: Billing,
+  last_close: LastClose?,
 ) -> Contract {
   require lines.sum(line => line.share_cents) == price_cents
 
-  Contract { price_cents, lines, billing }
+  Contract { price_cents, lines, billing, last_close }
 }
 
 // Fails with 404 if there's no such line.
@@ -71,7 +76,7 @@ pub fn Contract.record(edit self, number: Int, new: Record) {
     fail error.conflict("The contract has too many records.", code: "over_quota")
   }
 
-  @lines[at].promise.record(new)
+  @lines[at].record(new)
 }
 
 pub fn Contract.bill(edit self, new: Invoice) {
@@ -82,4 +87,37 @@ pub fn Contract.bill(edit self, new: Invoice) {
 
 pub fn Contract.balance_on(self, day: Date) -> Balance {
   Balance.of(@price_cents, @lines.sum(line => line.earned_by(day)), @billing.billed_by(day))
+}
+
+pub fn Contract.earned_in_closed_months(self) -> Int {
+  @lines.sum(line => line.closed.earned_cents)
+}
+
+pub fn Contract.billed_in_closed_months(self) -> Int { @last_close?.billed_cents else 0 }
+
+// Closes the month that ends on `last_day`. The month gets whatever is dated by then and wasn't in
+// an earlier close, so something that's recorded too late for its own month counts in this one.
+pub fn Contract.close(edit self, last_day: Date) -> Figures {
+  claim @price_cents == old @price_cents
+  claim result.earned_in_month_cents >= 0
+  claim result.balance.remaining_cents == @price_cents - result.balance.earned_cents >= 0
+
+  // The next month starts from just where this one ends.
+  claim @earned_in_closed_months() == result.balance.earned_cents
+  claim @billed_in_closed_months() == result.balance.billed_cents
+  claim result.earned_in_month_cents
+    == @earned_in_closed_months() - (old self).earned_in_closed_months()
+  claim result.billed_in_month_cents
+    == @billed_in_closed_months() - (old self).billed_in_closed_months()
+
+  (earned_before, billed_before) = (@earned_in_closed_months(), @billed_in_closed_months())
+  @lines = @lines.map(line => line.closed_on(last_day))
+  (earned, billed) = (@earned_in_closed_months(), @billing.billed_by(last_day))
+  @last_close = LastClose { last_day, billed_cents: billed }
+
+  Figures {
+    earned_in_month_cents: earned - earned_before,
+    billed_in_month_cents: billed - billed_before,
+    balance: Balance.of(@price_cents, earned, billed),
+  }
 }

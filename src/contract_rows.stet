@@ -9,7 +9,7 @@ import ./access { Contracts, Finance }
 import ./billing { Billing, Invoice }
 import ./contract { Contract }
 import ./inputs { Name }
-import ./line { Line }
+import ./line { Line, Mark }
 import ./money { Cents }
 import ./promise { Goods, ListPrice, Method, Period, Promise, Record, Terms, Units }
 
@@ -90,19 +90,19 @@ pub fn heading(edit tx: Tx, id: Int) -> Heading {
 pub fn load(edit tx: Tx, id: Int) -> Stored {
   found = heading(edit tx, id)
   rows = tx.all<LineRow>("select * from {access.lines()} where contract_id = {id} order by number")
-  var lines =
-    rows.map(row => Line { promise: Promise { terms: row.terms() }, share_cents: row.share_cents })
+  var promises = rows.map(row => Promise { terms: row.terms() })
   for row in tx.all<RecordRow>(
     "select line, kind, dated, amount from {access.records()} where contract_id = {id}"
   ) {
-    lines[row.line - 1].promise.records.push(row.record)
+    promises[row.line - 1].records.push(row.record)
   }
 
+  lines = rows.map(row => Line.restore(promises[row.number - 1], row.share_cents, Mark {}))
   invoices =
     tx.all<Invoice>("select dated, amount_cents from {access.invoices()} where contract_id = {id}")
   Stored {
     heading: found,
-    contract: Contract.restore(found.price_cents, lines, Billing { invoices }),
+    contract: Contract.restore(found.price_cents, lines, Billing { invoices }, none),
   }
 }
 
