@@ -126,3 +126,28 @@ pub Invoices is row_ids.Table {
 pub fn invoices() -> sql.Rows<Invoices> { Invoices.rows().read_only() }
 
 pub fn invoices_to_write(_: Finance) -> sql.Writable<Invoices, sql.Everyone> { Invoices.rows() }
+
+pub type Closes {}
+Closes is tables.Shared { name = "month_close" }
+
+pub fn closes() -> sql.Rows<Closes> { Closes.rows().read_only() }
+
+pub fn closes_to_write(_: Finance) -> sql.Writable<Closes, sql.Everyone> { Closes.rows() }
+
+pub type ClosedContracts {}
+ClosedContracts is tables.Shared { name = "closed_contract" }
+
+pub fn closed_contracts() -> sql.Rows<ClosedContracts> { ClosedContracts.rows().read_only() }
+
+pub fn closed_contracts_to_write(_: Finance) -> sql.Writable<ClosedContracts, sql.Everyone> {
+  ClosedContracts.rows()
+}
+
+pub type ClosedLines {}
+ClosedLines is tables.Shared { name = "closed_line" }
+
+pub fn closed_lines() -> sql.Rows<ClosedLines> { ClosedLines.rows().read_only() }
+
+pub fn closed_lines_to_write(_: Finance) -> sql.Writable<ClosedLines, sql.Everyone> {
+  ClosedLines.rows()
+}

@@ -32,6 +32,14 @@ pub data Figures is Json, Row {
   balance: Balance = Balance {},
 }
 
+// Whether everything had been earned and billed before the month began.
+pub fn Figures.is_settled(self) -> Bool {
+  @earned_in_month_cents == 0
+    and @billed_in_month_cents == 0
+    and @balance.remaining_cents == 0
+    and @balance.billed_cents == @balance.earned_cents
+}
+
 // Each column is added by itself, so one contract's billing ahead never offsets another's work.
 pub fn Figures.plus(self, other: Figures) -> Figures {
   (a, b) = (@balance, other.balance)

@@ -2,12 +2,12 @@
 import error
 import json { Json }
 import sql { Row }
-import time { Date }
+import time { Date, YearMonth }
 import server/db { Tx }
 import server/row_ids { Id }
 import ./access { Contracts, Finance }
 import ./billing { Billing, Invoice }
-import ./contract { Contract }
+import ./contract { Contract, LastClose }
 import ./inputs { Name }
 import ./line { Line, Mark }
 import ./money { Cents }
@@ -80,30 +80,84 @@ fn LineRow.terms(self) -> Terms {
   }
 }
 
-data RecordRow is Row { line: Int, record: Record }
-
 // Fails with 404 if there's no such contract.
 pub fn heading(edit tx: Tx, id: Int) -> Heading {
   error.found(tx.find<Heading>(access.contracts(), id))
 }
 
-pub fn load(edit tx: Tx, id: Int) -> Stored {
-  found = heading(edit tx, id)
-  rows = tx.all<LineRow>("select * from {access.lines()} where contract_id = {id} order by number")
-  var promises = rows.map(row => Promise { terms: row.terms() })
-  for row in tx.all<RecordRow>(
-    "select line, kind, dated, amount from {access.records()} where contract_id = {id}"
-  ) {
-    promises[row.line - 1].records.push(row.record)
-  }
+pub fn load(edit tx: Tx, id: Int) -> Stored { load_all(edit tx, [heading(edit tx, id)])[0] }
 
-  lines = rows.map(row => Line.restore(promises[row.number - 1], row.share_cents, Mark {}))
-  invoices =
-    tx.all<Invoice>("select dated, amount_cents from {access.invoices()} where contract_id = {id}")
-  Stored {
-    heading: found,
-    contract: Contract.restore(found.price_cents, lines, Billing { invoices }, none),
-  }
+data RecordRow is Row { contract_id: Int, line: Int, record: Record }
+data InvoiceRow is Row { contract_id: Int, invoice: Invoice }
+
+// A line as it stood in the latest close that listed its contract.
+data ClosedRow is Row {
+  contract_id: Int,
+  line: Int,
+  mark: Mark,
+  month: YearMonth,
+  billed_cents: Int,
+}
+
+// One contract's rows, with its lines in order.
+data Parts {
+  lines: List<LineRow> = [],
+  records: List<RecordRow> = [],
+  invoices: List<Invoice> = [],
+  closed: List<ClosedRow> = [],
+}
+
+pub fn load_all(edit tx: Tx, headings: [Heading]) -> List<Stored> {
+  ids = headings.map(each => each.id.value)
+  var parts = Map.of(ids, id => (id, Parts {}))
+
+  lines =
+    tx.all<LineRow>("select * from {access.lines()} where contract_id = any({ids}) order by number")
+  for row in take lines { parts[row.contract_id].lines.push(row) }
+
+  records = tx.all<RecordRow>("""
+    select contract_id, line, kind, dated, amount from {access.records()}
+    where contract_id = any({ids})
+    """)
+  for row in records { parts[row.contract_id].records.push(row) }
+
+  invoices = tx.all<InvoiceRow>("""
+    select contract_id, dated, amount_cents from {access.invoices()} where contract_id = any({ids})
+    """)
+  for row in invoices { parts[row.contract_id].invoices.push(row.invoice) }
+
+  closed = tx.all<ClosedRow>("""
+    select contract_id, line, work_counted as done, earned_cents, month, billed_cents
+    from unnest({ids}::bigint[]) as wanted (id)
+    cross join lateral (
+      select contract_id, month, billed_cents from {access.closed_contracts()}
+      where contract_id = wanted.id order by month desc limit 1) as latest
+    join {access.closed_lines()} using (contract_id, month)
+    """)
+  for row in closed { parts[row.contract_id].closed.push(row) }
+
+  headings.map(each => Stored {
+    heading: each,
+    contract: parts[each.id.value].contract(each.price_cents),
+  })
+}
+
+fn Parts.contract(self, price_cents: Cents) -> Contract {
+  var promises = @lines.map(row => Promise { terms: row.terms() })
+  for row in @records { promises[row.line - 1].records.push(row.record) }
+
+  var marks = @lines.map(_ => Mark {})
+  for row in @closed { marks[row.line - 1] = row.mark }
+
+  Contract.restore(
+    price_cents,
+    @lines.map(
+      row => Line.restore(promises[row.number - 1], row.share_cents, marks[row.number - 1])
+    ),
+    Billing { invoices: @invoices },
+    @closed.first()
+      .map(row => LastClose { last_day: row.month.last_day(), billed_cents: row.billed_cents }),
+  )
 }
 
 pub fn save_lines(edit tx: Tx, finance: Finance, id: Int, lines: [Line]) {

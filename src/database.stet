@@ -102,5 +102,52 @@ pub Migrations is db.Schema {
     ),
     db_rules.on_update("invoice_is_final", "invoice", "false"),
     db_rules.on_delete("invoice_is_kept", "invoice", "false"),
+    // A month is written as 2027-01. Its totals are saved last, once they're known.
+    db.step(
+      "create_closes",
+      """
+        create table month_close (
+          month text primary key,
+          earned_in_month_cents bigint not null,
+          billed_in_month_cents bigint not null,
+          earned_cents bigint not null,
+          billed_cents bigint not null,
+          billed_ahead_cents bigint not null,
+          earned_ahead_cents bigint not null,
+          remaining_cents bigint not null,
+          closed_by bigint not null references account,
+          closed_at timestamptz not null);
+        create table closed_contract (
+          month text not null references month_close deferrable initially deferred,
+          contract_id bigint not null references contract,
+          price_cents bigint not null,
+          earned_in_month_cents bigint not null,
+          billed_in_month_cents bigint not null,
+          earned_cents bigint not null,
+          billed_cents bigint not null,
+          billed_ahead_cents bigint not null,
+          earned_ahead_cents bigint not null,
+          remaining_cents bigint not null,
+          primary key (contract_id, month));
+        create index closed_contract_by_month on closed_contract (month, contract_id);
+        create table closed_line (
+          month text not null,
+          contract_id bigint not null,
+          line bigint not null,
+          share_cents bigint not null,
+          work_counted bigint not null,
+          earned_in_month_cents bigint not null check (earned_in_month_cents >= 0),
+          earned_cents bigint not null check (earned_cents <= share_cents),
+          primary key (contract_id, month, line),
+          foreign key (contract_id, month) references closed_contract,
+          foreign key (contract_id, line) references line)
+        """,
+    ),
+    db_rules.on_update("close_is_final", "month_close", "false"),
+    db_rules.on_delete("close_is_kept", "month_close", "false"),
+    db_rules.on_update("closed_contract_is_final", "closed_contract", "false"),
+    db_rules.on_delete("closed_contract_is_kept", "closed_contract", "false"),
+    db_rules.on_update("closed_line_is_final", "closed_line", "false"),
+    db_rules.on_delete("closed_line_is_kept", "closed_line", "false"),
   ]
 }

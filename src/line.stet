@@ -1,10 +1,11 @@
 // A line's share of the price, and how much of that share it has earned.
+import sql { Row }
 import time { Date }
 import ./money { Cents }
 import ./promise { Promise, Record, Terms, Work }
 
 // How much work had counted at some point, and what it had earned.
-pub data Mark { done: Work = 0, earned_cents: Cents = 0 }
+pub data Mark is Row { done: Work = 0, earned_cents: Cents = 0 }
 
 // `closed` is where the line stood at the end of the last closed month.
 pub type Line {

@@ -11,6 +11,7 @@ import server/db { Db, Tx }
 import server/http
 import ./access { Role }
 import ./accounts
+import ./close_routes
 import ./contract_routes
 import ./database
 import ./invoice_routes
@@ -21,6 +22,7 @@ fn add_routes(edit router: http.Router<Text>) {
   contract_routes.add_routes(edit router)
   work_routes.add_routes(edit router)
   invoice_routes.add_routes(edit router)
+  close_routes.add_routes(edit router)
   router.health("/healthz", () => true)
 }
 

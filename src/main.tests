@@ -5,7 +5,7 @@ import server/db { Db, Schema }
 import server/scenarios { anonymous }
 import server/test_db
 import ./scene {
-  Office, admin, balance_of, bundle, hire, of_lines, open_office, refusal, skip_days,
+  Office, admin, balance_of, bundle, hire, in_month, of_lines, open_office, refusal, skip_days,
 }
 
 with scenarios
@@ -191,5 +191,72 @@ test "invoices that are recorded at once never come to more than the price" {
     office = open_office()
     statuses = tasks.map_index(4, i => office.bill("I-{i}", 400_000, "2027-01-05").status())
     expect statuses.sorted() == [201, 201, 409, 409]
+  })
+}
+
+// ## Closes
+
+test "each close reports what's billed ahead, earned ahead and still to deliver" {
+  with_server(() => {
+    office = open_office()
+    _ = office.bill("I-1", 300_000, "2026-12-15")
+    _ = office.ship(4, "2027-01-31")
+    _ = office.progress(100, "2027-01-20")
+    _ = office.sign_off("2027-02-01")
+
+    december = office.close("2026-12")
+    expect in_month(december) == [0, 300_000]
+    expect balance_of(december) == [0, 300_000, 300_000, 0, 900_000]
+
+    january = office.close("2027-01")
+    expect in_month(january) == [612_739, 0]
+    expect balance_of(january) == [612_739, 300_000, 0, 312_739, 287_261]
+
+    _ = office.bill("I-2", 600_000, "2027-01-31")  // It's too late for January's close.
+    february = office.close("2027-02")
+    expect in_month(february) == [161_507, 600_000]
+    expect balance_of(february) == [774_246, 900_000, 125_754, 0, 125_754]
+  })
+}
+
+test "months are closed by finance, in order, once each, and only when they're over" {
+  with_server(() => {
+    office = Office { finance: hire("fay", "finance"), delivery: hire("dan", "delivery") }
+    expect refusal(office.close("2026-12")) == "409 no_contracts"
+    _ = office.finance.post("/contracts", bundle)
+    expect refusal(Office { ..office, finance: office.delivery }.close("2026-12"))
+      == "403 wrong_role"
+    expect refusal(office.close("2026-11")) == "409 out_of_order"
+    expect office.close("2027-01").text_at("error") == "The next month to close is 12/2026."
+    expect tasks.map_index(3, _ => office.close("2026-12").status()).sorted() == [201, 409, 409]
+    expect refusal(office.close("2026-12")) == "409 already_closed"
+    expect refusal(office.close("2027-02")) == "409 out_of_order"
+    for month in ["2027-01", "2027-02"] { expect office.close(month).status() == 201 }
+    skip_days(30)
+    expect refusal(office.close("2027-03")) == "409 month_not_over"
+    skip_days(1)
+    expect office.close("2027-03").status() == 201
+  })
+}
+
+test "the database refuses to change a closed month" {
+  with_server(() => {
+    _ = open_office().close("2026-12")
+    expect breaks("close_is_final", "update month_close set earned_cents = 1")
+    expect breaks("closed_contract_is_final", "update closed_contract set earned_cents = 1")
+    expect breaks("closed_line_is_final", "update closed_line set earned_cents = 1")
+    expect breaks("closed_line_is_kept", "delete from closed_line")
+
+    // A foreign key would refuse these first, if the rows that refer to them were left.
+    expect breaks(
+      "closed_contract_is_kept",
+      "with a as (delete from closed_line) delete from closed_contract",
+    )
+    expect breaks(
+      "close_is_kept",
+      """
+        with a as (delete from closed_line), b as (delete from closed_contract) delete from month_close
+        """,
+    )
   })
 }

@@ -88,3 +88,12 @@ pub fn balance_of(reply: Reply, within: Str = "") -> List<Int> {
     name => reply.int_at("{within}balance.{name}_cents")
   )
 }
+
+pub fn Office.close(self, month: Str) -> Reply {
+  @finance.post("/closes", json.object().put("month", month).finish())
+}
+
+// What a close earned and billed in its month.
+pub fn in_month(reply: Reply, within: Str = "") -> List<Int> {
+  ["earned", "billed"].map(name => reply.int_at("{within}{name}_in_month_cents"))
+}

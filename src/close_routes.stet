@@ -1,0 +1,141 @@
+// Finance closes each month in turn. Its report is saved, and is never worked out again.
+import error
+import format
+import json { Json }
+import sql { Row }
+import time { Date, YearMonth }
+import server/db { Page, Tx }
+import server/http { Created, SignedIn }
+import server/verbs { Verbs }
+import ./access { Finance }
+import ./balance { Figures }
+import ./contract_rows { Heading, Stored }
+import ./inputs { Paging }
+
+pub fn add_routes(edit router: http.Router<Text>) {
+  // A close reads every contract.
+  router.with(
+    http.Options { time_limit: 10m, cpu: 10s },
+    group => group.change("POST /closes", close),
+  )
+}
+
+data NewClose is Json { month: YearMonth }
+
+data CloseRow is Row { month: YearMonth, figures: Figures, closed_by: Int, closed_at: Moment }
+
+data CloseView is Json {
+  month: YearMonth,
+  figures: format.Flat<Figures>,
+  closed_by: Int,
+  closed_at: Moment,
+}
+
+fn CloseRow.view(self) -> CloseView {
+  CloseView {
+    month: @month,
+    figures: format.Flat(@figures),
+    closed_by: @closed_by,
+    closed_at: @closed_at,
+  }
+}
+
+const contracts_in_batch = 100
+
+fn close(finance: Finance, edit tx: Tx, new: NewClose) -> Created<CloseView> {
+  month = new.month
+  check_is_due(edit tx, month)
+
+  var totals = Figures {}, last_id = 0
+  loop {
+    headings = tx.all<Heading>("""
+      select * from {access.contracts()} where id > {last_id} and signed_on <= {month.last_day()}
+      order by id limit {contracts_in_batch}
+      """)
+    last_id = (headings.last() else break).id.value
+    totals =
+      totals.plus(close_batch(finance, edit tx, month, contract_rows.load_all(edit tx, headings)))
+  }
+
+  closed = CloseRow {
+    month,
+    figures: totals,
+    closed_by: finance.account_id,
+    closed_at: Clock.now(),
+  }
+
+  tx.insert(access.closes_to_write(finance), closed)
+  Created(closed.view())
+}
+
+// Months are closed in order, beginning with the one in which the first contract was signed.
+fn check_is_due(edit tx: Tx, month: YearMonth) {
+  if month.last_day() >= inputs.today() {
+    fail error.conflict("That month hasn't ended.", code: "month_not_over")
+  }
+
+  due = if tx.one<YearMonth>("select month from {access.closes()} order by month desc limit 1")
+      is some(last) {
+    if month <= last {
+      fail error.conflict("That month is closed.", code: "already_closed")
+    }
+
+    last.plus_months(1) else panic("`month` is later")
+  } else {
+    first = tx.one<Date>("select signed_on from {access.contracts()} order by signed_on limit 1")
+      else fail error.conflict("There are no contracts yet.", code: "no_contracts")
+    first.year_month()
+  }
+
+  if month != due {
+    fail error.conflict("The next month to close is {due.month}/{due.year}.", code: "out_of_order")
+  }
+}
+
+data ClosedContract is Row {
+  month: YearMonth,
+  contract_id: Int,
+  price_cents: Int,
+  figures: Figures,
+}
+
+data LineFigures is Json, Row {
+  line: Int,
+  share_cents: Int,
+  work_counted: Int,
+  earned_in_month_cents: Int,
+  earned_cents: Int,
+}
+
+data ClosedLine is Row { month: YearMonth, contract_id: Int, figures: LineFigures }
+
+// Saves the month's figures for some contracts, and returns their total.
+fn close_batch(finance: Finance, edit tx: Tx, month: YearMonth, batch: [Stored]) -> Figures {
+  var totals = Figures {}, contracts = List<ClosedContract>(), lines = List<ClosedLine>()
+  for stored in batch {
+    (contract_id, before) = (stored.heading.id.value, stored.contract)
+    var after = copy before
+    figures = after.close(month.last_day())
+    totals = totals.plus(figures)
+
+    // The next close starts from a contract's latest rows, so one that has moved needs new ones.
+    if after.lines == before.lines and figures.is_settled() { continue }
+
+    contracts.push(ClosedContract { month, contract_id, price_cents: after.price_cents, figures })
+    for at, line in after.lines {
+      of_line = LineFigures {
+        line: at + 1,
+        share_cents: line.share_cents,
+        work_counted: line.closed.done,
+        earned_in_month_cents: line.closed.earned_cents - before.lines[at].closed.earned_cents,
+        earned_cents: line.closed.earned_cents,
+      }
+
+      lines.push(ClosedLine { month, contract_id, figures: of_line })
+    }
+  }
+
+  _ = tx.insert_all(access.closed_contracts_to_write(finance), contracts)
+  _ = tx.insert_all(access.closed_lines_to_write(finance), lines)
+  totals
+}
