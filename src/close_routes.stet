@@ -18,6 +18,10 @@ pub fn add_routes(edit router: http.Router<Text>) {
     http.Options { time_limit: 10m, cpu: 10s },
     group => group.change("POST /closes", close),
   )
+
+  router.read("GET /closes", list)
+  router.query("GET /closes/:month", show)
+  router.query("GET /closes/:month/contracts", list_contracts)
 }
 
 data NewClose is Json { month: YearMonth }
@@ -39,6 +43,8 @@ fn CloseRow.view(self) -> CloseView {
     closed_at: @closed_at,
   }
 }
+
+// ## Closing
 
 const contracts_in_batch = 100
 
@@ -138,4 +144,64 @@ fn close_batch(finance: Finance, edit tx: Tx, month: YearMonth, batch: [Stored])
   _ = tx.insert_all(access.closed_contracts_to_write(finance), contracts)
   _ = tx.insert_all(access.closed_lines_to_write(finance), lines)
   totals
+}
+
+// ## Reports
+
+fn list(_: SignedIn<Text>, paging: Paging) -> Page<CloseView> {
+  page = db.page<CloseRow>(access.closes(), "month desc", paging.page())
+  Page { items: page.items.map(row => row.view()), next: page.next }
+}
+
+// Fails with 404 if the month isn't closed.
+fn find(edit tx: Tx, month: YearMonth) -> CloseRow {
+  error.found(tx.one<CloseRow>("select * from {access.closes()} where month = {month}"))
+}
+
+fn show(_: SignedIn<Text>, edit tx: Tx, month: YearMonth) -> CloseView {
+  find(edit tx, month).view()
+}
+
+data NamedRow is Row { closed: ClosedContract, reference: Text, customer: Text }
+
+data ContractReport is Json {
+  contract_id: Int,
+  reference: Text,
+  customer: Text,
+  price_cents: Int,
+  figures: format.Flat<Figures>,
+  lines: List<LineFigures>,
+}
+
+fn list_contracts(
+  _: SignedIn<Text>,
+  edit tx: Tx,
+  month: YearMonth,
+  paging: Paging,
+) -> Page<ContractReport> {
+  _ = find(edit tx, month)
+  named: sql.Rows<NamedRow> = """
+    select closed_contract.*, reference, customer from {access.closed_contracts()}
+    join {access.contracts()} on contract.id = contract_id where month = {month}
+    """
+  page = tx.page<NamedRow>(named, "contract_id", paging.page())
+
+  ids = page.items.map(row => row.closed.contract_id)
+  lines = tx.all<ClosedLine>("""
+    select * from {access.closed_lines()} where month = {month} and contract_id = any({ids})
+    order by line
+    """)
+
+  items = page.items.map(row => ContractReport {
+    contract_id: row.closed.contract_id,
+    reference: row.reference,
+    customer: row.customer,
+    price_cents: row.closed.price_cents,
+    figures: format.Flat(row.closed.figures),
+    lines: lines
+      .filter(line => line.contract_id == row.closed.contract_id)
+      .map(line => line.figures),
+  })
+
+  Page { items, next: page.next }
 }

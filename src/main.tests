@@ -260,3 +260,61 @@ test "the database refuses to change a closed month" {
     )
   })
 }
+
+test "a report lists each contract and line, and nothing that's entered later changes it" {
+  with_server(() => {
+    office = open_office()
+    _ = office.finance.post("/contracts", bundle.replace("C-1", "C-2"))
+    _ = office.finance.post(
+      "/contracts",
+      bundle.replace("C-1", "C-3").replace("2026-12-15", "2027-02-01"),
+    )
+    _ = office.ship(1, "2027-01-10")
+    _ = office.bill("I-1", 100_000, "2027-01-10", contract: 2)
+    _ = office.close("2026-12")
+    january = office.close("2027-01")
+    expect balance_of(january) == [175_478, 100_000, 87_261, 162_739, 1_624_522]
+
+    report = office.finance.get("/closes/2027-01/contracts")
+    expect report.int_at("items.size") == 2 and report.text_at("items.1.reference") == "C-2"
+    expect of_lines(report, "earned_in_month_cents", "items.0.") == [150_000, 0, 12_739]
+    expect balance_of(report, "items.1.") == [12_739, 100_000, 87_261, 0, 887_261]
+    next = office.finance.get("/closes/2027-01/contracts?limit=1").text_at("next")
+    expect office.finance.get("/closes/2027-01/contracts?after={next}").json_at("items.0")
+      == report.json_at("items.1")
+    expect office.finance.get("/closes/2027-02/contracts").status() == 404
+
+    _ = office.ship(1, "2027-01-10")
+    _ = office.bill("I-2", 100_000, "2027-01-10")
+    _ = office.finance.post("/contracts", bundle.replace("C-1", "C-4"))
+    _ = office.close("2027-02")
+    expect office.finance.get("/closes/2027-01").body == january.body
+    expect office.finance.get("/closes").json_at("items.1") == january.body
+    expect office.finance.get("/closes/2027-01/contracts").body == report.body
+
+    // February catches up on the late shipment, and on January's days of the last two contracts.
+    february = office.finance.get("/closes/2027-02/contracts")
+    expect in_month(february, "items.0.") == [161_507, 100_000]
+    for item in [2, 3] { expect in_month(february, "items.{item}.") == [24_246, 0] }
+  })
+}
+
+test "a contract that's earned and billed in full stays in the totals, and leaves the list" {
+  with_server(() => {
+    office =
+      open_office(bundle.replace("2027-01-01", "2026-12-15").replace("2027-12-31", "2026-12-31"))
+    _ = office.ship(4, "2026-12-20")
+    _ = office.progress(100, "2026-12-20")
+    _ = office.sign_off("2026-12-20")
+    _ = office.bill("I-1", 900_000, "2026-12-20")
+    expect in_month(office.close("2026-12")) == [900_000, 900_000]
+    expect balance_of(office.close("2027-01")) == [900_000, 900_000, 0, 0, 0]
+
+    _ = office.bill("CN-1", -5, "2027-02-10")
+    expect in_month(office.close("2027-02")) == [0, -5]
+    listed = ["2026-12", "2027-01", "2027-02"].map(
+      month => office.finance.get("/closes/{month}/contracts").int_at("items.size")
+    )
+    expect listed == [1, 0, 1]
+  })
+}

@@ -51,12 +51,12 @@ pub fn of_lines(reply: Reply, field: Str, within: Str = "") -> List<Int> {
   )
 }
 
-// The people of a business that has entered `bundle` as contract 1.
+// The people of a business that has entered one contract, whose id is 1.
 pub data Office { finance: TestClient, delivery: TestClient }
 
-pub fn open_office() -> Office {
+pub fn open_office(contract: Str = bundle) -> Office {
   office = Office { finance: hire("fay", "finance"), delivery: hire("dan", "delivery") }
-  expect office.finance.post("/contracts", bundle).status() == 201
+  expect office.finance.post("/contracts", contract).status() == 201
   office
 }
 
