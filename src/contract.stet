@@ -35,17 +35,66 @@ pub fn Contract.new(price_cents: Cents, terms: [Terms]) -> Contract {
       )
   }
 
-  shares = money.split(price_cents, terms.map(each => Cents(each.list_price_cents)))
-    else panic("a list price is positive")
+  unshared = terms.map(each => Line.new(each))
+  prove every i in 0..terms.size { unshared[i].open_list_price() == terms[i].list_price_cents }
+  prove total_weight(unshared) == terms.sum(each => each.list_price_cents)
+  prove closed_total(unshared) == 0
 
-  var lines = List<Line>()
-  for at, share_cents in shares {
-    invariant lines.size == at and lines.sum(line => line.share_cents) == shares[..at].sum()
-
-    lines.push(Line.new(terms[at], share_cents))
-  }
+  lines = share_out(price_cents, unshared)
+    else panic("a new line has a list price, and has earned nothing")
 
   Contract { price_cents, lines, billing: Billing {}, last_close: none }
+}
+
+spec fn closed_total(lines: [Line]) -> Int { lines.sum(line => line.closed.earned_cents) }
+
+spec fn total_weight(lines: [Line]) -> Int { lines.sum(line => line.open_list_price()) }
+
+// Whether each share is what the line earned in closed months, and its part of the rest of the
+// price.
+spec fn is_shared_out(price_cents: Int, before: [Line], after: [Line]) -> Bool {
+  after.size == before.size and every i in 0..before.size {
+    after[i].promise == before[i].promise
+      and after[i].closed == before[i].closed
+      and (total_weight(before) == 0
+        or is_in_proportion(
+          after[i].share_cents - before[i].closed.earned_cents,
+          price_cents - closed_total(before),
+          before[i].open_list_price(),
+          total_weight(before),
+        ))
+  }
+}
+
+// Leaves each line what it earned in closed months, and divides the rest of the price by the list
+// prices of the work that's left. Returns none if the price is less than that, or if some of it is
+// left and no work is.
+fn share_out(price_cents: Cents, lines: [Line]) -> List<Line>? {
+  claim (result is none)
+    == (price_cents < closed_total(lines)
+      or (price_cents > closed_total(lines) and total_weight(lines) == 0))
+  claim if result is some(shared) {
+    shared.sum(line => line.share_cents) == price_cents
+      and is_shared_out(price_cents, lines, shared)
+  }
+
+  open_cents = try Cents.of(price_cents - lines.sum(line => line.closed.earned_cents))
+  weights = lines.map(line => line.open_list_price())
+  parts = if open_cents == 0 {
+    lines.map(_ => Cents(0))
+  } else {
+    try money.split(open_cents, weights)
+  }
+
+  var shared = List<Line>()
+  for at, line in lines {
+    invariant shared.size == at
+    invariant shared.sum(each => each.share_cents) == closed_total(lines[..at]) + parts[..at].sum()
+
+    shared.push(line.with_open_value(parts[at]))
+  }
+
+  shared
 }
 
 // Rebuilds a contract that was saved.

@@ -10,7 +10,7 @@ fn Contract.month(edit self, last_day: Str) -> (Int, Int) {
 
 test "a contract's records have a quota" {
   records = List.filled(max_records - 1, shipment(1, "2027-01-05"))
-  line = Line.restore(Promise { terms: terms(units(1_000_000)), records }, 100, Mark {})
+  line = Line.restore(Promise { terms: terms(units(1_000_000)), records }, 100, Mark {}, Mark {})
   var sale = Contract.restore(100, [line], Billing {}, none)
   sale.record(1, shipment(1, "2027-01-05"))
   expect sale.record(1, shipment(1, "2027-01-05")) fails error.Error { code: "over_quota", .. }

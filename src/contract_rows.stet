@@ -152,7 +152,7 @@ fn Parts.contract(self, price_cents: Cents) -> Contract {
   Contract.restore(
     price_cents,
     @lines.map(
-      row => Line.restore(promises[row.number - 1], row.share_cents, marks[row.number - 1])
+      row => Line.restore(promises[row.number - 1], row.share_cents, Mark {}, marks[row.number - 1])
     ),
     Billing { invoices: @invoices },
     @closed.first()

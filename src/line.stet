@@ -7,34 +7,46 @@ import ./promise { Promise, Record, Terms, Work }
 // How much work had counted at some point, and what it had earned.
 pub data Mark is Row { done: Work = 0, earned_cents: Cents = 0 }
 
-// `closed` is where the line stood at the end of the last closed month.
+// `closed` is where the line stood at the end of the last closed month, and `base` is what `closed`
+// was when the share was last set. The rest of the share is spread evenly over the work after
+// `base`.
 pub type Line {
   pub readonly promise: Promise,
   pub readonly share_cents: Cents,
+  pub readonly base: Mark,
   pub readonly closed: Mark,
 }
-  claim @closed.done <= @promise.size()
-  claim @closed.earned_cents == @share_cents * @closed.done / @promise.size()
+  claim is_consistent(@promise.size(), @share_cents, @base, @closed)
 
-pub fn Line.new(terms: Terms, share_cents: Cents) -> Line {
-  Line { promise: Promise { terms }, share_cents, closed: Mark {} }
+fn is_consistent(size: Work, share: Cents, base: Mark, closed: Mark) -> Bool {
+  base.done <= closed.done <= size
+    and base.earned_cents <= share
+    and (base.done > 0 or base.earned_cents == 0)
+    and (base.done < size or base.earned_cents == share)
+    and closed.earned_cents == earned_for(closed.done, size, share, base)
+}
+
+// What a line has earned once this much of its work is done. Rounding the running total down, and
+// never a month's amount, means that no cent is earned early and that errors don't add up.
+fn earned_for(done: Work, size: Work, share: Cents, base: Mark) -> Cents {
+  require base.done <= done <= size, base.earned_cents <= share
+
+  if done == size { return share }
+  since_base = (share - base.earned_cents).mul_div(done - base.done, size - base.done, :floor)
+    else panic("it's part of the share")
+  Cents(base.earned_cents + since_base)
+}
+
+// A line that has no share yet.
+pub fn Line.new(terms: Terms) -> Line {
+  Line { promise: Promise { terms }, share_cents: 0, base: Mark {}, closed: Mark {} }
 }
 
 // Rebuilds a line that was saved.
-pub fn Line.restore(take promise: Promise, share_cents: Cents, closed: Mark) -> Line {
-  require closed.done <= promise.size()
-  require some(closed.earned_cents) == share_cents.mul_div(closed.done, promise.size(), :floor)
+pub fn Line.restore(take promise: Promise, share_cents: Cents, base: Mark, closed: Mark) -> Line {
+  require is_consistent(promise.size(), share_cents, base, closed)
 
-  Line { promise, share_cents, closed }
-}
-
-// What the line has earned once this much of its work is done. Rounding the running total down,
-// and never a month's amount, means that no cent is earned early and that errors don't add up.
-fn Line.earned_for(self, done: Work) -> Cents {
-  require @closed.done <= done <= @promise.size()
-  claim result * @promise.size() <= @share_cents * done < (result + 1) * @promise.size()
-
-  Cents(@share_cents.mul_div(done, @promise.size(), :floor) else panic("it's part of the share"))
+  Line { promise, share_cents, base, closed }
 }
 
 // What the line has earned in all, by the end of `day`, which isn't before the last close.
@@ -45,7 +57,21 @@ pub fn Line.earned_by(self, day: Date) -> Cents {
     any record in @promise.records { record.kind == :sign_off and record.dated <= day }
   }
 
-  @earned_for(@promise.counted_by(day))
+  // Since its share was set, it has earned in step with its work, to within a cent.
+  spec done = @promise.counted_by(day) - @base.done
+  spec size = @promise.size() - @base.done
+  claim if size > 0 {
+    money.is_in_proportion(
+      result - @base.earned_cents,
+      @share_cents - @base.earned_cents,
+      done,
+      size,
+    )
+  }
+
+  counted = @promise.counted_by(day)
+  if counted < @closed.done { panic("no change takes away work that a close has counted") }
+  earned_for(counted, @promise.size(), @share_cents, @base)
 }
 
 pub fn Line.record(edit self, new: Record) { @promise.record(new) }
@@ -57,4 +83,35 @@ pub fn Line.closed_on(self, last_day: Date) -> Line {
 
   closed = Mark { done: @promise.counted_by(last_day), earned_cents: @earned_by(last_day) }
   Line { ..self, closed }
+}
+
+// The list price of the work that closed months haven't counted. It's rounded up, so that a line
+// with any work left has a weight.
+pub fn Line.open_list_price(self) -> Cents {
+  claim (result == 0) == (@closed.done == @promise.size())
+  claim if result > 0 {
+    money.is_in_proportion(
+      result,
+      @promise.terms.list_price_cents,
+      @promise.size() - @closed.done,
+      @promise.size(),
+    )
+  }
+
+  left = @promise.size() - @closed.done
+  if left == 0 { return 0 }
+  Cents(
+    @promise.terms.list_price_cents.mul_div(left, @promise.size(), :ceiling)
+      else panic("it's part of the list price")
+  )
+}
+
+// The line with what it earned in closed months, and `open_cents` more for the rest of its work.
+pub fn Line.with_open_value(self, open_cents: Cents) -> Line {
+  require @closed.earned_cents + open_cents <= money.max_cents
+  proved require open_cents == 0 or @closed.done < @promise.size()
+  claim result.promise == @promise and result.closed == @closed
+  claim result.share_cents == @closed.earned_cents + open_cents
+
+  Line { ..self, share_cents: @closed.earned_cents + open_cents, base: @closed }
 }

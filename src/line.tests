@@ -1,7 +1,7 @@
 import ./samples { date, days, shipment, terms, units }
 
 test "a share is earned by the day, rounded down, and in full on the last day" {
-  line = Line.new(terms(days("2027-01-01", "2027-12-31")), 150_000)
+  line = Line.new(terms(days("2027-01-01", "2027-12-31"))).with_open_value(150_000)
   earned = ["2026-12-31", "2027-01-31", "2027-12-30", "2027-12-31"].map(
     day => Int(line.earned_by(date(day)))
   )
@@ -9,7 +9,16 @@ test "a share is earned by the day, rounded down, and in full on the last day" {
 }
 
 test "the largest share and the most units don't overflow" {
-  var line = Line.new(terms(units(1_000_000_000)), money.max_cents)
+  var line = Line.new(terms(units(1_000_000_000))).with_open_value(money.max_cents)
   line.record(shipment(999_999_999, "2027-01-05"))
   expect line.earned_by(date("2027-01-05")) == 999_999_999_000
+}
+
+test "a new share keeps what closed months earned, and spreads the rest over the work that's left" {
+  var line = Line.new(terms(units(3), list_price_cents: 100)).with_open_value(90)
+  for day in ["2027-01-05", "2027-02-05", "2027-03-05"] { line.record(shipment(1, day)) }
+  line = line.closed_on(date("2027-01-31")).with_open_value(11)
+  expect line.open_list_price() == 67
+  earned = ["2027-01-31", "2027-02-28", "2027-03-31"].map(day => Int(line.earned_by(date(day))))
+  expect earned == [30, 35, 41]
 }
