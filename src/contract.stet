@@ -1,13 +1,15 @@
 // A contract's price, how it's shared among the lines, and what has been billed of it.
 import error
+import json { Json }
 import time { Date }
 import ./balance { Balance, Figures }
 import ./billing { Billing, Invoice }
 import ./line { Line }
 import ./money { Cents, is_in_proportion }
-import ./promise { Record, Terms }
+import ./promise { ListPrice, Method, Record, Terms }
 
-// Every request loads a whole contract, so its size has a quota.
+// Every request loads a whole contract, so its size has quotas.
+pub const max_lines = 200
 const max_records = 10_000
 
 // The last day of the latest close that listed a contract, and what had been billed by then.
@@ -169,4 +171,88 @@ pub fn Contract.close(edit self, last_day: Date) -> Figures {
     billed_in_month_cents: billed - billed_before,
     balance: Balance.of(@price_cents, earned, billed),
   }
+}
+
+// It restates the list price with the units or the period, since one seldom changes without the
+// other.
+pub data Revision is Json { line: Int, list_price_cents: ListPrice, earns: Method }
+
+// `price_cents` is the new price of the whole contract, including what has been earned.
+pub data Amendment {
+  price_cents: Cents,
+  revise: List<Revision> = [],
+  cancel: List<Int> = [],
+  add: List<Terms> = [],
+}
+
+pub fn Contract.amended(self, amendment: Amendment) -> Contract {
+  claim if succeeds {
+    result.price_cents == amendment.price_cents
+      and result.lines.size == @lines.size + amendment.add.size
+      and result.billing == @billing
+      and result.last_close == @last_close
+  }
+
+  // Each line keeps what it earned in closed months, and only the rest of the price is divided.
+  claim if succeeds {
+    every i in 0..@lines.size {
+      result.lines[i].closed == @lines[i].closed
+        and result.lines[i].share_cents >= @lines[i].closed.earned_cents
+    }
+  }
+
+  claim if succeeds {
+    every i in @lines.size..result.lines.size { result.lines[i].closed.earned_cents == 0 }
+  }
+
+  claim if succeeds {
+    is_shared_out(amendment.price_cents, result.lines, result.lines)
+  }
+
+  if @lines.size + amendment.add.size > max_lines {
+    fail error.conflict("The contract would have too many lines.", code: "over_quota")
+  }
+
+  earned = @earned_in_closed_months()
+  if amendment.price_cents < earned {
+    fail error.conflict("Closed months have already earned {earned} cents.", code: "below_earned")
+  }
+
+  lines = share_out(
+    amendment.price_cents,
+    @changed_lines(amendment) + amendment.add.map(terms => Line.new(terms)),
+  )
+    else fail error.conflict(
+      "No work is left to earn the rest of that price.",
+      code: "no_work_left",
+    )
+
+  Contract { ..self, price_cents: amendment.price_cents, lines }
+}
+
+fn Contract.changed_lines(self, amendment: Amendment) -> List<Line> {
+  claim if succeeds {
+    result.size == @lines.size
+      and every i in 0..@lines.size { result[i].closed == @lines[i].closed }
+  }
+
+  named = amendment.revise.map(revision => revision.line) + amendment.cancel
+  if Set.of(named).size < named.size {
+    fail error.bad_request("A line is named twice.", code: "repeated_line")
+  }
+
+  var lines = @lines
+  for revision in amendment.revise {
+    at = @position_of(revision.line)
+    promise = @lines[at].promise.revised(revision.list_price_cents, revision.earns)
+    lines[at] = @lines[at].with_promise(promise, @last_close?.last_day)
+  }
+
+  for number in amendment.cancel {
+    at = @position_of(number)
+    promise = @lines[at].promise.canceled(@lines[at].closed.done)
+    lines[at] = @lines[at].with_promise(promise, @last_close?.last_day)
+  }
+
+  lines
 }

@@ -53,3 +53,87 @@ test "a total doesn't offset one contract against another" {
   expect (total.billed_ahead_cents, total.earned_ahead_cents, total.remaining_cents)
     == (50, 30, 160)
 }
+
+// ## Amendments
+
+fn Contract.shares(self) -> List<Int> { @lines.map(line => Int(line.share_cents)) }
+
+fn Contract.refusal(self, amendment: Amendment) -> Text {
+  _ = @amended(amendment) catch e { return "{e.code}" }
+  "none"
+}
+
+// Shares of 2000 and 500. January is closed, with one of four units and 31 of 100 days earned.
+fn after_january() -> Contract {
+  var sale =
+    Contract.new(2500, [terms(units(4), 4000), terms(days("2027-01-01", "2027-04-10"), 1000)])
+  sale.record(1, shipment(1, "2027-01-10"))
+  expect sale.month("2027-01-31") == (500 + 155, 0)
+  sale
+}
+
+fn revising(line: Int, earns: Method, price_cents: Cents = 2500) -> Amendment {
+  Amendment { price_cents, revise: [Revision { line, list_price_cents: 1000, earns }] }
+}
+
+test "an amendment that changes nothing moves nothing" {
+  expect after_january().amended(Amendment { price_cents: 2500 }).shares() == [2000, 500]
+}
+
+test "the rest of the price goes by the list price of the work that's left" {
+  // That's 3000, 690 and 1000, and the rest is 938.
+  amendment = Amendment { price_cents: 655 + 938, add: [terms(:progress, 1000)] }
+  expect after_january().amended(amendment).shares() == [500 + 600, 155 + 138, 200]
+}
+
+test "what's earned in an open month is earned again at the new share" {
+  var sale = after_january()
+  sale.record(1, shipment(1, "2027-02-10"))
+  sale = sale.amended(Amendment { price_cents: 655 + 369 })
+  expect sale.month("2027-02-28") == (100 + 28, 0)
+}
+
+test "a line that awaits its sign-off has all of its value redistributed" {
+  var job = Contract.new(200, [terms(:progress, needs_sign_off: true), terms(units(1))])
+  job.record(1, progress(100, "2027-01-10"))
+  job.record(2, shipment(1, "2027-01-10"))
+  expect job.month("2027-01-31") == (100, 0)
+  job = job.amended(Amendment { price_cents: 150 })
+  expect job.shares() == [50, 100] and job.month("2027-02-28") == (0, 0)
+  expect job.amended(Amendment { price_cents: 100, cancel: [1] }).shares() == [0, 100]
+}
+
+test "a canceled line keeps what closed months earned, and earns no more" {
+  var sale = after_january().amended(Amendment { price_cents: 955, cancel: [2] })
+  expect sale.shares() == [800, 155] and sale.month("2027-02-28") == (0, 0)
+  expect sale.refusal(revising(2, days("2027-01-01", "2027-12-31"))) == "canceled"
+  sale = sale.amended(Amendment { price_cents: 655, cancel: [1] })
+  expect sale.record(1, shipment(1, "2027-03-01")) fails error.Error { code: "canceled", .. }
+}
+
+test "a period can be cut back to the last close, or extended" {
+  expect after_january().amended(revising(2, days("2027-01-01", "2027-01-31"))).shares()
+    == [2345, 155]
+
+  // 938 of the list price is left, for 469 of 500 days.
+  extended = after_january().amended(revising(2, days("2027-01-01", "2028-05-14"), 655 + 3938))
+  expect extended.shares() == [500 + 3000, 155 + 938]
+}
+
+test "an amendment can't undo what has been done, or leave money with no work" {
+  var sale = after_january()
+  expect sale.refusal(Amendment { price_cents: 654 }) == "below_earned"
+  expect sale.refusal(Amendment { price_cents: 656, cancel: [1, 2] }) == "no_work_left"
+  expect sale.refusal(revising(2, days("2027-01-01", "2027-01-30"))) == "closed_work"
+  expect sale.refusal(revising(2, days("2027-01-02", "2027-12-31"))) == "closed_work"
+  expect sale.refusal(revising(2, :progress)) == "wrong_method"
+  expect sale.refusal(Amendment { ..revising(1, units(2)), cancel: [1] }) == "repeated_line"
+  expect sale.refusal(Amendment { price_cents: 2500, add: List.filled(199, terms(:progress)) })
+    == "over_quota"
+  expect sale.amended(revising(3, :progress)) fails error.Error { status: 404, .. }
+
+  sale.record(1, shipment(1, "2027-02-10"))
+  expect sale.refusal(revising(1, units(1))) == "over_shipped"
+  expect sale.refusal(Amendment { price_cents: 2500, cancel: [1] }) == "open_work"
+  expect sale.refusal(revising(1, units(2))) == "none"
+}

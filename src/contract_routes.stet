@@ -9,7 +9,7 @@ import server/row_ids
 import server/verbs { Verbs }
 import ./access { Finance }
 import ./balance { Balance }
-import ./contract { Contract }
+import ./contract { Contract, max_lines }
 import ./contract_rows { Heading, Stored }
 import ./inputs { Name, Paging, Reference }
 import ./line { Line }
@@ -58,7 +58,6 @@ fn view(stored: Stored) -> ContractView {
   }
 }
 
-const max_lines = 200
 type NewLines = List<Terms> where 1 <= it.size <= max_lines
 
 data NewContract is Json {

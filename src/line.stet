@@ -1,4 +1,5 @@
 // A line's share of the price, and how much of that share it has earned.
+import error
 import sql { Row }
 import time { Date }
 import ./money { Cents }
@@ -114,4 +115,22 @@ pub fn Line.with_open_value(self, open_cents: Cents) -> Line {
   claim result.share_cents == @closed.earned_cents + open_cents
 
   Line { ..self, share_cents: @closed.earned_cents + open_cents, base: @closed }
+}
+
+// Refuses a changed promise that wouldn't show, as of the last close, the work that it counted.
+fn Line.check_keeps_closed_work(self, changed: Promise, closed_through: Date?) {
+  claim if succeeds { @closed.done <= changed.size() }
+
+  counted = if closed_through is some(day) { changed.counted_by(day) } else { 0 }
+  if counted < @closed.done {
+    fail error.conflict("That would undo work that a closed month counted.", code: "closed_work")
+  }
+}
+
+// The line with another promise. It has only what closed months earned, until it gets a new share.
+pub fn Line.with_promise(self, take promise: Promise, closed_through: Date?) -> Line {
+  claim if succeeds { result.closed == @closed }
+
+  @check_keeps_closed_work(promise, closed_through)
+  Line { promise, share_cents: @closed.earned_cents, base: @closed, closed: @closed }
 }

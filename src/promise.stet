@@ -45,10 +45,11 @@ pub Kind is Row
 // `amount` is the units in a shipment, the percent that's complete so far, or 0 for a sign-off.
 pub data Record is Row { kind: Kind, dated: Date, amount: Work }
 
-// The records are in no particular order, since they can be entered late.
-pub data Promise { terms: Terms, records: List<Record> = [] }
+// The records are in no particular order, since they can be entered late. `canceled_at` is how much
+// work had counted when the rest was canceled.
+pub data Promise { terms: Terms, records: List<Record> = [], canceled_at: Work? = none }
 
-pub fn Promise.size(self) -> Work { @terms.earns.size() }
+pub fn Promise.size(self) -> Work { @canceled_at else @terms.earns.size() }
 
 // The work that had been done by the end of `day`, whether or not it was signed off.
 pub fn Promise.performed_by(self, day: Date) -> Int {
@@ -76,7 +77,8 @@ pub fn Promise.counted_by(self, day: Date) -> Work {
 
   if @awaits_sign_off(day) { return 0 }
   performed = @performed_by(day)
-  if performed > @size() { panic("Promise.record refuses more than was promised") }
+  if @canceled_at is some(limit) and performed > limit { return limit }
+  if performed > @size() { panic("no change leaves more work than was promised") }
   Work(performed)
 }
 
@@ -87,6 +89,7 @@ pub fn Promise.record(edit self, new: Record) {
   claim @terms == old @terms
   claim @records == if succeeds { old @records + [new] } else { old @records }
 
+  @check_not_canceled()
   match new.kind {
     :shipment => @check_shipment(new)
     :progress => @check_progress(new)
@@ -94,6 +97,12 @@ pub fn Promise.record(edit self, new: Record) {
   }
 
   @records.push(new)
+}
+
+fn Promise.check_not_canceled(self) {
+  if @canceled_at is not none {
+    fail error.conflict("That line was canceled.", code: "canceled")
+  }
 }
 
 fn Promise.check_shipment(self, new: Record) {
@@ -131,4 +140,29 @@ fn Promise.check_sign_off(self) {
   if not @awaits_sign_off(end_of_time) {
     fail error.conflict("That line has already been signed off.", code: "already_signed_off")
   }
+}
+
+// The promise with another list price, and another number of units or period.
+pub fn Promise.revised(self, list_price_cents: ListPrice, earns: Method) -> Promise {
+  @check_not_canceled()
+  match (@terms.earns, earns) {
+    (:delivery(_), :delivery(goods)) => if goods.units < @performed_by(end_of_time) {
+      fail error.conflict("More than that has already shipped.", code: "over_shipped")
+    }
+    (:progress, :progress) | (:day(_), :day(_)) => {}
+    else => fail error.conflict("A line can't change how it's earned.", code: "wrong_method")
+  }
+
+  Promise { ..self, terms: Terms { ..@terms, list_price_cents, earns } }
+}
+
+// The promise with only the work that closed months have counted. It's refused if that would take
+// away a shipment or progress that has earned since.
+pub fn Promise.canceled(self, closed_work: Work) -> Promise {
+  @check_not_canceled()
+  if @terms.earns is not :day(_) and @counted_by(end_of_time) > closed_work {
+    fail error.conflict("That line has earned by work that isn't closed yet.", code: "open_work")
+  }
+
+  Promise { ..self, canceled_at: closed_work }
 }
