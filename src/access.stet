@@ -151,3 +151,12 @@ pub fn closed_lines() -> sql.Rows<ClosedLines> { ClosedLines.rows().read_only() 
 pub fn closed_lines_to_write(_: Finance) -> sql.Writable<ClosedLines, sql.Everyone> {
   ClosedLines.rows()
 }
+
+pub type Amendments {}
+Amendments is tables.Shared { name = "amendment" }
+
+pub fn amendments() -> sql.Rows<Amendments> { Amendments.rows().read_only() }
+
+pub fn amendments_to_write(_: Finance) -> sql.Writable<Amendments, sql.Everyone> {
+  Amendments.rows()
+}

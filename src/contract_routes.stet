@@ -22,34 +22,43 @@ pub fn add_routes(edit router: http.Router<Text>) {
   router.query("GET /contracts/:id", show)
 }
 
-data LineView {
+pub data LineView {
   number: Int,
   terms: format.Flat<Terms>,
+  is_canceled: Bool,
   share_cents: Cents,
   work_promised: Int,
   work_performed: Int,
   awaits_sign_off: Bool,
   earned_cents: Cents,
+  earned_in_closed_months_cents: Cents,
 }
 
 fn line_view(number: Int, line: Line, today: Date) -> LineView {
   LineView {
     number,
     terms: format.Flat(line.promise.terms),
+    is_canceled: line.promise.canceled_at is not none,
     share_cents: line.share_cents,
     work_promised: line.promise.size(),
     work_performed: line.promise.performed_by(today),
     awaits_sign_off: line.promise.awaits_sign_off(today),
     earned_cents: line.earned_by(today),
+    earned_in_closed_months_cents: line.closed.earned_cents,
   }
 }
 
 // A line is part of its contract, so the contract's id covers it in a reply that's repeated.
-data ContractView is Json { heading: format.Flat<Heading>, balance: Balance, lines: List<LineView> }
-ContractView is row_ids.Searchable { skip lines }
+pub data ContractView is Json {
+  heading: format.Flat<Heading>,
+  balance: Balance,
+  lines: List<LineView>,
+}
+
+pub ContractView is row_ids.Searchable { skip lines }
 
 // The contract as it stands at the end of today.
-fn view(stored: Stored) -> ContractView {
+pub fn view(stored: Stored) -> ContractView {
   (lines, today) = (stored.contract.lines, inputs.today())
   ContractView {
     heading: format.Flat(stored.heading),

@@ -11,7 +11,7 @@ import ./contract { Contract, LastClose }
 import ./inputs { Name }
 import ./line { Line, Mark }
 import ./money { Cents }
-import ./promise { Goods, ListPrice, Method, Period, Promise, Record, Terms, Units }
+import ./promise { Goods, ListPrice, Method, Period, Promise, Record, Terms, Units, Work }
 
 pub data Heading is Json, Row {
   id: Id<Contracts>,
@@ -19,6 +19,7 @@ pub data Heading is Json, Row {
   customer: Text,
   signed_on: Date,
   price_cents: Cents,
+  version: Int,
 }
 
 pub data Stored { heading: Heading, contract: Contract }
@@ -36,7 +37,10 @@ data LineRow is Row {
   first_day: Date? = none,
   last_day: Date? = none,
   needs_sign_off: Bool,
+  canceled_at: Work?,
   share_cents: Cents,
+  base_work: Work,
+  base_cents: Cents,
 }
 
 fn LineRow.of(contract_id: Int, number: Int, line: Line) -> LineRow {
@@ -48,7 +52,10 @@ fn LineRow.of(contract_id: Int, number: Int, line: Line) -> LineRow {
     list_price_cents: terms.list_price_cents,
     earns_by: :progress,
     needs_sign_off: terms.needs_sign_off,
+    canceled_at: line.promise.canceled_at,
     share_cents: line.share_cents,
+    base_work: line.base.done,
+    base_cents: line.base.earned_cents,
   }
 
   match terms.earns {
@@ -143,24 +150,36 @@ pub fn load_all(edit tx: Tx, headings: [Heading]) -> List<Stored> {
 }
 
 fn Parts.contract(self, price_cents: Cents) -> Contract {
-  var promises = @lines.map(row => Promise { terms: row.terms() })
-  for row in @records { promises[row.line - 1].records.push(row.record) }
+  var records = @lines.map(_ => List<Record>()), closed = @lines.map(_ => Mark {})
+  for row in @records { records[row.line - 1].push(row.record) }
+  for row in @closed { closed[row.line - 1] = row.mark }
 
-  var marks = @lines.map(_ => Mark {})
-  for row in @closed { marks[row.line - 1] = row.mark }
-
-  Contract.restore(
-    price_cents,
-    @lines.map(
-      row => Line.restore(promises[row.number - 1], row.share_cents, Mark {}, marks[row.number - 1])
-    ),
-    Billing { invoices: @invoices },
-    @closed.first()
-      .map(row => LastClose { last_day: row.month.last_day(), billed_cents: row.billed_cents }),
+  lines = @lines.map(
+    row => Line.restore(
+      Promise {
+        terms: row.terms(),
+        records: records[row.number - 1],
+        canceled_at: row.canceled_at,
+      },
+      row.share_cents,
+      Mark { done: row.base_work, earned_cents: row.base_cents },
+      closed[row.number - 1],
+    )
   )
+
+  last_close = @closed.first()
+    .map(row => LastClose { last_day: row.month.last_day(), billed_cents: row.billed_cents })
+  Contract.restore(price_cents, lines, Billing { invoices: @invoices }, last_close)
 }
 
+// Adds the lines that are new, and updates the others.
 pub fn save_lines(edit tx: Tx, finance: Finance, id: Int, lines: [Line]) {
   rows = List.filled_by(lines.size, at => LineRow.of(id, at + 1, lines[at]))
-  _ = tx.insert_all(access.lines_to_write(finance), rows)
+  _ = tx.insert_all(access.lines_to_write(finance), rows, on_conflict: """
+    (contract_id, number) do update set
+      list_price_cents = excluded.list_price_cents, units = excluded.units,
+      first_day = excluded.first_day, last_day = excluded.last_day,
+      canceled_at = excluded.canceled_at, share_cents = excluded.share_cents,
+      base_work = excluded.base_work, base_cents = excluded.base_cents
+    """)
 }

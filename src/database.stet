@@ -149,5 +149,26 @@ pub Migrations is db.Schema {
     db_rules.on_delete("closed_contract_is_kept", "closed_contract", "false"),
     db_rules.on_update("closed_line_is_final", "closed_line", "false"),
     db_rules.on_delete("closed_line_is_kept", "closed_line", "false"),
+    db.step(
+      "create_amendment",
+      """
+        alter table contract add column version bigint not null default 1;
+        alter table line
+          add column canceled_at bigint,
+          add column base_work bigint not null default 0,
+          add column base_cents bigint not null default 0,
+          add check (base_cents <= share_cents);
+        create table amendment (
+          contract_id bigint not null references contract,
+          version bigint not null,
+          reason text not null,
+          price_cents bigint not null,
+          kept_cents bigint not null,
+          replaced jsonb not null,
+          entered_by bigint not null references account,
+          entered_at timestamptz not null,
+          primary key (contract_id, version))
+        """,
+    ),
   ]
 }

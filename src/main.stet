@@ -11,6 +11,7 @@ import server/db { Db, Tx }
 import server/http
 import ./access { Role }
 import ./accounts
+import ./amendment_routes
 import ./close_routes
 import ./contract_routes
 import ./database
@@ -20,6 +21,7 @@ import ./work_routes
 fn add_routes(edit router: http.Router<Text>) {
   accounts.add_routes(edit router)
   contract_routes.add_routes(edit router)
+  amendment_routes.add_routes(edit router)
   work_routes.add_routes(edit router)
   invoice_routes.add_routes(edit router)
   close_routes.add_routes(edit router)

@@ -318,3 +318,56 @@ test "a contract that's earned and billed in full stays in the totals, and leave
     expect listed == [1, 0, 1]
   })
 }
+
+// ## Amendments
+
+test "an amendment redistributes what closed months haven't earned, and is kept" {
+  with_server(() => {
+    office = open_office()
+    _ = office.ship(2, "2027-01-10")
+    _ = office.ship(1, "2027-02-10")
+    for month in ["2026-12", "2027-01"] { _ = office.close(month) }
+    january = office.finance.get("/closes/2027-01/contracts")
+
+    // January earned 312,739. The list prices that are left are 600,000, 200,000 and 100,000.
+    changes = [
+      `"revise":[{"line":1,"list_price_cents":1000000,"earns":{"by":"delivery","units":5}}]`,
+      `"cancel":[3]`,
+      `"add":[{"name":"Training","list_price_cents":100000,"earns":{"by":"progress"},"needs_sign_off":false}]`,
+    ]
+    amended = office.amend(1, 312_739 + 450_000, changes.join(","))
+    expect of_lines(amended, "share_cents") == [600_000, 100_000, 12_739, 50_000]
+    expect of_lines(amended, "earned_in_closed_months_cents") == [300_000, 0, 12_739, 0]
+    expect office.contract().body == amended.body and amended.int_at("version") == 2
+
+    expect in_month(office.close("2027-02")) == [100_000, 0]
+    expect office.finance.get("/closes/2027-01/contracts").body == january.body
+
+    history = office.delivery.get("/contracts/1/amendments")
+    expect history.int_at("items.0.kept_cents") == 312_739
+    expect history.int_at("items.0.replaced.lines.0.terms.earns.units") == 4
+    expect of_lines(history, "share_cents", "items.0.replaced.") == [600_000, 150_000, 150_000]
+  })
+}
+
+test "only finance amends, and of two amendments to one version only one is taken" {
+  with_server(() => {
+    office = open_office()
+    expect refusal(Office { ..office, finance: office.delivery }.amend(1, 5)) == "403 wrong_role"
+    statuses = tasks.map_index(2, i => office.amend(1, 600_000 + i).status())
+    expect statuses.sorted() == [201, 409]
+    expect refusal(office.amend(1, 5)) == "409 wrong_version"
+    expect office.finance.get("/contracts/1/amendments").int_at("items.size") == 1
+  })
+}
+
+test "a price that's cut below what was billed leaves the difference billed ahead" {
+  with_server(() => {
+    office = open_office()
+    _ = office.bill("I-1", 300_000, "2026-12-15")
+    expect balance_of(office.amend(1, 0, `"cancel":[1,2,3]`)) == [0, 300_000, 300_000, 0, 0]
+    expect balance_of(office.close("2026-12")) == [0, 300_000, 300_000, 0, 0]
+    expect office.bill("CN-1", -300_000, "2027-01-15").status() == 201
+    expect in_month(office.close("2027-01")) == [0, -300_000]
+  })
+}
