@@ -130,6 +130,12 @@ pub fn Contract.record(edit self, number: Int, new: Record) {
   @lines[at].record(new)
 }
 
+// Takes back a record that was a mistake, unless a closed month earned by it.
+pub fn Contract.void(edit self, number: Int, mistake: Record) {
+  at = @position_of(number)
+  @lines[at].void(mistake, @last_close?.last_day)
+}
+
 pub fn Contract.bill(edit self, new: Invoice) {
   claim @lines == old @lines and @price_cents == old @price_cents
 

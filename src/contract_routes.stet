@@ -5,6 +5,7 @@ import json { Json }
 import time { Date }
 import server/db { Page, Tx }
 import server/http { Created, SignedIn }
+import server/row
 import server/row_ids
 import server/verbs { Verbs }
 import ./access { Finance }
@@ -20,6 +21,7 @@ pub fn add_routes(edit router: http.Router<Text>) {
   router.change("POST /contracts", enter)
   router.read("GET /contracts", list)
   router.query("GET /contracts/:id", show)
+  router.change("DELETE /contracts/:id", remove)
 }
 
 pub data LineView {
@@ -102,4 +104,22 @@ fn list(_: SignedIn<Text>, filter: Filter, paging: Paging) -> Page<Heading> {
 
 fn show(_: SignedIn<Text>, edit tx: Tx, id: Int) -> ContractView {
   view(contract_rows.load(edit tx, id))
+}
+
+// Removes a contract that was entered by mistake. Once it has a history, it takes an amendment.
+fn remove(finance: Finance, edit tx: Tx, id: Int) {
+  heading = contract_rows.heading(edit tx, id)
+  has_history = row.required(tx.one<Bool>("""
+    select exists (select 1 from {access.records()} where contract_id = {id})
+      or exists (select 1 from {access.invoices()} where contract_id = {id})
+      or exists (select 1 from {access.amendments()} where contract_id = {id})
+      or exists (select 1 from {access.closed_contracts()} where contract_id = {id})
+    """))
+
+  if has_history {
+    fail error.conflict("That contract has a history.", code: "has_history")
+  }
+
+  tx.execute("delete from {access.lines_to_write(finance)} where contract_id = {id}")
+  tx.delete(access.contracts_to_write(finance), heading)
 }

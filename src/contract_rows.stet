@@ -124,7 +124,7 @@ pub fn load_all(edit tx: Tx, headings: [Heading]) -> List<Stored> {
 
   records = tx.all<RecordRow>("""
     select contract_id, line, kind, dated, amount from {access.records()}
-    where contract_id = any({ids})
+    where contract_id = any({ids}) and voided_at is null
     """)
   for row in records { parts[row.contract_id].records.push(row) }
 

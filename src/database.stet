@@ -170,5 +170,13 @@ pub Migrations is db.Schema {
           primary key (contract_id, version))
         """,
     ),
+    db.step(
+      "void_work_records",
+      """
+        alter table work_record
+          add column voided_by bigint references account,
+          add column voided_at timestamptz check ((voided_at is null) = (voided_by is null))
+        """,
+    ),
   ]
 }

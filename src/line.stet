@@ -127,6 +127,12 @@ fn Line.check_keeps_closed_work(self, changed: Promise, closed_through: Date?) {
   }
 }
 
+pub fn Line.void(edit self, mistake: Record, closed_through: Date?) {
+  rest = @promise.without(mistake)
+  @check_keeps_closed_work(rest, closed_through)
+  @promise = rest
+}
+
 // The line with another promise. It has only what closed months earned, until it gets a new share.
 pub fn Line.with_promise(self, take promise: Promise, closed_through: Date?) -> Line {
   claim if succeeds { result.closed == @closed }

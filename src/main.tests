@@ -371,3 +371,64 @@ test "a price that's cut below what was billed leaves the difference billed ahea
     expect in_month(office.close("2027-01")) == [0, -300_000]
   })
 }
+
+// ## Mistakes
+
+test "a record that was a mistake can be voided, and stays on file" {
+  with_server(() => {
+    office = open_office()
+    _ = office.finance.post("/contracts", bundle.replace("C-1", "C-2"))
+    (typo, signed) = (office.progress(100, "2027-01-10"), office.sign_off("2027-01-10"))
+    expect refusal(Office { ..office, delivery: office.finance }.void(typo)) == "403 wrong_role"
+    expect office.void(typo, contract: 2).status() == 404
+    expect office.void(typo).int_at("voided_by") == 3
+    expect office.void(typo).status() == 404
+
+    _ = office.progress(10, "2027-01-10")
+    expect office.contract().int_at("lines.1.earned_cents") == 15_000
+    _ = office.void(signed)
+    expect office.contract().int_at("lines.1.earned_cents") == 0
+    expect office.finance.get("/contracts/1/records").int_at("items.size") == 3
+  })
+}
+
+test "a record can't be voided once a closed month has earned by it" {
+  with_server(() => {
+    office = open_office()
+    counted = [
+      office.ship(1, "2026-12-20"),
+      office.progress(5, "2026-12-20"),
+      office.sign_off("2026-12-20"),
+    ]
+    later = office.ship(1, "2027-01-01")
+    _ = office.close("2026-12")
+    for record in counted { expect refusal(office.void(record)) == "409 closed_work" }
+    expect office.void(later).status() == 200
+    expect office.void(office.ship(2, "2026-12-21")).status() == 200  // It came after the close.
+  })
+}
+
+test "a contract that was entered by mistake can be removed, and entered again" {
+  with_server(() => {
+    office = open_office(bundle.replace("2026-12-15", "2016-12-15"))
+    expect refusal(office.delivery.delete("/contracts/1")) == "403 wrong_role"
+    expect office.finance.delete("/contracts/1").status() == 204
+    expect office.contract().status() == 404
+    expect office.finance.post("/contracts", bundle).status() == 201
+    expect office.close("2026-12").status() == 201
+  })
+}
+
+test "a contract with any history stays" {
+  with_server(() => {
+    office = open_office()
+    _ = match each(0..4) {
+      0 => office.ship(1, "2027-01-10")
+      1 => office.bill("I-1", 1, "2027-01-10")
+      2 => office.amend(1, 5)
+      else => office.close("2026-12")
+    }
+
+    expect refusal(office.finance.delete("/contracts/1")) == "409 has_history"
+  })
+}

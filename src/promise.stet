@@ -142,6 +142,16 @@ fn Promise.check_sign_off(self) {
   }
 }
 
+// The promise without one of its records. Of several that are equal, any will do.
+pub fn Promise.without(self, mistake: Record) -> Promise {
+  require @records.has(mistake)
+
+  @check_not_canceled()
+  var records = @records
+  _ = records.remove(records.find(mistake) else panic("it's required"))
+  Promise { ..self, records }
+}
+
 // The promise with another list price, and another number of units or period.
 pub fn Promise.revised(self, list_price_cents: ListPrice, earns: Method) -> Promise {
   @check_not_canceled()

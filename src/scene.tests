@@ -103,3 +103,7 @@ pub fn Office.amend(self, version: Int, price_cents: Int, changes: Str = `"cance
   body = "\{\"version\":{version},\"reason\":\"Agreed\",\"price_cents\":{price_cents},{changes}}"
   @finance.post("/contracts/1/amendments", body)
 }
+
+pub fn Office.void(self, record: Reply, contract: Int = 1) -> Reply {
+  @delivery.post("/contracts/{contract}/records/{record.int_at("id")}/void", "")
+}

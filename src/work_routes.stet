@@ -1,4 +1,5 @@
-// Delivery staff record shipments, progress and sign-offs.
+// Delivery staff record shipments, progress and sign-offs, and void their mistakes.
+import error
 import json { Json }
 import sql { Row }
 import time { Date }
@@ -16,6 +17,7 @@ pub fn add_routes(edit router: http.Router<Text>) {
   router.change("POST /contracts/:id/lines/:number/shipments", ship)
   router.change("POST /contracts/:id/lines/:number/progress", report_progress)
   router.change("POST /contracts/:id/lines/:number/sign-off", sign_off)
+  router.change("POST /contracts/:id/records/:record_id/void", void)
   router.query("GET /contracts/:id/records", list)
 }
 
@@ -29,6 +31,8 @@ data RecordView is Json, Row {
   note: Text?,
   entered_by: Int,
   entered_at: Moment,
+  voided_by: Int?,
+  voided_at: Moment?,
 }
 
 data Shipment is Json { dated: Date, units: Units, note: Note? }
@@ -86,6 +90,21 @@ fn add(
       {staff.account_id})
     returning *
     """)))
+}
+
+data Standing is Row { id: Int, line: Int, record: Record }
+
+// The record stays in the list, with who voided it.
+fn void(staff: Delivery, edit tx: Tx, id: Int, record_id: Int) -> RecordView {
+  records = access.records_to_write(staff).where("contract_id = {id} and voided_at is null")
+  mistake = error.found(tx.find<Standing>(records, record_id))
+  var stored = contract_rows.load(edit tx, id)
+  stored.contract.void(mistake.line, mistake.record)
+
+  row.required(tx.execute_one<RecordView>("""
+    update {records} set voided_by = {staff.account_id}, voided_at = now() where id = {record_id}
+    returning *
+    """))
 }
 
 fn list(_: SignedIn<Text>, edit tx: Tx, id: Int, paging: Paging) -> Page<RecordView> {
