@@ -1,7 +1,9 @@
 // These tests run the real server beside an empty database, on a simulated network and clock.
 import sql
 import tasks
+import server/access_test { Customer }
 import server/db { Db, Schema }
+import server/request_search
 import server/scenarios { Reply, anonymous }
 import server/test_db
 import ./model { Entry, Model, ModelLine, months }
@@ -271,7 +273,7 @@ test "a report lists each contract and line, and nothing that's entered later ch
       bundle.replace("C-1", "C-3").replace("2026-12-15", "2027-02-01"),
     )
     _ = office.ship(1, "2027-01-10")
-    _ = office.bill("I-1", 100_000, "2027-01-10", contract: 2)
+    _ = office.on(2).bill("I-1", 100_000, "2027-01-10")
     _ = office.close("2026-12")
     january = office.close("2027-01")
     expect balance_of(january) == [175_478, 100_000, 87_261, 162_739, 1_624_522]
@@ -381,7 +383,7 @@ test "a record that was a mistake can be voided, and stays on file" {
     _ = office.finance.post("/contracts", bundle.replace("C-1", "C-2"))
     (typo, signed) = (office.progress(100, "2027-01-10"), office.sign_off("2027-01-10"))
     expect refusal(Office { ..office, delivery: office.finance }.void(typo)) == "403 wrong_role"
-    expect office.void(typo, contract: 2).status() == 404
+    expect office.on(2).void(typo).status() == 404
     expect office.void(typo).int_at("voided_by") == 3
     expect office.void(typo).status() == 404
 
@@ -432,6 +434,106 @@ test "a contract with any history stays" {
 
     expect refusal(office.finance.delete("/contracts/1")) == "409 has_history"
   })
+}
+
+// ## Races, faults and strangers
+
+test "a close and an amendment at once come out as if one had gone first" {
+  with_server(() => {
+    office = open_office()
+    _ = office.ship(2, "2026-12-20")
+    replies = simulate(only: [], () => tasks.map_index(2, i => {
+      if i == 0 { office.close("2026-12") } else { office.amend(1, 600_000) }
+    }))
+
+    expect replies.all(reply => reply.status() == 201)
+    kept = office.finance.get("/contracts/1/amendments").int_at("items.0.kept_cents")
+    outcome = (in_month(replies[0])[0], kept, of_lines(office.contract(), "share_cents"))
+    expect outcome == (300_000, 300_000, [450_000, 75_000, 75_000])
+      or outcome == (200_000, 0, [400_000, 100_000, 100_000])
+  })
+}
+
+test "a sign-off that's voided during a close either stays, or earns nothing" {
+  with_server(() => {
+    office = open_office()
+    _ = office.progress(100, "2026-12-20")
+    signed = office.sign_off("2026-12-20")
+    replies = simulate(only: [], () => tasks.map_index(2, i => {
+      if i == 0 { office.close("2026-12") } else { office.void(signed) }
+    }))
+
+    expect [(150_000, 409), (0, 200)].has((in_month(replies[0])[0], replies[1].status()))
+  })
+}
+
+test "whatever fails, a retry ships once and closes the whole month once" {
+  set_time_limit(5m)
+  with_server(() => {
+    plain = open_office()
+    office = Office {
+      finance: plain.finance.with_header("idempotency-key", "close-december"),
+      delivery: plain.delivery.with_header("idempotency-key", "first-shipment"),
+    }
+
+    _ = simulate(() => office.ship(1, "2026-12-20"))
+    expect office.ship(1, "2026-12-20").status() == 201
+    _ = simulate(() => office.close("2026-12"))
+    expect in_month(office.close("2026-12")) == [150_000, 0]
+
+    report = office.finance.get("/closes/2026-12/contracts")
+    expect of_lines(report, "earned_cents", "items.0.") == [150_000, 0, 0]
+    expect office.finance.get("/contracts/1/records").int_at("items.size") == 1
+  })
+}
+
+// Sends each route a request that works, for the searches below to copy.
+fn set_up_staff(name: Str) -> Customer {
+  var office = Office { finance: hire(name, "finance"), delivery: hire("{name} 2", "delivery") }
+  office.contract_id = office.finance.post("/contracts", bundle.replace("C-1", name)).int_at("id")
+  _ = office.ship(1, "2026-12-20")
+  _ = office.void(office.progress(50, "2026-12-20"))
+  _ = office.sign_off("2026-12-20")
+  _ = office.bill("I-1", 100, "2026-12-20")
+
+  // Both set-ups share the books.
+  month = if office.contract_id == 1 { "2026-12" } else { "2027-01" }
+  _ = office.close(month)
+  for path in ["/closes/{month}", "/closes/{month}/contracts"] { _ = office.finance.get(path) }
+  _ = office.amend(
+    1,
+    800_000,
+    `"revise":[{"line":1,"list_price_cents":5,"earns":{"by":"delivery","units":9}}]`,
+  )
+  _ = office.amend(
+    2,
+    800_000,
+    `"add":[{"name":"More","list_price_cents":5,"earns":{"by":"progress"},"needs_sign_off":false}]`,
+  )
+  _ = office.finance.post("/contracts", bundle.replace("C-1", "{name} 2"))
+
+  Customer {
+    people: [office.finance, office.delivery],
+    never_changes: [
+      ([office.finance], "select * from work_record"),
+      ([office.delivery], "select * from contract"),
+      ([office.delivery], "select * from line"),
+      ([office.delivery], "select * from invoice"),
+      ([office.delivery], "select * from month_close"),
+    ],
+    refused: [(office.finance, "/accounts/*"), (office.delivery, "/accounts/*")],
+  }
+}
+
+// This finds each route by itself, including any that's added later.
+test "no route lets in a stranger, or lets one role write for another" {
+  set_time_limit(5m)
+  access_test.run(with_server, set_up_staff, [:shared("/*")], read_rows: test_db.rows)
+}
+
+test "no run of requests breaks a rule or gets a 500" (seed: request_search.Seed) {
+  set_time_limit(5m)
+  request_search.run(with_server, seed, set_up_staff, requests: 100)
 }
 
 // ## Against a model

@@ -51,8 +51,8 @@ pub fn of_lines(reply: Reply, field: Str, within: Str = "") -> List<Int> {
   )
 }
 
-// The people of a business that has entered one contract, whose id is 1.
-pub data Office { finance: TestClient, delivery: TestClient }
+// The people of a business, and the contract that they're working on.
+pub data Office { finance: TestClient, delivery: TestClient, contract_id: Int = 1 }
 
 pub fn open_office(contract: Str = bundle) -> Office {
   office = Office { finance: hire("fay", "finance"), delivery: hire("dan", "delivery") }
@@ -60,26 +60,28 @@ pub fn open_office(contract: Str = bundle) -> Office {
   office
 }
 
+pub fn Office.on(self, contract_id: Int) -> Office { Office { ..self, contract_id } }
+
 pub fn Office.ship(self, units: Int, dated: Str, line: Int = 1) -> Reply {
   body = json.object().put("dated", dated).put("units", units).finish()
-  @delivery.post("/contracts/1/lines/{line}/shipments", body)
+  @delivery.post("/contracts/{@contract_id}/lines/{line}/shipments", body)
 }
 
 pub fn Office.progress(self, percent: Int, dated: Str, line: Int = 2) -> Reply {
   body = json.object().put("dated", dated).put("percent", percent).finish()
-  @delivery.post("/contracts/1/lines/{line}/progress", body)
+  @delivery.post("/contracts/{@contract_id}/lines/{line}/progress", body)
 }
 
 pub fn Office.sign_off(self, dated: Str, line: Int = 2) -> Reply {
   body = json.object().put("dated", dated).put("signed_by", "Ann at Acme").finish()
-  @delivery.post("/contracts/1/lines/{line}/sign-off", body)
+  @delivery.post("/contracts/{@contract_id}/lines/{line}/sign-off", body)
 }
 
-pub fn Office.contract(self) -> Reply { @finance.get("/contracts/1") }
+pub fn Office.contract(self) -> Reply { @finance.get("/contracts/{@contract_id}") }
 
-pub fn Office.bill(self, reference: Str, cents: Int, dated: Str, contract: Int = 1) -> Reply {
+pub fn Office.bill(self, reference: Str, cents: Int, dated: Str) -> Reply {
   body = json.object().put("reference", reference).put("dated", dated).put("amount_cents", cents)
-  @finance.post("/contracts/{contract}/invoices", body.finish())
+  @finance.post("/contracts/{@contract_id}/invoices", body.finish())
 }
 
 // What's earned, billed, billed ahead, earned ahead and remaining.
@@ -101,9 +103,9 @@ pub fn in_month(reply: Reply, within: Str = "") -> List<Int> {
 // `changes` is the rest of the body's fields, as JSON.
 pub fn Office.amend(self, version: Int, price_cents: Int, changes: Str = `"cancel":[]`) -> Reply {
   body = "\{\"version\":{version},\"reason\":\"Agreed\",\"price_cents\":{price_cents},{changes}}"
-  @finance.post("/contracts/1/amendments", body)
+  @finance.post("/contracts/{@contract_id}/amendments", body)
 }
 
-pub fn Office.void(self, record: Reply, contract: Int = 1) -> Reply {
-  @delivery.post("/contracts/{contract}/records/{record.int_at("id")}/void", "")
+pub fn Office.void(self, record: Reply) -> Reply {
+  @delivery.post("/contracts/{@contract_id}/records/{record.int_at("id")}/void", "")
 }
