@@ -1,4 +1,5 @@
 // These tests run the real server beside an empty database, on a simulated network and clock.
+import random
 import sql
 import tasks
 import server/access_test { Customer }
@@ -640,8 +641,7 @@ fn Model.take_step(edit self, office: Office, step: Step, reference: Str) {
   }
 }
 
-test "the server agrees with a plain model, month after month" (steps: Steps) {
-  set_time_limit(5m)
+fn compare_with_model(steps: [Step]) {
   with_server(() => {
     office = open_office(
       bundle
@@ -659,4 +659,47 @@ test "the server agrees with a plain model, month after month" (steps: Steps) {
         == books.lines.map(line => line.closed_cents)
     }
   })
+}
+
+test "the server agrees with a plain model, month after month" (steps: Steps) {
+  set_time_limit(5m)
+  compare_with_model(steps)
+}
+
+// Generated histories tend to be short, and few of them amend a contract between two closes.
+fn busy_history(seed: u64) -> List<Step> {
+  var rng = random.new(seed), steps = List<Step>()
+  for month in 0..months.size {
+    for _ in 0..6 {
+      (few, number) = (Few(rng.below(5) + 1), LineNumber(rng.below(4) + 1))
+      (when, size) = (Month((month + rng.below(3) - 1).clamp(0, 5)), i8(rng.below(100) - 40))
+      changes: List<Change> = [
+        :price_only,
+        :units(few),
+        :support_days(few),
+        :cancel(number),
+        :add_line,
+      ]
+      choices: List<Step> = [
+        :ship(1, when),
+        :progress(Few(max(when, 1)), when),
+        :sign_off(when),
+        :void(number),
+        :bill(size, when),
+        :amend(changes[rng.below(5)], size),
+        :amend(changes[rng.below(5)], size),
+      ]
+
+      steps.push(choices[rng.below(choices.size)])
+    }
+
+    steps.push(:close)
+  }
+
+  steps
+}
+
+test "the server agrees with a plain model over busy months" {
+  set_time_limit(5m)
+  compare_with_model(busy_history(u64(each(0..12))))
 }
