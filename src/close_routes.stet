@@ -46,7 +46,8 @@ fn CloseRow.view(self) -> CloseView {
 
 // ## Closing
 
-const contracts_in_batch = 100
+// Even if each is at its quotas, this many take about half of a request's memory.
+const contracts_in_batch = 50
 
 fn close(finance: Finance, edit tx: Tx, new: NewClose) -> Created<CloseView> {
   month = new.month

@@ -1,0 +1,151 @@
+#!/usr/bin/env python3
+"""Runs the largest contract that the quotas allow through each route of the built server, and then
+closes two months of many contracts while another copy of the server records shipments.
+
+FULL is how many contracts are at every quota, and SMALL how many ordinary ones there are.
+"""
+import concurrent.futures
+import datetime
+import json
+import os
+import subprocess
+import time
+import urllib.error
+import urllib.request
+
+FULL, SMALL = int(os.environ.get("FULL", 2)), int(os.environ.get("SMALL", 3000))
+MAX_CENTS, ADMIN = 10**12, "a-long-token-for-this-test"
+PORTS = [int(os.environ["PORT"]), int(os.environ["PORT"]) + 1]
+
+second_month = datetime.datetime.now(datetime.timezone.utc).date().replace(day=1) - datetime.timedelta(1)
+first_month = second_month.replace(day=1) - datetime.timedelta(1)
+SIGNED = str(first_month.replace(day=1))
+
+
+def call(token, path, body=None, status=None, port=PORTS[0]):
+    data = None if body is None else json.dumps(body).encode()
+    headers = {"authorization": f"Bearer {token}", "content-type": "application/json"}
+    began = time.monotonic()
+    try:
+        reply = urllib.request.urlopen(urllib.request.Request(f"http://127.0.0.1:{port}{path}", data, headers))
+    except urllib.error.HTTPError as refusal:
+        reply = refusal
+    text = reply.read()
+    if (took := time.monotonic() - began) > 0.2:
+        print(f"{took:.1f} s: {path}", flush=True)
+    assert reply.status == (status or (200 if body is None else 201)), (path, reply.status, text[:300])
+    return json.loads(text)
+
+
+def sql(statements):
+    subprocess.run(["psql", "-q1", "-v", "ON_ERROR_STOP=1", os.environ["DATABASE_URL"], "-c", statements], check=True)
+
+
+def wait_until_up(port):
+    for _ in range(600):
+        try:
+            return urllib.request.urlopen(f"http://127.0.0.1:{port}/healthz")
+        except OSError:
+            time.sleep(0.1)
+    raise SystemExit("the server didn't start")
+
+
+def hire(role):
+    account = call(ADMIN, "/accounts", {"name": role, "role": role})
+    return call(ADMIN, f"/accounts/{account['id']}/token", {})["token"]
+
+
+def enter_full_contracts(finance):
+    """Leaves each of them one record and one invoice short of its quotas."""
+    goods = {"by": "delivery", "units": 10**9}
+    line = {"name": "\U0001F600" * 200, "list_price_cents": MAX_CENTS, "earns": goods, "needs_sign_off": False}
+    for n in range(FULL):
+        contract = {"reference": f"full {n}", "customer": "Acme", "signed_on": SIGNED, "price_cents": MAX_CENTS}
+        call(finance, "/contracts", {**contract, "lines": [line] * 201}, 400)
+        call(finance, "/contracts", {**contract, "lines": [line] * 200})
+    sql(f"""
+        insert into work_record (contract_id, line, kind, dated, amount, entered_by)
+        select id, 1 + n % 200, 'shipment', signed_on, 1000, 1 from contract, generate_series(1, 9999) n;
+        insert into invoice (contract_id, reference, dated, amount_cents, entered_by)
+        select id, n, signed_on + 1, 1000, 1 from contract, generate_series(1, 1999) n""")
+
+
+def enter_small_contracts():
+    sql(f"""
+        insert into contract (reference, customer, signed_on, price_cents, entered_by)
+        select n, 'Acme', '{SIGNED}', 3000, 1 from generate_series(1, {SMALL}) n;
+        insert into line (contract_id, number, name, list_price_cents, earns_by, units, needs_sign_off, share_cents)
+        select id, n, 'Goods', 1, 'delivery', 1000, false, 1000
+        from contract, generate_series(1, 3) n where id > {FULL};
+        analyze contract, line, work_record, invoice, closed_contract, closed_line""")
+
+
+def use_full_contract(finance, delivery):
+    shipment = {"dated": SIGNED, "units": 1000, "note": "x" * 1000}
+    record = call(delivery, "/contracts/1/lines/1/shipments", shipment)
+    assert call(delivery, "/contracts/1/lines/1/shipments", shipment, 409)["code"] == "over_quota"
+    call(delivery, f"/contracts/1/records/{record['id']}/void", {}, 200)
+
+    invoice = {"reference": "last", "dated": SIGNED, "amount_cents": 1000}
+    call(finance, "/contracts/1/invoices", invoice)
+    assert call(finance, "/contracts/1/invoices", {**invoice, "reference": "more"}, 409)["code"] == "over_quota"
+
+    goods = {"by": "delivery", "units": 10**9 - 1}
+    revise = [{"line": n, "list_price_cents": MAX_CENTS - n, "earns": goods} for n in range(1, 201)]
+    for version in range(1, 11):
+        amendment = {"version": version, "reason": "More", "price_cents": MAX_CENTS - 1, "revise": revise}
+        amended = call(finance, "/contracts/1/amendments", amendment)
+    assert sum(line["share_cents"] for line in amended["lines"]) == MAX_CENTS - 1
+    for path in ["", "/1", "/1/records", "/1/invoices", "/1/amendments"]:
+        call(finance, "/contracts" + path)
+
+
+def close_while_shipping(finance, delivery, last_day):
+    month, shipment = f"{last_day:%Y-%m}", {"dated": SIGNED, "units": 1}
+    with concurrent.futures.ThreadPoolExecutor() as pool:
+        closing = pool.submit(call, finance, "/closes", {"month": month})
+        for _ in range(50):
+            call(delivery, f"/contracts/{FULL + 1}/lines/1/shipments", shipment, port=PORTS[1])
+    totals = closing.result()
+
+    listed, query = [], ""
+    while query is not None:
+        page = call(finance, f"/closes/{month}/contracts{query}")
+        listed += page["items"]
+        query = f"?after={page['next']}" if page.get("next") else None
+    assert len(listed) == FULL + SMALL
+    for name, total in totals["balance"].items():
+        assert total == sum(contract["balance"][name] for contract in listed), name
+    assert totals["earned_in_month_cents"] == sum(
+        line["earned_in_month_cents"] for contract in listed for line in contract["lines"]
+    )
+    return totals
+
+
+def main():
+    for port in PORTS:
+        wait_until_up(port)
+    finance, delivery = hire("finance"), hire("delivery")
+    enter_full_contracts(finance)
+    enter_small_contracts()
+    first = close_while_shipping(finance, delivery, first_month)
+    use_full_contract(finance, delivery)
+    second = close_while_shipping(finance, delivery, second_month)
+    assert first["earned_in_month_cents"] + second["earned_in_month_cents"] == second["balance"]["earned_cents"]
+    assert call(finance, f"/contracts/{FULL + 1}")["balance"]["earned_cents"] == 100
+
+
+with open("server.log", "w") as log:
+    servers = [
+        subprocess.Popen([os.environ["PROGRAM"]], env={**os.environ, "PORT": str(port), "ADMIN_TOKEN": ADMIN}, stderr=log)
+        for port in PORTS
+    ]
+try:
+    main()
+except BaseException:
+    print(open("server.log").read()[-3000:])
+    raise
+finally:
+    for server in servers:
+        server.terminate()
+        server.wait()
