@@ -1,3 +1,93 @@
 # Earned and Billed Revenue
 
-An HTTP service on Postgres that spreads a contract's price over its promises, and tracks what has been earned separately from what has been invoiced.
+An HTTP service on Postgres that spreads a contract's price over its promises, and tracks what has been earned separately from what has been invoiced. Finance enters contracts, invoices and amendments, delivery staff record shipments, progress and sign-offs, and each monthly close reports money billed ahead of work, work done ahead of billing and the value still to be delivered.
+
+## Running it
+`stet release` builds the program into out/. It needs Postgres 14 or later, and makes its own tables.
+
+    export ADMIN_TOKEN=$(openssl rand -hex 16)
+    DATABASE_URL=postgres://… out/main
+
+It listens on 127.0.0.1:8080, unless `HOST` or `PORT` says otherwise. `HOSTS` lists any other names that it answers to. Several copies can share one database. To try it on a development database, start it with `kit/bin/with-database out/main`.
+
+## An example
+This sells $12,000 of equipment, installation and support for $9,000. It needs curl, the same `ADMIN_TOKEN`, and an empty database.
+
+```sh
+URL=${URL:-http://127.0.0.1:8080}
+post() { curl -sS --fail-with-body -w '\n' "$URL$2" -H "Authorization: Bearer $1" --json "$3"; }
+
+post $ADMIN_TOKEN /accounts '{"name": "Fay", "role": "finance"}'
+post $ADMIN_TOKEN /accounts '{"name": "Dan", "role": "delivery"}'
+FAY=$(post $ADMIN_TOKEN /accounts/2/token '' | cut -d'"' -f4)
+DAN=$(post $ADMIN_TOKEN /accounts/3/token '' | cut -d'"' -f4)
+
+# The shares are $6,000, $1,500 and $1,500.
+post $FAY /contracts '{
+  "reference": "C-1", "customer": "Acme", "signed_on": "2026-01-01", "price_cents": 900000,
+  "lines": [
+    {"name": "Equipment", "list_price_cents": 800000, "needs_sign_off": false,
+     "earns": {"by": "delivery", "units": 4}},
+    {"name": "Installation", "list_price_cents": 200000, "needs_sign_off": true,
+     "earns": {"by": "progress"}},
+    {"name": "Support", "list_price_cents": 200000, "needs_sign_off": false,
+     "earns": {"by": "day", "first_day": "2026-01-01", "last_day": "2026-12-31"}}]}'
+
+# January earns two units and 31 days, or $3,127.39. The installation isn't signed off yet.
+post $FAY /contracts/1/invoices '{"reference": "I-1", "dated": "2026-01-02", "amount_cents": 450000}'
+post $DAN /contracts/1/lines/1/shipments '{"dated": "2026-01-12", "units": 2}'
+post $DAN /contracts/1/lines/2/progress '{"dated": "2026-01-30", "percent": 100}'
+post $FAY /closes '{"month": "2026-01"}'
+
+# A discount comes out of what January didn't earn.
+post $FAY /contracts/1/amendments '{"version": 1, "reason": "Late delivery", "price_cents": 850000}'
+post $DAN /contracts/1/lines/2/sign-off '{"dated": "2026-02-03", "signed_by": "Ann at Acme"}'
+post $FAY /closes '{"month": "2026-02"}'
+curl -sS "$URL/closes/2026-02/contracts" -H "Authorization: Bearer $FAY"
+```
+
+January's close has these figures:
+
+```json
+"earned_in_month_cents":312739,"billed_in_month_cents":450000
+"earned_cents":312739,"billed_cents":450000,"billed_ahead_cents":137261,"earned_ahead_cents":0,"remaining_cents":587261
+```
+
+## The API
+Every route but `GET /healthz` needs a bearer token. Amounts are whole cents, and a field with `?` may be left out.
+
+| Route | Who | Body, or what it shows |
+|-|-|-|
+| `POST /accounts` | admin | `name`, and `role`: `finance`, `delivery` or `admin` |
+| `POST /accounts/:id/token` | admin | Returns a new token, and ends the account's last one |
+| `POST /contracts` | finance | As above |
+| `DELETE /contracts/:id` | finance | Only if it has no record, invoice, amendment or close |
+| `POST /contracts/:id/invoices` | finance | `reference`, `dated`, `amount_cents` (negative for a credit note), `note?` |
+| `POST /contracts/:id/amendments` | finance | `version` (the contract's current one), `reason`, `price_cents` (the new total), `revise?` (a list of `line`, `list_price_cents` and `earns`), `cancel?` (line numbers), `add?` (new lines) |
+| `POST /closes` | finance | `month` |
+| `POST /contracts/:id/lines/:number/shipments` | delivery | `dated`, `units`, `note?` |
+| `POST /contracts/:id/lines/:number/progress` | delivery | `dated`, `percent` (a whole number, complete so far), `note?` |
+| `POST /contracts/:id/lines/:number/sign-off` | delivery | `dated`, `signed_by`, `note?` |
+| `POST /contracts/:id/records/:record_id/void` | delivery | Takes back a shipment, a progress report or a sign-off |
+| `GET /contracts` | any role | A list, which `?reference=` filters |
+| `GET /contracts/:id` | any role | Its lines, shares and balance, as of the end of today |
+| `GET /contracts/:id/records`, `/invoices`, `/amendments` | any role | Its history |
+| `GET /closes`, `GET /closes/:month` | any role | The totals for all contracts |
+| `GET /closes/:month/contracts` | any role | The figures for each contract and line |
+
+A list has `items`, and a `next` to pass as `?after=` if there are more. A refusal has an `error`, and one for a business rule has a `code` too. Send an `Idempotency-Key` header to retry a write safely.
+
+## What's proved, and what isn't
+These are proved of the functions that do the arithmetic, for every input on which they return:
+- A contract's shares add up to its price, when it's entered and after every change. At entry, each is within a cent of its exact proportion by list price.
+- A line that needs a sign-off has earned nothing on any day before the date of a recorded one.
+- A line earns its share in step with the work that's counted, to within a cent. After an amendment, that's the rest of its share over the rest of its work. It never earns more than its share, and earns all of it once all of its work counts.
+- A close reports what each line had earned by the month's end, and the month's amounts are exactly the difference from the last close. A contract's billed ahead, earned ahead and remaining value follow from its price and what's earned and billed.
+- An amendment that's accepted leaves each line what it earned in closed months. It divides the rest of the price, to within a cent, by the list price of each line's remaining work in whole cents.
+- Recording an invoice changes no line, and recording work changes no invoice.
+
+These are checked as it runs: that a loaded contract's shares and closed amounts are consistent, and that a line's counted work is no less than the last close's and no more than was promised. So a month never earns a negative amount. The database also refuses shares that don't add up, and any update or deletion of a close or an invoice.
+
+The rest is only tested: counting units, percent and days, adding up invoices, totals across contracts, which requests are refused, roles, saving and loading, and the lock that makes writers take turns. The tests compare the server with a plain model over generated histories, race closes against other writes, and retry under simulated faults.
+
+Writes wait while a month is being closed. On a four-core machine, closing 50,000 contracts took about 6 seconds.

@@ -46,7 +46,7 @@ fn CloseRow.view(self) -> CloseView {
 
 // ## Closing
 
-// Even if each is at its quotas, this many take about half of a request's memory.
+// Even if each is at its quotas, this many fit well within a request's memory.
 const contracts_in_batch = 50
 
 fn close(finance: Finance, edit tx: Tx, new: NewClose) -> Created<CloseView> {

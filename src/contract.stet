@@ -37,13 +37,11 @@ pub fn Contract.new(price_cents: Cents, terms: [Terms]) -> Contract {
       )
   }
 
-  unshared = terms.map(each => Line.new(each))
-  prove every i in 0..terms.size { unshared[i].open_list_price() == terms[i].list_price_cents }
-  prove total_weight(unshared) == terms.sum(each => each.list_price_cents)
-  prove closed_total(unshared) == 0
-
-  lines = share_out(price_cents, unshared)
+  lines = share_out(price_cents, terms.map(each => Line.new(each)))
     else panic("a new line has a list price, and has earned nothing")
+  prove every i in 0..terms.size { lines[i].open_list_price() == terms[i].list_price_cents }
+  prove total_weight(lines) == terms.sum(each => each.list_price_cents)
+  prove closed_total(lines) == 0
 
   Contract { price_cents, lines, billing: Billing {}, last_close: none }
 }
@@ -54,16 +52,15 @@ spec fn total_weight(lines: [Line]) -> Int { lines.sum(line => line.open_list_pr
 
 // Whether each share is what the line earned in closed months, and its part of the rest of the
 // price.
-spec fn is_shared_out(price_cents: Int, before: [Line], after: [Line]) -> Bool {
-  after.size == before.size and every i in 0..before.size {
-    after[i].promise == before[i].promise
-      and after[i].closed == before[i].closed
-      and (total_weight(before) == 0
+spec fn is_shared_out(price_cents: Int, lines: [Line]) -> Bool {
+  every i in 0..lines.size {
+    lines[i].base == lines[i].closed
+      and (total_weight(lines) == 0
         or is_in_proportion(
-          after[i].share_cents - before[i].closed.earned_cents,
-          price_cents - closed_total(before),
-          before[i].open_list_price(),
-          total_weight(before),
+          lines[i].share_cents - lines[i].closed.earned_cents,
+          price_cents - closed_total(lines),
+          lines[i].open_list_price(),
+          total_weight(lines),
         ))
   }
 }
@@ -76,8 +73,13 @@ fn share_out(price_cents: Cents, lines: [Line]) -> List<Line>? {
     == (price_cents < closed_total(lines)
       or (price_cents > closed_total(lines) and total_weight(lines) == 0))
   claim if result is some(shared) {
-    shared.sum(line => line.share_cents) == price_cents
-      and is_shared_out(price_cents, lines, shared)
+    shared.sum(line => line.share_cents) == price_cents and is_shared_out(price_cents, shared)
+  }
+
+  claim if result is some(shared) {
+    shared.size == lines.size and every i in 0..lines.size {
+      shared[i].promise == lines[i].promise and shared[i].closed == lines[i].closed
+    }
   }
 
   open_cents = try Cents.of(price_cents - lines.sum(line => line.closed.earned_cents))
@@ -92,8 +94,16 @@ fn share_out(price_cents: Cents, lines: [Line]) -> List<Line>? {
   for at, line in lines {
     invariant shared.size == at
     invariant shared.sum(each => each.share_cents) == closed_total(lines[..at]) + parts[..at].sum()
+    invariant every i in 0..at { shared[i] == lines[i].with_open_value(parts[i]) }
 
     shared.push(line.with_open_value(parts[at]))
+  }
+
+  prove every i in 0..lines.size { shared[i].open_list_price() == weights[i] }
+  prove total_weight(shared) == weights.sum()
+  prove closed_total(shared) == closed_total(lines)
+  prove every i in 0..lines.size {
+    shared[i].share_cents - shared[i].closed.earned_cents == parts[i]
   }
 
   shared
@@ -157,7 +167,12 @@ pub fn Contract.billed_in_closed_months(self) -> Int { @last_close?.billed_cents
 pub fn Contract.close(edit self, last_day: Date) -> Figures {
   claim @price_cents == old @price_cents
   claim result.earned_in_month_cents >= 0
-  claim result.balance.remaining_cents == @price_cents - result.balance.earned_cents >= 0
+  claim result.balance
+    == Balance.of(@price_cents, result.balance.earned_cents, (old @billing).billed_by(last_day))
+  claim result.balance.remaining_cents >= 0
+  claim @lines.size == (old @lines).size and every i in 0..@lines.size {
+    @lines[i].closed.earned_cents == (old @lines)[i].earned_by(last_day)
+  }
 
   // The next month starts from just where this one ends.
   claim @earned_in_closed_months() == result.balance.earned_cents
@@ -211,9 +226,7 @@ pub fn Contract.amended(self, amendment: Amendment) -> Contract {
     every i in @lines.size..result.lines.size { result.lines[i].closed.earned_cents == 0 }
   }
 
-  claim if succeeds {
-    is_shared_out(amendment.price_cents, result.lines, result.lines)
-  }
+  claim if succeeds { is_shared_out(amendment.price_cents, result.lines) }
 
   if @lines.size + amendment.add.size > max_lines {
     fail error.conflict("The contract would have too many lines.", code: "over_quota")

@@ -111,7 +111,7 @@ pub fn Line.open_list_price(self) -> Cents {
 pub fn Line.with_open_value(self, open_cents: Cents) -> Line {
   require @closed.earned_cents + open_cents <= money.max_cents
   proved require open_cents == 0 or @closed.done < @promise.size()
-  claim result.promise == @promise and result.closed == @closed
+  claim result.promise == @promise and result.closed == @closed and result.base == @closed
   claim result.share_cents == @closed.earned_cents + open_cents
 
   Line { ..self, share_cents: @closed.earned_cents + open_cents, base: @closed }

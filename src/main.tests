@@ -88,6 +88,9 @@ test "a contract with a bad field is refused" {
       ("2027-12-31", "2026-12-31"),
       ("progress", "magic"),
       (`"needs_sign_off":true,`, ""),
+      ("2026-12-15", "0000-01-01"),
+      ("2027-01-01", "0000-01-01"),
+      ("Acme", `\u0000`),
       ("Acme", " "),
       ("C-1", "C-1 "),
     ] {
