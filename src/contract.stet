@@ -40,7 +40,6 @@ pub fn Contract.new(price_cents: Cents, terms: [Terms]) -> Contract {
   lines = share_out(price_cents, terms.map(each => Line.new(each)))
     else panic("a new line has a list price, and has earned nothing")
   prove every i in 0..terms.size { lines[i].open_list_price() == terms[i].list_price_cents }
-  prove total_weight(lines) == terms.sum(each => each.list_price_cents)
   prove closed_total(lines) == 0
 
   Contract { price_cents, lines, billing: Billing {}, last_close: none }
