@@ -114,7 +114,12 @@ data LineFigures is Json, Row {
   earned_cents: Int,
 }
 
-data ClosedLine is Row { month: YearMonth, contract_id: Int, figures: LineFigures }
+data ClosedLine is Row {
+  month: YearMonth,
+  contract_id: Int,
+  figures: LineFigures,
+  first_day_counted: Date?,
+}
 
 // Saves the month's figures for some contracts, and returns their total.
 fn close_batch(finance: Finance, edit tx: Tx, month: YearMonth, batch: [Stored]) -> Figures {
@@ -138,7 +143,12 @@ fn close_batch(finance: Finance, edit tx: Tx, month: YearMonth, batch: [Stored])
         earned_cents: line.closed.earned_cents,
       }
 
-      lines.push(ClosedLine { month, contract_id, figures: of_line })
+      lines.push(ClosedLine {
+        month,
+        contract_id,
+        figures: of_line,
+        first_day_counted: line.first_closed_day,
+      })
     }
   }
 

@@ -120,6 +120,14 @@ test "a period can be cut back to the last close, or extended" {
   expect extended.shares() == [500 + 3000, 155 + 938]
 }
 
+test "other days can't take the place of those that a close counted" {
+  for (first, last) in [("2025-01-01", "2025-12-31"), ("2026-12-01", "2027-01-30")] {
+    expect after_january().refusal(revising(2, days(first, last))) == "closed_work"
+  }
+
+  expect after_january().refusal(revising(2, days("2026-12-01", "2027-01-31"))) == "none"
+}
+
 test "an amendment can't undo what has been done, or leave money with no work" {
   var sale = after_january()
   expect sale.refusal(Amendment { price_cents: 654 }) == "below_earned"

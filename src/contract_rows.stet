@@ -102,6 +102,7 @@ data ClosedRow is Row {
   contract_id: Int,
   line: Int,
   mark: Mark,
+  first_day_counted: Date?,
   month: YearMonth,
   billed_cents: Int,
 }
@@ -134,7 +135,8 @@ pub fn load_all(edit tx: Tx, headings: [Heading]) -> List<Stored> {
   for row in invoices { parts[row.contract_id].invoices.push(row.invoice) }
 
   closed = tx.all<ClosedRow>("""
-    select contract_id, line, work_counted as done, earned_cents, month, billed_cents
+    select contract_id, line, work_counted as done, earned_cents, first_day_counted, month,
+      billed_cents
     from unnest({ids}::bigint[]) as wanted (id)
     cross join lateral (
       select contract_id, month, billed_cents from {access.closed_contracts()}
@@ -152,7 +154,16 @@ pub fn load_all(edit tx: Tx, headings: [Heading]) -> List<Stored> {
 fn Parts.contract(self, price_cents: Cents) -> Contract {
   var records = @lines.map(_ => List<Record>()), closed = @lines.map(_ => Mark {})
   for row in @records { records[row.line - 1].push(row.record) }
-  for row in @closed { closed[row.line - 1] = row.mark }
+  var first_closed_days = List<Date?>.filled(@lines.size, none)
+  for row in @closed {
+    at = row.line - 1
+    closed[at] = row.mark
+
+    // Closes didn't always save that day, and then the period's own first day stands in for it.
+    if row.mark.done > 0 {
+      first_closed_days[at] = row.first_day_counted else @lines[at].first_day
+    }
+  }
 
   lines = @lines.map(
     row => Line.restore(
@@ -164,6 +175,7 @@ fn Parts.contract(self, price_cents: Cents) -> Contract {
       row.share_cents,
       Mark { done: row.base_work, earned_cents: row.base_cents },
       closed[row.number - 1],
+      first_closed_days[row.number - 1],
     )
   )
 

@@ -178,5 +178,6 @@ pub Migrations is db.Schema {
           add column voided_at timestamptz check ((voided_at is null) = (voided_by is null))
         """,
     ),
+    db.step("add_first_day_counted", "alter table closed_line add column first_day_counted date"),
   ]
 }

@@ -3,19 +3,21 @@ import error
 import sql { Row }
 import time { Date }
 import ./money { Cents }
-import ./promise { Promise, Record, Terms, Work }
+import ./promise { Method, Promise, Record, Terms, Work }
 
 // How much work had counted at some point, and what it had earned.
 pub data Mark is Row { done: Work = 0, earned_cents: Cents = 0 }
 
 // `closed` is where the line stood at the end of the last closed month, and `base` is what `closed`
 // was when the share was last set. The rest of the share is spread evenly over the work after
-// `base`.
+// `base`. If it's earned by the day, closes have counted the `closed.done` days that begin with
+// `first_closed_day`. That isn't always the period's first day, which an amendment can move back.
 pub type Line {
   pub readonly promise: Promise,
   pub readonly share_cents: Cents,
   pub readonly base: Mark,
   pub readonly closed: Mark,
+  pub readonly first_closed_day: Date? = none,
 }
   claim is_consistent(@promise.size(), @share_cents, @base, @closed)
 
@@ -44,10 +46,16 @@ pub fn Line.new(terms: Terms) -> Line {
 }
 
 // Rebuilds a line that was saved.
-pub fn Line.restore(take promise: Promise, share_cents: Cents, base: Mark, closed: Mark) -> Line {
+pub fn Line.restore(
+  take promise: Promise,
+  share_cents: Cents,
+  base: Mark,
+  closed: Mark,
+  first_closed_day: Date? = none,
+) -> Line {
   require is_consistent(promise.size(), share_cents, base, closed)
 
-  Line { promise, share_cents, base, closed }
+  Line { promise, share_cents, base, closed, first_closed_day }
 }
 
 // What the line has earned in all, by the end of `day`, which isn't before the last close.
@@ -83,6 +91,10 @@ pub fn Line.closed_on(self, last_day: Date) -> Line {
   claim result.closed.earned_cents == @earned_by(last_day) >= @closed.earned_cents
 
   closed = Mark { done: @promise.counted_by(last_day), earned_cents: @earned_by(last_day) }
+  if closed.done > @closed.done and @promise.terms.earns is :day(period) {
+    return Line { ..self, closed, first_closed_day: period.first_day }
+  }
+
   Line { ..self, closed }
 }
 
@@ -117,12 +129,20 @@ pub fn Line.with_open_value(self, open_cents: Cents) -> Line {
   Line { ..self, share_cents: @closed.earned_cents + open_cents, base: @closed }
 }
 
+// Whether new terms would leave out a day that a close has counted. Other days can't make up for
+// it.
+fn Line.drops_closed_days(self, earns: Method) -> Bool {
+  first = @first_closed_day else return false
+  :day(period) = earns else return false
+  first < period.first_day or time.days_between(first, period.last_day) + 1 < @closed.done
+}
+
 // Refuses a changed promise that wouldn't show, as of the last close, the work that it counted.
 fn Line.check_keeps_closed_work(self, changed: Promise, closed_through: Date?) {
   claim if succeeds { @closed.done <= changed.size() }
 
   counted = if closed_through is some(day) { changed.counted_by(day) } else { 0 }
-  if counted < @closed.done {
+  if counted < @closed.done or @drops_closed_days(changed.terms.earns) {
     fail error.conflict("That would undo work that a closed month counted.", code: "closed_work")
   }
 }
@@ -138,5 +158,5 @@ pub fn Line.with_promise(self, take promise: Promise, closed_through: Date?) -> 
   claim if succeeds { result.closed == @closed }
 
   @check_keeps_closed_work(promise, closed_through)
-  Line { promise, share_cents: @closed.earned_cents, base: @closed, closed: @closed }
+  Line { ..self, promise, share_cents: @closed.earned_cents, base: @closed }
 }

@@ -1,4 +1,5 @@
 // These tests run the real server beside an empty database, on a simulated network and clock.
+import json
 import random
 import sql
 import tasks
@@ -354,6 +355,28 @@ test "an amendment redistributes what closed months haven't earned, and is kept"
     expect history.int_at("items.0.kept_cents") == 312_739
     expect history.int_at("items.0.replaced.lines.0.terms.earns.units") == 4
     expect of_lines(history, "share_cents", "items.0.replaced.") == [600_000, 150_000, 150_000]
+  })
+}
+
+fn support_from(first_day: Str, last_day: Str) -> Text {
+  earns = json.object().put("by", "day").put("first_day", first_day).put("last_day", last_day)
+  revision = json.object().put("line", 3).put("list_price_cents", 200_000).object("earns", earns)
+  "\"revise\":[{revision.finish()}]"
+}
+
+test "the days that a close counted stay in a period, however often it's revised" {
+  with_server(() => {
+    office = open_office()
+    for month in ["2026-12", "2027-01"] { _ = office.close(month) }
+    expect office.amend(1, 900_000, support_from("2026-12-01", "2027-12-31")).status() == 201
+    expect refusal(office.amend(2, 900_000, support_from("2026-12-01", "2027-01-30")))
+      == "409 closed_work"
+
+    // No close has counted December's days yet, so they can still be taken out again.
+    expect office.amend(2, 900_000, support_from("2026-12-31", "2027-01-31")).status() == 201
+    _ = office.close("2027-02")
+    expect refusal(office.amend(3, 900_000, support_from("2027-01-01", "2027-12-31")))
+      == "409 closed_work"
   })
 }
 
