@@ -1,6 +1,5 @@
 // These tests run the real server beside an empty database, on a simulated network and clock.
 import json
-import random
 import sql
 import tasks
 import server/access_test { Customer }
@@ -8,7 +7,8 @@ import server/db { Db, Schema }
 import server/request_search
 import server/scenarios { Reply, anonymous }
 import server/test_db
-import ./model { Entry, Model, ModelLine, months }
+import ./history { Step }
+import ./model { ModelContract, months, today }
 import ./scene {
   Office, admin, balance_of, bundle, hire, in_month, of_lines, open_office, refusal, skip_days,
 }
@@ -569,124 +569,44 @@ test "no run of requests breaks a rule or gets a 500" {
 
 // ## Against a model
 
-type Month = Int where 0 <= it <= 5
-type LineNumber = Int where 1 <= it <= 4
-type Few = Int where 1 <= it <= 5
-type Change = price_only | units(Few) | support_days(Few) | cancel(LineNumber) | add_line
-
-type Step =
-  | ship(Few, Month)
-  | progress(Few, Month)
-  | sign_off(Month)
-  | void(LineNumber)
-  | bill(i8, Month)
-  | amend(Change, i8)
-  | close
-
 type Steps = List<Step> where it.size <= 24
 
-fn model_of_bundle() -> Model {
-  var books = Model {
-    lines: [
-      ModelLine { way: :units, size: 4, list_price: 800_000 },
-      ModelLine { way: :percent, size: 100, list_price: 200_000, needs_sign_off: true },
-      ModelLine { way: :days, size: 100, list_price: 200_000 },
-    ],
-  }
-
-  books.reprice(900_000)
-  books
-}
-
-// The tests above say what's refused. Here the model takes whatever the server does.
-fn is_taken(reply: Reply) -> Bool {
-  expect [200, 201, 404, 409].has(reply.status())
-  reply.status() < 300
-}
-
-fn Model.note(edit self, line: Int, reply: Reply, month: Int, amount: Int?) {
-  if is_taken(reply) {
-    @lines[line - 1].entries.push(Entry { id: reply.int_at("id"), month, amount })
+fn expect_outcome(reply: Reply, refusals: [Text]) {
+  if refusals.is_empty() {
+    expect [200, 201].has(reply.status())
+  } else {
+    expect refusals.has(if reply.status() == 404 { "404" } else { refusal(reply) })
   }
 }
 
-fn Model.amend(edit self, office: Office, change: Change, price: Int) {
-  var lines = @lines, fields: Text = `"cancel":[]`
-  match change {
-    :price_only => {}
-    :units(count) => {
-      lines[0] = ModelLine { ..lines[0], size: count, list_price: 70_001 }
-      fields = `"revise":[{"line":1,"list_price_cents":70001,"earns":{"by":"delivery","units":#}}]`.replace(
-        "#",
-        "{count}",
-      )
-    }
-    :support_days(count) => {
-      lines[2].size = [31, 32, 61, 100, 365][count - 1]
-      last_day = ["2026-10-31", "2026-11-01", "2026-11-30", "2027-01-08", "2027-09-30"][count - 1]
-      fields = `"revise":[{"line":3,"list_price_cents":200000,"earns":{"by":"day","first_day":"2026-10-01","last_day":"#"}}]`.replace(
-        "#",
-        last_day,
-      )
-    }
-    :cancel(number) => {
-      if edit lines.get(number - 1) is some(line) { line.size = line.closed_work }
-      fields = "\"cancel\":[{number}]"
-    }
-    :add_line => {
-      lines.push(ModelLine { way: :days, size: 92, list_price: 33_333 })
-      fields = `"add":[{"name":"More","list_price_cents":33333,"needs_sign_off":false,"earns":{"by":"day","first_day":"2026-10-01","last_day":"2026-12-31"}}]`
-    }
-  }
-
-  if is_taken(office.amend(office.contract().int_at("version"), price, fields)) {
-    @lines = lines
-    @reprice(price)
-  }
-}
-
-fn Model.take_step(edit self, office: Office, step: Step, reference: Str) {
-  match step {
-    :ship(units, month) => @note(1, office.ship(units, "{months[month]}-01"), month, units)
-    :progress(fifths, month) => {
-      @note(2, office.progress(fifths * 20, "{months[month]}-28"), month, fifths * 20)
-    }
-    :sign_off(month) => @note(2, office.sign_off("{months[month]}-01"), month, none)
-    :void(number) => {
-      edit entries = @lines[number % 2].entries
-      id = (entries.last() else return).id
-      if is_taken(office.delivery.post("/contracts/1/records/{id}/void", "")) { _ = entries.pop() }
-    }
-    :bill(size, month) => {
-      cents = Int(size) * 4_000 + 1
-      if is_taken(office.bill(reference, cents, "{months[month]}-15")) {
-        @invoices.push((month, cents))
-      }
-    }
-    :amend(change, rise) => @amend(office, change, max(@price + Int(rise) * 3_001, 0))
-    :close => if @open_month < months.size {
-      reply = office.close(months[@open_month])
-      expect in_month(reply) + balance_of(reply) == @close()
-    }
-  }
+fn expect_contract(reply: Reply, contract: ModelContract) {
+  lines = contract.lines
+  expect of_lines(reply, "share_cents") == lines.map(line => line.share)
+  expect of_lines(reply, "work_promised") == lines.map(line => line.size())
+  expect of_lines(reply, "earned_cents") == lines.map(line => line.earned(today))
+  expect of_lines(reply, "earned_in_closed_months_cents") == lines.map(line => line.closed_cents)
+  expect balance_of(reply) == contract.balance(today)
 }
 
 fn compare_with_model(steps: [Step]) {
   with_server(() => {
-    office = open_office(
-      bundle
-        .replace("2026-12-15", "2026-09-01")
-        .replace("2027-01-01", "2026-10-01")
-        .replace("2027-12-31", "2027-01-08")
-    )
+    var contract = history.first_contract(), open_month = 0, next_id = 1
+    office = open_office(history.contract_json(contract, "C-1"))
+    for step in steps + List.filled(months.size, Step.close) {
+      if history.action_for(contract, step, next_id) is some(action) {
+        refusals = contract.refusals(action)
+        expect_outcome(history.send(office, contract, action), refusals)
+        if refusals.is_empty() {
+          contract.apply(action)
+          if action is :record(_, _) { next_id += 1 }
+        }
+      } else if open_month < months.size {
+        reply = office.close(months[open_month])
+        expect in_month(reply) + balance_of(reply) == contract.close(open_month)
+        open_month += 1
+      }
 
-    var books = model_of_bundle()
-    for at, step in steps + List.filled(months.size, Step.close) {
-      books.take_step(office, step, "I-{at}")
-      now = office.contract()
-      expect of_lines(now, "share_cents") == books.lines.map(line => line.share)
-      expect of_lines(now, "earned_in_closed_months_cents")
-        == books.lines.map(line => line.closed_cents)
+      expect_contract(office.contract(), contract)
     }
   })
 }
@@ -696,40 +616,7 @@ test "the server agrees with a plain model, month after month" (steps: Steps) {
   compare_with_model(steps)
 }
 
-// Generated histories tend to be short, and few of them amend a contract between two closes.
-fn busy_history(seed: u64) -> List<Step> {
-  var rng = random.new(seed), steps = List<Step>()
-  for month in 0..months.size {
-    for _ in 0..6 {
-      (few, number) = (Few(rng.below(5) + 1), LineNumber(rng.below(4) + 1))
-      (when, size) = (Month((month + rng.below(3) - 1).clamp(0, 5)), i8(rng.below(100) - 40))
-      changes: List<Change> = [
-        :price_only,
-        :units(few),
-        :support_days(few),
-        :cancel(number),
-        :add_line,
-      ]
-      choices: List<Step> = [
-        :ship(1, when),
-        :progress(Few(max(when, 1)), when),
-        :sign_off(when),
-        :void(number),
-        :bill(size, when),
-        :amend(changes[rng.below(5)], size),
-        :amend(changes[rng.below(5)], size),
-      ]
-
-      steps.push(choices[rng.below(choices.size)])
-    }
-
-    steps.push(:close)
-  }
-
-  steps
-}
-
 test "the server agrees with a plain model over busy months" {
   set_time_limit(5m)
-  compare_with_model(busy_history(u64(each(0..12))))
+  compare_with_model(history.busy_history(u64(each(0..12))))
 }

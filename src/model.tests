@@ -1,61 +1,230 @@
-// A slow, plain version of the books for one contract, to compare the server with. It shares no
-// code with the server. Time is a month's number, from 0 for September 2026 to 5 for February 2027.
+// A slow, plain version of the books, to compare the server with. It's written from NOTES.md, and
+// shares no code with the server. A day is a number, from 0 for 1 September 2026.
 
 pub const months: List<Text> = ["2026-09", "2026-10", "2026-11", "2026-12", "2027-01", "2027-02"]
+const month_ends: List<Int> = [29, 60, 90, 121, 152, 180]
+pub const today = 181
 
-// Support begins on 1 October. These are its days by the end of each month.
-const support_days: List<Int> = [0, 31, 61, 92, 123, 151]
+// Every reason to refuse a request. The server may give any of them, and has to accept a request
+// that has none.
+fn reasons(checks: List<(Bool, Text)>) -> List<Text> {
+  checks.filter(check => check.0).map(check => check.1)
+}
 
-pub type Way = units | percent | days
+// ## Lines
 
-// `amount` is none for a sign-off.
-pub data Entry { id: Int, month: Int, amount: Int? }
+pub type Way = units(Int) | percent | days(Int, Int)
+pub type Deed = shipped(Int) | reported(Int) | signed
+pub data Entry { id: Int, day: Int, deed: Deed }
 
 pub data ModelLine {
   way: Way,
-  size: Int,
   list_price: Int,
   needs_sign_off: Bool = false,
+  is_canceled: Bool = false,
   entries: List<Entry> = [],
   share: Int = 0,
   closed_work: Int = 0,
   closed_cents: Int = 0,
+  closed_days: List<Int> = [],
   kept_work: Int = 0,  // What closed months had counted at the last amendment.
   kept_cents: Int = 0,
 }
 
-fn ModelLine.work(self, month: Int) -> Int {
-  known = @entries.filter(entry => entry.month <= month)
-  if @needs_sign_off and known.all(entry => entry.amount is not none) { return 0 }
-  amounts = known.filter_map(entry => entry.amount)
-  min(@size, match @way {
-    :units => amounts.sum()
-    :percent => amounts.max() else 0
-    :days => support_days[month]
+pub fn Way.is_like(self, other: Way) -> Bool {
+  (self, other) is (:units(_), :units(_)) | (:percent, :percent) | (:days(_, _), :days(_, _))
+}
+
+fn Way.all_days(self) -> List<Int> {
+  :days(first, last) = self else return []
+  List.filled_by(last - first + 1, at => first + at)
+}
+
+pub fn ModelLine.size(self) -> Int {
+  if @is_canceled { return @closed_work }
+  match @way {
+    :units(count) => count
+    :percent => 100
+    :days(_, _) => @way.all_days().size
+  }
+}
+
+pub fn ModelLine.performed(self, day: Int) -> Int {
+  var work = @way.all_days().count(passed => passed <= day)
+  for entry in @entries.filter(entry => entry.day <= day) {
+    if entry.deed is :shipped(units) { work += units }
+    if entry.deed is :reported(percent) { work = max(work, percent) }
+  }
+
+  work
+}
+
+pub fn ModelLine.awaits_sign_off(self, day: Int) -> Bool {
+  @needs_sign_off and not @entries.any(entry => entry.deed == :signed and entry.day <= day)
+}
+
+fn ModelLine.work(self, day: Int) -> Int {
+  if @awaits_sign_off(day) { 0 } else { min(@size(), @performed(day)) }
+}
+
+pub fn ModelLine.earned(self, day: Int) -> Int {
+  if @size() == @kept_work { return @kept_cents }
+  @kept_cents + (@share - @kept_cents) * (@work(day) - @kept_work) / (@size() - @kept_work)
+}
+
+fn ModelLine.record_refusals(self, new: Entry) -> List<Text> {
+  reasons([(@is_canceled, "409 canceled")]) + reasons(match new.deed {
+    :shipped(units) => [
+      (@way is not :units(_), "409 wrong_method"),
+      (@performed(today) + units > @size(), "409 over_shipped"),
+    ]
+    :reported(percent) => [
+      (@way != :percent, "409 wrong_method"),
+      (
+        @entries.any(entry => {
+          :reported(other) = entry.deed else return false
+          if entry.day <= new.day { other > percent } else { other < percent }
+        }),
+        "409 progress_falls",
+      ),
+    ]
+    :signed => [
+      (not @needs_sign_off, "409 no_sign_off_needed"),
+      (@entries.any(entry => entry.deed == :signed), "409 already_signed_off"),
+    ]
   })
 }
 
-fn ModelLine.earned(self, month: Int) -> Int {
-  if @size == @kept_work { return @kept_cents }
-  @kept_cents + (@share - @kept_cents) * (@work(month) - @kept_work) / (@size - @kept_work)
+fn ModelLine.without(self, record_id: Int) -> ModelLine {
+  ModelLine { ..self, entries: @entries.filter(entry => entry.id != record_id) }
 }
 
-pub data Model {
+// ## Contracts
+
+// Lines are named by their numbers. A revision takes the other line's way and list price.
+pub data Changes {
+  price: Int,
+  revise: List<(Int, ModelLine)> = [],
+  cancel: List<Int> = [],
+  add: List<ModelLine> = [],
+}
+
+pub type Action =
+  | record(Int, Entry)
+  | void(Int)
+  | bill(Int, Int)  // The day and the amount.
+  | amend(Changes)
+
+pub data ModelContract {
+  signed: Int,
   lines: List<ModelLine>,
   price: Int = 0,
-  invoices: List<(Int, Int)> = [],  // Each one's month and amount.
-  open_month: Int = 0,
+  version: Int = 1,
+  invoices: List<(Int, Int)> = [],  // Each one's day and amount.
   closed_billed: Int = 0,
+  listed_through: Int = -1,  // The last day of the latest close that listed it.
 }
 
-pub fn Model.reprice(edit self, price: Int) {
-  rest = price - @lines.sum(line => line.closed_cents)
-  weights = @lines.map(line => {
-    if line.size == 0 {
-      0
-    } else {
-      (line.list_price * (line.size - line.closed_work)).ceil_div(line.size)
+pub fn ModelContract.billed(self, day: Int) -> Int {
+  @invoices.filter(invoice => invoice.0 <= day).sum(invoice => invoice.1)
+}
+
+pub fn ModelContract.closed_cents(self) -> Int { @lines.sum(line => line.closed_cents) }
+
+// What's earned, billed, billed ahead, earned ahead and remaining.
+pub fn ModelContract.balance(self, day: Int) -> List<Int> {
+  (earned, billed) = (@lines.sum(line => line.earned(day)), @billed(day))
+  ahead: List<Int> = if billed > earned { [billed - earned, 0] } else { [0, earned - billed] }
+  [earned, billed, ahead[0], ahead[1], @price - earned]
+}
+
+fn ModelContract.date_refusals(self, day: Int) -> List<Text> {
+  reasons([(day > today, "400 future_date"), (day < @signed, "409 before_signing")])
+}
+
+pub fn ModelContract.refusals(self, action: Action) -> List<Text> {
+  match action {
+    :record(number, entry) => {
+      line = @lines.get(number - 1) else return @date_refusals(entry.day) + reasons([(true, "404")])
+      @date_refusals(entry.day) + line.record_refusals(entry)
     }
+    :void(id) => {
+      line =
+        @lines.first_where(line => line.entries.any(entry => entry.id == id)) else return ["404"]
+      reasons([
+        (line.is_canceled, "409 canceled"),
+        (line.without(id).work(@listed_through) < line.closed_work, "409 closed_work"),
+      ])
+    }
+    :bill(day, cents) => {
+      totals = Way.days(day, max(day, today)).all_days().map(later => @billed(later) + cents)
+      @date_refusals(day) + reasons([
+        (cents > 0 and totals.any(total => total > @price), "409 over_billed"),
+        (cents < 0 and totals.any(total => total < 0), "409 over_credited"),
+      ])
+    }
+    :amend(changes) => @amendment_refusals(changes)
+  }
+}
+
+fn ModelContract.amendment_refusals(self, changes: Changes) -> List<Text> {
+  named = changes.revise.map(revision => revision.0) + changes.cancel
+  var found = reasons([
+    (named.any(number => named.count(other => other == number) > 1), "400 repeated_line"),
+    (named.any(number => number > @lines.size), "404"),
+    (named.any(number => @lines.get(number - 1)?.is_canceled else false), "409 canceled"),
+    (changes.price < @closed_cents(), "409 below_earned"),
+  ])
+
+  for (number, new) in changes.revise {
+    line = @lines.get(number - 1) else continue
+    found += reasons([
+      (not line.way.is_like(new.way), "409 wrong_method"),
+      (new.way is :units(count) and count < line.performed(today), "409 over_shipped"),
+      (not Set.of(new.way.all_days()).has_all(Set.of(line.closed_days)), "409 closed_work"),
+    ])
+  }
+
+  for number in changes.cancel {
+    line = @lines.get(number - 1) else continue
+    has_open_work = line.way is not :days(_, _) and line.work(today) > line.closed_work
+    found += reasons([(has_open_work, "409 open_work")])
+  }
+
+  if not found.is_empty() { return found }
+  is_all_closed = @changed_lines(changes).all(line => line.size() == line.closed_work)
+  reasons([(is_all_closed and changes.price > @closed_cents(), "409 no_work_left")])
+}
+
+fn ModelContract.changed_lines(self, changes: Changes) -> List<ModelLine> {
+  var lines = @lines
+  for (number, new) in changes.revise {
+    lines[number - 1] = ModelLine { ..lines[number - 1], way: new.way, list_price: new.list_price }
+  }
+
+  for number in changes.cancel { lines[number - 1].is_canceled = true }
+  lines + changes.add
+}
+
+// Takes an action that has no refusals.
+pub fn ModelContract.apply(edit self, action: Action) {
+  match action {
+    :record(number, entry) => @lines[number - 1].entries.push(entry)
+    :void(id) => @lines = @lines.map(line => line.without(id))
+    :bill(day, cents) => @invoices.push((day, cents))
+    :amend(changes) => {
+      @lines = @changed_lines(changes)
+      @reprice(changes.price)
+      @version += 1
+    }
+  }
+}
+
+pub fn ModelContract.reprice(edit self, price: Int) {
+  rest = price - @closed_cents()
+  weights = @lines.map(line => {
+    left = line.size() - line.closed_work
+    if left == 0 { 0 } else { (line.list_price * left).ceil_div(line.size()) }
   })
 
   expect rest == 0 or (rest > 0 and weights.sum() > 0)
@@ -73,32 +242,24 @@ pub fn Model.reprice(edit self, price: Int) {
 }
 
 // Returns what's earned and billed in the month, and then the five numbers of its balance.
-pub fn Model.close(edit self) -> List<Int> {
-  month = @open_month
-  (earned_before, billed_before) = (@lines.sum(line => line.closed_cents), @closed_billed)
+pub fn ModelContract.close(edit self, month: Int) -> List<Int> {
+  (day, before) = (month_ends[month], copy self)
   for edit line in @lines {
-    line.closed_work = line.work(month)
-    line.closed_cents = line.earned(month)
+    line.closed_work = line.work(day)
+    line.closed_cents = line.earned(day)
+    line.closed_days = copy line.way.all_days().first_items(line.closed_work)
   }
 
-  earned = @lines.sum(line => line.closed_cents)
-  billed = @invoices.filter(invoice => invoice.0 <= month).sum(invoice => invoice.1)
-  @closed_billed = billed
-  @open_month += 1
-
-  (billed_ahead, earned_ahead) = if billed > earned {
-    (billed - earned, 0)
-  } else {
-    (0, earned - billed)
-  }
-
-  [
-    earned - earned_before,
-    billed - billed_before,
-    earned,
-    billed,
-    billed_ahead,
-    earned_ahead,
-    @price - earned,
+  @closed_billed = @billed(day)
+  in_month: List<Int> = [
+    @closed_cents() - before.closed_cents(),
+    @closed_billed - before.closed_billed,
   ]
+
+  was_settled = before.closed_cents() == @price and before.closed_billed == @price
+  has_moved = @closed_billed != before.closed_billed
+    or @lines.map(line => line.closed_work) != before.lines.map(line => line.closed_work)
+  if has_moved or not was_settled { @listed_through = day }
+
+  in_month + @balance(day)
 }
