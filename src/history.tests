@@ -3,7 +3,9 @@
 import json
 import random
 import server/scenarios { Reply }
-import ./model { Action, Changes, Deed, Entry, ModelContract, ModelLine, Way, months, today }
+import ./model {
+  Action, Books, Changes, Deed, Entry, ModelContract, ModelLine, Request, Way, months, today,
+}
 import ./samples { date }
 import ./scene { Office }
 
@@ -27,18 +29,22 @@ pub type FewChanges = List<Change> where it.size <= 3
 pub type Price = moved_by(i8) | near_earned(Nudge)
 pub type Sum = of_size(i8) | near_price(Nudge) | near_zero(Nudge)
 
-pub type Step =
+pub type NewLines = List<(Shape, Bool)> where 1 <= it.size <= 3
+
+pub type Job =
   | ship(Pick, Few, When)
   | progress(Pick, Few, When)
   | sign_off(Pick, When)
   | void(Pick)
   | bill(Sum, When)
   | amend(FewChanges, Price)
-  | close
+  | finish(When)  // Does all of the work that's left, and bills the rest of the price.
 
-// ## From steps to actions
+pub type Step = enter(When, u8, NewLines) | remove(Pick) | on(Pick, Job) | close | close_month(Pick)
 
-pub fn first_contract() -> ModelContract {
+// ## From steps to requests
+
+fn first_contract() -> ModelContract {
   var contract = ModelContract {
     signed: 0,
     lines: [
@@ -96,20 +102,33 @@ fn ModelContract.changes(self, wanted: [Change], price: Price) -> Changes {
   changes
 }
 
-// Returns none for a close. `next_id` is the id that a new record would get.
-pub fn action_for(contract: ModelContract, step: Step, next_id: Int) -> Action? {
-  match step {
+fn ModelContract.finishing(self, day: Int) -> List<Action> {
+  var actions = List<Action>()
+  for at, line in @lines {
+    left = line.size() - line.performed(today)
+    if left > 0 and line.way is not :days(_, _) {
+      deed: Deed = if line.way == :percent { :reported(100) } else { :shipped(left) }
+      actions.push(:record(at + 1, Entry { day, deed }))
+    }
+
+    if line.awaits_sign_off(today) { actions.push(:record(at + 1, Entry { day, deed: :signed })) }
+  }
+
+  if @price != @billed(today) { actions.push(:bill(day, @price - @billed(today))) }
+  actions
+}
+
+fn actions_for(contract: ModelContract, job: Job) -> List<Action> {
+  action: Action = match job {
     :ship(pick, units, when) => :record(contract.pick(pick, line => line.way is :units(_)), Entry {
-      id: next_id,
       day: days[when],
       deed: :shipped(units),
     })
     :progress(pick, fifths, when) => :record(
       contract.pick(pick, line => line.way == :percent),
-      Entry { id: next_id, day: days[when], deed: :reported(fifths * 20) },
+      Entry { day: days[when], deed: :reported(fifths * 20) },
     )
     :sign_off(pick, when) => :record(contract.pick(pick, line => line.needs_sign_off), Entry {
-      id: next_id,
       day: days[when],
       deed: :signed,
     })
@@ -127,11 +146,32 @@ pub fn action_for(contract: ModelContract, step: Step, next_id: Int) -> Action? 
       :bill(days[when], if cents == 0 { 1 } else { cents })
     }
     :amend(wanted, price) => :amend(contract.changes(wanted, price))
-    :close => none
+    :finish(when) => return contract.finishing(days[when])
+  }
+
+  [action]
+}
+
+fn requests_for(books: Books, step: Step) -> List<Request> {
+  ids = books.contracts.keys()
+  match step {
+    :enter(when, size, shapes) => {
+      lines = shapes.map(((shape, needs_sign_off)) => shape.line(needs_sign_off))
+      var contract = ModelContract { signed: max(days[when], 0), lines }
+      contract.reprice(Int(size) * 3_001)
+      [:enter(contract)]
+    }
+    :remove(pick) => [:remove(ids.get(pick % max(ids.size, 1)) else return [])]
+    :on(pick, job) => {
+      id = ids.get(pick % max(ids.size, 1)) else return []
+      actions_for(books.contracts[id], job).map(action => Request.act(id, action))
+    }
+    :close => [:close(books.month_due() else return [])]
+    :close_month(pick) => [:close(pick % months.size)]
   }
 }
 
-// ## From actions to requests
+// ## Sending them
 
 fn day_text(day: Int) -> Text {
   "{date("2026-09-01").plus_days(day) else panic("it's near")}"
@@ -158,14 +198,14 @@ fn lines_json(lines: [ModelLine]) -> Text {
   "[{objects.join(",")}]"
 }
 
-pub fn contract_json(contract: ModelContract, reference: Str) -> Text {
+fn contract_json(contract: ModelContract, reference: Str) -> Text {
   """
     \{"reference":"{reference}","customer":"Acme","signed_on":"{day_text(contract.signed)}",
      "price_cents":{contract.price},"lines":{lines_json(contract.lines)}}
     """
 }
 
-pub fn send(office: Office, contract: ModelContract, action: Action) -> Reply {
+fn send_action(office: Office, contract: ModelContract, action: Action) -> Reply {
   match action {
     :record(line, entry) => match entry.deed {
       :shipped(units) => office.ship(units, day_text(entry.day), line)
@@ -182,6 +222,32 @@ pub fn send(office: Office, contract: ModelContract, action: Action) -> Reply {
         """)
     }
   }
+}
+
+pub fn send(office: Office, books: Books, request: Request) -> Reply {
+  match request {
+    :enter(new) =>
+      office.finance.post("/contracts", contract_json(new, "C-{books.last_contract_id}"))
+    :remove(id) => office.finance.delete("/contracts/{id}")
+    :act(id, action) => send_action(office.on(id), books.contracts[id], action)
+    :close(month) => office.close(months[month])
+  }
+}
+
+// Enters the first contract, takes the steps and closes the months that are left. `visit` is given
+// each request, with the books before and after it.
+pub fn play(steps: [Step], visit: fn(Books, Request, Books)) {
+  var books = Books {}
+  take_request(edit books, :enter(first_contract()), visit)
+  for step in steps + List.filled(months.size, Step.close) {
+    for request in requests_for(books, step) { take_request(edit books, request, visit) }
+  }
+}
+
+fn take_request(edit books: Books, request: Request, visit: fn(Books, Request, Books)) {
+  before = copy books
+  if books.refusals(request).is_empty() { books.apply(request) }
+  visit(before, request, books)
 }
 
 // ## Busy histories
@@ -205,10 +271,10 @@ fn any_change(edit rng: random.Rng) -> Change {
   }
 }
 
-// It's dated in the month or near it.
-fn any_step(edit rng: random.Rng, month: Int) -> Step {
+// It's dated in the month or near it, or now and then tomorrow.
+fn any_job(edit rng: random.Rng, month: Int) -> Job {
   (pick, size) = (any_pick(edit rng), i8(rng.below(100) - 40))
-  when = When((2 * month + rng.below(6) - 1).clamp(0, 14))
+  when = When(if rng.below(20) == 0 { 14 } else { (2 * month + rng.below(6) - 1).clamp(0, 14) })
   (nudge, is_near) = (Nudge(rng.below(3) - 1), rng.below(4) == 0)
   match rng.below(11) {
     0 | 1 => :ship(pick, Few(rng.below(2) + 1), when)
@@ -225,13 +291,82 @@ fn any_step(edit rng: random.Rng, month: Int) -> Step {
   }
 }
 
-// Generated histories tend to be short, and few of them amend a contract between two closes.
+fn any_step(edit rng: random.Rng, month: Int) -> Step {
+  (pick, when) = (any_pick(edit rng), When(rng.below(2 * month + 5)))
+  match rng.below(30) {
+    0 | 1 => {
+      lines = List.filled_by(rng.below(2) + 1, _ => (any_shape(edit rng), rng.below(2) == 0))
+      :enter(when, u8(rng.below(4) * 50), NewLines(lines))
+    }
+    2 => :remove(pick)
+    3 => :close_month(pick)
+    4 | 5 => :on(pick, :finish(When(2 * month + 1)))
+    else => :on(pick, any_job(edit rng, month))
+  }
+}
+
+pub const busy_seeds = 20
+
+// Generated histories tend to be short, and few of them amend a contract between two closes or
+// settle one. Here the second contract is settled in the first month.
 pub fn busy_history(seed: u64) -> List<Step> {
-  var rng = random.new(seed), steps = List<Step>()
-  for month in 0..months.size {
-    for _ in 0..8 { steps.push(any_step(edit rng, month)) }
+  var rng = random.new(seed)
+  var steps: List<Step> = [
+    :enter(1, 100, NewLines([(:goods(2), true), (:service(1, 2), false)])),
+    :on(1, :finish(2)),
+    :close,
+  ]
+
+  for month in 1..months.size {
+    for _ in 0..16 { steps.push(any_step(edit rng, month)) }
     steps.push(:close)
   }
 
   steps
+}
+
+fn outcome(books: Books, request: Request) -> Text {
+  name = match request {
+    :enter(_) => "enter"
+    :remove(_) => "remove"
+    :close(_) => "close"
+    :act(_, :record(_, _)) => "record"
+    :act(_, :void(_)) => "void"
+    :act(_, :bill(_, _)) => "bill"
+    :act(_, :amend(_)) => "amend"
+  }
+
+  match books.refusals(request) {
+    [] => name
+    [only] => "{name} {only}"
+    else => "several reasons"
+  }
+}
+
+test "the busy histories meet each refusal by itself, and change contracts that had left the list" {
+  var seen = Set<Text>()
+  for seed in 0..busy_seeds {
+    play(busy_history(u64(seed)), (books, request, _) => {
+      seen.add(outcome(books, request))
+      if request is :act(id, _) and books.reports.last() is some(report) {
+        has_left =
+          books.contracts[id].listed_through >= 0 and report.listed.all(row => row.id != id)
+        if has_left { seen.add("unlisted {outcome(books, request)}") }
+      }
+    })
+  }
+
+  wanted = """
+    enter, remove, remove 409 has_history, close, close 409 out_of_order,
+    record, record 404, record 400 future_date, record 409 before_signing, record 409 canceled,
+    record 409 wrong_method, record 409 over_shipped, record 409 progress_falls,
+    record 409 no_sign_off_needed, record 409 already_signed_off,
+    void, void 404, void 409 canceled, void 409 closed_work,
+    bill, bill 400 future_date, bill 409 before_signing, bill 409 over_billed, bill 409 over_credited,
+    amend, amend 404, amend 400 repeated_line, amend 409 canceled, amend 409 below_earned,
+    amend 409 wrong_method, amend 409 over_shipped, amend 409 closed_work, amend 409 open_work,
+    amend 409 no_work_left,
+    unlisted amend, unlisted bill, unlisted record, unlisted void 409 closed_work
+    """
+  expect wanted.split(',').map(name => Text(name.trim())).filter(name => not seen.has(name)) == []
 }

@@ -8,7 +8,7 @@ import server/request_search
 import server/scenarios { Reply, anonymous }
 import server/test_db
 import ./history { Step }
-import ./model { ModelContract, months, today }
+import ./model { ModelContract, Report, months, today }
 import ./scene {
   Office, admin, balance_of, bundle, hire, in_month, of_lines, open_office, refusal, skip_days,
 }
@@ -573,14 +573,14 @@ type Steps = List<Step> where it.size <= 24
 
 fn expect_outcome(reply: Reply, refusals: [Text]) {
   if refusals.is_empty() {
-    expect [200, 201].has(reply.status())
+    expect [200, 201, 204].has(reply.status())
   } else {
     expect refusals.has(if reply.status() == 404 { "404" } else { refusal(reply) })
   }
 }
 
-fn expect_contract(reply: Reply, contract: ModelContract) {
-  lines = contract.lines
+fn expect_contract(office: Office, contract: ModelContract) {
+  (reply, lines) = (office.on(contract.id).contract(), contract.lines)
   expect of_lines(reply, "share_cents") == lines.map(line => line.share)
   expect of_lines(reply, "work_promised") == lines.map(line => line.size())
   expect of_lines(reply, "earned_cents") == lines.map(line => line.earned(today))
@@ -588,26 +588,38 @@ fn expect_contract(reply: Reply, contract: ModelContract) {
   expect balance_of(reply) == contract.balance(today)
 }
 
+fn expect_report(office: Office, report: Report) {
+  totals = office.finance.get("/closes/{months[report.month]}")
+  expect in_month(totals) + balance_of(totals) == report.totals
+
+  page = office.finance.get("/closes/{months[report.month]}/contracts")
+  expect page.int_at("items.size") == report.listed.size
+  for at, listing in report.listed {
+    item = "items.{at}."
+    expect page.int_at("{item}contract_id") == listing.id
+    expect page.int_at("{item}price_cents") == listing.price
+    expect in_month(page, item) + balance_of(page, item) == listing.figures
+    for column, field in ["share_cents", "work_counted", "earned_in_month_cents", "earned_cents"] {
+      expect of_lines(page, field, item) == listing.lines.map(line => line[column])
+    }
+  }
+}
+
 fn compare_with_model(steps: [Step]) {
   with_server(() => {
-    var contract = history.first_contract(), open_month = 0, next_id = 1
-    office = open_office(history.contract_json(contract, "C-1"))
-    for step in steps + List.filled(months.size, Step.close) {
-      if history.action_for(contract, step, next_id) is some(action) {
-        refusals = contract.refusals(action)
-        expect_outcome(history.send(office, contract, action), refusals)
-        if refusals.is_empty() {
-          contract.apply(action)
-          if action is :record(_, _) { next_id += 1 }
-        }
-      } else if open_month < months.size {
-        reply = office.close(months[open_month])
-        expect in_month(reply) + balance_of(reply) == contract.close(open_month)
-        open_month += 1
-      }
+    office = Office { finance: hire("fay", "finance"), delivery: hire("dan", "delivery") }
+    history.play(steps, (before, request, after) => {
+      reply = history.send(office, before, request)
+      expect_outcome(reply, before.refusals(request))
+      if request is :act(id, _) { expect_contract(office, after.contracts[id]) }
 
-      expect_contract(office.contract(), contract)
-    }
+      // Each close is a time to see that nothing has reached another contract or an earlier month.
+      if after.reports[before.reports.size..] is [closed] {
+        expect in_month(reply) + balance_of(reply) == closed.totals
+        for _, contract in after.contracts { expect_contract(office, contract) }
+        for report in after.reports { expect_report(office, report) }
+      }
+    })
   })
 }
 
@@ -618,5 +630,19 @@ test "the server agrees with a plain model, month after month" (steps: Steps) {
 
 test "the server agrees with a plain model over busy months" {
   set_time_limit(5m)
-  compare_with_model(history.busy_history(u64(each(0..12))))
+  compare_with_model(history.busy_history(u64(each(0..history.busy_seeds))))
+}
+
+test "the server agrees with a plain model about a settled contract that's amended months later" {
+  compare_with_model([
+    :enter(1, 100, history.NewLines([(:goods(2), true), (:service(1, 2), false)])),
+    :on(1, :finish(2)),
+    :close,
+    :close,
+    :close,
+    :on(1, :amend(history.FewChanges([:end_on(0, 10), :add(:job, true)]), :moved_by(50))),
+    :on(1, :void(0)),
+    :close,
+    :on(1, :finish(3)),
+  ])
 }

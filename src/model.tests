@@ -15,7 +15,7 @@ fn reasons(checks: List<(Bool, Text)>) -> List<Text> {
 
 pub type Way = units(Int) | percent | days(Int, Int)
 pub type Deed = shipped(Int) | reported(Int) | signed
-pub data Entry { id: Int, day: Int, deed: Deed }
+pub data Entry { id: Int = 0, day: Int, deed: Deed }
 
 pub data ModelLine {
   way: Way,
@@ -116,6 +116,7 @@ pub type Action =
   | amend(Changes)
 
 pub data ModelContract {
+  id: Int = 0,
   signed: Int,
   lines: List<ModelLine>,
   price: Int = 0,
@@ -123,6 +124,7 @@ pub data ModelContract {
   invoices: List<(Int, Int)> = [],  // Each one's day and amount.
   closed_billed: Int = 0,
   listed_through: Int = -1,  // The last day of the latest close that listed it.
+  has_history: Bool = false,
 }
 
 pub fn ModelContract.billed(self, day: Int) -> Int {
@@ -142,7 +144,7 @@ fn ModelContract.date_refusals(self, day: Int) -> List<Text> {
   reasons([(day > today, "400 future_date"), (day < @signed, "409 before_signing")])
 }
 
-pub fn ModelContract.refusals(self, action: Action) -> List<Text> {
+fn ModelContract.refusals(self, action: Action) -> List<Text> {
   match action {
     :record(number, entry) => {
       line = @lines.get(number - 1) else return @date_refusals(entry.day) + reasons([(true, "404")])
@@ -206,10 +208,10 @@ fn ModelContract.changed_lines(self, changes: Changes) -> List<ModelLine> {
   lines + changes.add
 }
 
-// Takes an action that has no refusals.
-pub fn ModelContract.apply(edit self, action: Action) {
+fn ModelContract.apply(edit self, action: Action, record_id: Int) {
+  @has_history = true
   match action {
-    :record(number, entry) => @lines[number - 1].entries.push(entry)
+    :record(number, entry) => @lines[number - 1].entries.push(Entry { ..entry, id: record_id })
     :void(id) => @lines = @lines.map(line => line.without(id))
     :bill(day, cents) => @invoices.push((day, cents))
     :amend(changes) => {
@@ -241,25 +243,96 @@ pub fn ModelContract.reprice(edit self, price: Int) {
   }
 }
 
-// Returns what's earned and billed in the month, and then the five numbers of its balance.
-pub fn ModelContract.close(edit self, month: Int) -> List<Int> {
-  (day, before) = (month_ends[month], copy self)
+// Whether it had been earned and billed in full by the last close.
+pub fn ModelContract.is_settled(self) -> Bool { @closed_cents() == @price == @closed_billed }
+
+// `figures` is what's earned and billed in the month, and then the five numbers of the balance. A
+// line has its share, its counted work, what it earned in the month and what it has earned in all.
+pub data Listing { id: Int, price: Int, figures: List<Int>, lines: List<List<Int>> }
+
+fn ModelContract.close(edit self, day: Int) -> Listing {
+  before = copy self
+  var lines = List<List<Int>>(), has_moved = @billed(day) != @closed_billed
   for edit line in @lines {
-    line.closed_work = line.work(day)
-    line.closed_cents = line.earned(day)
-    line.closed_days = copy line.way.all_days().first_items(line.closed_work)
+    (work, cents) = (line.work(day), line.earned(day))
+    lines.push([line.share, work, cents - line.closed_cents, cents])
+    if work != line.closed_work { has_moved = true }
+    line.closed_work = work
+    line.closed_cents = cents
+    line.closed_days = copy line.way.all_days().first_items(work)
   }
 
   @closed_billed = @billed(day)
+  if has_moved or not before.is_settled() {
+    @listed_through = day
+    @has_history = true
+  }
+
   in_month: List<Int> = [
     @closed_cents() - before.closed_cents(),
     @closed_billed - before.closed_billed,
   ]
+  Listing { id: @id, price: @price, figures: in_month + @balance(day), lines }
+}
 
-  was_settled = before.closed_cents() == @price and before.closed_billed == @price
-  has_moved = @closed_billed != before.closed_billed
-    or @lines.map(line => line.closed_work) != before.lines.map(line => line.closed_work)
-  if has_moved or not was_settled { @listed_through = day }
+// ## The books
 
-  in_month + @balance(day)
+// A contract is named by its id, and a month by its position in `months`.
+pub type Request = enter(ModelContract) | remove(Int) | act(Int, Action) | close(Int)
+
+pub data Report { month: Int, totals: List<Int>, listed: List<Listing> }
+
+pub data Books {
+  contracts: Map<Int, ModelContract> = Map(),
+  reports: List<Report> = [],
+  last_contract_id: Int = 0,
+  last_record_id: Int = 0,
+}
+
+// Returns none if there's no month that has ended and can be closed.
+pub fn Books.month_due(self) -> Int? {
+  if @reports.last() is some(last) {
+    return if last.month + 1 < months.size { last.month + 1 } else { none }
+  }
+
+  first_signed = try @contracts.values().map(contract => contract.signed).min()
+  Int(try month_ends.find_where(end => end >= first_signed))
+}
+
+pub fn Books.refusals(self, request: Request) -> List<Text> {
+  match request {
+    :enter(contract) => reasons([(contract.signed > today, "400 future_date")])
+    :remove(id) => reasons([(@contracts[id].has_history, "409 has_history")])
+    :act(id, action) => @contracts[id].refusals(action)
+    :close(month) => reasons([
+      (@contracts.is_empty() and @reports.is_empty(), "409 no_contracts"),
+      (@reports.any(report => report.month >= month), "409 already_closed"),
+      (@month_due() != month, "409 out_of_order"),
+    ])
+  }
+}
+
+// Takes a request that has no refusals.
+pub fn Books.apply(edit self, request: Request) {
+  match request {
+    :enter(contract) => {
+      @last_contract_id += 1
+      @contracts[@last_contract_id] = ModelContract { ..contract, id: @last_contract_id }
+    }
+    :remove(id) => @contracts.retain((other, _) => other != id)
+    :act(id, action) => {
+      if action is :record(_, _) { @last_record_id += 1 }
+      @contracts[id].apply(action, @last_record_id)
+    }
+    :close(month) => {
+      var report = Report { month, totals: List.filled(7, 0), listed: [] }
+      for id in @contracts.keys().filter(id => @contracts[id].signed <= month_ends[month]) {
+        listing = @contracts[id].close(month_ends[month])
+        for at, figure in listing.figures { report.totals[at] += figure }
+        if @contracts[id].listed_through == month_ends[month] { report.listed.push(listing) }
+      }
+
+      @reports.push(report)
+    }
+  }
 }
