@@ -31,6 +31,12 @@ pub data Terms is Json {
 
 // All of the work that's promised.
 pub fn Method.size(self) -> Work {
+  claim result == match self {
+    :delivery(goods) => Int(goods.units)
+    :progress => 100
+    :day(period) => period.last_day.day_number() - period.first_day.day_number() + 1
+  }
+
   match self {
     :delivery(goods) => goods.units
     :progress => 100
@@ -51,9 +57,40 @@ pub data Promise { terms: Terms, records: List<Record> = [], canceled_at: Work? 
 
 pub fn Promise.size(self) -> Work { @canceled_at else @terms.earns.size() }
 
+pub spec fn Record.is_by(self, kind: Kind, day: Date) -> Bool { @kind == kind and @dated <= day }
+
+pub spec fn Promise.is_signed_off_by(self, day: Date) -> Bool {
+  any record in @records { record.is_by(:sign_off, day) }
+}
+
 // The work that had been done by the end of `day`, whether or not it was signed off.
 pub fn Promise.performed_by(self, day: Date) -> Int {
   claim result >= 0
+  claim if @terms.earns is :delivery(_) {
+    result == @records.filter(record => record.is_by(:shipment, day)).sum(record => record.amount)
+  }
+
+  // Progress is the highest report so far.
+  claim if @terms.earns is :progress {
+    (every record in @records {
+      if record.is_by(:progress, day) { record.amount <= result }
+    })
+      and (result == 0
+        or any record in @records { record.is_by(:progress, day) and record.amount == result })
+  }
+
+  // Each day of a period counts once, from its first to its last.
+  claim if @terms.earns is :day(period) and @canceled_at is none {
+    result
+      == if day < period.first_day {
+        0
+      } else {
+        time.days_between(
+          period.first_day,
+          if day < period.last_day { day } else { period.last_day },
+        ) + 1
+      }
+  }
 
   match @terms.earns {
     :delivery(_) => @records.sum(record => record.amount_by(:shipment, day))
@@ -74,6 +111,12 @@ pub fn Promise.awaits_sign_off(self, day: Date) -> Bool {
 // The work that has earned something by the end of `day`.
 pub fn Promise.counted_by(self, day: Date) -> Work {
   claim result <= @size()
+  claim result
+    == if @terms.needs_sign_off and not @is_signed_off_by(day) {
+      0
+    } else {
+      min(@performed_by(day), @size())
+    }
 
   if @awaits_sign_off(day) { return 0 }
   performed = @performed_by(day)
@@ -82,12 +125,37 @@ pub fn Promise.counted_by(self, day: Date) -> Work {
   Work(performed)
 }
 
+// So a later month can't find less work than an earlier one did.
+pub proof fn work_never_falls(promise: Promise, day: Date, later: Date) {
+  require day <= later
+  claim promise.performed_by(day) <= promise.performed_by(later)
+  claim if promise.counted_by(day) returns first and promise.counted_by(later) returns second {
+    first <= second
+  }
+}
+
 const end_of_time = Date { year: 9999, month: 12, day: 31 }
+
+spec fn Promise.has_room_for(self, new: Record) -> Bool {
+  same_kind = @records.filter(record => record.kind == new.kind)
+  match new.kind {
+    :shipment => @terms.earns is :delivery(goods)
+      and same_kind.sum(record => record.amount) + new.amount <= goods.units
+    :progress => @terms.earns is :progress and every other in same_kind {
+      if other.dated <= new.dated { other.amount <= new.amount } else { other.amount >= new.amount }
+    }
+    :sign_off => @terms.needs_sign_off and same_kind.is_empty()
+  }
+}
 
 // Adds a record, or fails with 409 if it doesn't fit the terms or the other records.
 pub fn Promise.record(edit self, new: Record) {
-  claim @terms == old @terms
+  claim @terms == old @terms and @canceled_at == old @canceled_at
   claim @records == if succeeds { old @records + [new] } else { old @records }
+  claim succeeds == (@canceled_at is none and (old self).has_room_for(new))
+  claim if succeeds and new.kind == :shipment {
+    every day: Date { @performed_by(day) <= @size() }
+  }
 
   @check_not_canceled()
   match new.kind {
