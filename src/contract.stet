@@ -6,7 +6,7 @@ import ./balance { Balance, Figures }
 import ./billing { Billing, Invoice }
 import ./line { Line }
 import ./money { Cents, is_in_proportion }
-import ./promise { ListPrice, Method, Record, Terms }
+import ./promise { ListPrice, Method, Promise, Record, Terms }
 
 // Every request loads a whole contract, so its size has quotas.
 pub const max_lines = 200
@@ -77,7 +77,9 @@ fn share_out(price_cents: Cents, lines: [Line]) -> List<Line>? {
 
   claim if result is some(shared) {
     shared.size == lines.size and every i in 0..lines.size {
-      shared[i].promise == lines[i].promise and shared[i].closed == lines[i].closed
+      shared[i].promise == lines[i].promise
+        and shared[i].closed == lines[i].closed
+        and shared[i].first_closed_day == lines[i].first_closed_day
     }
   }
 
@@ -205,6 +207,48 @@ pub data Amendment {
   add: List<Terms> = [],
 }
 
+spec fn Amendment.names(self, number: Int) -> Bool {
+  @cancel.has(number) or any revision in @revise { revision.line == number }
+}
+
+// Whether the line has just the change that was asked for, and still has all that had shipped and
+// the days that closes counted.
+spec fn Revision.is_made(self, before: [Line], after: [Line]) -> Bool {
+  at = @line - 1
+  0 <= at < before.size <= after.size
+    and after[at].promise.terms.list_price_cents == @list_price_cents
+    and after[at].promise.terms.earns == @earns
+    and after[at].promise.canceled_at is none
+    and after[at].has_closed_days()
+    and (@earns is not :delivery(_) or before[at].promise.total_of(:shipment) <= @earns.size())
+}
+
+spec fn is_canceled(number: Int, before: [Line], after: [Line]) -> Bool {
+  at = number - 1
+  0 <= at < before.size <= after.size
+    and after[at].promise.terms == before[at].promise.terms
+    and after[at].promise.canceled_at == some(before[at].closed.done)
+}
+
+// Whether each line has kept what no amendment may change, and all of its promise if it isn't
+// named.
+spec fn Amendment.spares(self, before: [Line], after: [Line]) -> Bool {
+  before.size <= after.size and every i in 0..before.size {
+    before[i].promise.lives_on_in(after[i].promise)
+      and after[i].closed == before[i].closed
+      and after[i].first_closed_day == before[i].first_closed_day
+      and (@names(i + 1) or after[i].promise == before[i].promise)
+  }
+}
+
+// Whether the lines that were there before have been changed as the amendment says, and in no other
+// way but their shares.
+spec fn Amendment.is_made(self, before: [Line], after: [Line]) -> Bool {
+  @spares(before, after)
+    and (every revision in @revise { revision.is_made(before, after) })
+    and (every number in @cancel { is_canceled(number, before, after) })
+}
+
 pub fn Contract.amended(self, amendment: Amendment) -> Contract {
   claim if succeeds {
     result.price_cents == amendment.price_cents
@@ -226,6 +270,20 @@ pub fn Contract.amended(self, amendment: Amendment) -> Contract {
   }
 
   claim if succeeds { is_shared_out(amendment.price_cents, result.lines) }
+  claim if succeeds { amendment.is_made(@lines, result.lines) }
+  claim if succeeds {
+    every i, terms in amendment.add { result.lines[@lines.size + i].promise == Promise { terms } }
+  }
+
+  // One that leaves the lines alone is refused only for its price or the quota.
+  claim if amendment.revise.is_empty() and amendment.cancel.is_empty() {
+    succeeds
+      == (@lines.size + amendment.add.size <= 200
+        and amendment.price_cents >= closed_total(@lines)
+        and (amendment.price_cents == closed_total(@lines)
+          or total_weight(@lines) > 0
+          or not amendment.add.is_empty()))
+  }
 
   if @lines.size + amendment.add.size > max_lines {
     fail error.conflict("The contract would have too many lines.", code: "over_quota")
@@ -250,8 +308,11 @@ pub fn Contract.amended(self, amendment: Amendment) -> Contract {
 
 fn Contract.changed_lines(self, amendment: Amendment) -> List<Line> {
   claim if succeeds {
-    result.size == @lines.size
-      and every i in 0..@lines.size { result[i].closed == @lines[i].closed }
+    result.size == @lines.size and amendment.is_made(@lines, result)
+  }
+
+  claim if amendment.revise.is_empty() and amendment.cancel.is_empty() {
+    succeeds and result == @lines
   }
 
   named = amendment.revise.map(revision => revision.line) + amendment.cancel
@@ -259,14 +320,26 @@ fn Contract.changed_lines(self, amendment: Amendment) -> List<Line> {
     fail error.bad_request("A line is named twice.", code: "repeated_line")
   }
 
+  prove every i, revision in amendment.revise { named[i] == revision.line }
+  prove every i, number in amendment.cancel { named[amendment.revise.size + i] == number }
+
   var lines = @lines
-  for revision in amendment.revise {
+  for done, revision in amendment.revise {
+    invariant lines.size == @lines.size and amendment.spares(@lines, lines)
+    invariant every i in 0..done { amendment.revise[i].is_made(@lines, lines) }
+
+    prove every i in 0..done { amendment.revise[i].line != revision.line }
     at = @position_of(revision.line)
     promise = @lines[at].promise.revised(revision.list_price_cents, revision.earns)
     lines[at] = @lines[at].with_promise(promise, @last_close?.last_day)
   }
 
-  for number in amendment.cancel {
+  for done, number in amendment.cancel {
+    invariant lines.size == @lines.size and amendment.spares(@lines, lines)
+    invariant every revision in amendment.revise { revision.is_made(@lines, lines) }
+    invariant every i in 0..done { is_canceled(amendment.cancel[i], @lines, lines) }
+
+    prove every revision in amendment.revise { revision.line != number }
     at = @position_of(number)
     promise = @lines[at].promise.canceled(@lines[at].closed.done)
     lines[at] = @lines[at].with_promise(promise, @last_close?.last_day)

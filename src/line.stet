@@ -124,9 +124,19 @@ pub fn Line.with_open_value(self, open_cents: Cents) -> Line {
   require @closed.earned_cents + open_cents <= money.max_cents
   proved require open_cents == 0 or @closed.done < @promise.size()
   claim result.promise == @promise and result.closed == @closed and result.base == @closed
+  claim result.first_closed_day == @first_closed_day
   claim result.share_cents == @closed.earned_cents + open_cents
 
   Line { ..self, share_cents: @closed.earned_cents + open_cents, base: @closed }
+}
+
+// Whether the line's period has each of the days that closes have counted.
+pub spec fn Line.has_closed_days(self) -> Bool {
+  if @first_closed_day is some(first) and @promise.terms.earns is :day(period) {
+    period.first_day <= first and time.days_between(first, period.last_day) + 1 >= @closed.done
+  } else {
+    true
+  }
 }
 
 // Whether new terms would leave out a day that a close has counted. Other days can't make up for
@@ -155,7 +165,11 @@ pub fn Line.void(edit self, mistake: Record, closed_through: Date?) {
 
 // The line with another promise. It has only what closed months earned, until it gets a new share.
 pub fn Line.with_promise(self, take promise: Promise, closed_through: Date?) -> Line {
-  claim if succeeds { result.closed == @closed }
+  claim if succeeds {
+    result.closed == @closed and result.first_closed_day == @first_closed_day
+  }
+
+  claim if succeeds { result.promise == promise and result.has_closed_days() }
 
   @check_keeps_closed_work(promise, closed_through)
   Line { ..self, promise, share_cents: @closed.earned_cents, base: @closed }

@@ -44,6 +44,10 @@ pub fn Method.size(self) -> Work {
   }
 }
 
+pub spec fn Method.is_like(self, other: Method) -> Bool {
+  (self, other) is (:delivery(_), :delivery(_)) | (:progress, :progress) | (:day(_), :day(_))
+}
+
 pub type Kind = shipment | progress | sign_off
 pub Kind is Json
 pub Kind is Row
@@ -136,11 +140,15 @@ pub proof fn work_never_falls(promise: Promise, day: Date, later: Date) {
 
 const end_of_time = Date { year: 9999, month: 12, day: 31 }
 
+pub spec fn Promise.total_of(self, kind: Kind) -> Int {
+  @records.filter(record => record.kind == kind).sum(record => record.amount)
+}
+
 spec fn Promise.has_room_for(self, new: Record) -> Bool {
   same_kind = @records.filter(record => record.kind == new.kind)
   match new.kind {
-    :shipment => @terms.earns is :delivery(goods)
-      and same_kind.sum(record => record.amount) + new.amount <= goods.units
+    :shipment =>
+      @terms.earns is :delivery(goods) and @total_of(:shipment) + new.amount <= goods.units
     :progress => @terms.earns is :progress and every other in same_kind {
       if other.dated <= new.dated { other.amount <= new.amount } else { other.amount >= new.amount }
     }
@@ -220,8 +228,22 @@ pub fn Promise.without(self, mistake: Record) -> Promise {
   Promise { ..self, records }
 }
 
+// Whether `new` is this promise in all that no amendment may change.
+pub spec fn Promise.lives_on_in(self, new: Promise) -> Bool {
+  new.records == @records
+    and new.terms.name == @terms.name
+    and new.terms.needs_sign_off == @terms.needs_sign_off
+    and new.terms.earns.is_like(@terms.earns)
+    and (@canceled_at is none or new == self)
+}
+
 // The promise with another list price, and another number of units or period.
 pub fn Promise.revised(self, list_price_cents: ListPrice, earns: Method) -> Promise {
+  claim succeeds
+    == (@canceled_at is none
+      and earns.is_like(@terms.earns)
+      and (earns is not :delivery(_) or @total_of(:shipment) <= earns.size()))
+
   @check_not_canceled()
   match (@terms.earns, earns) {
     (:delivery(_), :delivery(goods)) => if goods.units < @performed_by(end_of_time) {
@@ -237,6 +259,12 @@ pub fn Promise.revised(self, list_price_cents: ListPrice, earns: Method) -> Prom
 // The promise with only the work that closed months have counted. It's refused if that would take
 // away a shipment or progress that has earned since.
 pub fn Promise.canceled(self, closed_work: Work) -> Promise {
+  claim if succeeds and @terms.earns is not :day(_) {
+    every day: Date {
+      if @counted_by(day) returns counted { counted <= closed_work }
+    }
+  }
+
   @check_not_canceled()
   if @terms.earns is not :day(_) and @counted_by(end_of_time) > closed_work {
     fail error.conflict("That line has earned by work that isn't closed yet.", code: "open_work")
