@@ -9,6 +9,7 @@ import server/http { Created, SignedIn }
 import server/verbs { Verbs }
 import ./access { Finance }
 import ./balance { Figures }
+import ./closing { ClosedContract, ClosedLine, LineFigures }
 import ./contract_rows { Heading, Stored }
 import ./inputs { Paging }
 
@@ -99,56 +100,15 @@ fn check_is_due(edit tx: Tx, month: YearMonth) {
   }
 }
 
-data ClosedContract is Row {
-  month: YearMonth,
-  contract_id: Int,
-  price_cents: Int,
-  figures: Figures,
-}
-
-data LineFigures is Json, Row {
-  line: Int,
-  share_cents: Int,
-  work_counted: Int,
-  earned_in_month_cents: Int,
-  earned_cents: Int,
-}
-
-data ClosedLine is Row {
-  month: YearMonth,
-  contract_id: Int,
-  figures: LineFigures,
-  first_day_counted: Date?,
-}
-
 // Saves the month's figures for some contracts, and returns their total.
 fn close_batch(finance: Finance, edit tx: Tx, month: YearMonth, batch: [Stored]) -> Figures {
   var totals = Figures {}, contracts = List<ClosedContract>(), lines = List<ClosedLine>()
   for stored in batch {
-    (contract_id, before) = (stored.heading.id.value, stored.contract)
-    var after = copy before
-    figures = after.close(month.last_day())
-    totals = totals.plus(figures)
-
-    // The next close starts from a contract's latest rows, so one that has moved needs new ones.
-    if after.lines == before.lines and figures.is_settled() { continue }
-
-    contracts.push(ClosedContract { month, contract_id, price_cents: after.price_cents, figures })
-    for at, line in after.lines {
-      of_line = LineFigures {
-        line: at + 1,
-        share_cents: line.share_cents,
-        work_counted: line.closed.done,
-        earned_in_month_cents: line.closed.earned_cents - before.lines[at].closed.earned_cents,
-        earned_cents: line.closed.earned_cents,
-      }
-
-      lines.push(ClosedLine {
-        month,
-        contract_id,
-        figures: of_line,
-        first_day_counted: line.first_closed_day,
-      })
+    closed = closing.close(month, stored.heading.id.value, stored.contract)
+    totals = totals.plus(closed.contract.figures)
+    if closed.is_listed {
+      contracts.push(closed.contract)
+      lines.extend(closed.lines)
     }
   }
 

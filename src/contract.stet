@@ -24,6 +24,9 @@ pub type Contract {
 }
   claim @lines.sum(line => line.share_cents) == @price_cents
 
+  // No record, void, amendment or close leaves closed months with revenue that nobody signed off.
+  claim every line in @lines { line.is_signed_off_for(@last_close?.last_day) }
+
 pub fn Contract.new(price_cents: Cents, terms: [Terms]) -> Contract {
   require not terms.is_empty()
   claim result.price_cents == price_cents and result.lines.size == terms.size
@@ -118,6 +121,7 @@ pub fn Contract.restore(
   last_close: LastClose?,
 ) -> Contract {
   require lines.sum(line => line.share_cents) == price_cents
+  require lines.all(line => line.is_signed_off_for(last_close?.last_day))
 
   Contract { price_cents, lines, billing, last_close }
 }
@@ -130,8 +134,24 @@ fn Contract.position_of(self, number: Int) -> Size {
   number - 1
 }
 
+// Whether nothing but the promise of that line is different from `before`.
+spec fn Contract.differs_only_in(self, number: Int, before: Contract) -> Bool {
+  @price_cents == before.price_cents
+    and @billing == before.billing
+    and @last_close == before.last_close
+    and @lines.size == before.lines.size
+    and every i in 0..@lines.size {
+      @lines[i].share_cents == before.lines[i].share_cents
+        and @lines[i].closed == before.lines[i].closed
+        and (i == number - 1 or @lines[i] == before.lines[i])
+    }
+}
+
 pub fn Contract.record(edit self, number: Int, new: Record) {
-  claim @billing == old @billing
+  claim @billing == old @billing and @differs_only_in(number, old self)
+  claim if succeeds {
+    @lines[number - 1].promise.records == (old @lines)[number - 1].promise.records + [new]
+  }
 
   at = @position_of(number)
   if @lines.sum(line => line.promise.records.size) >= max_records {
@@ -143,12 +163,20 @@ pub fn Contract.record(edit self, number: Int, new: Record) {
 
 // Takes back a record that was a mistake, unless a closed month earned by it.
 pub fn Contract.void(edit self, number: Int, mistake: Record) {
+  claim @differs_only_in(number, old self)
+  claim if succeeds {
+    @lines[number - 1].promise.is_without(mistake, (old @lines)[number - 1].promise)
+  }
+
   at = @position_of(number)
   @lines[at].void(mistake, @last_close?.last_day)
 }
 
 pub fn Contract.bill(edit self, new: Invoice) {
   claim @lines == old @lines and @price_cents == old @price_cents
+  claim @billing.invoices
+    == if succeeds { old @billing.invoices + [new] } else { old @billing.invoices }
+  claim if succeeds { billing.fits(old @billing.invoices, new, @price_cents) }
 
   @billing.add(new, @price_cents)
 }
@@ -173,6 +201,9 @@ pub fn Contract.close(edit self, last_day: Date) -> Figures {
   claim result.balance.remaining_cents >= 0
   claim @lines.size == (old @lines).size and every i in 0..@lines.size {
     @lines[i].closed.earned_cents == (old @lines)[i].earned_by(last_day)
+      and @lines[i].closed.done == (old @lines)[i].promise.counted_by(last_day)
+      and @lines[i].promise == (old @lines)[i].promise
+      and @lines[i].share_cents == (old @lines)[i].share_cents
   }
 
   // The next month starts from just where this one ends.
@@ -184,9 +215,10 @@ pub fn Contract.close(edit self, last_day: Date) -> Figures {
     == @billed_in_closed_months() - (old self).billed_in_closed_months()
 
   (earned_before, billed_before) = (@earned_in_closed_months(), @billed_in_closed_months())
+  billed = @billing.billed_by(last_day)
   @lines = @lines.map(line => line.closed_on(last_day))
-  (earned, billed) = (@earned_in_closed_months(), @billing.billed_by(last_day))
   @last_close = LastClose { last_day, billed_cents: billed }
+  earned = @earned_in_closed_months()
 
   Figures {
     earned_in_month_cents: earned - earned_before,

@@ -46,6 +46,15 @@ test "work that waited for a sign-off is all earned in the sign-off's month" {
   expect job.month("2027-03-31") == (800, 0)
 }
 
+test "a sign-off that a close earned by stays, through an amendment too" {
+  var job = Contract.new(1000, [terms(:progress, needs_sign_off: true)])
+  job.record(1, progress(80, "2027-01-20"))
+  job.record(1, sign_off("2027-01-31"))
+  expect job.month("2027-01-31") == (800, 0)
+  job = job.amended(Amendment { price_cents: 900 })
+  expect job.void(1, sign_off("2027-01-31")) fails error.Error { code: "closed_work", .. }
+}
+
 test "a total doesn't offset one contract against another" {
   (ahead, behind) =
     (Figures { balance: Balance.of(100, 10, 60) }, Figures { balance: Balance.of(100, 30, 0) })

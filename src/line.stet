@@ -58,6 +58,17 @@ pub fn Line.restore(
   Line { promise, share_cents, base, closed, first_closed_day }
 }
 
+// Whether the line has any sign-off that its closed months needed, dated by the end of the last
+// one.
+pub fn Line.is_signed_off_for(self, closed_through: Date?) -> Bool {
+  claim if result and @promise.terms.needs_sign_off and @closed.earned_cents > 0 {
+    closed_through is some(day) and @promise.is_signed_off_by(day)
+  }
+
+  if not @promise.terms.needs_sign_off or @closed.done == 0 { return true }
+  closed_through is some(day) and not @promise.awaits_sign_off(day)
+}
+
 // What the line has earned in all, by the end of `day`, which isn't before the last close.
 pub fn Line.earned_by(self, day: Date) -> Cents {
   claim @closed.earned_cents <= result <= @share_cents
@@ -89,6 +100,7 @@ pub fn Line.record(edit self, new: Record) { @promise.record(new) }
 pub fn Line.closed_on(self, last_day: Date) -> Line {
   claim result.promise == @promise and result.share_cents == @share_cents
   claim result.closed.earned_cents == @earned_by(last_day) >= @closed.earned_cents
+  claim result.closed.done == @promise.counted_by(last_day) and result.is_signed_off_for(last_day)
 
   closed = Mark { done: @promise.counted_by(last_day), earned_cents: @earned_by(last_day) }
   if closed.done > @closed.done and @promise.terms.earns is :day(period) {
@@ -158,6 +170,11 @@ fn Line.check_keeps_closed_work(self, changed: Promise, closed_through: Date?) {
 }
 
 pub fn Line.void(edit self, mistake: Record, closed_through: Date?) {
+  claim if succeeds { @promise.is_without(mistake, old @promise) } else { self == old self }
+  claim @share_cents == old @share_cents and @base == old @base and @closed == old @closed
+  claim if succeeds { @is_signed_off_for(closed_through) }
+  claim if succeeds and closed_through is some(day) { @promise.counted_by(day) >= @closed.done }
+
   rest = @promise.without(mistake)
   @check_keeps_closed_work(rest, closed_through)
   @promise = rest
@@ -170,6 +187,7 @@ pub fn Line.with_promise(self, take promise: Promise, closed_through: Date?) -> 
   }
 
   claim if succeeds { result.promise == promise and result.has_closed_days() }
+  claim if succeeds { result.is_signed_off_for(closed_through) }
 
   @check_keeps_closed_work(promise, closed_through)
   Line { ..self, promise, share_cents: @closed.earned_cents, base: @closed }

@@ -108,6 +108,8 @@ fn Record.amount_by(self, kind: Kind, day: Date) -> Work {
 }
 
 pub fn Promise.awaits_sign_off(self, day: Date) -> Bool {
+  claim result == (@terms.needs_sign_off and not @is_signed_off_by(day))
+
   @terms.needs_sign_off
     and not @records.any(record => record.kind == :sign_off and record.dated <= day)
 }
@@ -218,9 +220,18 @@ fn Promise.check_sign_off(self) {
   }
 }
 
+// Whether it's `whole` with one copy of that record taken out, and no other change.
+pub spec fn Promise.is_without(self, mistake: Record, whole: Promise) -> Bool {
+  @terms == whole.terms and @canceled_at == whole.canceled_at and any at in 0..whole.records.size {
+    whole.records[at] == mistake and @records == whole.records.without(at)
+  }
+}
+
 // The promise without one of its records. Of several that are equal, any will do.
 pub fn Promise.without(self, mistake: Record) -> Promise {
   require @records.has(mistake)
+  claim succeeds == (@canceled_at is none)
+  claim if succeeds { result.is_without(mistake, self) }
 
   @check_not_canceled()
   var records = @records
