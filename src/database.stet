@@ -1,4 +1,5 @@
 // The tables, and the rules that the database itself keeps.
+import sql
 import server/db
 import server/db_rules
 import server/idempotency_sql
@@ -179,5 +180,94 @@ pub Migrations is db.Schema {
         """,
     ),
     db.step("add_first_day_counted", "alter table closed_line add column first_day_counted date"),
+    db.step(
+      "closed_balance_is_right",
+      """
+        alter table closed_contract add constraint closed_balance_is_right check (
+          billed_cents >= 0
+          and remaining_cents = price_cents - earned_cents
+          and billed_ahead_cents = greatest(billed_cents - earned_cents, 0)
+          and earned_ahead_cents = greatest(earned_cents - billed_cents, 0)) not valid
+        """,
+    ),
+    db.step(
+      "validate_closed_balance",
+      "alter table closed_contract validate constraint closed_balance_is_right",
+    ),
+    db.step("guard_closes", guard_closes),
   ]
 }
+
+// These are triggers of our own. Rules from db_rules do some work for each row of the tables that
+// they read, and that doubled a close's time.
+//
+// A month is closed once its totals are saved, so that's when its rows are checked, and it takes no
+// more after that. Each trigger locks the books, so that another program has to take its turn too.
+// Updating the row also stops a transaction that's reading from an older snapshot.
+const guard_closes: Sql = """
+  create function require_rule(rule text, holds boolean) returns void language plpgsql as $$
+  begin
+    if holds is not true then
+      raise check_violation using constraint = rule, message = 'that would break the rule ' || rule;
+    end if;
+  end $$;
+
+  create function check_month_is_open() returns trigger language plpgsql as $$
+  begin
+    perform from books for update;
+    perform require_rule('closed_month_takes_no_rows',
+      not exists (select 1 from month_close where month in (select month from added)));
+    return null;
+  end $$;
+
+  create trigger month_is_open after insert on closed_contract
+    referencing new table as added for each statement execute function check_month_is_open();
+  create trigger month_is_open after insert on closed_line
+    referencing new table as added for each statement execute function check_month_is_open();
+
+  -- A plan that was kept from when the tables were small would scan them for each contract.
+  create function check_close() returns trigger language plpgsql
+  set plan_cache_mode = force_custom_plan as $$
+  declare
+    previous month_close;
+  begin
+    update books set id = id;
+    select * into previous from month_close where month <> new.month order by month desc limit 1;
+    perform require_rule('close_is_next', previous.month is null
+      or previous.month = to_char(to_date(new.month, 'YYYY-MM') - 1, 'YYYY-MM'));
+
+    -- A settled contract isn't listed, and is only in the running totals.
+    perform require_rule('close_adds_up',
+      new.earned_cents = coalesce(previous.earned_cents, 0) + new.earned_in_month_cents
+      and new.billed_cents = coalesce(previous.billed_cents, 0) + new.billed_in_month_cents
+      and (new.earned_in_month_cents, new.billed_in_month_cents, new.billed_ahead_cents,
+          new.earned_ahead_cents, new.remaining_cents)
+        = (select coalesce(sum(earned_in_month_cents), 0), coalesce(sum(billed_in_month_cents), 0),
+            coalesce(sum(billed_ahead_cents), 0), coalesce(sum(earned_ahead_cents), 0),
+            coalesce(sum(remaining_cents), 0)
+          from closed_contract where month = new.month));
+
+    perform require_rule('closed_lines_add_up', not exists (
+      select 1 from closed_contract listed
+      where month = new.month
+        and ((price_cents, earned_in_month_cents, earned_cents)
+          = (select sum(share_cents), sum(earned_in_month_cents), sum(earned_cents)
+            from closed_line where contract_id = listed.contract_id and month = listed.month)
+        ) is not true));
+
+    -- A contract's month begins where its last one ended, or else at nothing.
+    perform require_rule('closed_contracts_follow_on', not exists (
+      select 1 from closed_contract listed
+      where month = new.month
+        and array[earned_cents - earned_in_month_cents, billed_cents - billed_in_month_cents]
+          <> coalesce(
+            (select array[earned_cents, billed_cents] from closed_contract
+              where contract_id = listed.contract_id and month < listed.month
+              order by month desc limit 1),
+            array[0, 0]::bigint[])));
+    return null;
+  end $$;
+
+  create trigger close_is_right after insert on month_close
+    for each row execute function check_close()
+  """

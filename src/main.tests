@@ -18,16 +18,25 @@ with Keys, KeyChecks = scene.fake_keys()
 
 fn with_server(scene: fn()) { test_db.run(main, database.Migrations.steps, scene) }
 
-// Whether the database refuses a statement that no route would send, for breaking this rule.
-fn breaks(rule: Str, statement: Sql) -> Bool {
+// Sends statements that no route would, in one transaction. Returns why the database refused them.
+fn objection_to(statements: Sql) -> Text? {
   with db.Pool = db.new_pool(), Db = test_db.of_scene() {
-    db.transaction(tx => tx.execute(db.unchecked(statement))) catch e {
-      return "{e.detail()}".contains(rule)
+    db.transaction(tx => {
+      for statement in statements.statements() { tx.execute(db.unchecked(statement)) }
+    }) catch e {
+      return "{e.detail()}"
     }
   }
 
-  false
+  none
 }
+
+fn breaks(rule: Str, statements: Sql) -> Bool {
+  objection_to(statements) is some(reason) and reason.contains(rule)
+}
+
+const training: Str =
+  `{"name":"Training","list_price_cents":100000,"earns":{"by":"progress"},"needs_sign_off":false}`
 
 // ## Accounts
 
@@ -251,7 +260,10 @@ test "the database refuses to change a closed month" {
   with_server(() => {
     _ = open_office().close("2026-12")
     expect breaks("close_is_final", "update month_close set earned_cents = 1")
-    expect breaks("closed_contract_is_final", "update closed_contract set earned_cents = 1")
+    expect breaks(
+      "closed_contract_is_final",
+      "update closed_contract set billed_in_month_cents = 1",
+    )
     expect breaks("closed_line_is_final", "update closed_line set earned_cents = 1")
     expect breaks("closed_line_is_kept", "delete from closed_line")
 
@@ -266,6 +278,96 @@ test "the database refuses to change a closed month" {
         with a as (delete from closed_line), b as (delete from closed_contract) delete from month_close
         """,
     )
+  })
+}
+
+test "the database refuses to add to a closed month, even a row of zeros" {
+  with_server(() => {
+    office = open_office()
+    _ = office.close("2026-12")
+    _ = office.finance.post("/contracts", bundle.replace("C-1", "C-2"))
+    _ = office.amend(1, 900_000, "\"add\":[{training}]")
+    rule = "closed_month_takes_no_rows"
+    expect breaks(rule, "insert into closed_contract values ('2026-12', 2, 0, 0, 0, 0, 0, 0, 0, 0)")
+    expect breaks(rule, "insert into closed_line values ('2026-12', 1, 4, 0, 0, 0, 0)")
+  })
+}
+
+// Closes a December in which a unit shipped and a dollar was billed.
+fn after_december() -> Office {
+  office = open_office()
+  _ = office.ship(1, "2026-12-20")
+  _ = office.bill("I-1", 100, "2026-12-20")
+  _ = office.close("2026-12")
+  office
+}
+
+// The next close, written by hand. It's right until `slip` changes the drafts of its rows.
+fn january_with(slip: Sql) -> Sql {
+  """
+    create temp table totals (like month_close) on commit drop;
+    create temp table contracts (like closed_contract) on commit drop;
+    create temp table lines (like closed_line) on commit drop;
+    insert into totals values ('2027-01', 12739, 0, 162739, 100, 0, 162639, 737261, 2, now());
+    insert into contracts values ('2027-01', 1, 900000, 12739, 0, 162739, 100, 0, 162639, 737261);
+    insert into lines values
+      ('2027-01', 1, 1, 600000, 1, 0, 150000),
+      ('2027-01', 1, 2, 150000, 0, 0, 0),
+      ('2027-01', 1, 3, 150000, 31, 12739, 12739);
+    {slip};
+    insert into closed_contract select * from contracts;
+    insert into closed_line select * from lines;
+    insert into month_close select * from totals
+    """
+}
+
+test "the database refuses a close whose figures don't agree" {
+  with_server(() => {
+    office = after_december()
+    slips: List<(Str, Sql)> = [
+      (
+        "close_is_next",
+        """
+          update totals set month = '2027-02'; update contracts set month = '2027-02';
+          update lines set month = '2027-02'
+          """,
+      ),
+      ("closed_balance_is_right", "update contracts set remaining_cents = 0"),
+      ("closed_balance_is_right", "update contracts set billed_ahead_cents = 100"),
+      ("closed_balance_is_right", "update contracts set earned_ahead_cents = 162739"),
+      ("close_adds_up", "update totals set earned_in_month_cents = 0, earned_cents = 150000"),
+      ("close_adds_up", "update totals set billed_in_month_cents = 1, billed_cents = 101"),
+      ("close_adds_up", "update totals set earned_cents = 12739"),
+      ("close_adds_up", "update totals set billed_cents = 0"),
+      ("close_adds_up", "update totals set billed_ahead_cents = 100"),
+      ("close_adds_up", "update totals set earned_ahead_cents = 0"),
+      ("close_adds_up", "update totals set remaining_cents = 0"),
+      ("close_adds_up", "delete from lines; delete from contracts"),
+      ("closed_lines_add_up", "delete from lines"),
+      ("closed_lines_add_up", "update lines set share_cents = 600001 where line = 1"),
+      ("closed_lines_add_up", "update lines set earned_in_month_cents = 1 where line = 1"),
+      ("closed_lines_add_up", "update lines set earned_cents = 0 where line = 1"),
+      // December's shipment is earned again, and then its invoice is billed again.
+      (
+        "closed_contracts_follow_on",
+        """
+          update lines set earned_in_month_cents = earned_cents;
+          update contracts set earned_in_month_cents = earned_cents;
+          update totals set earned_in_month_cents = 162739, earned_cents = 312739
+          """,
+      ),
+      (
+        "closed_contracts_follow_on",
+        """
+          update contracts set billed_in_month_cents = 100;
+          update totals set billed_in_month_cents = 100, billed_cents = 200
+          """,
+      ),
+    ]
+
+    for (rule, slip) in slips { expect breaks(rule, january_with(slip)) }
+    expect objection_to(january_with("select 1")) is none
+    expect in_month(office.close("2027-02")) == [11_507, 0]
   })
 }
 
@@ -341,7 +443,7 @@ test "an amendment redistributes what closed months haven't earned, and is kept"
     changes = [
       `"revise":[{"line":1,"list_price_cents":1000000,"earns":{"by":"delivery","units":5}}]`,
       `"cancel":[3]`,
-      `"add":[{"name":"Training","list_price_cents":100000,"earns":{"by":"progress"},"needs_sign_off":false}]`,
+      "\"add\":[{training}]",
     ]
     amended = office.amend(1, 312_739 + 450_000, changes.join(","))
     expect of_lines(amended, "share_cents") == [600_000, 100_000, 12_739, 50_000]
