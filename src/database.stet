@@ -195,6 +195,32 @@ pub Migrations is db.Schema {
       "alter table closed_contract validate constraint closed_balance_is_right",
     ),
     db.step("guard_closes", guard_closes),
+    db.step(
+      "index_standing_sign_offs",
+      """
+        create unique index concurrently if not exists one_standing_sign_off
+          on work_record (contract_id, line) where kind = 'sign_off' and voided_at is null
+        """,
+    ),
+    db.step("guard_sign_offs", guard_sign_offs),
+    db_rules.on_update(
+      "record_is_only_voided",
+      "work_record",
+      """
+        old.voided_at is null
+          and (new.contract_id, new.line, new.kind, new.dated, new.amount)
+            = (old.contract_id, old.line, old.kind, old.dated, old.amount)
+        """,
+    ),
+    db_rules.on_delete("record_is_kept", "work_record", "false"),
+    db_rules.on_update(
+      "line_keeps_its_nature",
+      "line",
+      """
+        new.needs_sign_off = old.needs_sign_off and new.earns_by = old.earns_by
+          and (old.canceled_at is null or new.canceled_at = old.canceled_at)
+        """,
+    ),
   ]
 }
 
@@ -270,4 +296,41 @@ const guard_closes: Sql = """
 
   create trigger close_is_right after insert on month_close
     for each row execute function check_close()
+  """
+
+// A close can't count work on a line that lacks its sign-off, and a sign-off that a close counted
+// work by can't be voided. These take their turns as those above do.
+const guard_sign_offs: Sql = """
+  create function check_close_is_signed_off() returns trigger language plpgsql
+  set plan_cache_mode = force_custom_plan as $$
+  begin
+    update books set id = id;
+    perform require_rule('closed_work_is_signed_off', not exists (
+      select 1 from line
+      join closed_line closed on closed.contract_id = line.contract_id and closed.line = line.number
+      where line.needs_sign_off and closed.month = new.month
+        and (closed.work_counted > 0 or closed.earned_cents > 0)
+        and not exists (
+          select 1 from work_record signed
+          where signed.contract_id = line.contract_id and signed.line = line.number
+            and kind = 'sign_off' and voided_at is null and to_char(dated, 'YYYY-MM') <= new.month)));
+    return null;
+  end $$;
+
+  create trigger close_is_signed_off after insert on month_close
+    for each row execute function check_close_is_signed_off();
+
+  create function check_sign_off_is_unused() returns trigger language plpgsql as $$
+  begin
+    update books set id = id;
+    perform require_rule('closed_work_is_signed_off', not exists (
+      select 1 from closed_line
+      where contract_id = old.contract_id and line = old.line
+        and (work_counted > 0 or earned_cents > 0)));
+    return null;
+  end $$;
+
+  create trigger sign_off_is_unused after update on work_record
+    for each row when (old.kind = 'sign_off' and old.voided_at is null and new.voided_at is not null)
+    execute function check_sign_off_is_unused()
   """

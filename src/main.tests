@@ -371,6 +371,84 @@ test "the database refuses a close whose figures don't agree" {
   })
 }
 
+test "the database refuses a close that counts work with no standing sign-off" {
+  with_server(() => {
+    office = after_december()
+    rule = "closed_work_is_signed_off"
+    counted = january_with("update lines set work_counted = 1 where line = 2")
+    earned = january_with("""
+      update lines set earned_cents = 1 where line = 2;
+      update lines set earned_cents = earned_cents - 1 where line = 1
+      """)
+    expect breaks(rule, counted) and breaks(rule, earned)
+
+    too_late = office.sign_off("2027-02-01")
+    expect breaks(rule, counted)
+    _ = office.void(too_late)
+    _ = office.void(office.sign_off("2027-01-31"))
+    expect breaks(rule, counted)
+    _ = office.sign_off("2027-01-31")
+    expect objection_to(counted) is none
+  })
+}
+
+test "the database refuses to take a sign-off from under a closed month" {
+  with_server(() => {
+    office = open_office()
+    _ = office.progress(50, "2026-12-20")
+    _ = office.sign_off("2026-12-20")
+    _ = office.amend(1, 900_000, `"cancel":[3]`)
+    _ = office.close("2026-12")
+
+    slips: List<(Str, Sql)> = [
+      (
+        "closed_work_is_signed_off",
+        "update work_record set voided_by = 3, voided_at = now() where id = 2",
+      ),
+      ("record_is_only_voided", "update work_record set dated = '2027-01-01' where id = 2"),
+      ("record_is_only_voided", "update work_record set line = 1 where id = 2"),
+      ("record_is_kept", "delete from work_record where id = 2"),
+      ("line_keeps_its_nature", "update line set needs_sign_off = not needs_sign_off"),
+      (
+        "line_keeps_its_nature",
+        "update line set earns_by = 'progress', units = null where number = 1",
+      ),
+      ("line_keeps_its_nature", "update line set canceled_at = null"),
+      (
+        "one_standing_sign_off",
+        """
+          insert into work_record (contract_id, line, kind, dated, amount, signed_by, entered_by)
+          values (1, 2, 'sign_off', '2027-01-01', 0, 'Ann', 3)
+          """,
+      ),
+    ]
+
+    for (rule, slip) in slips { expect breaks(rule, slip) }
+  })
+}
+
+test "books that were closed before the checks on closes came in carry on" {
+  first_release = database.Migrations.steps[..20]
+  closed_january: Sql = """
+    with entered as (
+      insert into contract (reference, customer, signed_on, price_cents, entered_by)
+      values ('C-1', 'Acme', '2027-01-01', 365, 1))
+    insert into line (contract_id, number, name, list_price_cents, earns_by, first_day, last_day,
+      needs_sign_off, share_cents)
+    values (1, 1, 'Support', 365, 'day', '2027-01-01', '2027-12-31', false, 365);
+    insert into month_close values ('2027-01', 31, 0, 31, 0, 0, 31, 334, 1, now());
+    insert into closed_contract values ('2027-01', 1, 365, 31, 0, 31, 0, 0, 31, 334);
+    insert into closed_line values ('2027-01', 1, 1, 365, 31, 31, 31)
+    """
+
+  test_db.run(main, first_release, inserts: closed_january.statements(), () => {
+    office = Office { finance: hire("fay", "finance"), delivery: hire("dan", "delivery") }
+    expect refusal(office.amend(1, 365, support_from("2026-12-01", "2027-01-30", line: 1)))
+      == "409 closed_work"
+    expect balance_of(office.close("2027-02")) == [59, 0, 0, 59, 306]
+  })
+}
+
 test "a report lists each contract and line, and nothing that's entered later changes it" {
   with_server(() => {
     office = open_office()
@@ -460,9 +538,9 @@ test "an amendment redistributes what closed months haven't earned, and is kept"
   })
 }
 
-fn support_from(first_day: Str, last_day: Str) -> Text {
+fn support_from(first_day: Str, last_day: Str, line: Int = 3) -> Text {
   earns = json.object().put("by", "day").put("first_day", first_day).put("last_day", last_day)
-  revision = json.object().put("line", 3).put("list_price_cents", 200_000).object("earns", earns)
+  revision = json.object().put("line", line).put("list_price_cents", 200_000).object("earns", earns)
   "\"revise\":[{revision.finish()}]"
 }
 
