@@ -29,8 +29,6 @@ pub type FewChanges = List<Change> where it.size <= 3
 pub type Price = moved_by(i8) | near_earned(Nudge)
 pub type Sum = of_size(i8) | near_price(Nudge) | near_zero(Nudge)
 
-pub type NewLines = List<(Shape, Bool)> where 1 <= it.size <= 3
-
 pub type Job =
   | ship(Pick, Few, When)
   | progress(Pick, Few, When)
@@ -40,7 +38,12 @@ pub type Job =
   | amend(FewChanges, Price)
   | finish(When)  // Does all of the work that's left, and bills the rest of the price.
 
-pub type Step = enter(When, u8, NewLines) | remove(Pick) | on(Pick, Job) | close | close_month(Pick)
+pub type Step =
+  | enter(When, u8, Shape, Shape?)  // The first line needs a sign-off if there's a second.
+  | remove(Pick)
+  | on(Pick, Job)
+  | close
+  | close_month(Pick)
 
 // ## From steps to requests
 
@@ -155,8 +158,9 @@ fn actions_for(contract: ModelContract, job: Job) -> List<Action> {
 fn requests_for(books: Books, step: Step) -> List<Request> {
   ids = books.contracts.keys()
   match step {
-    :enter(when, size, shapes) => {
-      lines = shapes.map(((shape, needs_sign_off)) => shape.line(needs_sign_off))
+    :enter(when, size, first, second) => {
+      var lines: List<ModelLine> = [first.line(needs_sign_off: second is not none)]
+      if second is some(shape) { lines.push(shape.line()) }
       var contract = ModelContract { signed: max(days[when], 0), lines }
       contract.reprice(Int(size) * 3_001)
       [:enter(contract)]
@@ -295,8 +299,8 @@ fn any_step(edit rng: random.Rng, month: Int) -> Step {
   (pick, when) = (any_pick(edit rng), When(rng.below(2 * month + 5)))
   match rng.below(30) {
     0 | 1 => {
-      lines = List.filled_by(rng.below(2) + 1, _ => (any_shape(edit rng), rng.below(2) == 0))
-      :enter(when, u8(rng.below(4) * 50), NewLines(lines))
+      second: Shape? = if rng.below(2) == 0 { any_shape(edit rng) } else { none }
+      :enter(when, u8(rng.below(4) * 50), any_shape(edit rng), second)
     }
     2 => :remove(pick)
     3 => :close_month(pick)
@@ -312,7 +316,7 @@ pub const busy_seeds = 20
 pub fn busy_history(seed: u64) -> List<Step> {
   var rng = random.new(seed)
   var steps: List<Step> = [
-    :enter(1, 100, NewLines([(:goods(2), true), (:service(1, 2), false)])),
+    :enter(1, 100, :goods(2), Shape.service(1, 2)),
     :on(1, :finish(2)),
     :close,
   ]

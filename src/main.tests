@@ -815,7 +815,7 @@ test "the server agrees with a plain model over busy months" {
 
 test "the server agrees with a plain model about a settled contract that's amended months later" {
   compare_with_model([
-    :enter(1, 100, history.NewLines([(:goods(2), true), (:service(1, 2), false)])),
+    :enter(1, 100, :goods(2), history.Shape.service(1, 2)),
     :on(1, :finish(2)),
     :close,
     :close,
