@@ -66,6 +66,8 @@ pub Delivery is verbs.Caller<Text> {
 // transaction ends, so whatever a handler reads is still true when it commits. Every write needs a
 // caller who came through here.
 fn take_turn(edit tx: Tx, by: SignedIn<Text>, role: Role) -> Int {
+  claim if succeeds { by.role == Int(role) }
+
   if by.role != Int(role) {
     fail error.forbidden("This isn't for your role.", code: "wrong_role")
   }

@@ -18,6 +18,19 @@ import ./database
 import ./invoice_routes
 import ./work_routes
 
+// Whatever route asks for a table of the books to write to has first had the caller's role checked
+// and taken the lock, in that same transaction.
+claim before access.contracts_to_write(_) inside db.change { is_turn_of(:finance) }
+claim before access.lines_to_write(_) inside db.change { is_turn_of(:finance) }
+claim before access.amendments_to_write(_) inside db.change { is_turn_of(:finance) }
+claim before access.invoices_to_write(_) inside db.change { is_turn_of(:finance) }
+claim before access.closes_to_write(_) inside db.change { is_turn_of(:finance) }
+claim before access.closed_contracts_to_write(_) inside db.change { is_turn_of(:finance) }
+claim before access.closed_lines_to_write(_) inside db.change { is_turn_of(:finance) }
+claim before access.records_to_write(_) inside db.change { is_turn_of(:delivery) }
+
+spec fn is_turn_of(role: Role) -> Bool { access.take_turn(_, _, role) returned _ }
+
 fn add_routes(edit router: http.Router<Text>) {
   accounts.add_routes(edit router)
   contract_routes.add_routes(edit router)
