@@ -29,8 +29,8 @@ SPEC.md doesn't settle these. Each says what the service does until the owner de
 - **Work.** Shipments can't come to more than the line's units, and progress can't fall from one date to the next. A record can be voided unless its line was canceled, or a close counted work that would then be missing.
 - **Invoices.** There's no billing plan: finance records each stage's invoice when it's issued. A reference is used once on a contract. No invoice may take the total billed above the price, and no credit note may take it below zero, on its own date or any later one.
 - **Closes** go in order, from the month in which the earliest contract was signed. A month can be closed once it has ended, and can't be reopened.
-- **Settled contracts.** One that was fully earned and billed before a month began stays in that month's totals, but isn't listed.
-- **Revising a line** can change its list price, units or period, but not how it's earned or whether it needs a sign-off. It can't go below what has shipped, or drop days that a close counted.
+- **Settled contracts.** One that was fully earned and billed before a month began stays in that month's totals. It isn't listed, unless the month changes its total billed or counts more of its work.
+- **Revising a line** can change its list price, units or period, but not how it's earned or whether it needs a sign-off. It can't go below what has shipped, or drop any day that a close counted, even for other days in its place.
 - **Canceling a line** leaves it only what closed months earned. It's refused while shipments or progress have earned in an open month. A line that's earned by the day does lose its open days, so to keep those, revise its last day instead.
 - **A price may be cut below what has been billed.** The difference shows as billed ahead until it's credited.
 - **Quotas.** An amount is at most 10^12 cents, and a line has at most 10^9 units. A contract has at most 200 lines, 2,000 invoices and 10,000 records that aren't voided.

@@ -78,16 +78,48 @@ Every route but `GET /healthz` needs a bearer token. Amounts are whole cents, an
 A list has `items`, and a `next` to pass as `?after=` if there are more. A refusal has an `error`, and one for a business rule has a `code` too. Send an `Idempotency-Key` header to retry a write safely.
 
 ## What's proved, and what isn't
-These are proved of the functions that do the arithmetic, for every input on which they return:
+### Proved
+These are proved of the functions that hold the rules, for every input on which they return. Each starts from a contract as it was loaded, and ends before its rows are saved.
+
+**Shares and earning**
 - A contract's shares add up to its price, when it's entered and after every change. At entry, each is within a cent of its exact proportion by list price.
-- A line that needs a sign-off has earned nothing on any day before the date of a recorded one.
+- The work that counts by a day is the units shipped by then, the highest progress reported by then, or the days of the period that have come, including its first and last. None counts before the date of a sign-off that's needed, and a later day never has less.
 - A line earns its share in step with the work that's counted, to within a cent. After an amendment, that's the rest of its share over the rest of its work. It never earns more than its share, and earns all of it once all of its work counts.
-- A close reports what each line had earned by the month's end, and the month's amounts are exactly the difference from the last close. A contract's billed ahead, earned ahead and remaining value follow from its price and what's earned and billed.
-- An amendment that's accepted leaves each line what it earned in closed months. It divides the rest of the price, to within a cent, by the list price of each line's remaining work in whole cents.
-- Recording an invoice changes no line, and recording work changes no invoice.
+- A line takes a record exactly when it isn't canceled and the record suits it: shipments stay within its units, progress doesn't fall, and it has at most one sign-off, if it needs one.
+- Recording or voiding work adds or removes just that record, and changes no share, invoice or other line. Recording an invoice changes no line.
 
-These are checked as it runs: that a loaded contract's shares and closed amounts are consistent, and that a line's counted work is no less than the last close's and no more than was promised. So a month never earns a negative amount. The database also refuses shares that don't add up, and any update or deletion of a close or an invoice.
+**Sign-offs**
+- A line that needs a sign-off has earned nothing on any day before the date of a recorded one, and a close's row for it shows nothing earned.
+- If closed months have earned on such a line, it has a sign-off that isn't voided and is dated by the last close. No record, void, amendment or close can make that false.
 
-The rest is only tested: counting units, percent and days, adding up invoices, totals across contracts, which requests are refused, roles, saving and loading, and the lock that makes writers take turns. The tests compare the server with a plain model over generated histories, race closes against other writes, and retry under simulated faults.
+**Invoices**
+- No invoice or credit note takes any day's total billed below zero or above the price, or further above a price that was cut. Within the quota, its amount is refused only if the total on its date or a later one would be below zero, or, for an invoice, above the price.
 
-Writes wait while a month is being closed. On a four-core machine, closing 50,000 contracts took about 6 seconds.
+**Closes**
+- A close's rows show what each line had earned and what had been billed by the month's end, and the month's amounts are exactly the difference from the last close. A contract's price and earnings are the sums of its lines', and its billed ahead, earned ahead and remaining value follow from its price and what's earned and billed.
+- A contract is left off a month's list only if it's fully earned and billed, and the month moved neither its work nor its total billed.
+
+**Amendments**
+- One that's accepted leaves each line what it earned in closed months. It divides the rest of the price, to within a cent, by the list price of each line's remaining work in whole cents.
+- It revises, cancels and adds just the lines that it says, in just the way that it says. Every line keeps its name, its records, how it's earned and its need for a sign-off. One that isn't named, or was canceled before, changes only in its share and where that's spread from.
+- A revised line still has all that had shipped, and the days that closes are on record as having counted. Keeping that record is only tested.
+- One that revises and cancels nothing is refused only for the quota, for a price below what closed months earned, or for leaving money with no work. That the other valid ones are accepted is only tested, as it is for voids.
+
+**Of the whole server:** every route that gets a table of the books to write to has, in the same transaction, first passed the check for its role, which also takes the writers' lock. That sign-in finds the right role, and that the lock's statement makes writers take turns, are only tested.
+
+### Checked as it runs
+The server checks that a loaded contract's shares, closed amounts and sign-offs are consistent, and that a line's counted work is no less than the last close's and no more than was promised. So a month never earns a negative amount.
+
+The database refuses these, whichever program sends them:
+- Shares that don't add up to the price.
+- Any update or deletion of a close or an invoice, and any new row for a month that's closed.
+- A close that doesn't follow the last one, or whose totals, contracts and lines don't agree with each other. Its totals and each contract's figures have to start from where their last ones ended. Closes that were saved before these checks came in weren't checked again.
+- A close that counts work with no standing sign-off, and voiding a sign-off that a close counted work by.
+- Deleting a work record, or changing its line, kind, date or amount. Changing how a line is earned or whether it needs a sign-off, or undoing its cancellation.
+
+### Only tested
+The rest is only tested: saving and loading, that each route asks the rules before it saves, which contracts a close takes in, the order of odd cents, the limits on dates, the quota on records, the replies and their error codes, and accounts.
+
+The tests compare the server with a plain model of several contracts over generated histories. The model says which requests have to be accepted, and why the others are refused, and gives the figures of each contract and each month's report. Other tests race closes against other writes, retry under simulated faults, and send the database the statements that it has to refuse.
+
+Writes wait while a month is being closed. On a four-core machine, closing 50,000 contracts took 5 to 8 seconds.
