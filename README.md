@@ -83,7 +83,7 @@ These are proved of the functions that hold the rules, for every input on which 
 
 **Shares and earning**
 - A contract's shares add up to its price, when it's entered and after every change. At entry, each is within a cent of its exact proportion by list price.
-- The work that counts by a day is the units shipped by then, the highest progress reported by then, or the days of the period that have come, including its first and last. None counts before the date of a sign-off that's needed, and a later day never has less.
+- Unless a line was canceled, the work that counts by a day is the units shipped by then, the highest progress reported by then, or the days of the period that have come, including its first and last. None counts before the date of a sign-off that's needed, and a later day never has less.
 - A line earns its share in step with the work that's counted, to within a cent. After an amendment, that's the rest of its share over the rest of its work. It never earns more than its share, and earns all of it once all of its work counts.
 - A line takes a record exactly when it isn't canceled and the record suits it: shipments stay within its units, progress doesn't fall, and it has at most one sign-off, if it needs one.
 - Recording or voiding work adds or removes just that record, and changes no share, invoice or other line. Recording an invoice changes no line.

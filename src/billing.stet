@@ -79,6 +79,8 @@ pub fn Billing.add(edit self, new: Invoice, price_cents: Cents) {
     } by {
       spec checked = last_change(@invoices, new.dated, day)
       filter_same(@invoices, invoice => invoice.dated <= day, invoice => invoice.dated <= checked)
+
+      // Any day has the same total as one that the loop checked.
       prove total_by(@invoices, day) == total_by(@invoices, checked)
       prove days.has(checked)
     }

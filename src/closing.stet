@@ -2,7 +2,7 @@
 import json { Json }
 import sql { Row }
 import time { Date, YearMonth }
-import ./balance { Figures }
+import ./balance { Balance, Figures }
 import ./contract { Contract }
 import ./billing
 
@@ -60,6 +60,11 @@ pub fn close(month: YearMonth, contract_id: Int, before: Contract) -> Closing {
   claim of_contract.earned_in_month_cents
     == result.lines.sum(row => row.figures.earned_in_month_cents)
   claim of_contract.balance.billed_cents == billing.total_by(before.billing.invoices, last_day)
+  claim of_contract.billed_in_month_cents
+    == of_contract.balance.billed_cents - before.billed_in_closed_months()
+  claim of_contract.balance == Balance.of(
+    before.price_cents, of_contract.balance.earned_cents, of_contract.balance.billed_cents,
+  )
 
   // Leaving a contract off the list hides nothing, and its older rows still say where it stands.
   claim result.is_listed
