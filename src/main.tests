@@ -507,6 +507,22 @@ test "a contract that's earned and billed in full stays in the totals, and leave
   })
 }
 
+test "a contract whose rest is called off is listed once more, with nothing left to deliver" {
+  with_server(() => {
+    office = open_office()
+    _ = office.ship(2, "2026-12-20")
+    _ = office.bill("I-1", 300_000, "2026-12-20")
+    expect balance_of(office.close("2026-12")) == [300_000, 300_000, 0, 0, 600_000]
+    _ = office.amend(1, 300_000, `"cancel":[1,2,3]`)
+    for month in ["2027-01", "2027-02"] { _ = office.close(month) }
+
+    january = office.finance.get("/closes/2027-01/contracts")
+    expect january.int_at("items.size") == 1 and january.int_at("items.0.price_cents") == 300_000
+    expect balance_of(january, "items.0.") == [300_000, 300_000, 0, 0, 0]
+    expect office.finance.get("/closes/2027-02/contracts").int_at("items.size") == 0
+  })
+}
+
 // ## Amendments
 
 test "an amendment redistributes what closed months haven't earned, and is kept" {
