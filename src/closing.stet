@@ -68,6 +68,13 @@ pub fn close(month: YearMonth, contract_id: Int, before: Contract) -> Closing {
 
   // Leaving a contract off the list hides nothing, and its older rows still say where it stands.
   claim result.is_listed
+    or of_contract.balance == Balance.of(
+      before.price_at_last_close(),
+      before.earned_in_closed_months(),
+      before.billed_in_closed_months(),
+    )
+
+  claim result.is_listed
     or (of_contract.balance.earned_cents == before.price_cents == of_contract.balance.billed_cents
       and of_contract.balance.billed_cents == before.billed_in_closed_months()
       and every i, row in result.lines {

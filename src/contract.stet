@@ -12,8 +12,9 @@ import ./promise { ListPrice, Method, Promise, Record, Terms }
 pub const max_lines = 200
 const max_records = 10_000
 
-// The last day of the latest close that listed a contract, and what had been billed by then.
-pub data LastClose { last_day: Date, billed_cents: Int }
+// The last day of the latest close that listed a contract, its price then, and what had been
+// billed.
+pub data LastClose { last_day: Date, price_cents: Int, billed_cents: Int }
 
 // A line's number is its position, counting from 1.
 pub type Contract {
@@ -191,6 +192,8 @@ pub fn Contract.earned_in_closed_months(self) -> Int {
 
 pub fn Contract.billed_in_closed_months(self) -> Int { @last_close?.billed_cents else 0 }
 
+pub fn Contract.price_at_last_close(self) -> Int { @last_close?.price_cents else 0 }
+
 // Closes the month that ends on `last_day`. The month gets whatever is dated by then and wasn't in
 // an earlier close, so something that's recorded too late for its own month counts in this one.
 pub fn Contract.close(edit self, last_day: Date) -> Figures {
@@ -217,7 +220,7 @@ pub fn Contract.close(edit self, last_day: Date) -> Figures {
   (earned_before, billed_before) = (@earned_in_closed_months(), @billed_in_closed_months())
   billed = @billing.billed_by(last_day)
   @lines = @lines.map(line => line.closed_on(last_day))
-  @last_close = LastClose { last_day, billed_cents: billed }
+  @last_close = LastClose { last_day, price_cents: @price_cents, billed_cents: billed }
   earned = @earned_in_closed_months()
 
   Figures {

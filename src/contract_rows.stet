@@ -104,6 +104,7 @@ data ClosedRow is Row {
   mark: Mark,
   first_day_counted: Date?,
   month: YearMonth,
+  price_cents: Int,
   billed_cents: Int,
 }
 
@@ -136,10 +137,10 @@ pub fn load_all(edit tx: Tx, headings: [Heading]) -> List<Stored> {
 
   closed = tx.all<ClosedRow>("""
     select contract_id, line, work_counted as done, earned_cents, first_day_counted, month,
-      billed_cents
+      price_cents, billed_cents
     from unnest({ids}::bigint[]) as wanted (id)
     cross join lateral (
-      select contract_id, month, billed_cents from {access.closed_contracts()}
+      select contract_id, month, price_cents, billed_cents from {access.closed_contracts()}
       where contract_id = wanted.id order by month desc limit 1) as latest
     join {access.closed_lines()} using (contract_id, month)
     """)
@@ -179,8 +180,12 @@ fn Parts.contract(self, price_cents: Cents) -> Contract {
     )
   )
 
-  last_close = @closed.first()
-    .map(row => LastClose { last_day: row.month.last_day(), billed_cents: row.billed_cents })
+  last_close = @closed.first().map(row => LastClose {
+    last_day: row.month.last_day(),
+    price_cents: row.price_cents,
+    billed_cents: row.billed_cents,
+  })
+
   Contract.restore(price_cents, lines, Billing { invoices: @invoices }, last_close)
 }
 

@@ -801,6 +801,20 @@ fn expect_report(office: Office, report: Report) {
   }
 }
 
+// Whatever the model lists, each contract's latest row has to add up to the latest totals.
+fn expect_rows_explain_totals(office: Office, reports: [Report]) {
+  var latest = Map<Int, List<Int>>()
+  for report in reports {
+    page = office.finance.get("/closes/{months[report.month]}/contracts")
+    for at in 0..page.int_at("items.size") {
+      latest[page.int_at("items.{at}.contract_id")] = balance_of(page, "items.{at}.")
+    }
+  }
+
+  expect balance_of(office.finance.get("/closes"), "items.0.")
+    == List.filled_by(5, column => latest.values().sum(balance => balance[column]))
+}
+
 fn compare_with_model(steps: [Step]) {
   with_server(() => {
     office = Office { finance: hire("fay", "finance"), delivery: hire("dan", "delivery") }
@@ -814,6 +828,7 @@ fn compare_with_model(steps: [Step]) {
         expect in_month(reply) + balance_of(reply) == closed.totals
         for _, contract in after.contracts { expect_contract(office, contract) }
         for report in after.reports { expect_report(office, report) }
+        expect_rows_explain_totals(office, after.reports)
       }
     })
   })

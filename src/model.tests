@@ -122,6 +122,7 @@ pub data ModelContract {
   price: Int = 0,
   version: Int = 1,
   invoices: List<(Int, Int)> = [],  // Each one's day and amount.
+  closed_price: Int = 0,
   closed_billed: Int = 0,
   listed_through: Int = -1,  // The last day of the latest close that listed it.
   has_history: Bool = false,
@@ -243,8 +244,10 @@ pub fn ModelContract.reprice(edit self, price: Int) {
   }
 }
 
-// Whether it had been earned and billed in full by the last close.
-pub fn ModelContract.is_settled(self) -> Bool { @closed_cents() == @price == @closed_billed }
+// Whether the last close showed it earned and billed in full, at the price that it still has.
+pub fn ModelContract.is_settled(self) -> Bool {
+  @closed_cents() == @closed_billed == @closed_price == @price
+}
 
 // `figures` is what's earned and billed in the month, and then the five numbers of the balance. A
 // line has its share, its counted work, what it earned in the month and what it has earned in all.
@@ -262,6 +265,7 @@ fn ModelContract.close(edit self, day: Int) -> Listing {
     line.closed_days = copy line.way.all_days().first_items(work)
   }
 
+  @closed_price = @price
   @closed_billed = @billed(day)
   if has_moved or not before.is_settled() {
     @listed_through = day
