@@ -29,7 +29,7 @@ SPEC.md doesn't settle these. Each says what the service does until the owner de
 - **Work.** Shipments can't come to more than the line's units, and progress can't fall from one date to the next. A record can be voided unless its line was canceled, or a close counted work that would then be missing.
 - **Invoices.** There's no billing plan: finance records each stage's invoice when it's issued. A reference is used once on a contract. No invoice may take the total billed above the price, and no credit note may take it below zero, on its own date or any later one.
 - **Closes** go in order, from the month in which the earliest contract was signed. A month can be closed once it has ended, and can't be reopened.
-- **Settled contracts.** One that was fully earned and billed before a month began stays in that month's totals. It isn't listed, unless the month changes its total billed or counts more of its work.
+- **Settled contracts.** One that was fully earned and billed before a month began stays in that month's totals. It isn't listed, unless its price or its total billed has changed since it last was, or the month counts more of its work.
 - **Revising a line** can change its list price, units or period, but not how it's earned or whether it needs a sign-off. It can't go below what has shipped, or drop any day that a close counted, even for other days in its place.
 - **Canceling a line** leaves it only what closed months earned. It's refused while shipments or progress have earned in an open month. A line that's earned by the day does lose its open days, so to keep those, revise its last day instead.
 - **A price may be cut below what has been billed.** The difference shows as billed ahead until it's credited.

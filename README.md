@@ -97,7 +97,7 @@ These are proved of the functions that hold the rules, for every input on which 
 
 **Closes**
 - A close's rows show what each line had earned and what had been billed by the month's end, and the month's amounts are exactly the difference from the last close. A contract's price and earnings are the sums of its lines', and its billed ahead, earned ahead and remaining value follow from its price and what's earned and billed.
-- A contract is left off a month's list only if it's fully earned and billed, and the month moved neither its work nor its total billed.
+- A contract is left off a month's list only if it's fully earned and billed, and its last row already shows that same price, work and balance. One that has never had a row is left off only while those are all zero.
 
 **Amendments**
 - One that's accepted leaves each line what it earned in closed months. It divides the rest of the price, to within a cent, by the list price of each line's remaining work in whole cents.

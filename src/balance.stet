@@ -32,7 +32,7 @@ pub data Figures is Json, Row {
   balance: Balance = Balance {},
 }
 
-// Whether everything had been earned and billed before the month began.
+// Whether everything has been earned and billed, and none of it in this month.
 pub fn Figures.is_settled(self) -> Bool {
   @earned_in_month_cents == 0
     and @billed_in_month_cents == 0

@@ -100,7 +100,10 @@ pub fn close(month: YearMonth, contract_id: Int, before: Contract) -> Closing {
   Closing {
     contract: ClosedContract { month, contract_id, price_cents: after.price_cents, figures },
     lines,
-    // The next close starts from a contract's latest rows, so one that has moved needs new ones.
-    is_listed: after.lines != before.lines or not figures.is_settled(),
+    // Readers and the next close go by a contract's latest rows, so one that has moved needs new
+    // ones.
+    is_listed: after.lines != before.lines
+      or after.price_cents != before.price_at_last_close()
+      or not figures.is_settled(),
   }
 }
