@@ -49,6 +49,12 @@ test "only the admin hands out tokens, and a new token ends the last one" {
   })
 }
 
+test "the first admin's only token is the setting" {
+  with_server(() => {
+    expect refusal(admin().post("/accounts/1/token", "")) == "409 token_is_a_setting"
+  })
+}
+
 // ## Contracts
 
 test "only finance enters a contract, and only once" {
