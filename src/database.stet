@@ -221,6 +221,19 @@ pub Migrations is db.Schema {
           and (old.canceled_at is null or new.canceled_at = old.canceled_at)
         """,
     ),
+    // The first account's token is ADMIN_TOKEN, and a stored one would outlive a change of that.
+    db.step(
+      "admin_has_no_stored_token",
+      """
+        update account set token_hash = null where id = 1;
+        alter table account add constraint admin_has_no_stored_token
+          check (id <> 1 or token_hash is null) not valid
+        """,
+    ),
+    db.step(
+      "validate_admin_token",
+      "alter table account validate constraint admin_has_no_stored_token",
+    ),
   ]
 }
 

@@ -55,6 +55,15 @@ test "the first admin's only token is the setting" {
   })
 }
 
+test "the database ends any token that was stored for the first admin, and takes no other" {
+  store_token: Sql = "update account set token_hash = sha256('left behind') where id = 1"
+  test_db.run(main, database.Migrations.steps[..20], inserts: [store_token], () => {
+    holder = anonymous().with_header("authorization", "Bearer left behind")
+    expect holder.get("/contracts").status() == 401 and admin().get("/contracts").status() == 200
+    expect breaks("admin_has_no_stored_token", store_token)
+  })
+}
+
 // ## Contracts
 
 test "only finance enters a contract, and only once" {
