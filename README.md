@@ -59,7 +59,7 @@ Every route but `GET /healthz` needs a bearer token. Amounts are whole cents, an
 | Route | Who | Body, or what it shows |
 |-|-|-|
 | `POST /accounts` | admin | `name`, and `role`: `finance`, `delivery` or `admin` |
-| `POST /accounts/:id/token` | admin | Returns a new token, and ends the account's last one |
+| `POST /accounts/:id/token` | admin | Returns a new token, and ends the account's last one. Account 1's only token is `ADMIN_TOKEN` |
 | `POST /contracts` | finance | As above |
 | `DELETE /contracts/:id` | finance | Only if it has no record, invoice, amendment or close |
 | `POST /contracts/:id/invoices` | finance | `reference`, `dated`, `amount_cents` (negative for a credit note), `note?` |
@@ -116,6 +116,7 @@ The database refuses these, whichever program sends them:
 - A close that doesn't follow the last one, or whose totals, contracts and lines don't agree with each other. Its totals and each contract's figures have to start from where their last ones ended. Closes that were saved before these checks came in weren't checked again.
 - A close that counts work with no standing sign-off, and voiding a sign-off that a close counted work by.
 - Deleting a work record, or changing its line, kind, date or amount. Changing how a line is earned or whether it needs a sign-off, or undoing its cancellation.
+- A stored token for account 1.
 
 ### Only tested
 The rest is only tested: saving and loading, that each route asks the rules before it saves, which contracts a close takes in, the order of odd cents, the limits on dates, the quota on records, the replies and their error codes, and accounts.
