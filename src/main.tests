@@ -5,7 +5,7 @@ import tasks
 import server/access_test { Customer }
 import server/db { Db, Schema }
 import server/request_search
-import server/scenarios { Reply, anonymous }
+import server/scenarios { Reply, anonymous, wait }
 import server/test_db
 import ./history { Step }
 import ./model { ModelContract, Report, months, today }
@@ -46,6 +46,22 @@ test "only the admin hands out tokens, and a new token ends the last one" {
     expect fay.post("/accounts/2/token", "").status() == 403
     expect admin().post("/accounts/2/token", "").status() == 201
     expect fay.post("/accounts/2/token", "").status() == 401
+  })
+}
+
+test "a dismissed admin can't get a new token by a request that was already on its way" {
+  with_server(() => {
+    eve = hire("eve", "admin")
+    replies = tasks.map_index(2, i => {
+      if i == 0 {
+        return eve.with_slow_body(800ms).post("/accounts/2/token", "\{      }")
+      }
+
+      wait(200ms)
+      admin().post("/accounts/2/token", "")
+    })
+
+    expect replies.map(reply => reply.status()) == [401, 201]
   })
 }
 
