@@ -5,7 +5,7 @@ import tasks
 import server/access_test { Customer }
 import server/db { Db, Schema }
 import server/request_search
-import server/scenarios { Reply, anonymous, wait }
+import server/scenarios { Reply, TestClient, anonymous, set_peer, wait }
 import server/test_db
 import ./history { Step }
 import ./model { ModelContract, Report, months, today }
@@ -52,16 +52,15 @@ test "only the admin hands out tokens, and a new token ends the last one" {
 test "a dismissed admin can't get a new token by a request that was already on its way" {
   with_server(() => {
     eve = hire("eve", "admin")
-    replies = tasks.map_index(2, i => {
-      if i == 0 {
-        return eve.with_slow_body(800ms).post("/accounts/2/token", "\{      }")
-      }
+    (late, dismissal) = tasks.all(
+      () => eve.with_slow_body(800ms).post("/accounts/2/token", `{ }`),
+      () => {
+        wait(200ms)
+        admin().post("/accounts/2/token", "")
+      },
+    )
 
-      wait(200ms)
-      admin().post("/accounts/2/token", "")
-    })
-
-    expect replies.map(reply => reply.status()) == [401, 201]
+    expect (late.status(), dismissal.status()) == (401, 201)
   })
 }
 
@@ -738,6 +737,67 @@ test "whatever fails, a retry ships once and closes the whole month once" {
     report = office.finance.get("/closes/2026-12/contracts")
     expect of_lines(report, "earned_cents", "items.0.") == [150_000, 0, 0]
     expect office.finance.get("/contracts/1/records").int_at("items.size") == 1
+  })
+}
+
+// A request that works for each route that writes, with the account that may send it.
+const writes: List<(Int, Text, Text)> = [
+  (2, "POST /contracts", bundle.replace("C-1", "C-3")),
+  (2, "DELETE /contracts/2", `{ }`),
+  (2, "POST /contracts/1/invoices", `{"reference":"I-1","dated":"2027-01-05","amount_cents":5}`),
+  (2, "POST /contracts/1/amendments", `{"version":1,"reason":"Agreed","price_cents":5}`),
+  (2, "POST /closes", `{"month":"2026-12"}`),
+  (3, "POST /contracts/1/lines/1/shipments", `{"dated":"2027-01-05","units":1}`),
+  (3, "POST /contracts/1/lines/2/progress", `{"dated":"2027-01-05","percent":1}`),
+  (3, "POST /contracts/1/lines/2/sign-off", `{"dated":"2027-01-05","signed_by":"Ann"}`),
+  (3, "POST /contracts/1/records/1/void", `{ }`),
+  (4, "POST /accounts", `{"name":"Eve again","role":"admin"}`),
+  (4, "POST /accounts/2/token", `{ }`),
+]
+
+fn new_token_for(account: Int) -> TestClient {
+  scene.with_token("{account}", admin().post("/accounts/{account}/token", "").text_at("token"))
+}
+
+test "no write is saved once its sender's token has been replaced" {
+  (account, route, body) = writes[each(0..writes.size)]
+  with_server(() => {
+    office = open_office()
+    _ = office.finance.post("/contracts", bundle.replace("C-1", "C-2"))
+    _ = office.ship(1, "2027-01-05")
+    _ = hire("eve", "admin")
+
+    (method, path) = (route.cut(' ').0, route.cut(' ').1 else panic("a route has a path"))
+    sender = new_token_for(account).with_slow_body(800ms)
+    (late, successor) = tasks.all(
+      () => sender.call(method, path, body),
+      () => {
+        wait(200ms)
+        new_token_for(account)
+      },
+    )
+
+    expect late.status() == 401
+    expect [200, 201, 204].has(successor.call(method, path, body).status())
+  })
+}
+
+test "writes that are waiting for their turn don't outlast their token" {
+  with_server(() => {
+    office = open_office()
+    set_peer("sql", :slow(50ms))
+    (statuses, saved_by_then) = tasks.all(
+      () => tasks.map_index(12, _ => office.progress(1, "2027-01-05").status()),
+      () => {
+        wait(1s)
+        _ = new_token_for(3)
+        office.finance.get("/contracts/1/records").int_at("items.size")
+      },
+    )
+
+    expect 0 < saved_by_then < 12
+    expect statuses.sorted()
+      == List.filled(saved_by_then, 201) + List.filled(12 - saved_by_then, 401)
   })
 }
 
