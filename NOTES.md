@@ -18,6 +18,7 @@ SPEC.md doesn't settle these. Each says what the service does until the owner de
 5. An amendment redistributes only the value that hasn't been earned in closed months.
 6. An invoice never earns anything, and work never bills anything. One contract's billing ahead never hides another's unbilled work.
 7. Only finance enters contracts, amendments, invoices and closes, and only delivery staff record work and sign-offs.
+8. Once a token has been replaced, nothing more is written with it, even by a request that had already begun.
 
 ## Other rules
 - **Rounding.** A price's odd cents go to the lines that lost the most by rounding down, and to the earlier on a tie. A line's running total is rounded down, and its last piece of work earns whatever is left.
@@ -33,4 +34,5 @@ SPEC.md doesn't settle these. Each says what the service does until the owner de
 - **Revising a line** can change its list price, units or period, but not how it's earned or whether it needs a sign-off. It can't go below what has shipped, or drop any day that a close counted, even for other days in its place.
 - **Canceling a line** leaves it only what closed months earned. It's refused while shipments or progress have earned in an open month. A line that's earned by the day does lose its open days, so to keep those, revise its last day instead.
 - **A price may be cut below what has been billed.** The difference shows as billed ahead until it's credited.
+- **Replacing a token** waits for a write that its account is in the middle of, such as a close. Its writes that are still waiting their turn get 401.
 - **Quotas.** An amount is at most 10^12 cents, and a line has at most 10^9 units. A contract has at most 200 lines, 2,000 invoices and 10,000 records that aren't voided.

@@ -105,7 +105,7 @@ These are proved of the functions that hold the rules, for every input on which 
 - A revised line still has all that had shipped, and the days that closes are on record as having counted. Keeping that record is only tested.
 - One that revises and cancels nothing is refused only for the quota, for a price below what closed months earned, or for leaving money with no work. That the other valid ones are accepted is only tested, as it is for voids.
 
-**Of the whole server:** every route that gets a table of the books to write to has, in the same transaction, first passed the check for its role, which also takes the writers' lock. That sign-in finds the right role, and that the lock's statement makes writers take turns, are only tested.
+**Of the whole server:** every route that gets a table of the books to write to has, in the same transaction, first passed the check for its role, which also takes the writers' lock. Those routes, and those that write accounts, have also passed the check that the caller's token hasn't been replaced. That sign-in finds the right role, that the token's check spots a replaced one, and that the lock makes writers take turns, are only tested.
 
 ### Checked as it runs
 The server checks that a loaded contract's shares, closed amounts and sign-offs are consistent, and that a line's counted work is no less than the last close's and no more than was promised. So a month never earns a negative amount.

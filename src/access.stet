@@ -24,30 +24,61 @@ pub Role is Row
 // The first migration adds this account, which is the admin.
 pub const admin_id = 1
 
-data TokenOwner is Row { id: Int, role: Role }
+// Who signed in, and the hash of the token that they used, unless that was ADMIN_TOKEN.
+pub type Account { id: Int, token_hash: [u8; 32]? }
+Account is Row
+
+data TokenOwner is Row { account: Account, role: Role }
 
 // The admin's token is a setting. Every other is stored, as its hash.
-pub fn sign_in(request: http.SignInRequest, admin_token: keys.Key) -> auth.SignIn<Text> {
+pub fn sign_in(request: http.SignInRequest, admin_token: keys.Key) -> auth.SignIn<Account> {
   proof = auth.verify_key("ADMIN_TOKEN", request.bearer(), admin_token) catch e {
     return auth.key_unavailable(e)
   }
 
   if proof is not none {
-    return auth.by_proof_lookup(proof, _ => :found("{admin_id}", Int(Role.admin)))
+    admin = Account { id: admin_id, token_hash: none }
+    return auth.by_proof_lookup_with_id(proof, _ => :found(admin, Int(Role.admin)), id_text)
   }
 
-  auth.by_hash(request.bearer(), hash => {
-    owner = Accounts.whole().find_by_token<TokenOwner>("token_hash", hash) else return :unknown
-    :found("{owner.id}", Int(owner.role))
-  })
+  auth.by_hash_with_id(request.bearer(), find_by_token, id_text)
+}
+
+fn find_by_token(take hash: [u8; 32]) -> auth.LookupResult<Account> {
+  owner = Accounts.whole().find_by_token<TokenOwner>("token_hash", hash) else return :unknown
+  :found(owner.account, Int(owner.role))
+}
+
+fn id_text(account: Account) -> Text { "{account.id}" }
+
+// A write signs in before it has sent its body or had its turn. So this fails with 401 if the token
+// has been replaced since, and otherwise makes a replacement wait until the transaction ends.
+fn hold_token(edit tx: Tx, account: Account) {
+  now = tx.one<Account>(
+    "select id, token_hash from {Accounts.rows()} where id = {account.id} for no key update"
+  )
+  if now != account {
+    fail error.new(401, "That token has been replaced.", code: "token_replaced")
+  }
+}
+
+// An admin, whose token still works.
+pub check Admin {}
+
+pub Admin is verbs.Caller<Account> {
+  checks = ["admin"]
+  fn admit(take by: Staff<Account>, _given: (), edit tx: Tx) -> Admin {
+    hold_token(edit tx, by.id)
+    Admin {}
+  }
 }
 
 // Someone in finance, whose turn it is to write.
 pub check Finance { pub account_id: Int }
 
-pub Finance is verbs.Caller<Text> {
+pub Finance is verbs.Caller<Account> {
   checks = ["finance"]
-  fn admit(take by: SignedIn<Text>, _given: (), edit tx: Tx) -> Finance {
+  fn admit(take by: SignedIn<Account>, _given: (), edit tx: Tx) -> Finance {
     Finance { account_id: take_turn(edit tx, by, :finance) }
   }
 }
@@ -55,25 +86,26 @@ pub Finance is verbs.Caller<Text> {
 // One of the delivery staff, whose turn it is to write.
 pub check Delivery { pub account_id: Int }
 
-pub Delivery is verbs.Caller<Text> {
+pub Delivery is verbs.Caller<Account> {
   checks = ["delivery"]
-  fn admit(take by: SignedIn<Text>, _given: (), edit tx: Tx) -> Delivery {
+  fn admit(take by: SignedIn<Account>, _given: (), edit tx: Tx) -> Delivery {
     Delivery { account_id: take_turn(edit tx, by, :delivery) }
   }
 }
 
 // Admits a caller who has the role, and returns their account's id. It locks the books until the
-// transaction ends, so whatever a handler reads is still true when it commits. Every write needs a
-// caller who came through here.
-fn take_turn(edit tx: Tx, by: SignedIn<Text>, role: Role) -> Int {
-  claim if succeeds { by.role == Int(role) }
+// transaction ends, so whatever a handler reads is still true when it commits. Every write to the
+// books needs a caller who came through here.
+fn take_turn(edit tx: Tx, by: SignedIn<Account>, role: Role) -> Int {
+  claim if succeeds { by.role == Int(role) and hold_token(_, by.id) returned _ }
 
   if by.role != Int(role) {
     fail error.forbidden("This isn't for your role.", code: "wrong_role")
   }
 
   _ = row.required(tx.one<Int>("select id from {Books.rows()} for update"))
-  by.id.to_int() else panic("sign_in gives an account's id")
+  hold_token(edit tx, by.id)
+  by.id.id
 }
 
 // ## Tables
@@ -81,7 +113,7 @@ fn take_turn(edit tx: Tx, by: SignedIn<Text>, role: Role) -> Int {
 pub type Accounts {}
 Accounts is tables.Shared { name = "account" }
 
-pub fn accounts_to_write(_: Staff<Text>) -> sql.Writable<Accounts, sql.Everyone> { Accounts.rows() }
+pub fn accounts_to_write(_: Admin) -> sql.Writable<Accounts, sql.Everyone> { Accounts.rows() }
 
 type Books {}
 Books is tables.Shared { name = "books" }

@@ -6,7 +6,7 @@ import server/db { Page, Tx }
 import server/http { Created, SignedIn }
 import server/owned
 import server/verbs { Verbs }
-import ./access { Finance }
+import ./access { Account, Finance }
 import ./contract { Amendment, Revision }
 import ./contract_routes { ContractView }
 import ./contract_rows { Heading, Stored }
@@ -14,7 +14,7 @@ import ./inputs { Note }
 import ./money { Cents }
 import ./promise { Terms }
 
-pub fn add_routes(edit router: http.Router<Text>) {
+pub fn add_routes(edit router: http.Router<Account>) {
   router.change("POST /contracts/:id/amendments", amend)
   router.query("GET /contracts/:id/amendments", list)
 }
@@ -91,7 +91,12 @@ fn amend(finance: Finance, edit tx: Tx, id: Int, new: NewAmendment) -> Created<C
 }
 
 // Each has a whole contract in it, so a page is short.
-fn list(_: SignedIn<Text>, edit tx: Tx, id: Int, paging: owned.Wanted<10>) -> Page<AmendmentRow> {
+fn list(
+  _: SignedIn<Account>,
+  edit tx: Tx,
+  id: Int,
+  paging: owned.Wanted<10>,
+) -> Page<AmendmentRow> {
   _ = contract_rows.heading(edit tx, id)
   tx.page<AmendmentRow>(access.amendments().where("contract_id = {id}"), "version", paging.page())
 }

@@ -7,13 +7,13 @@ import time { Date, YearMonth }
 import server/db { Page, Tx }
 import server/http { Created, SignedIn }
 import server/verbs { Verbs }
-import ./access { Finance }
+import ./access { Account, Finance }
 import ./balance { Figures }
 import ./closing { ClosedContract, ClosedLine, LineFigures }
 import ./contract_rows { Heading, Stored }
 import ./inputs { Paging }
 
-pub fn add_routes(edit router: http.Router<Text>) {
+pub fn add_routes(edit router: http.Router<Account>) {
   // A close reads every contract.
   router.with(
     http.Options { time_limit: 10m, cpu: 10s },
@@ -119,7 +119,7 @@ fn close_batch(finance: Finance, edit tx: Tx, month: YearMonth, batch: [Stored])
 
 // ## Reports
 
-fn list(_: SignedIn<Text>, paging: Paging) -> Page<CloseView> {
+fn list(_: SignedIn<Account>, paging: Paging) -> Page<CloseView> {
   page = db.page<CloseRow>(access.closes(), "month desc", paging.page())
   Page { items: page.items.map(row => row.view()), next: page.next }
 }
@@ -129,7 +129,7 @@ fn find(edit tx: Tx, month: YearMonth) -> CloseRow {
   error.found(tx.one<CloseRow>("select * from {access.closes()} where month = {month}"))
 }
 
-fn show(_: SignedIn<Text>, edit tx: Tx, month: YearMonth) -> CloseView {
+fn show(_: SignedIn<Account>, edit tx: Tx, month: YearMonth) -> CloseView {
   find(edit tx, month).view()
 }
 
@@ -145,7 +145,7 @@ data ContractReport is Json {
 }
 
 fn list_contracts(
-  _: SignedIn<Text>,
+  _: SignedIn<Account>,
   edit tx: Tx,
   month: YearMonth,
   paging: Paging,

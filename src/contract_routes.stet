@@ -8,7 +8,7 @@ import server/http { Created, SignedIn }
 import server/row
 import server/row_ids
 import server/verbs { Verbs }
-import ./access { Finance }
+import ./access { Account, Finance }
 import ./balance { Balance }
 import ./contract { Contract, max_lines }
 import ./contract_rows { Heading, Stored }
@@ -17,7 +17,7 @@ import ./line { Line }
 import ./money { Cents }
 import ./promise { Terms }
 
-pub fn add_routes(edit router: http.Router<Text>) {
+pub fn add_routes(edit router: http.Router<Account>) {
   router.change("POST /contracts", enter)
   router.read("GET /contracts", list)
   router.query("GET /contracts/:id", show)
@@ -96,13 +96,13 @@ fn enter(finance: Finance, edit tx: Tx, new: NewContract) -> Created<ContractVie
 
 data Filter is http.Query { reference: Text? = none }
 
-fn list(_: SignedIn<Text>, filter: Filter, paging: Paging) -> Page<Heading> {
+fn list(_: SignedIn<Account>, filter: Filter, paging: Paging) -> Page<Heading> {
   var rows = access.contracts()
   if filter.reference is some(reference) { rows = rows.where("reference = {reference}") }
   db.page<Heading>(rows, "id", paging.page())
 }
 
-fn show(_: SignedIn<Text>, edit tx: Tx, id: Int) -> ContractView {
+fn show(_: SignedIn<Account>, edit tx: Tx, id: Int) -> ContractView {
   view(contract_rows.load(edit tx, id))
 }
 

@@ -7,12 +7,12 @@ import server/db { Page, Tx }
 import server/http { Created, SignedIn }
 import server/row_ids { Id }
 import server/verbs { Verbs }
-import ./access { Finance, Invoices }
+import ./access { Account, Finance, Invoices }
 import ./billing { Amount, Invoice }
 import ./contract_rows
 import ./inputs { Note, Paging, Reference }
 
-pub fn add_routes(edit router: http.Router<Text>) {
+pub fn add_routes(edit router: http.Router<Account>) {
   router.change("POST /contracts/:id/invoices", add)
   router.query("GET /contracts/:id/invoices", list)
 }
@@ -46,7 +46,7 @@ fn add(finance: Finance, edit tx: Tx, id: Int, new: NewInvoice) -> Created<Invoi
   Created(added)
 }
 
-fn list(_: SignedIn<Text>, edit tx: Tx, id: Int, paging: Paging) -> Page<InvoiceView> {
+fn list(_: SignedIn<Account>, edit tx: Tx, id: Int, paging: Paging) -> Page<InvoiceView> {
   _ = contract_rows.heading(edit tx, id)
   tx.page<InvoiceView>(access.invoices().where("contract_id = {id}"), "id", paging.page())
 }

@@ -9,7 +9,7 @@ import system
 import server/config
 import server/db { Db, Tx }
 import server/http
-import ./access { Role }
+import ./access { Account, Role }
 import ./accounts
 import ./amendment_routes
 import ./close_routes
@@ -29,9 +29,12 @@ claim before access.closed_contracts_to_write(_) inside db.change { is_turn_of(:
 claim before access.closed_lines_to_write(_) inside db.change { is_turn_of(:finance) }
 claim before access.records_to_write(_) inside db.change { is_turn_of(:delivery) }
 
+// `take_turn` holds the caller's token too, and so does a write to the accounts.
+claim before access.accounts_to_write(_) inside db.change { access.hold_token returned _ }
+
 spec fn is_turn_of(role: Role) -> Bool { access.take_turn(_, _, role) returned _ }
 
-fn add_routes(edit router: http.Router<Text>) {
+fn add_routes(edit router: http.Router<Account>) {
   accounts.add_routes(edit router)
   contract_routes.add_routes(edit router)
   amendment_routes.add_routes(edit router)

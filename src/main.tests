@@ -64,6 +64,17 @@ test "a dismissed admin can't get a new token by a request that was already on i
   })
 }
 
+test "of two admins who dismiss each other at once, only one does" {
+  with_server(() => {
+    admins = [hire("eve", "admin"), hire("ida", "admin")]
+    statuses = simulate(
+      only: [],
+      () => tasks.map_index(2, i => admins[i].post("/accounts/{3 - i}/token", "").status()),
+    )
+    expect statuses.sorted() == [201, 401]
+  })
+}
+
 test "the first admin's only token is the setting" {
   with_server(() => {
     expect refusal(admin().post("/accounts/1/token", "")) == "409 token_is_a_setting"

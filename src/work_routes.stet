@@ -8,12 +8,12 @@ import server/http { Created, SignedIn }
 import server/row
 import server/row_ids { Id }
 import server/verbs { Verbs }
-import ./access { Delivery, Records }
+import ./access { Account, Delivery, Records }
 import ./contract_rows
 import ./inputs { Name, Note, Paging }
 import ./promise { Kind, Record, Units }
 
-pub fn add_routes(edit router: http.Router<Text>) {
+pub fn add_routes(edit router: http.Router<Account>) {
   router.change("POST /contracts/:id/lines/:number/shipments", ship)
   router.change("POST /contracts/:id/lines/:number/progress", report_progress)
   router.change("POST /contracts/:id/lines/:number/sign-off", sign_off)
@@ -107,7 +107,7 @@ fn void(staff: Delivery, edit tx: Tx, id: Int, record_id: Int) -> RecordView {
     """))
 }
 
-fn list(_: SignedIn<Text>, edit tx: Tx, id: Int, paging: Paging) -> Page<RecordView> {
+fn list(_: SignedIn<Account>, edit tx: Tx, id: Int, paging: Paging) -> Page<RecordView> {
   _ = contract_rows.heading(edit tx, id)
   tx.page<RecordView>(access.records().where("contract_id = {id}"), "id", paging.page())
 }
