@@ -244,6 +244,22 @@ test "an invoice is recorded once, by finance, and never changes" {
   })
 }
 
+test "a space that can't be seen doesn't make a reference new" {
+  with_server(() => {
+    office = open_office()
+    _ = office.bill("I-1", 100, "2027-01-05")
+    for unseen in ["\u{a0}", "\u{3000}", "\u{200b}", "\u{200e}", "\u{feff}"] {
+      for reference in ["I-1{unseen}", "{unseen}I-1", "{unseen}"] {
+        expect office.bill(reference, 100, "2027-01-05").status() == 400
+      }
+
+      expect office.finance.post("/contracts", bundle.replace("C-1", "C-1{unseen}")).status() == 400
+    }
+
+    expect office.bill("Nº\u{a0}1 é", 100, "2027-01-05").status() == 201
+  })
+}
+
 test "invoices that are recorded at once never come to more than the price" {
   with_server(() => {
     office = open_office()
