@@ -23,6 +23,7 @@ SPEC.md doesn't settle these. Each says what the service does until the owner de
 ## Other rules
 - **Rounding.** A price's odd cents go to the lines that lost the most by rounding down, and to the earlier on a tie. A line's running total is rounded down, and its last piece of work earns whatever is left.
 - **List prices** are for the whole line, and are at least a cent. A contract's price may be 0.
+- **References** are compared exactly, and can't begin or end with a space or another character that can't be seen.
 - **Days.** A period includes its first and last days. Days from before the contract was signed are earned in its first close.
 - **Sign-off** is once for a whole line, and may come before the work is finished. Until then, the line's whole share counts as still to be delivered, and an amendment redistributes all of it.
 - **Dates.** Nothing can be dated in the future, or before its contract was signed, apart from a line's period.

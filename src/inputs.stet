@@ -1,6 +1,7 @@
 // What several routes read from their requests.
 import error
 import time { Date }
+import unicode
 import server/owned
 
 pub type Name = Text
@@ -8,8 +9,10 @@ pub type Name = Text
 
 // What people know a contract or a document by. It's compared exactly, so stray spaces are refused.
 pub type Reference = Text
-  where 1 <= it.char_count() <= 100 and it == it.trim(),
+  where 1 <= it.char_count() <= 100 and it == unicode.trim_where(it, is_unseen),
     "must have 1 to 100 characters, with no spaces around them"
+
+fn is_unseen(c: Char) -> Bool { c.is_space() or unicode.is_default_ignorable(c) }
 
 pub type Note = Text
   where it.char_count() <= 1000 and not it.is_blank(), "must have 1 to 1000 characters"
