@@ -484,7 +484,8 @@ test "the database refuses to take a sign-off from under a closed month" {
   })
 }
 
-test "books that were closed before the checks on closes came in carry on" {
+// Starts on books that the first release left, with January closed on a year of support.
+fn with_old_books(scene: fn(Office)) {
   first_release = database.Migrations.steps[..20]
   closed_january: Sql = """
     with entered as (
@@ -499,10 +500,24 @@ test "books that were closed before the checks on closes came in carry on" {
     """
 
   test_db.run(main, first_release, inserts: closed_january.statements(), () => {
-    office = Office { finance: hire("fay", "finance"), delivery: hire("dan", "delivery") }
+    scene(Office { finance: hire("fay", "finance"), delivery: hire("dan", "delivery") })
+  })
+}
+
+test "books that were closed before the checks on closes came in carry on" {
+  with_old_books(office => {
     expect refusal(office.amend(1, 365, support_from("2026-12-01", "2027-01-30", line: 1)))
       == "409 closed_work"
     expect balance_of(office.close("2027-02")) == [59, 0, 0, 59, 306]
+  })
+}
+
+test "the days that the first release's close counted stay in a period that's revised twice" {
+  with_old_books(office => {
+    expect office.amend(1, 365, support_from("2026-12-01", "2027-12-31", line: 1)).status() == 201
+    expect refusal(office.amend(2, 365, support_from("2026-12-01", "2027-01-30", line: 1)))
+      == "409 closed_work"
+    expect office.amend(2, 365, support_from("2027-01-01", "2027-12-31", line: 1)).status() == 201
   })
 }
 
