@@ -329,6 +329,20 @@ pub fn busy_history(seed: u64) -> List<Step> {
   steps
 }
 
+// Moves both ends of the first contract's period several times between one close and the next.
+pub fn shifting_periods(seed: u64) -> List<Step> {
+  var rng = random.new(seed), steps = List<Step>()
+  for _ in 0..4 {
+    steps.push(:close)
+    for _ in 0..6 {
+      period = Shape.service(When(rng.below(5)), When(rng.below(11) + 2))
+      steps.push(:on(0, :amend(FewChanges([:revise(0, period)]), :moved_by(0))))
+    }
+  }
+
+  steps
+}
+
 fn outcome(books: Books, request: Request) -> Text {
   name = match request {
     :enter(_) => "enter"

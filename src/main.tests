@@ -948,8 +948,8 @@ fn expect_rows_explain_totals(office: Office, reports: [Report]) {
     == List.filled_by(5, column => latest.values().sum(balance => balance[column]))
 }
 
-fn compare_with_model(steps: [Step]) {
-  with_server(() => {
+fn compare_with_model(steps: [Step], set_up: [Sql] = []) {
+  test_db.run(main, database.Migrations.steps, inserts: set_up, () => {
     office = Office { finance: hire("fay", "finance"), delivery: hire("dan", "delivery") }
     history.play(steps, (before, request, after) => {
       reply = history.send(office, before, request)
@@ -975,6 +975,23 @@ test "the server agrees with a plain model, month after month" (steps: Steps) {
 test "the server agrees with a plain model over busy months" {
   set_time_limit(5m)
   compare_with_model(history.busy_history(u64(each(0..history.busy_seeds))))
+}
+
+// Has each close leave out the first day that it counted, as the first release's did.
+const forget_first_days: Sql = """
+  create function forget_first_day() returns trigger language plpgsql as $$
+  begin
+    new.first_day_counted = null;
+    return new;
+  end $$;
+
+  create trigger forget_first_day before insert on closed_line
+    for each row execute function forget_first_day()
+  """
+
+test "the server agrees with a plain model about periods under old closes" {
+  set_time_limit(5m)
+  compare_with_model(history.shifting_periods(u64(each(0..6))), forget_first_days.statements())
 }
 
 test "the server agrees with a plain model about a settled contract that's amended months later" {
