@@ -144,7 +144,22 @@ pub fn load_all(edit tx: Tx, headings: [Heading]) -> List<Stored> {
       where contract_id = wanted.id order by month desc limit 1) as latest
     join {access.closed_lines()} using (contract_id, month)
     """)
-  for row in closed { parts[row.contract_id].closed.push(row) }
+  amended = Set.of(headings.filter(each => each.version > 1).map(each => each.id.value))
+  for row in closed {
+    edit of_contract = parts[row.contract_id]
+
+    // The first release's closes didn't save the first day that they counted. It's the one that the
+    // period had at the time, which is still its first unless an amendment has moved it.
+    var first_day_counted = row.first_day_counted
+    if first_day_counted is none
+        and row.mark.done > 0
+        and of_contract.lines[row.line - 1].first_day is some(current) {
+      replaced = if amended.has(row.contract_id) { replaced_first_day(edit tx, row) } else { none }
+      first_day_counted = replaced else current
+    }
+
+    of_contract.closed.push(ClosedRow { ..row, first_day_counted })
+  }
 
   headings.map(each => Stored {
     heading: each,
@@ -152,18 +167,24 @@ pub fn load_all(edit tx: Tx, headings: [Heading]) -> List<Stored> {
   })
 }
 
+// The first day that a line had before the first amendment since its close, if there has been one.
+fn replaced_first_day(edit tx: Tx, row: ClosedRow) -> Date? {
+  try tx.one<Date?>("""
+    select (replaced -> 'lines' -> {row.line - 1}::int -> 'terms' -> 'earns' ->> 'first_day')::date
+    from {access.amendments()}
+    where contract_id = {row.contract_id}
+      and entered_at > (select closed_at from {access.closes()} where month = {row.month})
+    order by version limit 1
+    """)
+}
+
 fn Parts.contract(self, price_cents: Cents) -> Contract {
   var records = @lines.map(_ => List<Record>()), closed = @lines.map(_ => Mark {})
   for row in @records { records[row.line - 1].push(row.record) }
   var first_closed_days = List<Date?>.filled(@lines.size, none)
   for row in @closed {
-    at = row.line - 1
-    closed[at] = row.mark
-
-    // Closes didn't always save that day, and then the period's own first day stands in for it.
-    if row.mark.done > 0 {
-      first_closed_days[at] = row.first_day_counted else @lines[at].first_day
-    }
+    closed[row.line - 1] = row.mark
+    first_closed_days[row.line - 1] = row.first_day_counted
   }
 
   lines = @lines.map(
