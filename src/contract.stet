@@ -154,6 +154,12 @@ pub fn Contract.record(edit self, number: Int, new: Record) {
     @lines[number - 1].promise.records == (old @lines)[number - 1].promise.records + [new]
   }
 
+  claim succeeds
+    == (1 <= number <= @lines.size
+      and (old @lines).sum(line => line.promise.records.size) < 10_000
+      and (old @lines)[number - 1].promise.canceled_at is none
+      and (old @lines)[number - 1].promise.has_room_for(new))
+
   at = @position_of(number)
   if @lines.sum(line => line.promise.records.size) >= max_records {
     fail error.conflict("The contract has too many records.", code: "over_quota")
@@ -177,7 +183,9 @@ pub fn Contract.bill(edit self, new: Invoice) {
   claim @lines == old @lines and @price_cents == old @price_cents
   claim @billing.invoices
     == if succeeds { old @billing.invoices + [new] } else { old @billing.invoices }
-  claim if succeeds { billing.fits(old @billing.invoices, new, @price_cents) }
+  claim succeeds
+    == ((old @billing.invoices).size < 2_000
+      and billing.fits(old @billing.invoices, new, @price_cents))
 
   @billing.add(new, @price_cents)
 }

@@ -146,7 +146,7 @@ pub spec fn Promise.total_of(self, kind: Kind) -> Int {
   @records.filter(record => record.kind == kind).sum(record => record.amount)
 }
 
-spec fn Promise.has_room_for(self, new: Record) -> Bool {
+pub spec fn Promise.has_room_for(self, new: Record) -> Bool {
   same_kind = @records.filter(record => record.kind == new.kind)
   match new.kind {
     :shipment =>
