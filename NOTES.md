@@ -7,6 +7,10 @@ SPEC.md doesn't settle these. Each says what the service does until the owner de
 - **Which month does a sign-off count in?** The month of the date that it bears, if that's still open when it's recorded. So one that's dated 30 January and recorded on 2 February counts in January, unless January has been closed.
 - **Can earned revenue be taken back,** as for a return? Not once its month is closed. An amendment can't take the price below what closed months earned.
 - **What if the price rises when all of the work is in closed months?** That's refused, since no promise is left to earn it on. The amendment has to add or extend a line.
+- **Should work that's added to a signed-off line need another sign-off?** It doesn't. If a line of 4 units is signed off and then revised to 40, the other 36 earn as they ship. To ask for another sign-off, add a new line instead.
+- **Should an amendment weigh the work that's left more finely?** Each line's remaining list price is rounded up to a cent. With real list prices that moves a share by a cent or so. But if they're mere ratios, such as 1 and 1 on a $10,000 contract, even an amendment that changes nothing can move thousands of dollars between lines.
+- **Should a contract's signing date be correctable?** It isn't, once the contract has a history. Before the first close, one that's mistyped as long ago makes finance close every month since then.
+- **Should a record that an earlier close counted stay for good?** It can be voided if other records make up its work as of the contract's latest row. So once February is closed at 60%, January's report of 50% can be voided. No figure changes.
 - **Should delivery staff see money?** Anyone who's signed in can read everything. Only writing goes by role.
 - **Which time zone and currency?** Days and months are UTC's, and all contracts share one currency.
 

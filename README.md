@@ -85,7 +85,7 @@ These are proved of the functions that hold the rules, for every input on which 
 - A contract's shares add up to its price, when it's entered and after every change. At entry, each is within a cent of its exact proportion by list price.
 - Unless a line was canceled, the work that counts by a day is the units shipped by then, the highest progress reported by then, or the days of the period that have come, including its first and last. None counts before the date of a sign-off that's needed, and a later day never has less.
 - A line earns its share in step with the work that's counted, to within a cent. After an amendment, that's the rest of its share over the rest of its work. It never earns more than its share, and earns all of it once all of its work counts.
-- A line takes a record exactly when it isn't canceled and the record suits it: shipments stay within its units, progress doesn't fall, and it has at most one sign-off, if it needs one.
+- Within the quota, a line takes a record exactly when it isn't canceled and the record suits it: shipments stay within its units, progress doesn't fall, and it has at most one sign-off, if it needs one.
 - Recording or voiding work adds or removes just that record, and changes no share, invoice or other line. Recording an invoice changes no line.
 
 **Sign-offs**
@@ -119,8 +119,8 @@ The database refuses these, whichever program sends them:
 - A stored token for account 1.
 
 ### Only tested
-The rest is only tested: saving and loading, that each route asks the rules before it saves, which contracts a close takes in, the order of odd cents, the limits on dates, the quota on records, the replies and their error codes, and accounts.
+The rest is only tested: saving and loading, that each route asks the rules before it saves, which contracts a close takes in, the order of odd cents, the limits on dates, the replies and their error codes, and accounts.
 
 The tests compare the server with a plain model of several contracts over generated histories. The model says which requests have to be accepted, and why the others are refused, and gives the figures of each contract and each month's report. Other tests race closes against other writes, retry under simulated faults, and send the database the statements that it has to refuse.
 
-Writes wait while a month is being closed. On a four-core machine, closing 50,000 contracts took 5 to 8 seconds.
+Writes wait while a month is being closed, and get 503 after 30 seconds. Each holds one of a server's 16 connections to the database (`SQL_POOL`), so reads wait too once those are taken. On a four-core machine, closing 50,000 contracts took 5 to 8 seconds, and 250,000 took about a minute.
