@@ -3,16 +3,8 @@
 ## Open questions
 SPEC.md doesn't settle these. Each says what the service does until the owner decides.
 
-- **Should an amendment have a date?** It has none, and applies to every month that's still open. To keep it out of a month that has just ended, close that month first.
-- **Which month does a sign-off count in?** The month of the date that it bears, if that's still open when it's recorded. So one that's dated 30 January and recorded on 2 February counts in January, unless January has been closed.
-- **Can earned revenue be taken back,** as for a return? Not once its month is closed. An amendment can't take the price below what closed months earned.
-- **What if the price rises when all of the work is in closed months?** That's refused, since no promise is left to earn it on. The amendment has to add or extend a line.
 - **Should work that's added to a signed-off line need another sign-off?** It doesn't. If a line of 4 units is signed off and then revised to 40, the other 36 earn as they ship. To ask for another sign-off, add a new line instead.
 - **Should an amendment weigh the work that's left more finely?** Each line's remaining list price is rounded up to a cent. With real list prices that moves a share by a cent or so. But if they're mere ratios, such as 1 and 1 on a $10,000 contract, even an amendment that changes nothing can move thousands of dollars between lines.
-- **Should a contract's signing date be correctable?** It isn't, once the contract has a history. Before the first close, one that's mistyped as long ago makes finance close every month since then.
-- **Should a record that an earlier close counted stay for good?** It can be voided if other records make up its work as of the contract's latest row. So once February is closed at 60%, January's report of 50% can be voided. No figure changes.
-- **Should delivery staff see money?** Anyone who's signed in can read everything. Only writing goes by role.
-- **Which time zone and currency?** Days and months are UTC's, and all contracts share one currency.
 
 ## Rules that must always hold
 1. A contract's shares add up to its price in whole cents, and are in proportion to the list prices.
@@ -23,19 +15,26 @@ SPEC.md doesn't settle these. Each says what the service does until the owner de
 6. An invoice never earns anything, and work never bills anything. One contract's billing ahead never hides another's unbilled work.
 7. Only finance enters contracts, amendments, invoices and closes, and only delivery staff record work and sign-offs.
 8. Once a token has been replaced, nothing more is written with it, even by a request that had already begun.
+9. Whichever month is closed first, every cent that was earned or billed by its end is reported in it, and in no later month again.
 
 ## Other rules
 - **Rounding.** A price's odd cents go to the lines that lost the most by rounding down, and to the earlier on a tie. A line's running total is rounded down, and its last piece of work earns whatever is left.
 - **List prices** are for the whole line, and are at least a cent. A contract's price may be 0.
 - **References** are compared exactly, and can't begin or end with a space or another character that can't be seen.
+- **Time zone and currency.** Days and months are UTC's, and all contracts share one currency.
+- **Reading.** Anyone who's signed in can read everything, including money. Only writing goes by role.
 - **Days.** A period includes its first and last days. Days from before the contract was signed are earned in its first close.
-- **Sign-off** is once for a whole line, and may come before the work is finished. Until then, the line's whole share counts as still to be delivered, and an amendment redistributes all of it.
-- **Dates.** Nothing can be dated in the future, or before its contract was signed, apart from a line's period.
+- **Sign-off** is once for a whole line, and may come before the work is finished. Until then, the line's whole share counts as still to be delivered, and an amendment redistributes all of it. It counts in the month of the date that it bears, if that's still open when it's recorded.
+- **Dates.** Nothing can be dated in the future, or before its contract was signed, apart from a line's period. A signing date stays as it was entered.
 - **Late entries.** A contract, a record or an invoice that's dated in a closed month keeps its date, and counts in the first open month.
-- **Work.** Shipments can't come to more than the line's units, and progress can't fall from one date to the next. A record can be voided unless its line was canceled, or a close counted work that would then be missing.
+- **Work.** Shipments can't come to more than the line's units, and progress can't fall from one date to the next. A record can be voided unless its line was canceled, or a close counted work that would then be missing as of the contract's latest row. So once February is closed at 60%, January's report of 50% can be voided, and no figure changes.
 - **Invoices.** There's no billing plan: finance records each stage's invoice when it's issued. A reference is used once on a contract. No invoice may take the total billed above the price, and no credit note may take it below zero, on its own date or any later one.
 - **Closes** go in order, from the month in which the earliest contract was signed. A month can be closed once it has ended, and can't be reopened.
+- **An opening close** is a first close that's sent with `opening`. It may be for that earliest month or any later one that has ended, and all that was earned or billed before then counts in it. Earlier months have no report, and can never be closed. Once there's a close, `opening` makes no difference.
 - **Settled contracts.** One that was fully earned and billed before a month began stays in that month's totals. It isn't listed, unless its price or its total billed has changed since it last was, or the month counts more of its work.
+- **An amendment has no date,** and applies to every month that's still open. To keep it out of a month that has just ended, close that month first.
+- **Closed revenue is never taken back,** even for a return. An amendment can't take the price below what closed months earned.
+- **A price can't rise with no work left.** If all of the work is in closed months, the amendment has to add or extend a line.
 - **Revising a line** can change its list price, units or period, but not how it's earned or whether it needs a sign-off. It can't go below what has shipped, or drop any day that a close counted, even for other days in its place.
 - **Canceling a line** leaves it only what closed months earned. It's refused while shipments or progress have earned in an open month. A line that's earned by the day does lose its open days, so to keep those, revise its last day instead.
 - **A price may be cut below what has been billed.** The difference shows as billed ahead until it's credited.
