@@ -10,7 +10,8 @@ import server/test_db
 import ./history { Step }
 import ./model { ModelContract, Report, months, today }
 import ./scene {
-  Office, admin, balance_of, bundle, hire, in_month, of_lines, open_office, refusal, skip_days,
+  Office, admin, balance_of, bundle, by_day, by_progress, by_units, contract_of, hire, in_month,
+  line_of, of_lines, open_office, refusal, skip_days,
 }
 
 with scenarios
@@ -623,6 +624,39 @@ test "an amendment redistributes what closed months haven't earned, and is kept"
     expect history.int_at("items.0.kept_cents") == 312_739
     expect history.int_at("items.0.replaced.lines.0.terms.earns.units") == 4
     expect of_lines(history, "share_cents", "items.0.replaced.") == [600_000, 150_000, 150_000]
+  })
+}
+
+test "an amendment goes by the work that's left, even if list prices are mere ratios" {
+  with_server(() => {
+    office = open_office(contract_of(1_000_000, [line_of(by_progress, 1), line_of(by_progress, 1)]))
+    _ = office.progress(99, "2026-01-20", line: 1)
+    expect in_month(office.close("2026-01")) == [495_000, 0]
+    expect of_lines(office.amend(1, 1_000_000), "share_cents") == [500_000, 500_000]
+    expect of_lines(office.amend(2, 899_000), "share_cents") == [499_000, 400_000]
+  })
+}
+
+test "an amendment that changes nothing moves nothing between a job and a year of support" {
+  with_server(() => {
+    lines = [line_of(by_progress, 60), line_of(by_day("2026-01-01", "2026-12-31"), 40)]
+    office = open_office(contract_of(9_000_000, lines))
+    _ = office.progress(33, "2026-01-20", line: 1)
+    _ = office.close("2026-01")
+    amended = office.amend(1, 9_000_000)
+    expect of_lines(amended, "earned_in_closed_months_cents") == [1_782_000, 305_753]
+    expect of_lines(amended, "share_cents") == [5_400_000, 3_600_000]
+  })
+}
+
+test "the last of a billion units keeps its value through an amendment" {
+  with_server(() => {
+    price = 1_000_000_000_000
+    lines = [line_of(by_units(1_000_000_000), 1), line_of(by_units(3), 1)]
+    office = open_office(contract_of(price, lines))
+    _ = office.ship(999_999_999, "2026-01-20")
+    expect in_month(office.close("2026-01")) == [499_999_999_500, 0]
+    expect of_lines(office.amend(1, price), "share_cents") == [price / 2, price / 2]
   })
 }
 

@@ -43,6 +43,30 @@ pub const bundle: Str = """
      "earns":\{"by":"day","first_day":"2027-01-01","last_day":"2027-12-31"}}]}
   """
 
+pub const by_progress: Str = `{"by":"progress"}`
+
+pub fn by_units(units: Int) -> Text {
+  json.object().put("by", "delivery").put("units", units).finish()
+}
+
+pub fn by_day(first_day: Str, last_day: Str) -> Text {
+  json.object().put("by", "day").put("first_day", first_day).put("last_day", last_day).finish()
+}
+
+pub fn line_of(earns: Str, list_price_cents: Int, needs_sign_off: Bool = false) -> Text {
+  """
+    \{"name":"A line","list_price_cents":{list_price_cents},"earns":{earns},
+     "needs_sign_off":{needs_sign_off}}
+    """
+}
+
+pub fn contract_of(price_cents: Int, lines: [Text], signed_on: Str = "2026-01-01") -> Text {
+  """
+    \{"reference":"C-1","customer":"Acme","signed_on":"{signed_on}","price_cents":{price_cents},
+     "lines":[{lines.join(",")}]}
+    """
+}
+
 // One number from each of the lines in a reply, or from those of the object at `within`.
 pub fn of_lines(reply: Reply, field: Str, within: Str = "") -> List<Int> {
   List.filled_by(
