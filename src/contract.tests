@@ -1,5 +1,7 @@
+import random
 import ./line { Mark }
-import ./promise { Promise }
+import ./model { ModelContract, ModelLine }
+import ./promise { Promise, Units, Work }
 import ./samples { date, days, invoice, progress, shipment, sign_off, terms, units }
 
 // Closes a month, and returns what it earned and billed.
@@ -153,4 +155,70 @@ test "an amendment can't undo what has been done, or leave money with no work" {
   expect sale.refusal(revising(1, units(1))) == "over_shipped"
   expect sale.refusal(Amendment { price_cents: 2500, cancel: [1] }) == "open_work"
   expect sale.refusal(revising(1, units(2))) == "none"
+}
+
+// ## Amendments of any size
+
+// What's left wraps around, so that it's never more than the units.
+data Order { list_price: ListPrice, units: Units, left: Work }
+type Orders = List<Order> where 1 <= it.size <= max_lines
+
+fn Order.shipped(self) -> Work { @units - @left % (@units + 1) }
+
+fn partly_shipped(price: Cents, orders: [Order]) -> Contract {
+  var sale = Contract.new(price, orders.map(order => terms(units(order.units), order.list_price)))
+  for at, order in orders { sale.record(at + 1, shipment(order.shipped(), "2027-01-10")) }
+  _ = sale.month("2027-01-31")
+  sale
+}
+
+fn expect_exact_shares(price: Cents, orders: [Order], wanted_price: Cents) {
+  sale = partly_shipped(price, orders)
+  price_cents = Cents(max(wanted_price, sale.earned_in_closed_months()))
+  if price_cents > price and orders.all(order => order.shipped() == order.units) {
+    expect sale.refusal(Amendment { price_cents }) == "no_work_left"
+    return
+  }
+
+  lines = List.filled_by(orders.size, at => ModelLine {
+    way: :units(orders[at].units),
+    list_price: orders[at].list_price,
+    closed_work: orders[at].shipped(),
+    closed_cents: sale.lines[at].closed.earned_cents,
+  })
+
+  var exact = ModelContract { signed: 0, lines }
+  exact.reprice(price_cents)
+  expect sale.amended(Amendment { price_cents }).shares() == exact.lines.map(line => line.share)
+}
+
+test "an amendment's shares are those that exact weights give" (
+  price: Cents,
+  orders: Orders,
+  wanted_price: Cents,
+) {
+  expect_exact_shares(price, orders, wanted_price)
+}
+
+test "an amendment is exact for the most lines, each of another size" {
+  var rng = random.new(u64(each(0..3)))
+  max_list_price = each(1, 100, money.max_cents)
+  var orders = List<Order>()
+  for at in 0..max_lines {
+    orders.push(Order {
+      list_price: ListPrice(rng.below(max_list_price) + 1),
+      units: Units(1_000_000_000 - at),
+      left: Work(rng.below(1_000_000_000)),
+    })
+  }
+
+  expect_exact_shares(money.max_cents / 3, orders, money.max_cents)
+}
+
+// A line's share and what it has earned were each rounded, and those odd cents are divided again.
+test "an amendment that changes nothing moves only odd cents" (price: Cents, orders: Orders) {
+  sale = partly_shipped(price, orders)
+  for at, share in sale.amended(Amendment { price_cents: price }).shares() {
+    expect (share - sale.lines[at].share_cents).abs() <= 2 * (orders.size - 1)
+  }
 }

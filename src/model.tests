@@ -1,5 +1,6 @@
 // A slow, plain version of the books, to compare the server with. It's written from NOTES.md, and
 // shares no code with the server. A day is a number, from 0 for 1 September 2026.
+import big { Integer }
 
 pub const months: List<Text> = ["2026-09", "2026-10", "2026-11", "2026-12", "2027-01", "2027-02"]
 const month_ends: List<Int> = [29, 60, 90, 121, 152, 180]
@@ -223,17 +224,30 @@ fn ModelContract.apply(edit self, action: Action, record_id: Int) {
   }
 }
 
+// A line's list price times the fraction of its work that's left. Each is multiplied by the sizes
+// of all the unfinished lines, which makes it whole.
+fn ModelContract.weight(self, at: Int) -> Integer {
+  line = @lines[at]
+  var weight = Integer.from_int(line.list_price).mul_int(line.size() - line.closed_work)
+  for other_at, other in @lines {
+    if other_at != at and other.size() > other.closed_work { weight = weight.mul_int(other.size()) }
+  }
+
+  weight
+}
+
 pub fn ModelContract.reprice(edit self, price: Int) {
   rest = price - @closed_cents()
-  weights = @lines.map(line => {
-    left = line.size() - line.closed_work
-    if left == 0 { 0 } else { (line.list_price * left).ceil_div(line.size()) }
-  })
+  weights = List.filled_by(@lines.size, at => @weight(at))
+  var whole = Integer.from_int(0)
+  for weight in weights { whole = whole.add(weight) }
 
-  expect rest == 0 or (rest > 0 and weights.sum() > 0)
-  whole = max(weights.sum(), 1)
-  var parts = weights.map(weight => rest * weight / whole)
-  by_loss = List.filled_by(parts.size, at => Int(at)).sorted_by(at => -(rest * weights[at] % whole))
+  expect rest == 0 or (rest > 0 and not whole.is_zero())
+  if whole.is_zero() { whole = Integer.from_int(1) }
+  exact = weights.map(weight => weight.mul_int(rest).div_rem_floor(whole) else panic("it isn't 0"))
+  var parts = exact.map(part => part.quotient.to_int() else panic("it's part of the price"))
+  var by_loss = List.filled_by(parts.size, at => Int(at))
+  by_loss.sort_with((a, b) => exact[a].remainder.compare(exact[b].remainder) > 0)
   for at in by_loss[..rest - parts.sum()] { parts[at] += 1 }
 
   @price = price
