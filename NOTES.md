@@ -4,14 +4,13 @@
 SPEC.md doesn't settle these. Each says what the service does until the owner decides.
 
 - **Should work that's added to a signed-off line need another sign-off?** It doesn't. If a line of 4 units is signed off and then revised to 40, the other 36 earn as they ship. To ask for another sign-off, add a new line instead.
-- **Should an amendment weigh the work that's left more finely?** Each line's remaining list price is rounded up to a cent. With real list prices that moves a share by a cent or so. But if they're mere ratios, such as 1 and 1 on a $10,000 contract, even an amendment that changes nothing can move thousands of dollars between lines.
 
 ## Rules that must always hold
 1. A contract's shares add up to its price in whole cents, and are in proportion to the list prices.
 2. A line that needs the customer's sign-off earns nothing until that sign-off is recorded.
 3. No line earns more than its share, and a finished line has earned all of it. No cent is earned twice or lost between months.
 4. A closed month's report never changes.
-5. An amendment redistributes only the value that hasn't been earned in closed months.
+5. An amendment leaves each line what closed months earned, and divides the rest in true proportion to the list value of the work that's left, in whole cents that add up to the price.
 6. An invoice never earns anything, and work never bills anything. One contract's billing ahead never hides another's unbilled work.
 7. Only finance enters contracts, amendments, invoices and closes, and only delivery staff record work and sign-offs.
 8. Once a token has been replaced, nothing more is written with it, even by a request that had already begun.
@@ -32,6 +31,7 @@ SPEC.md doesn't settle these. Each says what the service does until the owner de
 - **Closes** go in order, from the month in which the earliest contract was signed. A month can be closed once it has ended, and can't be reopened.
 - **An opening close** is a first close that's sent with `opening`. It may be for that earliest month or any later one that has ended, and all that was earned or billed before then counts in it. Earlier months have no report, and can never be closed. Once there's a close, `opening` makes no difference.
 - **Settled contracts.** One that was fully earned and billed before a month began stays in that month's totals. It isn't listed, unless its price or its total billed has changed since it last was, or the month counts more of its work.
+- **A line's weight in an amendment** is its list price times the fraction of its work that closed months haven't counted, and isn't rounded. Odd cents are given out afresh, so an amendment that changes nothing can move a few. Saved shares stay as they are until the contract's next amendment.
 - **An amendment has no date,** and applies to every month that's still open. To keep it out of a month that has just ended, close that month first.
 - **Closed revenue is never taken back,** even for a return. An amendment can't take the price below what closed months earned.
 - **A price can't rise with no work left.** If all of the work is in closed months, the amendment has to add or extend a line.

@@ -100,7 +100,7 @@ These are proved of the functions that hold the rules, for every input on which 
 - A contract is left off a month's list only if it's fully earned and billed, and its last row already shows that same price, work and balance. One that has never had a row is left off only while those are all zero.
 
 **Amendments**
-- One that's accepted leaves each line what it earned in closed months. It divides the rest of the price, to within a cent, by the list price of each line's remaining work in whole cents.
+- One that's accepted leaves each line what it earned in closed months. Each line's part of the rest of the price is less than a cent from its exact proportion, by its list price times the fraction of its work that closed months haven't counted.
 - It revises, cancels and adds just the lines that it says, in just the way that it says. Every line keeps its name, its records, how it's earned and its need for a sign-off. One that isn't named, or was canceled before, changes only in its share and where that's spread from.
 - A revised line still has all that had shipped, and the days that closes are on record as having counted. Keeping that record is only tested.
 - One that revises and cancels nothing is refused only for the quota, for a price below what closed months earned, or for leaving money with no work. That the other valid ones are accepted is only tested, as it is for voids.

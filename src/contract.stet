@@ -5,7 +5,7 @@ import time { Date }
 import ./balance { Balance, Figures }
 import ./billing { Billing, Invoice }
 import ./line { Line }
-import ./money { Cents, is_in_proportion }
+import ./money { Cents, Weight, is_fair_part, is_in_proportion }
 import ./promise { ListPrice, Method, Promise, Record, Terms }
 
 // Every request loads a whole contract, so its size has quotas.
@@ -43,7 +43,12 @@ pub fn Contract.new(price_cents: Cents, terms: [Terms]) -> Contract {
 
   lines = share_out(price_cents, terms.map(each => Line.new(each)))
     else panic("a new line has a list price, and has earned nothing")
-  prove every i in 0..terms.size { lines[i].open_list_price() == terms[i].list_price_cents }
+  prove every i in 0..terms.size {
+    lines[i].open_list_price() == Weight { numerator: terms[i].list_price_cents }
+  }
+
+  prove money.common_denominator(weights_of(lines)) == 1
+  prove money.whole_weights(weights_of(lines)) == terms.map(each => Int(each.list_price_cents))
   prove closed_total(lines) == 0
 
   Contract { price_cents, lines, billing: Billing {}, last_close: none }
@@ -51,19 +56,23 @@ pub fn Contract.new(price_cents: Cents, terms: [Terms]) -> Contract {
 
 spec fn closed_total(lines: [Line]) -> Int { lines.sum(line => line.closed.earned_cents) }
 
-spec fn total_weight(lines: [Line]) -> Int { lines.sum(line => line.open_list_price()) }
+spec fn weights_of(lines: [Line]) -> [Weight] { lines.map(line => line.open_list_price()) }
+
+spec fn has_work_left(lines: [Line]) -> Bool {
+  any line in lines { line.closed.done < line.promise.size() }
+}
 
 // Whether each share is what the line earned in closed months, and its part of the rest of the
 // price.
 spec fn is_shared_out(price_cents: Int, lines: [Line]) -> Bool {
   every i in 0..lines.size {
     lines[i].base == lines[i].closed
-      and (total_weight(lines) == 0
-        or is_in_proportion(
+      and (not has_work_left(lines)
+        or is_fair_part(
           lines[i].share_cents - lines[i].closed.earned_cents,
           price_cents - closed_total(lines),
-          lines[i].open_list_price(),
-          total_weight(lines),
+          weights_of(lines),
+          i,
         ))
   }
 }
@@ -74,7 +83,7 @@ spec fn is_shared_out(price_cents: Int, lines: [Line]) -> Bool {
 fn share_out(price_cents: Cents, lines: [Line]) -> List<Line>? {
   claim (result is none)
     == (price_cents < closed_total(lines)
-      or (price_cents > closed_total(lines) and total_weight(lines) == 0))
+      or (price_cents > closed_total(lines) and not has_work_left(lines)))
   claim if result is some(shared) {
     shared.sum(line => line.share_cents) == price_cents and is_shared_out(price_cents, shared)
   }
@@ -89,10 +98,9 @@ fn share_out(price_cents: Cents, lines: [Line]) -> List<Line>? {
 
   open_cents = try Cents.of(price_cents - lines.sum(line => line.closed.earned_cents))
   weights = lines.map(line => line.open_list_price())
-  parts = if open_cents == 0 {
+  parts = money.split(open_cents, weights) else {
+    if open_cents > 0 { return none }
     lines.map(_ => Cents(0))
-  } else {
-    try money.split(open_cents, weights)
   }
 
   var shared = List<Line>()
@@ -105,7 +113,7 @@ fn share_out(price_cents: Cents, lines: [Line]) -> List<Line>? {
   }
 
   prove every i in 0..lines.size { shared[i].open_list_price() == weights[i] }
-  prove total_weight(shared) == weights.sum()
+  prove weights_of(shared) == weights
   prove closed_total(shared) == closed_total(lines)
   prove every i in 0..lines.size {
     shared[i].share_cents - shared[i].closed.earned_cents == parts[i]
@@ -324,7 +332,7 @@ pub fn Contract.amended(self, amendment: Amendment) -> Contract {
       == (@lines.size + amendment.add.size <= 200
         and amendment.price_cents >= closed_total(@lines)
         and (amendment.price_cents == closed_total(@lines)
-          or total_weight(@lines) > 0
+          or has_work_left(@lines)
           or not amendment.add.is_empty()))
   }
 

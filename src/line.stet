@@ -2,7 +2,7 @@
 import error
 import sql { Row }
 import time { Date }
-import ./money { Cents }
+import ./money { Cents, Weight }
 import ./promise { Method, Promise, Record, Terms, Work }
 
 // How much work had counted at some point, and what it had earned.
@@ -110,25 +110,16 @@ pub fn Line.closed_on(self, last_day: Date) -> Line {
   Line { ..self, closed }
 }
 
-// The list price of the work that closed months haven't counted. It's rounded up, so that a line
-// with any work left has a weight.
-pub fn Line.open_list_price(self) -> Cents {
-  claim (result == 0) == (@closed.done == @promise.size())
-  claim if result > 0 {
-    money.is_in_proportion(
-      result,
-      @promise.terms.list_price_cents,
-      @promise.size() - @closed.done,
-      @promise.size(),
-    )
-  }
+// The list price of the work that closed months haven't counted, which needn't be whole cents.
+pub fn Line.open_list_price(self) -> Weight {
+  claim (result.numerator == 0) == (@closed.done == @promise.size())
+  claim result.numerator * @promise.size()
+    == @promise.terms.list_price_cents * (@promise.size() - @closed.done) * result.denominator
 
-  left = @promise.size() - @closed.done
-  if left == 0 { return 0 }
-  Cents(
-    @promise.terms.list_price_cents.mul_div(left, @promise.size(), :ceiling)
-      else panic("it's part of the list price")
-  )
+  (list_price, size) = (i128(@promise.terms.list_price_cents), @promise.size())
+  if @closed.done == size { return Weight { numerator: 0 } }
+  if @closed.done == 0 { return Weight { numerator: list_price } }
+  Weight { numerator: list_price * (size - @closed.done), denominator: size }
 }
 
 // The line with what it earned in closed months, and `open_cents` more for the rest of its work.

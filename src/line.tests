@@ -18,7 +18,7 @@ test "a new share keeps what closed months earned, and spreads the rest over the
   var line = Line.new(terms(units(3), list_price_cents: 100)).with_open_value(90)
   for day in ["2027-01-05", "2027-02-05", "2027-03-05"] { line.record(shipment(1, day)) }
   line = line.closed_on(date("2027-01-31")).with_open_value(11)
-  expect line.open_list_price() == 67
+  expect line.open_list_price() == Weight { numerator: 200, denominator: 3 }
   earned = ["2027-01-31", "2027-02-28", "2027-03-31"].map(day => Int(line.earned_by(date(day))))
   expect earned == [30, 35, 41]
 }

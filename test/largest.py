@@ -12,6 +12,7 @@ import subprocess
 import time
 import urllib.error
 import urllib.request
+from fractions import Fraction
 
 FULL, SMALL = int(os.environ.get("FULL", 2)), int(os.environ.get("SMALL", 3000))
 MAX_CENTS, ADMIN = 10**12, "a-long-token-for-this-test"
@@ -80,6 +81,14 @@ def enter_small_contracts():
         analyze contract, line, work_record, invoice, closed_contract, closed_line""")
 
 
+def check_proportions(amended, closed):
+    pairs = list(zip(amended["lines"], closed["lines"]))
+    weights = [line["list_price_cents"] * (1 - Fraction(row["work_counted"], line["work_promised"])) for line, row in pairs]
+    rate = (amended["price_cents"] - closed["balance"]["earned_cents"]) / sum(weights)
+    for (line, row), weight in zip(pairs, weights):
+        assert abs(line["share_cents"] - row["earned_cents"] - rate * weight) < 1, line["number"]
+
+
 def use_full_contract(finance, delivery):
     shipment = {"dated": SIGNED, "units": 1000, "note": "x" * 1000}
     record = call(delivery, "/contracts/1/lines/1/shipments", shipment)
@@ -90,12 +99,15 @@ def use_full_contract(finance, delivery):
     call(finance, "/contracts/1/invoices", invoice)
     assert call(finance, "/contracts/1/invoices", {**invoice, "reference": "more"}, 409)["code"] == "over_quota"
 
-    goods = {"by": "delivery", "units": 10**9 - 1}
-    revise = [{"line": n, "list_price_cents": MAX_CENTS - n, "earns": goods} for n in range(1, 201)]
+    revise = [
+        {"line": n, "list_price_cents": MAX_CENTS - n, "earns": {"by": "delivery", "units": 10**9 - n}}
+        for n in range(1, 201)
+    ]
     for version in range(1, 11):
         amendment = {"version": version, "reason": "More", "price_cents": MAX_CENTS - 1, "revise": revise}
         amended = call(finance, "/contracts/1/amendments", amendment)
     assert sum(line["share_cents"] for line in amended["lines"]) == MAX_CENTS - 1
+    check_proportions(amended, call(finance, f"/closes/{first_month:%Y-%m}/contracts?limit=1")["items"][0])
     for path in ["", "/1", "/1/records", "/1/invoices", "/1/amendments"]:
         call(finance, "/contracts" + path)
 
