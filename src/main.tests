@@ -1,5 +1,4 @@
 // These tests run the real server beside an empty database, on a simulated network and clock.
-import json
 import sql
 import tasks
 import server/access_test { Customer }
@@ -660,10 +659,12 @@ test "the last of a billion units keeps its value through an amendment" {
   })
 }
 
+fn revising(line: Int, earns: Str, list_price_cents: Int = 200_000) -> Text {
+  "\"revise\":[\{\"line\":{line},\"list_price_cents\":{list_price_cents},\"earns\":{earns}}]"
+}
+
 fn support_from(first_day: Str, last_day: Str, line: Int = 3) -> Text {
-  earns = json.object().put("by", "day").put("first_day", first_day).put("last_day", last_day)
-  revision = json.object().put("line", line).put("list_price_cents", 200_000).object("earns", earns)
-  "\"revise\":[{revision.finish()}]"
+  revising(line, by_day(first_day, last_day))
 }
 
 test "the days that a close counted stay in a period, however often it's revised" {
@@ -679,6 +680,49 @@ test "the days that a close counted stay in a period, however often it's revised
     _ = office.close("2027-02")
     expect refusal(office.amend(3, 900_000, support_from("2027-01-01", "2027-12-31")))
       == "409 closed_work"
+  })
+}
+
+test "more units than were signed off need a line, and a sign-off, of their own" {
+  with_server(() => {
+    office =
+      open_office(contract_of(400_000, [line_of(by_units(4), 400_000, needs_sign_off: true)]))
+    _ = office.ship(4, "2026-01-10")
+    _ = office.sign_off("2026-01-20", line: 1)
+    _ = office.close("2026-01")
+
+    before = office.contract()
+    expect before.int_at("version") == 1 and before.int_at("price_cents") == 400_000
+    enlarged = office.amend(1, 4_000_000, revising(1, by_units(40), 4_000_000))
+    expect enlarged.status() == 409 and enlarged.text_at("code") == "signed_off"
+    expect enlarged.text_at("error").contains("Add the extra work as a new line.")
+    expect office.contract().body == before.body
+    expect office.finance.get("/contracts/1/amendments").int_at("items.size") == 0
+
+    extra = line_of(by_units(36), 3_600_000, needs_sign_off: true)
+    expect of_lines(office.amend(1, 4_000_000, "\"add\":[{extra}]"), "share_cents")
+      == [400_000, 3_600_000]
+    expect office.ship(36, "2026-02-10", line: 2).status() == 201
+    expect of_lines(office.contract(), "earned_cents") == [400_000, 0]
+    _ = office.sign_off("2026-02-20", line: 2)
+    expect of_lines(office.contract(), "earned_cents") == [400_000, 3_600_000]
+  })
+}
+
+test "a period that's signed off can shrink, but can't grow until the sign-off is voided" {
+  with_server(() => {
+    year = line_of(by_day("2026-01-01", "2026-12-31"), 365_000, needs_sign_off: true)
+    office = open_office(contract_of(365_000, [year]))
+    signed = office.sign_off("2026-01-15", line: 1)
+    expect refusal(office.amend(1, 365_000, support_from("2026-01-01", "2027-01-01", line: 1)))
+      == "409 signed_off"
+    expect office.amend(1, 365_000, support_from("2026-01-01", "2026-06-30", line: 1)).status()
+      == 201
+
+    whole_year = support_from("2026-01-01", "2026-12-31", line: 1)
+    expect refusal(office.amend(2, 365_000, whole_year)) == "409 signed_off"
+    _ = office.void(signed)
+    expect office.amend(2, 365_000, whole_year).status() == 201
   })
 }
 
