@@ -326,6 +326,15 @@ pub fn Contract.amended(self, amendment: Amendment) -> Contract {
     every i, terms in amendment.add { result.lines[@lines.size + i].promise == Promise { terms } }
   }
 
+  // No sign-off comes to cover more work than it did, whatever its date.
+  claim if succeeds {
+    every i, line in @lines {
+      if line.promise.records.any(record => record.kind == :sign_off) {
+        result.lines[i].promise.size() <= line.promise.size()
+      }
+    }
+  }
+
   // One that leaves the lines alone is refused only for its price or the quota.
   claim if amendment.revise.is_empty() and amendment.cancel.is_empty() {
     succeeds

@@ -343,6 +343,36 @@ pub fn shifting_periods(seed: u64) -> List<Step> {
   steps
 }
 
+// Signs off a line of goods or of days, takes that back and revises the line, in any order.
+pub fn revised_sign_offs(seed: u64) -> List<Step> {
+  var rng = random.new(seed)
+  is_goods = seed % 2 == 0
+  var steps: List<Step> = [
+    :enter(1, 100, if is_goods { :goods(3) } else { :service(3, 10) }, Shape.job),
+  ]
+  for month in 0..3 {
+    for _ in 0..10 {
+      when = When(2 * month + rng.below(4) + 1)
+      shape: Shape = if is_goods {
+        :goods(Few(rng.below(5) + 1))
+      } else {
+        :service(When(rng.below(5)), When(rng.below(8) + 5))
+      }
+
+      steps.push(:on(1, match rng.below(6) {
+        0 => :sign_off(0, when)
+        1 => :void(any_pick(edit rng))
+        2 => :ship(0, 1, when)
+        else => :amend(FewChanges([:revise(0, shape)]), :moved_by(1))
+      }))
+    }
+
+    steps.push(:close)
+  }
+
+  steps
+}
+
 fn outcome(books: Books, request: Request) -> Text {
   name = match request {
     :enter(_) => "enter"
@@ -383,7 +413,7 @@ test "the busy histories meet each refusal by itself, and change contracts that 
     bill, bill 400 future_date, bill 409 before_signing, bill 409 over_billed, bill 409 over_credited,
     amend, amend 404, amend 400 repeated_line, amend 409 canceled, amend 409 below_earned,
     amend 409 wrong_method, amend 409 over_shipped, amend 409 closed_work, amend 409 open_work,
-    amend 409 no_work_left,
+    amend 409 no_work_left, amend 409 signed_off,
     unlisted amend, unlisted bill, unlisted record, unlisted void 409 closed_work
     """
   expect wanted.split(',').map(name => Text(name.trim())).filter(name => not seen.has(name)) == []

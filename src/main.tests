@@ -1072,6 +1072,11 @@ test "the server agrees with a plain model about periods under old closes" {
   compare_with_model(history.shifting_periods(u64(each(0..6))), forget_first_days.statements())
 }
 
+test "the server agrees with a plain model about revising lines that are signed off" {
+  set_time_limit(5m)
+  compare_with_model(history.revised_sign_offs(u64(each(0..6))))
+}
+
 test "the server agrees with a plain model about a settled contract that's amended months later" {
   compare_with_model([
     :enter(1, 100, :goods(2), history.Shape.service(1, 2)),

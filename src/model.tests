@@ -182,8 +182,10 @@ fn ModelContract.amendment_refusals(self, changes: Changes) -> List<Text> {
 
   for (number, new) in changes.revise {
     line = @lines.get(number - 1) else continue
+    grows = line.way.is_like(new.way) and new.size() > line.size() and not line.is_canceled
     found += reasons([
       (not line.way.is_like(new.way), "409 wrong_method"),
+      (grows and line.entries.any(entry => entry.deed == :signed), "409 signed_off"),
       (new.way is :units(count) and count < line.performed(today), "409 over_shipped"),
       (not Set.of(new.way.all_days()).has_all(Set.of(line.closed_days)), "409 closed_work"),
     ])
