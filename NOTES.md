@@ -3,7 +3,7 @@
 ## Open questions
 SPEC.md doesn't settle these. Each says what the service does until the owner decides.
 
-- **Should work that's added to a signed-off line need another sign-off?** It doesn't. If a line of 4 units is signed off and then revised to 40, the other 36 earn as they ship. To ask for another sign-off, add a new line instead.
+- **May a signed-off period move to other days?** It may, if it gets no longer and keeps the days that closes counted, since "more days" is taken as their number. So a January that's signed off, and not closed, can be revised to March, and earns with no new sign-off.
 
 ## Rules that must always hold
 1. A contract's shares add up to its price in whole cents, and are in proportion to the list prices.
@@ -15,6 +15,7 @@ SPEC.md doesn't settle these. Each says what the service does until the owner de
 7. Only finance enters contracts, amendments, invoices and closes, and only delivery staff record work and sign-offs.
 8. Once a token has been replaced, nothing more is written with it, even by a request that had already begun.
 9. Whichever month is closed first, every cent that was earned or billed by its end is reported in it, and in no later month again.
+10. No amendment adds units or days to a line that stands signed off.
 
 ## Other rules
 - **Rounding.** A price's odd cents go to the lines that lost the most by rounding down, and to the earlier on a tie. A line's running total is rounded down, and its last piece of work earns whatever is left.
@@ -35,7 +36,7 @@ SPEC.md doesn't settle these. Each says what the service does until the owner de
 - **An amendment has no date,** and applies to every month that's still open. To keep it out of a month that has just ended, close that month first.
 - **Closed revenue is never taken back,** even for a return. An amendment can't take the price below what closed months earned.
 - **A price can't rise with no work left.** If all of the work is in closed months, the amendment has to add or extend a line.
-- **Revising a line** can change its list price, units or period, but not how it's earned or whether it needs a sign-off. It can't go below what has shipped, or drop any day that a close counted, even for other days in its place.
+- **Revising a line** can change its list price, units or period, but not how it's earned or whether it needs a sign-off. It can't go below what has shipped, or drop any day that a close counted, even for other days in its place. While it has a sign-off that isn't voided, more units or days than it has now get 409 `signed_off`, and have to be added as a new line. A line that had already outgrown its sign-off goes on earning.
 - **Canceling a line** leaves it only what closed months earned. It's refused while shipments or progress have earned in an open month. A line that's earned by the day does lose its open days, so to keep those, revise its last day instead.
 - **A price may be cut below what has been billed.** The difference shows as billed ahead until it's credited.
 - **Replacing a token** waits for a write that its account is in the middle of, such as a close. Its writes that are still waiting their turn get 401.

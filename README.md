@@ -103,6 +103,7 @@ These are proved of the functions that hold the rules, for every input on which 
 - One that's accepted leaves each line what it earned in closed months. Each line's part of the rest of the price is less than a cent from its exact proportion, by its list price times the fraction of its work that closed months haven't counted.
 - It revises, cancels and adds just the lines that it says, in just the way that it says. Every line keeps its name, its records, how it's earned and its need for a sign-off. One that isn't named, or was canceled before, changes only in its share and where that's spread from.
 - A revised line still has all that had shipped, and the days that closes are on record as having counted. Keeping that record is only tested.
+- It never raises the number of units or days of a line that has a sign-off. Leaving out voided sign-offs is only tested.
 - One that revises and cancels nothing is refused only for the quota, for a price below what closed months earned, or for leaving money with no work. That the other valid ones are accepted is only tested, as it is for voids.
 
 **Of the whole server:** every route that gets a table of the books to write to has, in the same transaction, first passed the check for its role, which also takes the writers' lock. Those routes, and those that write accounts, have also passed the check that the caller's token hasn't been replaced. That sign-in finds the right role, that the token's check spots a replaced one, and that the lock makes writers take turns, are only tested.

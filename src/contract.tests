@@ -157,6 +157,17 @@ test "an amendment can't undo what has been done, or leave money with no work" {
   expect sale.refusal(revising(1, units(2))) == "none"
 }
 
+test "a line that's signed off can still be repriced, shortened or moved" {
+  lines =
+    [units(4), days("2027-01-01", "2027-01-31")].map(earns => terms(earns, needs_sign_off: true))
+  var sale = Contract.new(2500, lines)
+  for line in [1, 2] { sale.record(line, sign_off("2027-01-10")) }
+  for count in [3, 4] { expect sale.refusal(revising(1, units(count))) == "none" }
+  expect sale.refusal(revising(1, :progress)) == "wrong_method"
+  expect sale.refusal(revising(2, days("2027-03-01", "2027-03-31"))) == "none"
+  expect sale.refusal(revising(2, days("2026-12-31", "2027-01-31"))) == "signed_off"
+}
+
 // ## Amendments of any size
 
 // What's left wraps around, so that it's never more than the units.

@@ -726,6 +726,17 @@ test "a period that's signed off can shrink, but can't grow until the sign-off i
   })
 }
 
+test "a line that an earlier release enlarged after it was signed off goes on earning" {
+  with_server(() => {
+    office = open_office(contract_of(400_000, [line_of(by_units(4), 1, needs_sign_off: true)]))
+    _ = office.sign_off("2026-01-20", line: 1)
+    expect objection_to("update line set units = 40") is none
+    _ = office.ship(30, "2026-01-25")
+    expect in_month(office.close("2026-01")) == [300_000, 0]
+    expect office.amend(1, 500_000, revising(1, by_units(40))).status() == 201
+  })
+}
+
 test "only finance amends, and of two amendments to one version only one is taken" {
   with_server(() => {
     office = open_office()
@@ -837,6 +848,25 @@ test "a sign-off that's voided during a close either stays, or earns nothing" {
     }))
 
     expect [(150_000, 409), (0, 200)].has((in_month(replies[0])[0], replies[1].status()))
+  })
+}
+
+test "a line that's enlarged while it's being signed off grows first, or not at all" {
+  with_server(() => {
+    office = open_office(contract_of(400_000, [line_of(by_units(4), 1, needs_sign_off: true)]))
+    (units_signed, amended) = simulate(
+      only: [],
+      () => tasks.all(
+        () => {
+          expect office.sign_off("2026-01-20", line: 1).status() == 201
+          of_lines(office.contract(), "work_promised")
+        },
+        () => office.amend(1, 400_000, revising(1, by_units(40))),
+      ),
+    )
+
+    expect of_lines(office.contract(), "work_promised") == units_signed
+    expect [(4, 409), (40, 201)].has((units_signed[0], amended.status()))
   })
 }
 

@@ -107,6 +107,8 @@ fn Record.amount_by(self, kind: Kind, day: Date) -> Work {
   if @kind == kind and @dated <= day { @amount } else { 0 }
 }
 
+fn Promise.has_sign_off(self) -> Bool { @records.any(record => record.kind == :sign_off) }
+
 pub fn Promise.awaits_sign_off(self, day: Date) -> Bool {
   claim result == (@terms.needs_sign_off and not @is_signed_off_by(day))
 
@@ -215,7 +217,7 @@ fn Promise.check_sign_off(self) {
     fail error.conflict("That line doesn't need a sign-off.", code: "no_sign_off_needed")
   }
 
-  if not @awaits_sign_off(end_of_time) {
+  if @has_sign_off() {
     fail error.conflict("That line has already been signed off.", code: "already_signed_off")
   }
 }
@@ -246,6 +248,7 @@ pub spec fn Promise.lives_on_in(self, new: Promise) -> Bool {
     and new.terms.needs_sign_off == @terms.needs_sign_off
     and new.terms.earns.is_like(@terms.earns)
     and (@canceled_at is none or new == self)
+    and (new.size() <= @size() or not @has_sign_off())
 }
 
 // The promise with another list price, and another number of units or period.
@@ -253,7 +256,8 @@ pub fn Promise.revised(self, list_price_cents: ListPrice, earns: Method) -> Prom
   claim succeeds
     == (@canceled_at is none
       and earns.is_like(@terms.earns)
-      and (earns is not :delivery(_) or @total_of(:shipment) <= earns.size()))
+      and (earns is not :delivery(_) or @total_of(:shipment) <= earns.size())
+      and (earns.size() <= @size() or @records.all(record => record.kind != :sign_off)))
 
   @check_not_canceled()
   match (@terms.earns, earns) {
@@ -262,6 +266,13 @@ pub fn Promise.revised(self, list_price_cents: ListPrice, earns: Method) -> Prom
     }
     (:progress, :progress) | (:day(_), :day(_)) => {}
     else => fail error.conflict("A line can't change how it's earned.", code: "wrong_method")
+  }
+
+  if @has_sign_off() and earns.size() > @size() {
+    fail error.conflict(
+      "That line has been signed off. Add the extra work as a new line.",
+      code: "signed_off",
+    )
   }
 
   Promise { ..self, terms: Terms { ..@terms, list_price_cents, earns } }
