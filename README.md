@@ -64,7 +64,7 @@ Every route but `GET /healthz` needs a bearer token. Amounts are whole cents, an
 | `DELETE /contracts/:id` | finance | Only if it has no record, invoice, amendment or close |
 | `POST /contracts/:id/invoices` | finance | `reference`, `dated`, `amount_cents` (negative for a credit note), `note?` |
 | `POST /contracts/:id/amendments` | finance | `version` (the contract's current one), `reason`, `price_cents` (the new total), `revise?` (a list of `line`, `list_price_cents` and `earns`), `cancel?` (line numbers), `add?` (new lines) |
-| `POST /closes` | finance | `month` |
+| `POST /closes` | finance | `month`, `opening?` (if true, the first close may skip earlier months, and takes in all that they earned and billed) |
 | `POST /contracts/:id/lines/:number/shipments` | delivery | `dated`, `units`, `note?` |
 | `POST /contracts/:id/lines/:number/progress` | delivery | `dated`, `percent` (a whole number, complete so far), `note?` |
 | `POST /contracts/:id/lines/:number/sign-off` | delivery | `dated`, `signed_by`, `note?` |
@@ -120,7 +120,7 @@ The database refuses these, whichever program sends them:
 - A stored token for account 1.
 
 ### Only tested
-The rest is only tested: saving and loading, that each route asks the rules before it saves, which contracts a close takes in, the order of odd cents, the limits on dates, the replies and their error codes, and accounts.
+The rest is only tested: saving and loading, that each route asks the rules before it saves, which month may be closed, with or without `opening`, which contracts a close takes in, the order of odd cents, the limits on dates, the replies and their error codes, and accounts.
 
 The tests compare the server with a plain model of several contracts over generated histories. The model says which requests have to be accepted, and why the others are refused, and gives the figures of each contract and each month's report. Other tests race closes against other writes, retry under simulated faults, and send the database the statements that it has to refuse.
 

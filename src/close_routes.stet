@@ -25,7 +25,7 @@ pub fn add_routes(edit router: http.Router<Account>) {
   router.query("GET /closes/:month/contracts", list_contracts)
 }
 
-data NewClose is Json { month: YearMonth }
+data NewClose is Json { month: YearMonth, opening: Bool = false }
 
 data CloseRow is Row { month: YearMonth, figures: Figures, closed_by: Int, closed_at: Moment }
 
@@ -52,7 +52,7 @@ const contracts_in_batch = 50
 
 fn close(finance: Finance, edit tx: Tx, new: NewClose) -> Created<CloseView> {
   month = new.month
-  check_is_due(edit tx, month)
+  check_is_due(edit tx, month, new.opening)
 
   var totals = Figures {}, last_id = 0
   loop {
@@ -76,8 +76,10 @@ fn close(finance: Finance, edit tx: Tx, new: NewClose) -> Created<CloseView> {
   Created(closed.view())
 }
 
-// Months are closed in order, beginning with the one in which the first contract was signed.
-fn check_is_due(edit tx: Tx, month: YearMonth) {
+// Months are closed in order, beginning with the one in which the first contract was signed. An
+// opening close may begin later. It takes in the earlier months, as any close takes in late
+// entries.
+fn check_is_due(edit tx: Tx, month: YearMonth, is_opening: Bool) {
   if month.last_day() >= inputs.today() {
     fail error.conflict("That month hasn't ended.", code: "month_not_over")
   }
@@ -92,7 +94,7 @@ fn check_is_due(edit tx: Tx, month: YearMonth) {
   } else {
     first = tx.one<Date>("select signed_on from {access.contracts()} order by signed_on limit 1")
       else fail error.conflict("There are no contracts yet.", code: "no_contracts")
-    first.year_month()
+    if is_opening and month > first.year_month() { month } else { first.year_month() }
   }
 
   if month != due {

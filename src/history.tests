@@ -44,6 +44,7 @@ pub type Step =
   | on(Pick, Job)
   | close
   | close_month(Pick)
+  | open_with(Pick)
 
 // ## From steps to requests
 
@@ -170,8 +171,9 @@ fn requests_for(books: Books, step: Step) -> List<Request> {
       id = ids.get(pick % max(ids.size, 1)) else return []
       actions_for(books.contracts[id], job).map(action => Request.act(id, action))
     }
-    :close => [:close(books.month_due() else return [])]
-    :close_month(pick) => [:close(pick % months.size)]
+    :close => [:close(books.month_due() else return [], false)]
+    :close_month(pick) => [:close(pick % months.size, false)]
+    :open_with(pick) => [:close(pick % months.size, true)]
   }
 }
 
@@ -234,7 +236,7 @@ pub fn send(office: Office, books: Books, request: Request) -> Reply {
       office.finance.post("/contracts", contract_json(new, "C-{books.last_contract_id}"))
     :remove(id) => office.finance.delete("/contracts/{id}")
     :act(id, action) => send_action(office.on(id), books.contracts[id], action)
-    :close(month) => office.close(months[month])
+    :close(month, opening) => office.close(months[month], opening)
   }
 }
 
@@ -329,6 +331,17 @@ pub fn busy_history(seed: u64) -> List<Step> {
   steps
 }
 
+// Nothing is closed until months of work and billing have piled up, and the second contract has
+// long been settled. After the opening close, every month is tried as another.
+pub fn late_opening(month: Pick) -> List<Step> {
+  var steps = busy_history(u64(month)).filter(step => step is not :close | :close_month(_))
+  late_entries = steps.split_off(steps.size - 16)
+  steps
+    + [:open_with(month)]
+    + late_entries
+    + List.filled_by(months.size, at => Step.open_with(Pick(at))).reversed()
+}
+
 // Moves both ends of the first contract's period several times between one close and the next.
 pub fn shifting_periods(seed: u64) -> List<Step> {
   var rng = random.new(seed), steps = List<Step>()
@@ -377,7 +390,7 @@ fn outcome(books: Books, request: Request) -> Text {
   name = match request {
     :enter(_) => "enter"
     :remove(_) => "remove"
-    :close(_) => "close"
+    :close(_, _) => "close"
     :act(_, :record(_, _)) => "record"
     :act(_, :void(_)) => "void"
     :act(_, :bill(_, _)) => "bill"

@@ -313,6 +313,41 @@ test "months are closed by finance, in order, once each, and only when they're o
   })
 }
 
+test "an opening close skips the months since a mistyped year, and takes in all that they held" {
+  with_server(() => {
+    year = line_of(by_day("2026-01-01", "2026-12-31"), 365_000)
+    office = open_office(contract_of(365_000, [year], signed_on: "2016-01-01"))
+    _ = office.bill("I-1", 100_000, "2026-01-02")
+    expect refusal(office.close("2026-02")) == "409 out_of_order"
+    expect refusal(office.close("2026-02", opening: false)) == "409 out_of_order"
+    expect refusal(office.close("2015-12", opening: true)) == "409 out_of_order"
+
+    february = office.close("2026-02", opening: true)
+    expect in_month(february) == [59_000, 100_000]
+    expect balance_of(february) == [59_000, 100_000, 41_000, 0, 306_000]
+    expect office.finance.get("/closes").json_at("items") == "[{february.body}]"
+    expect office.finance.get("/closes/2026-01").status() == 404
+    expect office.contract().text_at("signed_on") == "2016-01-01"
+
+    expect refusal(office.close("2026-01", opening: true)) == "409 already_closed"
+    expect refusal(office.close("2026-04", opening: true)) == "409 out_of_order"
+    expect in_month(office.close("2026-03", opening: true)) == [31_000, 0]
+  })
+}
+
+test "an opening close still needs a contract, and a month that has ended" {
+  with_server(() => {
+    office = Office { finance: hire("fay", "finance"), delivery: hire("dan", "delivery") }
+    expect refusal(office.close("2027-01", opening: true)) == "409 no_contracts"
+    _ = office.finance.post("/contracts", bundle)
+    expect refusal(office.close("2027-03", opening: true)) == "409 month_not_over"
+    for bad in ["null", "1", `"true"`] {
+      expect office.finance.post("/closes", "\{\"month\":\"2026-12\",\"opening\":{bad}}").status()
+        == 400
+    }
+  })
+}
+
 test "the database refuses to change a closed month" {
   with_server(() => {
     _ = open_office().close("2026-12")
@@ -838,6 +873,20 @@ test "a close and an amendment at once come out as if one had gone first" {
   })
 }
 
+test "of two opening closes at once, only one opens the books" {
+  with_server(() => {
+    office = open_office()
+    _ = office.bill("I-1", 100, "2026-12-20")
+    statuses = simulate(only: [], () => tasks.map_index(2, i => {
+      office.close(["2026-12", "2027-02"][i], opening: true).status()
+    }))
+
+    closes = office.finance.get("/closes")
+    expect statuses.sorted() == [201, 409] and closes.int_at("items.size") == 1
+    expect closes.int_at("items.0.billed_in_month_cents") == 100
+  })
+}
+
 test "a sign-off that's voided during a close either stays, or earns nothing" {
   with_server(() => {
     office = open_office()
@@ -1083,6 +1132,11 @@ test "the server agrees with a plain model, month after month" (steps: Steps) {
 test "the server agrees with a plain model over busy months" {
   set_time_limit(5m)
   compare_with_model(history.busy_history(u64(each(0..history.busy_seeds))))
+}
+
+test "the server agrees with a plain model, whichever month the opening close is for" {
+  set_time_limit(5m)
+  compare_with_model(history.late_opening(history.Pick(each(0..months.size))))
 }
 
 // Has each close leave out the first day that it counted, as the first release's did.

@@ -298,7 +298,11 @@ fn ModelContract.close(edit self, day: Int) -> Listing {
 // ## The books
 
 // A contract is named by its id, and a month by its position in `months`.
-pub type Request = enter(ModelContract) | remove(Int) | act(Int, Action) | close(Int)
+pub type Request =
+  | enter(ModelContract)
+  | remove(Int)
+  | act(Int, Action)
+  | close(Int, Bool)  // Whether it's sent as an opening close.
 
 pub data Report { month: Int, totals: List<Int>, listed: List<Listing> }
 
@@ -324,11 +328,15 @@ pub fn Books.refusals(self, request: Request) -> List<Text> {
     :enter(contract) => reasons([(contract.signed > today, "400 future_date")])
     :remove(id) => reasons([(@contracts[id].has_history, "409 has_history")])
     :act(id, action) => @contracts[id].refusals(action)
-    :close(month) => reasons([
-      (@contracts.is_empty() and @reports.is_empty(), "409 no_contracts"),
-      (@reports.any(report => report.month >= month), "409 already_closed"),
-      (@month_due() != month, "409 out_of_order"),
-    ])
+    :close(month, opening) => {
+      may_skip = opening and @reports.is_empty()
+      is_due = @month_due() is some(due) and (month == due or (may_skip and month > due))
+      reasons([
+        (@contracts.is_empty() and @reports.is_empty(), "409 no_contracts"),
+        (@reports.any(report => report.month >= month), "409 already_closed"),
+        (not is_due, "409 out_of_order"),
+      ])
+    }
   }
 }
 
@@ -344,7 +352,7 @@ pub fn Books.apply(edit self, request: Request) {
       if action is :record(_, _) { @last_record_id += 1 }
       @contracts[id].apply(action, @last_record_id)
     }
-    :close(month) => {
+    :close(month, _) => {
       var report = Report { month, totals: List.filled(7, 0), listed: [] }
       for id in @contracts.keys().filter(id => @contracts[id].signed <= month_ends[month]) {
         listing = @contracts[id].close(month_ends[month])

@@ -115,8 +115,10 @@ pub fn balance_of(reply: Reply, within: Str = "") -> List<Int> {
   )
 }
 
-pub fn Office.close(self, month: Str) -> Reply {
-  @finance.post("/closes", json.object().put("month", month).finish())
+pub fn Office.close(self, month: Str, opening: Bool? = none) -> Reply {
+  var body = json.object().put("month", month)
+  if opening is some(flag) { body = body.put("opening", flag) }
+  @finance.post("/closes", body.finish())
 }
 
 // What a close earned and billed in its month.

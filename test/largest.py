@@ -1,6 +1,7 @@
 #!/usr/bin/env python3
 """Runs the largest contract that the quotas allow through each route of the built server, and then
-closes two months of many contracts while another copy of the server records shipments.
+closes two months of many contracts while another copy of the server records shipments. The first
+is an opening close, ten years after they were signed.
 
 FULL is how many contracts are at every quota, and SMALL how many ordinary ones there are.
 """
@@ -20,7 +21,7 @@ PORTS = [int(os.environ["PORT"]), int(os.environ["PORT"]) + 1]
 
 second_month = datetime.datetime.now(datetime.timezone.utc).date().replace(day=1) - datetime.timedelta(1)
 first_month = second_month.replace(day=1) - datetime.timedelta(1)
-SIGNED = str(first_month.replace(day=1))
+SIGNED = str(first_month.replace(year=first_month.year - 10, day=1))
 
 
 def call(token, path, body=None, status=None, port=PORTS[0]):
@@ -115,7 +116,7 @@ def use_full_contract(finance, delivery):
 def close_while_shipping(finance, delivery, last_day):
     month, shipment = f"{last_day:%Y-%m}", {"dated": SIGNED, "units": 1}
     with concurrent.futures.ThreadPoolExecutor() as pool:
-        closing = pool.submit(call, finance, "/closes", {"month": month})
+        closing = pool.submit(call, finance, "/closes", {"month": month, "opening": True})
         for _ in range(50):
             call(delivery, f"/contracts/{FULL + 1}/lines/1/shipments", shipment, port=PORTS[1])
     totals = closing.result()
