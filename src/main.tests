@@ -772,6 +772,18 @@ test "a line that an earlier release enlarged after it was signed off goes on ea
   })
 }
 
+test "a canceled line no longer awaits its sign-off" {
+  with_server(() => {
+    job = line_of(by_progress, 500, needs_sign_off: true)
+    office = open_office(contract_of(1000, [job, job]))
+    for reply in [office.amend(1, 500, `"cancel":[2]`), office.contract()] {
+      expect reply.json_at("lines.0.awaits_sign_off") == "true"
+      expect reply.json_at("lines.1.awaits_sign_off") == "false"
+      expect reply.json_at("lines.1.needs_sign_off") == "true"
+    }
+  })
+}
+
 test "only finance amends, and of two amendments to one version only one is taken" {
   with_server(() => {
     office = open_office()
