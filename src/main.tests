@@ -1084,6 +1084,11 @@ fn expect_contract(office: Office, contract: ModelContract) {
   expect of_lines(reply, "earned_cents") == lines.map(line => line.earned(today))
   expect of_lines(reply, "earned_in_closed_months_cents") == lines.map(line => line.closed_cents)
   expect balance_of(reply) == contract.balance(today)
+  for at, line in lines {
+    expect reply.json_at("lines.{at}.is_canceled") == "{line.is_canceled}"
+    expect reply.json_at("lines.{at}.needs_sign_off") == "{line.needs_sign_off}"
+    expect reply.json_at("lines.{at}.awaits_sign_off") == "{line.takes_sign_off()}"
+  }
 }
 
 fn expect_report(office: Office, report: Report) {

@@ -96,6 +96,10 @@ fn ModelLine.record_refusals(self, new: Entry) -> List<Text> {
   })
 }
 
+pub fn ModelLine.takes_sign_off(self) -> Bool {
+  @record_refusals(Entry { day: today, deed: :signed }).is_empty()
+}
+
 fn ModelLine.without(self, record_id: Int) -> ModelLine {
   ModelLine { ..self, entries: @entries.filter(entry => entry.id != record_id) }
 }
