@@ -37,7 +37,7 @@ SPEC.md doesn't settle these. Each says what the service does until the owner de
 - **Closed revenue is never taken back,** even for a return. An amendment can't take the price below what closed months earned.
 - **A price can't rise with no work left.** If all of the work is in closed months, the amendment has to add or extend a line.
 - **Revising a line** can change its list price, units or period, but not how it's earned or whether it needs a sign-off. It can't go below what has shipped, or drop any day that a close counted, even for other days in its place. While it has a sign-off that isn't voided, more units or days than it has now get 409 `signed_off`, and have to be added as a new line. A line that had already outgrown its sign-off goes on earning.
-- **Canceling a line** leaves it only what closed months earned. It's refused while shipments or progress have earned in an open month. A line that's earned by the day does lose its open days, so to keep those, revise its last day instead.
+- **Canceling a line** leaves it only what closed months earned. It's refused while shipments or progress have earned in an open month. A line that's earned by the day does lose its open days, so to keep those, revise its last day instead. A canceled line shows `awaits_sign_off: false`, and its `needs_sign_off` as entered.
 - **A price may be cut below what has been billed.** The difference shows as billed ahead until it's credited.
 - **Replacing a token** waits for a write that its account is in the middle of, such as a close. Its writes that are still waiting their turn get 401.
 - **Quotas.** An amount is at most 10^12 cents, and a line has at most 10^9 units. A contract has at most 200 lines, 2,000 invoices and 10,000 records that aren't voided.

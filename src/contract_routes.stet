@@ -44,7 +44,7 @@ fn line_view(number: Int, line: Line, today: Date) -> LineView {
     share_cents: line.share_cents,
     work_promised: line.promise.size(),
     work_performed: line.promise.performed_by(today),
-    awaits_sign_off: line.promise.awaits_sign_off(today),
+    awaits_sign_off: line.promise.awaits_sign_off(),
     earned_cents: line.earned_by(today),
     earned_in_closed_months_cents: line.closed.earned_cents,
   }

@@ -115,7 +115,7 @@ fn ModelContract.finishing(self, day: Int) -> List<Action> {
       actions.push(:record(at + 1, Entry { day, deed }))
     }
 
-    if line.awaits_sign_off(today) { actions.push(:record(at + 1, Entry { day, deed: :signed })) }
+    if line.lacks_sign_off(today) { actions.push(:record(at + 1, Entry { day, deed: :signed })) }
   }
 
   if @price != @billed(today) { actions.push(:bill(day, @price - @billed(today))) }

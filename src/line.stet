@@ -66,7 +66,7 @@ pub fn Line.is_signed_off_for(self, closed_through: Date?) -> Bool {
   }
 
   if not @promise.terms.needs_sign_off or @closed.done == 0 { return true }
-  closed_through is some(day) and not @promise.awaits_sign_off(day)
+  closed_through is some(day) and not @promise.lacks_sign_off(day)
 }
 
 // What the line has earned in all, by the end of `day`, which isn't before the last close.

@@ -60,12 +60,12 @@ pub fn ModelLine.performed(self, day: Int) -> Int {
   work
 }
 
-pub fn ModelLine.awaits_sign_off(self, day: Int) -> Bool {
+pub fn ModelLine.lacks_sign_off(self, day: Int) -> Bool {
   @needs_sign_off and not @entries.any(entry => entry.deed == :signed and entry.day <= day)
 }
 
 fn ModelLine.work(self, day: Int) -> Int {
-  if @awaits_sign_off(day) { 0 } else { min(@size(), @performed(day)) }
+  if @lacks_sign_off(day) { 0 } else { min(@size(), @performed(day)) }
 }
 
 pub fn ModelLine.earned(self, day: Int) -> Int {

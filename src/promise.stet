@@ -109,11 +109,20 @@ fn Record.amount_by(self, kind: Kind, day: Date) -> Work {
 
 fn Promise.has_sign_off(self) -> Bool { @records.any(record => record.kind == :sign_off) }
 
-pub fn Promise.awaits_sign_off(self, day: Date) -> Bool {
+pub fn Promise.lacks_sign_off(self, day: Date) -> Bool {
   claim result == (@terms.needs_sign_off and not @is_signed_off_by(day))
 
   @terms.needs_sign_off
     and not @records.any(record => record.kind == :sign_off and record.dated <= day)
+}
+
+// Whether a sign-off is still to be recorded. A canceled line may lack one, but awaits none.
+pub fn Promise.awaits_sign_off(self) -> Bool {
+  claim every new: Record {
+    if new.kind == :sign_off { result == (@canceled_at is none and @has_room_for(new)) }
+  }
+
+  @terms.needs_sign_off and not @has_sign_off() and @canceled_at is none
 }
 
 // The work that has earned something by the end of `day`.
@@ -126,7 +135,7 @@ pub fn Promise.counted_by(self, day: Date) -> Work {
       min(@performed_by(day), @size())
     }
 
-  if @awaits_sign_off(day) { return 0 }
+  if @lacks_sign_off(day) { return 0 }
   performed = @performed_by(day)
   if @canceled_at is some(limit) and performed > limit { return limit }
   if performed > @size() { panic("no change leaves more work than was promised") }
