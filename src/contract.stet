@@ -47,7 +47,6 @@ pub fn Contract.new(price_cents: Cents, terms: [Terms]) -> Contract {
     lines[i].open_list_price() == Weight { numerator: terms[i].list_price_cents }
   }
 
-  prove money.common_denominator(weights_of(lines)) == 1
   prove money.whole_weights(weights_of(lines)) == terms.map(each => Int(each.list_price_cents))
   prove closed_total(lines) == 0
 

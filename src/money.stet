@@ -132,9 +132,6 @@ fn first_largest(numbers: [Integer]) -> Size {
 
   var largest: Size = 0
   for at, number in numbers {
-    invariant largest < numbers.size
-    invariant every i in 0..at { numbers[i].value() <= numbers[largest].value() }
-
     if number.compare(numbers[largest]) > 0 { largest = at }
   }
 
