@@ -91,6 +91,7 @@ These are proved of the functions that hold the rules, for every input on which 
 **Sign-offs**
 - A line that needs a sign-off has earned nothing on any day before the date of a recorded one, and a close's row for it shows nothing earned.
 - If closed months have earned on such a line, it has a sign-off that isn't voided and is dated by the last close. No record, void, amendment or close can make that false.
+- A line awaits a sign-off exactly when it would take one, quota aside, so a canceled line doesn't.
 
 **Invoices**
 - No invoice or credit note takes any day's total billed below zero or above the price, or further above a price that was cut. Within the quota, its amount is refused only if the total on its date or a later one would be below zero, or, for an invoice, above the price.
@@ -122,6 +123,6 @@ The database refuses these, whichever program sends them:
 ### Only tested
 The rest is only tested: saving and loading, that each route asks the rules before it saves, which month may be closed, with or without `opening`, which contracts a close takes in, the order of odd cents, the limits on dates, the replies and their error codes, and accounts.
 
-The tests compare the server with a plain model of several contracts over generated histories. The model says which requests have to be accepted, and why the others are refused, and gives the figures of each contract and each month's report. Other tests race closes against other writes, retry under simulated faults, and send the database the statements that it has to refuse.
+The tests compare the server with a plain model of several contracts over generated histories. The model says which requests have to be accepted, and why the others are refused, and gives the figures of each contract and each month's report. Amendments of up to 200 lines are compared with its exact weights, down to the odd cents. Other tests race closes against other writes, retry under simulated faults, and send the database the statements that it has to refuse.
 
 Writes wait while a month is being closed, and get 503 after 30 seconds. Each holds one of a server's 16 connections to the database (`SQL_POOL`), so reads wait too once those are taken. On a four-core machine, closing 50,000 contracts took 5 to 8 seconds, and 250,000 took about a minute.
