@@ -142,14 +142,14 @@ fn Contract.position_of(self, number: Int) -> Size {
   number - 1
 }
 
-// Whether nothing but the promise of that line is different from `before`.
+// Whether nothing but the records of that line is different from `before`.
 spec fn Contract.differs_only_in(self, number: Int, before: Contract) -> Bool {
   @price_cents == before.price_cents
     and @billing == before.billing
     and @last_close == before.last_close
     and @lines.size == before.lines.size
     and every i in 0..@lines.size {
-      @lines[i].share_cents == before.lines[i].share_cents
+      @lines[i].is_priced_as(before.lines[i])
         and @lines[i].closed == before.lines[i].closed
         and (i == number - 1 or @lines[i] == before.lines[i])
     }
@@ -213,7 +213,6 @@ pub fn Contract.price_at_last_close(self) -> Int { @last_close?.price_cents else
 // an earlier close, so something that's recorded too late for its own month counts in this one.
 pub fn Contract.close(edit self, last_day: Date) -> Figures {
   claim @price_cents == old @price_cents
-  claim result.earned_in_month_cents >= 0
   claim result.balance
     == Balance.of(@price_cents, result.balance.earned_cents, (old @billing).billed_by(last_day))
   claim result.balance.remaining_cents >= 0
@@ -221,7 +220,7 @@ pub fn Contract.close(edit self, last_day: Date) -> Figures {
     @lines[i].closed.earned_cents == (old @lines)[i].earned_by(last_day)
       and @lines[i].closed.done == (old @lines)[i].promise.counted_by(last_day)
       and @lines[i].promise == (old @lines)[i].promise
-      and @lines[i].share_cents == (old @lines)[i].share_cents
+      and @lines[i].is_priced_as((old @lines)[i])
   }
 
   // The next month starts from just where this one ends.

@@ -10,8 +10,9 @@ pub data Mark is Row { done: Work = 0, earned_cents: Cents = 0 }
 
 // `closed` is where the line stood at the end of the last closed month, and `base` is what `closed`
 // was when the share was last set. The rest of the share is spread evenly over the work after
-// `base`. If it's earned by the day, closes have counted the `closed.done` days that begin with
-// `first_closed_day`. That isn't always the period's first day, which an amendment can move back.
+// `base`, and what `base` had earned over the work before it. If it's earned by the day, closes
+// have counted the `closed.done` days that begin with `first_closed_day`. That isn't always the
+// period's first day, which an amendment can move back.
 pub type Line {
   pub readonly promise: Promise,
   pub readonly share_cents: Cents,
@@ -22,7 +23,8 @@ pub type Line {
   claim is_consistent(@promise.size(), @share_cents, @base, @closed)
 
 fn is_consistent(size: Work, share: Cents, base: Mark, closed: Mark) -> Bool {
-  base.done <= closed.done <= size
+  base.done <= size
+    and closed.done <= size
     and base.earned_cents <= share
     and (base.done > 0 or base.earned_cents == 0)
     and (base.done < size or base.earned_cents == share)
@@ -32,7 +34,11 @@ fn is_consistent(size: Work, share: Cents, base: Mark, closed: Mark) -> Bool {
 // What a line has earned once this much of its work is done. Rounding the running total down, and
 // never a month's amount, means that no cent is earned early and that errors don't add up.
 fn earned_for(done: Work, size: Work, share: Cents, base: Mark) -> Cents {
-  require base.done <= done <= size, base.earned_cents <= share
+  require base.done <= size, done <= size, base.earned_cents <= share
+
+  if done < base.done {
+    return Cents(base.earned_cents.mul_div(done, base.done, :floor) else panic("it's part of that"))
+  }
 
   if done == size { return share }
   since_base = (share - base.earned_cents).mul_div(done - base.done, size - base.done, :floor)
@@ -71,7 +77,10 @@ pub fn Line.is_signed_off_for(self, closed_through: Date?) -> Bool {
 
 // What the line has earned in all, by the end of `day`, which isn't before the last close.
 pub fn Line.earned_by(self, day: Date) -> Cents {
-  claim @closed.earned_cents <= result <= @share_cents
+  claim result <= @share_cents
+  claim if @promise.counted_by(day) >= @closed.done { result >= @closed.earned_cents }
+  claim if @promise.counted_by(day) <= @closed.done { result <= @closed.earned_cents }
+  claim if @promise.counted_by(day) == 0 { result == 0 }
   claim if @promise.counted_by(day) == @promise.size() { result == @share_cents }
   claim if @promise.terms.needs_sign_off and result > 0 {
     any record in @promise.records { record.kind == :sign_off and record.dated <= day }
@@ -80,7 +89,7 @@ pub fn Line.earned_by(self, day: Date) -> Cents {
   // Since its share was set, it has earned in step with its work, to within a cent.
   spec done = @promise.counted_by(day) - @base.done
   spec size = @promise.size() - @base.done
-  claim if size > 0 {
+  claim if size > 0 and done >= 0 {
     money.is_in_proportion(
       result - @base.earned_cents,
       @share_cents - @base.earned_cents,
@@ -89,17 +98,46 @@ pub fn Line.earned_by(self, day: Date) -> Cents {
     )
   }
 
+  // With less work than it had then, it has that part of what it kept, rounded down.
+  claim if done < 0 {
+    result * @base.done <= @base.earned_cents * @promise.counted_by(day) < (result + 1) * @base.done
+  }
+
   counted = @promise.counted_by(day)
-  if counted < @closed.done { panic("no change takes away work that a close has counted") }
+  is_final = @promise.terms.earns is :day(_) or @promise.canceled_at is not none
+  if is_final and counted < @closed.done {
+    panic("no change takes away closed days, or a canceled line's closed work")
+  }
+
   earned_for(counted, @promise.size(), @share_cents, @base)
+}
+
+// Whether the lines differ at most in their records and in what has been closed. Only an amendment
+// makes them differ in more.
+pub spec fn Line.is_priced_as(self, other: Line) -> Bool {
+  @share_cents == other.share_cents
+    and @base == other.base
+    and @promise.terms == other.promise.terms
+    and @promise.canceled_at == other.promise.canceled_at
+}
+
+// So work that's taken back and redone earns the same cents again, and taking it back earns none.
+pub proof fn earnings_follow_work(line: Line, day: Date, later: Line, later_day: Date) {
+  require later.is_priced_as(line)
+  claim if line.earned_by(day) returns first and later.earned_by(later_day) returns second {
+    (if later.promise.counted_by(later_day) == line.promise.counted_by(day) { second == first })
+      and (if later.promise.counted_by(later_day) < line.promise.counted_by(day) {
+        second <= first
+      })
+  }
 }
 
 pub fn Line.record(edit self, new: Record) { @promise.record(new) }
 
 // The line after a month that ends on `last_day` has been closed.
 pub fn Line.closed_on(self, last_day: Date) -> Line {
-  claim result.promise == @promise and result.share_cents == @share_cents
-  claim result.closed.earned_cents == @earned_by(last_day) >= @closed.earned_cents
+  claim result.promise == @promise and result.is_priced_as(self)
+  claim result.closed.earned_cents == @earned_by(last_day)
   claim result.closed.done == @promise.counted_by(last_day) and result.is_signed_off_for(last_day)
 
   closed = Mark { done: @promise.counted_by(last_day), earned_cents: @earned_by(last_day) }

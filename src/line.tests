@@ -22,3 +22,21 @@ test "a new share keeps what closed months earned, and spreads the rest over the
   earned = ["2027-01-31", "2027-02-28", "2027-03-31"].map(day => Int(line.earned_by(date(day))))
   expect earned == [30, 35, 41]
 }
+
+test "with less work than an amendment found closed, a line earns that part of what was kept" {
+  kept = Mark { done: 3, earned_cents: 428 }
+  earned = [0, 1, 2, 3, 4, 7].map(held => {
+    promise = Promise { terms: terms(units(7)), records: [shipment(Work(held), "2027-01-05")] }
+    Int(Line.restore(promise, 1228, kept, kept).closed_on(date("2027-02-28")).closed.earned_cents)
+  })
+
+  expect earned == [0, 142, 285, 428, 628, 1228]
+}
+
+test "taking one of the most units back from the largest share doesn't overflow" {
+  kept = Mark { done: 1_000_000_000, earned_cents: money.max_cents }
+  records: List<Record> = [shipment(999_999_999, "2027-01-05")]
+  promise = Promise { terms: terms(units(1_000_000_000)), records }
+  expect Line.restore(promise, money.max_cents, kept, kept).earned_by(date("2027-02-01"))
+    == 999_999_999_000
+}
