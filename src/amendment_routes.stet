@@ -56,13 +56,15 @@ fn amend(finance: Finance, edit tx: Tx, id: Int, new: NewAmendment) -> Created<C
     )
   }
 
-  amended = before.contract.amended(Amendment {
+  amendment = Amendment {
     price_cents: new.price_cents,
     revise: new.revise,
     cancel: new.cancel,
     add: new.add,
-  })
+  }
 
+  amended =
+    before.contract.amended(amendment, contract_rows.first_open_day(edit tx, before.heading))
   heading = Heading { ..before.heading, version: new.version + 1, price_cents: amended.price_cents }
   tx.save(access.contracts_to_write(finance), before.heading, heading)
   contract_rows.save_lines(edit tx, finance, id, amended.lines)

@@ -84,8 +84,7 @@ fn check_is_due(edit tx: Tx, month: YearMonth, is_opening: Bool) {
     fail error.conflict("That month hasn't ended.", code: "month_not_over")
   }
 
-  due = if tx.one<YearMonth>("select month from {access.closes()} order by month desc limit 1")
-      is some(last) {
+  due = if contract_rows.last_closed_month(edit tx) is some(last) {
     if month <= last {
       fail error.conflict("That month is closed.", code: "already_closed")
     }

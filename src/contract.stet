@@ -175,15 +175,21 @@ pub fn Contract.record(edit self, number: Int, new: Record) {
   @lines[at].record(new)
 }
 
-// Takes back a record that was a mistake, unless a closed month earned by it.
-pub fn Contract.void(edit self, number: Int, mistake: Record) {
+// Takes back a record that was a mistake. `was_counted` is whether any close has counted work on
+// its line, and then a sign-off has to stay.
+pub fn Contract.void(edit self, number: Int, mistake: Record, was_counted: Bool) {
   claim @differs_only_in(number, old self)
   claim if succeeds {
     @lines[number - 1].promise.is_without(mistake, (old @lines)[number - 1].promise)
   }
 
+  claim succeeds
+    == (1 <= number <= @lines.size
+      and (old @lines)[number - 1].promise.canceled_at is none
+      and not (mistake.kind == :sign_off and was_counted))
+
   at = @position_of(number)
-  @lines[at].void(mistake, @last_close?.last_day)
+  @lines[at].void(mistake, was_counted)
 }
 
 pub fn Contract.bill(edit self, new: Invoice) {
@@ -298,7 +304,9 @@ spec fn Amendment.is_made(self, before: [Line], after: [Line]) -> Bool {
     and (every number in @cancel { is_canceled(number, before, after) })
 }
 
-pub fn Contract.amended(self, amendment: Amendment) -> Contract {
+// `first_open_day` follows the books' latest close. That's later than `last_close` if the contract
+// has since been left off the list.
+pub fn Contract.amended(self, amendment: Amendment, first_open_day: Date) -> Contract {
   claim if succeeds {
     result.price_cents == amendment.price_cents
       and result.lines.size == @lines.size + amendment.add.size
@@ -354,7 +362,7 @@ pub fn Contract.amended(self, amendment: Amendment) -> Contract {
 
   lines = share_out(
     amendment.price_cents,
-    @changed_lines(amendment) + amendment.add.map(terms => Line.new(terms)),
+    @changed_lines(amendment, first_open_day) + amendment.add.map(terms => Line.new(terms)),
   )
     else fail error.conflict(
       "No work is left to earn the rest of that price.",
@@ -364,7 +372,7 @@ pub fn Contract.amended(self, amendment: Amendment) -> Contract {
   Contract { ..self, price_cents: amendment.price_cents, lines }
 }
 
-fn Contract.changed_lines(self, amendment: Amendment) -> List<Line> {
+fn Contract.changed_lines(self, amendment: Amendment, first_open_day: Date) -> List<Line> {
   claim if succeeds {
     result.size == @lines.size and amendment.is_made(@lines, result)
   }
@@ -388,7 +396,8 @@ fn Contract.changed_lines(self, amendment: Amendment) -> List<Line> {
 
     prove every i in 0..done { amendment.revise[i].line != revision.line }
     at = @position_of(revision.line)
-    promise = @lines[at].promise.revised(revision.list_price_cents, revision.earns)
+    promise =
+      @lines[at].promise.revised(revision.list_price_cents, revision.earns, @lines[at].closed.done)
     lines[at] = @lines[at].with_promise(promise, @last_close?.last_day)
   }
 
@@ -399,7 +408,7 @@ fn Contract.changed_lines(self, amendment: Amendment) -> List<Line> {
 
     prove every revision in amendment.revise { revision.line != number }
     at = @position_of(number)
-    promise = @lines[at].promise.canceled(@lines[at].closed.done)
+    promise = @lines[at].promise.canceled(@lines[at].closed.done, first_open_day)
     lines[at] = @lines[at].with_promise(promise, @last_close?.last_day)
   }
 

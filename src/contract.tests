@@ -10,6 +10,11 @@ fn Contract.month(edit self, last_day: Str) -> (Int, Int) {
   (figures.earned_in_month_cents, figures.billed_in_month_cents)
 }
 
+// Amends a contract that every close has listed.
+fn Contract.with_changes(self, amendment: Amendment) -> Contract {
+  @amended(amendment, @last_close?.last_day.plus_days(1) else date("2027-01-01"))
+}
+
 test "a contract's records have a quota" {
   records = List.filled(max_records - 1, shipment(1, "2027-01-05"))
   line = Line.restore(Promise { terms: terms(units(1_000_000)), records }, 100, Mark {}, Mark {})
@@ -53,8 +58,11 @@ test "a sign-off that a close earned by stays, through an amendment too" {
   job.record(1, progress(80, "2027-01-20"))
   job.record(1, sign_off("2027-01-31"))
   expect job.month("2027-01-31") == (800, 0)
-  job = job.amended(Amendment { price_cents: 900 })
-  expect job.void(1, sign_off("2027-01-31")) fails error.Error { code: "closed_work", .. }
+  job = job.with_changes(Amendment { price_cents: 900 })
+  expect job.void(1, sign_off("2027-01-31"), was_counted: true) fails error.Error {
+    code: "closed_work",
+    ..,
+  }
 }
 
 test "a total doesn't offset one contract against another" {
@@ -70,7 +78,7 @@ test "a total doesn't offset one contract against another" {
 fn Contract.shares(self) -> List<Int> { @lines.map(line => Int(line.share_cents)) }
 
 fn Contract.refusal(self, amendment: Amendment) -> Text {
-  _ = @amended(amendment) catch e { return "{e.code}" }
+  _ = @with_changes(amendment) catch e { return "{e.code}" }
   "none"
 }
 
@@ -88,19 +96,19 @@ fn revising(line: Int, earns: Method, price_cents: Cents = 2500) -> Amendment {
 }
 
 test "an amendment that changes nothing moves nothing" {
-  expect after_january().amended(Amendment { price_cents: 2500 }).shares() == [2000, 500]
+  expect after_january().with_changes(Amendment { price_cents: 2500 }).shares() == [2000, 500]
 }
 
 test "the rest of the price goes by the list price of the work that's left" {
   // That's 3000, 690 and 1000, and the rest is 938.
   amendment = Amendment { price_cents: 655 + 938, add: [terms(:progress, 1000)] }
-  expect after_january().amended(amendment).shares() == [500 + 600, 155 + 138, 200]
+  expect after_january().with_changes(amendment).shares() == [500 + 600, 155 + 138, 200]
 }
 
 test "what's earned in an open month is earned again at the new share" {
   var sale = after_january()
   sale.record(1, shipment(1, "2027-02-10"))
-  sale = sale.amended(Amendment { price_cents: 655 + 369 })
+  sale = sale.with_changes(Amendment { price_cents: 655 + 369 })
   expect sale.month("2027-02-28") == (100 + 28, 0)
 }
 
@@ -109,25 +117,25 @@ test "a line that awaits its sign-off has all of its value redistributed" {
   job.record(1, progress(100, "2027-01-10"))
   job.record(2, shipment(1, "2027-01-10"))
   expect job.month("2027-01-31") == (100, 0)
-  job = job.amended(Amendment { price_cents: 150 })
+  job = job.with_changes(Amendment { price_cents: 150 })
   expect job.shares() == [50, 100] and job.month("2027-02-28") == (0, 0)
-  expect job.amended(Amendment { price_cents: 100, cancel: [1] }).shares() == [0, 100]
+  expect job.with_changes(Amendment { price_cents: 100, cancel: [1] }).shares() == [0, 100]
 }
 
 test "a canceled line keeps what closed months earned, and earns no more" {
-  var sale = after_january().amended(Amendment { price_cents: 955, cancel: [2] })
+  var sale = after_january().with_changes(Amendment { price_cents: 955, cancel: [2] })
   expect sale.shares() == [800, 155] and sale.month("2027-02-28") == (0, 0)
   expect sale.refusal(revising(2, days("2027-01-01", "2027-12-31"))) == "canceled"
-  sale = sale.amended(Amendment { price_cents: 655, cancel: [1] })
+  sale = sale.with_changes(Amendment { price_cents: 655, cancel: [1] })
   expect sale.record(1, shipment(1, "2027-03-01")) fails error.Error { code: "canceled", .. }
 }
 
 test "a period can be cut back to the last close, or extended" {
-  expect after_january().amended(revising(2, days("2027-01-01", "2027-01-31"))).shares()
+  expect after_january().with_changes(revising(2, days("2027-01-01", "2027-01-31"))).shares()
     == [2345, 155]
 
   // 938 of the list price is left, for 469 of 500 days.
-  extended = after_january().amended(revising(2, days("2027-01-01", "2028-05-14"), 655 + 3938))
+  extended = after_january().with_changes(revising(2, days("2027-01-01", "2028-05-14"), 655 + 3938))
   expect extended.shares() == [500 + 3000, 155 + 938]
 }
 
@@ -149,7 +157,7 @@ test "an amendment can't undo what has been done, or leave money with no work" {
   expect sale.refusal(Amendment { ..revising(1, units(2)), cancel: [1] }) == "repeated_line"
   expect sale.refusal(Amendment { price_cents: 2500, add: List.filled(199, terms(:progress)) })
     == "over_quota"
-  expect sale.amended(revising(3, :progress)) fails error.Error { status: 404, .. }
+  expect sale.with_changes(revising(3, :progress)) fails error.Error { status: 404, .. }
 
   sale.record(1, shipment(1, "2027-02-10"))
   expect sale.refusal(revising(1, units(1))) == "over_shipped"
@@ -200,7 +208,8 @@ fn expect_exact_shares(price: Cents, orders: [Order], wanted_price: Cents) {
 
   var exact = ModelContract { signed: 0, lines }
   exact.reprice(price_cents)
-  expect sale.amended(Amendment { price_cents }).shares() == exact.lines.map(line => line.share)
+  expect sale.with_changes(Amendment { price_cents }).shares()
+    == exact.lines.map(line => line.share)
 }
 
 test "an amendment's shares are those that exact weights give" (
@@ -229,7 +238,7 @@ test "an amendment is exact for the most lines, each of another size" {
 // A line's share and what it has earned were each rounded, and those odd cents are divided again.
 test "an amendment that changes nothing moves only odd cents" (price: Cents, orders: Orders) {
   sale = partly_shipped(price, orders)
-  for at, share in sale.amended(Amendment { price_cents: price }).shares() {
+  for at, share in sale.with_changes(Amendment { price_cents: price }).shares() {
     expect (share - sale.lines[at].share_cents).abs() <= 2 * (orders.size - 1)
   }
 }

@@ -94,6 +94,26 @@ pub fn heading(edit tx: Tx, id: Int) -> Heading {
 
 pub fn load(edit tx: Tx, id: Int) -> Stored { load_all(edit tx, [heading(edit tx, id)])[0] }
 
+// The books' latest close, whichever contracts it listed.
+pub fn last_closed_month(edit tx: Tx) -> YearMonth? {
+  tx.one<YearMonth>("select month from {access.closes()} order by month desc limit 1")
+}
+
+// Until there's a close, all of a contract's days are open.
+pub fn first_open_day(edit tx: Tx, of_contract: Heading) -> Date {
+  closed = last_closed_month(edit tx) else return of_contract.signed_on
+  closed.last_day().plus_days(1) else panic("a month is closed after it ends")
+}
+
+// Whether any close has counted work on the line, even if a later one took it all back.
+pub fn was_counted(edit tx: Tx, id: Int, number: Int) -> Bool {
+  tx.one<Int>("""
+    select line from {access.closed_lines()}
+    where contract_id = {id} and line = {number} and work_counted > 0 limit 1
+    """)
+    is not none
+}
+
 data RecordRow is Row { contract_id: Int, line: Int, record: Record }
 data InvoiceRow is Row { contract_id: Int, invoice: Invoice }
 

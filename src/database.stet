@@ -234,6 +234,19 @@ pub Migrations is db.Schema {
       "validate_admin_token",
       "alter table account validate constraint admin_has_no_stored_token",
     ),
+    // A month can take back what a line had earned, but no more than that.
+    db.step(
+      "let_months_take_back",
+      """
+        alter table closed_line
+          drop constraint closed_line_earned_in_month_cents_check,
+          add constraint closed_total_is_not_negative check (earned_cents >= 0) not valid
+        """,
+    ),
+    db.step(
+      "validate_closed_total",
+      "alter table closed_line validate constraint closed_total_is_not_negative",
+    ),
   ]
 }
 

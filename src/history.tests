@@ -427,7 +427,7 @@ test "the busy histories meet each refusal by itself, and change contracts that 
     amend, amend 404, amend 400 repeated_line, amend 409 canceled, amend 409 below_earned,
     amend 409 wrong_method, amend 409 over_shipped, amend 409 closed_work, amend 409 open_work,
     amend 409 no_work_left, amend 409 signed_off,
-    unlisted amend, unlisted bill, unlisted record, unlisted void 409 closed_work
+    unlisted amend, unlisted bill, unlisted record, unlisted void
     """
   expect wanted.split(',').map(name => Text(name.trim())).filter(name => not seen.has(name)) == []
 }

@@ -188,8 +188,8 @@ fn Line.drops_closed_days(self, earns: Method) -> Bool {
   first < period.first_day or time.days_between(first, period.last_day) + 1 < @closed.done
 }
 
-// Refuses a changed promise that wouldn't show, as of the last close, the work that it counted.
-fn Line.check_keeps_closed_work(self, changed: Promise, closed_through: Date?) {
+// Refuses a changed period that wouldn't show, as of the last close, the days that it counted.
+fn Line.check_keeps_closed_days(self, changed: Promise, closed_through: Date?) {
   claim if succeeds { @closed.done <= changed.size() }
 
   counted = if closed_through is some(day) { changed.counted_by(day) } else { 0 }
@@ -198,26 +198,36 @@ fn Line.check_keeps_closed_work(self, changed: Promise, closed_through: Date?) {
   }
 }
 
-pub fn Line.void(edit self, mistake: Record, closed_through: Date?) {
+// `was_counted` is whether any close has counted work on the line. `closed` only tells of the last.
+pub fn Line.void(edit self, mistake: Record, was_counted: Bool) {
+  require was_counted or @closed.done == 0
   claim if succeeds { @promise.is_without(mistake, old @promise) } else { self == old self }
   claim @share_cents == old @share_cents and @base == old @base and @closed == old @closed
-  claim if succeeds { @is_signed_off_for(closed_through) }
-  claim if succeeds and closed_through is some(day) { @promise.counted_by(day) >= @closed.done }
+  claim every day: Date? {
+    if (old self).is_signed_off_for(day) { @is_signed_off_for(day) }
+  }
 
   rest = @promise.without(mistake)
-  @check_keeps_closed_work(rest, closed_through)
+  if mistake.kind == :sign_off and was_counted {
+    fail error.conflict("A closed month counted work by that sign-off.", code: "closed_work")
+  }
+
   @promise = rest
 }
 
 // The line with another promise. It has only what closed months earned, until it gets a new share.
 pub fn Line.with_promise(self, take promise: Promise, closed_through: Date?) -> Line {
+  proved require @promise.lives_on_in(promise)
+  proved require promise.terms.earns is :day(_) or @closed.done <= promise.size()
   claim if succeeds {
     result.closed == @closed and result.first_closed_day == @first_closed_day
   }
 
   claim if succeeds { result.promise == promise and result.has_closed_days() }
-  claim if succeeds { result.is_signed_off_for(closed_through) }
+  claim if succeeds and @is_signed_off_for(closed_through) {
+    result.is_signed_off_for(closed_through)
+  }
 
-  @check_keeps_closed_work(promise, closed_through)
+  if promise.terms.earns is :day(_) { @check_keeps_closed_days(promise, closed_through) }
   Line { ..self, promise, share_cents: @closed.earned_cents, base: @closed }
 }

@@ -435,6 +435,7 @@ test "the database refuses a close whose figures don't agree" {
       ("close_adds_up", "update totals set earned_ahead_cents = 0"),
       ("close_adds_up", "update totals set remaining_cents = 0"),
       ("close_adds_up", "delete from lines; delete from contracts"),
+      ("closed_total_is_not_negative", "update lines set earned_cents = -1 where line = 2"),
       ("closed_lines_add_up", "delete from lines"),
       ("closed_lines_add_up", "update lines set share_cents = 600001 where line = 1"),
       ("closed_lines_add_up", "update lines set earned_in_month_cents = 1 where line = 1"),
@@ -826,19 +827,51 @@ test "a record that was a mistake can be voided, and stays on file" {
   })
 }
 
-test "a record can't be voided once a closed month has earned by it" {
+test "of the records that a closed month earned by, only the sign-off can't be voided" {
   with_server(() => {
     office = open_office()
-    counted = [
-      office.ship(1, "2026-12-20"),
-      office.progress(5, "2026-12-20"),
-      office.sign_off("2026-12-20"),
-    ]
+    counted = [office.ship(1, "2026-12-20"), office.progress(5, "2026-12-20")]
+    signed = office.sign_off("2026-12-20")
     later = office.ship(1, "2027-01-01")
-    _ = office.close("2026-12")
-    for record in counted { expect refusal(office.void(record)) == "409 closed_work" }
+    december = office.close("2026-12")
+    expect refusal(office.void(signed)) == "409 closed_work"
     expect office.void(later).status() == 200
     expect office.void(office.ship(2, "2026-12-21")).status() == 200  // It came after the close.
+
+    for record in counted { expect office.void(record).status() == 200 }
+    expect in_month(office.close("2027-01")) == [12_739 - 157_500, 0]
+    expect refusal(office.void(signed)) == "409 closed_work"
+    expect office.finance.get("/closes/2026-12").body == december.body
+  })
+}
+
+test "progress that was mistyped in a closed month is taken back in the next" {
+  with_server(() => {
+    office = open_office(contract_of(1_000_000, [line_of(by_progress, 1)]))
+    _ = office.progress(30, "2026-01-10", line: 1)
+    typo = office.progress(80, "2026-01-20", line: 1)
+    expect in_month(office.close("2026-01")) == [800_000, 0]
+
+    expect office.void(typo).status() == 200
+    expect of_lines(office.contract(), "earned_cents") == [300_000]
+    expect office.progress(40, "2026-01-20", line: 1).status() == 201
+    expect refusal(office.amend(1, 800_000, `"cancel":[1]`)) == "409 open_work"
+
+    february = office.close("2026-02")
+    expect in_month(february) == [-400_000, 0]
+    expect of_lines(office.amend(1, 400_000, `"cancel":[1]`), "share_cents") == [400_000]
+  })
+}
+
+test "a line keeps the units of a voided shipment until a close has taken them back" {
+  with_server(() => {
+    office = open_office(contract_of(400, [line_of(by_units(4), 1), line_of(by_progress, 1)]))
+    mistake = office.ship(4, "2026-01-10")
+    _ = office.close("2026-01")
+    _ = office.void(mistake)
+    expect refusal(office.amend(1, 400, revising(1, by_units(3)))) == "409 over_shipped"
+    _ = office.close("2026-02")
+    expect office.amend(1, 400, revising(1, by_units(3))).status() == 201
   })
 }
 

@@ -30,6 +30,7 @@ pub data ModelLine {
   closed_days: List<Int> = [],
   kept_work: Int = 0,  // What closed months had counted at the last amendment.
   kept_cents: Int = 0,
+  used_sign_offs: List<Int> = [],  // The ids of those that a close has counted work by.
 }
 
 pub fn Way.is_like(self, other: Way) -> Bool {
@@ -69,6 +70,7 @@ fn ModelLine.work(self, day: Int) -> Int {
 }
 
 pub fn ModelLine.earned(self, day: Int) -> Int {
+  if @work(day) < @kept_work { return @kept_cents * @work(day) / @kept_work }
   if @size() == @kept_work { return @kept_cents }
   @kept_cents + (@share - @kept_cents) * (@work(day) - @kept_work) / (@size() - @kept_work)
 }
@@ -150,7 +152,7 @@ fn ModelContract.date_refusals(self, day: Int) -> List<Text> {
   reasons([(day > today, "400 future_date"), (day < @signed, "409 before_signing")])
 }
 
-fn ModelContract.refusals(self, action: Action) -> List<Text> {
+fn ModelContract.refusals(self, action: Action, open_days: [Int]) -> List<Text> {
   match action {
     :record(number, entry) => {
       line = @lines.get(number - 1) else return @date_refusals(entry.day) + reasons([(true, "404")])
@@ -161,7 +163,7 @@ fn ModelContract.refusals(self, action: Action) -> List<Text> {
         @lines.first_where(line => line.entries.any(entry => entry.id == id)) else return ["404"]
       reasons([
         (line.is_canceled, "409 canceled"),
-        (line.without(id).work(@listed_through) < line.closed_work, "409 closed_work"),
+        (line.used_sign_offs.has(id), "409 closed_work"),
       ])
     }
     :bill(day, cents) => {
@@ -171,11 +173,11 @@ fn ModelContract.refusals(self, action: Action) -> List<Text> {
         (cents < 0 and totals.any(total => total < 0), "409 over_credited"),
       ])
     }
-    :amend(changes) => @amendment_refusals(changes)
+    :amend(changes) => @amendment_refusals(changes, open_days)
   }
 }
 
-fn ModelContract.amendment_refusals(self, changes: Changes) -> List<Text> {
+fn ModelContract.amendment_refusals(self, changes: Changes, open_days: [Int]) -> List<Text> {
   named = changes.revise.map(revision => revision.0) + changes.cancel
   var found = reasons([
     (named.any(number => named.count(other => other == number) > 1), "400 repeated_line"),
@@ -187,17 +189,19 @@ fn ModelContract.amendment_refusals(self, changes: Changes) -> List<Text> {
   for (number, new) in changes.revise {
     line = @lines.get(number - 1) else continue
     grows = line.way.is_like(new.way) and new.size() > line.size() and not line.is_canceled
+    needed = open_days.map(day => line.performed(day)) + [line.closed_work]
     found += reasons([
       (not line.way.is_like(new.way), "409 wrong_method"),
       (grows and line.entries.any(entry => entry.deed == :signed), "409 signed_off"),
-      (new.way is :units(count) and count < line.performed(today), "409 over_shipped"),
+      (new.way is :units(count) and needed.any(units => count < units), "409 over_shipped"),
       (not Set.of(new.way.all_days()).has_all(Set.of(line.closed_days)), "409 closed_work"),
     ])
   }
 
   for number in changes.cancel {
     line = @lines.get(number - 1) else continue
-    has_open_work = line.way is not :days(_, _) and line.work(today) > line.closed_work
+    has_open_work =
+      line.way is not :days(_, _) and open_days.any(day => line.work(day) != line.closed_work)
     found += reasons([(has_open_work, "409 open_work")])
   }
 
@@ -283,6 +287,11 @@ fn ModelContract.close(edit self, day: Int) -> Listing {
     line.closed_work = work
     line.closed_cents = cents
     line.closed_days = copy line.way.all_days().first_items(work)
+    if work > 0 {
+      line.used_sign_offs += line.entries
+        .filter(entry => entry.deed == :signed)
+        .map(entry => entry.id)
+    }
   }
 
   @closed_price = @price
@@ -327,11 +336,16 @@ pub fn Books.month_due(self) -> Int? {
   Int(try month_ends.find_where(end => end >= first_signed))
 }
 
+fn Books.open_days(self) -> List<Int> {
+  first = if @reports.last() is some(last) { month_ends[last.month] + 1 } else { 0 }
+  Way.days(first, today).all_days()
+}
+
 pub fn Books.refusals(self, request: Request) -> List<Text> {
   match request {
     :enter(contract) => reasons([(contract.signed > today, "400 future_date")])
     :remove(id) => reasons([(@contracts[id].has_history, "409 has_history")])
-    :act(id, action) => @contracts[id].refusals(action)
+    :act(id, action) => @contracts[id].refusals(action, @open_days())
     :close(month, opening) => {
       may_skip = opening and @reports.is_empty()
       is_due = @month_due() is some(due) and (month == due or (may_skip and month > due))

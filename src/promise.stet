@@ -261,17 +261,28 @@ pub spec fn Promise.lives_on_in(self, new: Promise) -> Bool {
 }
 
 // The promise with another list price, and another number of units or period.
-pub fn Promise.revised(self, list_price_cents: ListPrice, earns: Method) -> Promise {
+pub fn Promise.revised(
+  self,
+  list_price_cents: ListPrice,
+  earns: Method,
+  closed_work: Work,
+) -> Promise {
   claim succeeds
     == (@canceled_at is none
       and earns.is_like(@terms.earns)
-      and (earns is not :delivery(_) or @total_of(:shipment) <= earns.size())
+      and (earns is not :delivery(_) or max(@total_of(:shipment), closed_work) <= earns.size())
       and (earns.size() <= @size() or @records.all(record => record.kind != :sign_off)))
 
   @check_not_canceled()
   match (@terms.earns, earns) {
-    (:delivery(_), :delivery(goods)) => if goods.units < @performed_by(end_of_time) {
-      fail error.conflict("More than that has already shipped.", code: "over_shipped")
+    (:delivery(_), :delivery(goods)) => {
+      if goods.units < @performed_by(end_of_time) {
+        fail error.conflict("More than that has already shipped.", code: "over_shipped")
+      }
+
+      if goods.units < closed_work {
+        fail error.conflict("The last close counted more units than that.", code: "over_shipped")
+      }
     }
     (:progress, :progress) | (:day(_), :day(_)) => {}
     else => fail error.conflict("A line can't change how it's earned.", code: "wrong_method")
@@ -287,18 +298,19 @@ pub fn Promise.revised(self, list_price_cents: ListPrice, earns: Method) -> Prom
   Promise { ..self, terms: Terms { ..@terms, list_price_cents, earns } }
 }
 
-// The promise with only the work that closed months have counted. It's refused if that would take
-// away a shipment or progress that has earned since.
-pub fn Promise.canceled(self, closed_work: Work) -> Promise {
+// The promise with only the work that closed months have counted. It's refused if shipments or
+// progress count for more or less than that on any open day.
+pub fn Promise.canceled(self, closed_work: Work, first_open_day: Date) -> Promise {
   claim if succeeds and @terms.earns is not :day(_) {
     every day: Date {
-      if @counted_by(day) returns counted { counted <= closed_work }
+      if day >= first_open_day and @counted_by(day) returns counted { counted == closed_work }
     }
   }
 
   @check_not_canceled()
-  if @terms.earns is not :day(_) and @counted_by(end_of_time) > closed_work {
-    fail error.conflict("That line has earned by work that isn't closed yet.", code: "open_work")
+  if @terms.earns is not :day(_)
+      and [first_open_day, end_of_time].any(day => @counted_by(day) != closed_work) {
+    fail error.conflict("That line's work has changed since the last close.", code: "open_work")
   }
 
   Promise { ..self, canceled_at: closed_work }

@@ -99,7 +99,11 @@ fn void(staff: Delivery, edit tx: Tx, id: Int, record_id: Int) -> RecordView {
   records = access.records_to_write(staff).where("contract_id = {id} and voided_at is null")
   mistake = error.found(tx.find<Standing>(records, record_id))
   var stored = contract_rows.load(edit tx, id)
-  stored.contract.void(mistake.line, mistake.record)
+  stored.contract.void(
+    mistake.line,
+    mistake.record,
+    contract_rows.was_counted(edit tx, id, mistake.line),
+  )
 
   row.required(tx.execute_one<RecordView>("""
     update {records} set voided_by = {staff.account_id}, voided_at = now() where id = {record_id}
