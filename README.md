@@ -49,7 +49,7 @@ curl -sS "$URL/closes/2026-02/contracts" -H "Authorization: Bearer $FAY"
 January's close has these figures:
 
 ```json
-"earned_in_month_cents":312739,"billed_in_month_cents":450000
+"earned_in_month_cents":312739,"taken_back_in_month_cents":0,"billed_in_month_cents":450000
 "earned_cents":312739,"billed_cents":450000,"billed_ahead_cents":137261,"earned_ahead_cents":0,"remaining_cents":587261
 ```
 

@@ -27,7 +27,8 @@ pub fn Balance.of(price: Int, earned: Int, billed: Int) -> Balance {
 
 // What a close reports: the month's own amounts, and the balance at its end.
 pub data Figures is Json, Row {
-  earned_in_month_cents: Int = 0,
+  earned_in_month_cents: Int = 0,      // What was taken back has already come off this.
+  taken_back_in_month_cents: Int = 0,  // The lines' negative amounts, as a positive number.
   billed_in_month_cents: Int = 0,
   balance: Balance = Balance {},
 }
@@ -45,6 +46,7 @@ pub fn Figures.plus(self, other: Figures) -> Figures {
   (a, b) = (@balance, other.balance)
   Figures {
     earned_in_month_cents: @earned_in_month_cents + other.earned_in_month_cents,
+    taken_back_in_month_cents: @taken_back_in_month_cents + other.taken_back_in_month_cents,
     billed_in_month_cents: @billed_in_month_cents + other.billed_in_month_cents,
     balance: Balance {
       earned_cents: a.earned_cents + b.earned_cents,

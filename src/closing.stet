@@ -59,6 +59,8 @@ pub fn close(month: YearMonth, contract_id: Int, before: Contract) -> Closing {
   claim of_contract.balance.earned_cents == result.lines.sum(row => row.figures.earned_cents)
   claim of_contract.earned_in_month_cents
     == result.lines.sum(row => row.figures.earned_in_month_cents)
+  claim of_contract.taken_back_in_month_cents
+    == result.lines.sum(row => max(-row.figures.earned_in_month_cents, 0))
   claim of_contract.balance.billed_cents == billing.total_by(before.billing.invoices, last_day)
   claim of_contract.billed_in_month_cents
     == of_contract.balance.billed_cents - before.billed_in_closed_months()

@@ -219,6 +219,7 @@ pub fn Contract.price_at_last_close(self) -> Int { @last_close?.price_cents else
 // an earlier close, so something that's recorded too late for its own month counts in this one.
 pub fn Contract.close(edit self, last_day: Date) -> Figures {
   claim @price_cents == old @price_cents
+  claim result.earned_in_month_cents + result.taken_back_in_month_cents >= 0
   claim result.balance
     == Balance.of(@price_cents, result.balance.earned_cents, (old @billing).billed_by(last_day))
   claim result.balance.remaining_cents >= 0
@@ -239,12 +240,14 @@ pub fn Contract.close(edit self, last_day: Date) -> Figures {
 
   (earned_before, billed_before) = (@earned_in_closed_months(), @billed_in_closed_months())
   billed = @billing.billed_by(last_day)
+  taken_back = @lines.sum(line => max(line.closed.earned_cents - line.earned_by(last_day), 0))
   @lines = @lines.map(line => line.closed_on(last_day))
   @last_close = LastClose { last_day, price_cents: @price_cents, billed_cents: billed }
   earned = @earned_in_closed_months()
 
   Figures {
     earned_in_month_cents: earned - earned_before,
+    taken_back_in_month_cents: taken_back,
     billed_in_month_cents: billed - billed_before,
     balance: Balance.of(@price_cents, earned, billed),
   }

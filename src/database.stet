@@ -247,6 +247,15 @@ pub Migrations is db.Schema {
       "validate_closed_total",
       "alter table closed_line validate constraint closed_total_is_not_negative",
     ),
+    db.step(
+      "add_contract_taken_back",
+      "alter table closed_contract add column taken_back_in_month_cents bigint not null default 0",
+    ),
+    db.step(
+      "add_month_taken_back",
+      "alter table month_close add column taken_back_in_month_cents bigint not null default 0",
+    ),
+    db.step("guard_taken_back", guard_taken_back),
   ]
 }
 
@@ -359,4 +368,27 @@ const guard_sign_offs: Sql = """
   create trigger sign_off_is_unused after update on work_record
     for each row when (old.kind = 'sign_off' and old.voided_at is null and new.voided_at is not null)
     execute function check_sign_off_is_unused()
+  """
+
+// What a close says was taken back, for each contract and in all, is what its lines lost.
+const guard_taken_back: Sql = """
+  create function check_taken_back() returns trigger language plpgsql
+  set plan_cache_mode = force_custom_plan as $$
+  begin
+    update books set id = id;
+    perform require_rule('taken_back_adds_up',
+      new.taken_back_in_month_cents
+        = (select coalesce(sum(taken_back_in_month_cents), 0)
+          from closed_contract where month = new.month)
+      and not exists (
+        select 1 from closed_contract listed
+        where month = new.month
+          and taken_back_in_month_cents
+            <> (select sum(greatest(-earned_in_month_cents, 0))
+              from closed_line where contract_id = listed.contract_id and month = listed.month)));
+    return null;
+  end $$;
+
+  create trigger taken_back_is_right after insert on month_close
+    for each row execute function check_taken_back()
   """

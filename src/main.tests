@@ -10,7 +10,7 @@ import ./history { Step }
 import ./model { ModelContract, Report, months, today }
 import ./scene {
   Office, admin, balance_of, bundle, by_day, by_progress, by_units, contract_of, hire, in_month,
-  line_of, of_lines, open_office, refusal, skip_days,
+  line_of, of_lines, open_office, refusal, skip_days, taken_back,
 }
 
 with scenarios
@@ -397,8 +397,8 @@ fn after_december() -> Office {
 // The next close, written by hand. It's right until `slip` changes the drafts of its rows.
 fn january_with(slip: Sql) -> Sql {
   """
-    create temp table totals (like month_close) on commit drop;
-    create temp table contracts (like closed_contract) on commit drop;
+    create temp table totals (like month_close including defaults) on commit drop;
+    create temp table contracts (like closed_contract including defaults) on commit drop;
     create temp table lines (like closed_line) on commit drop;
     insert into totals values ('2027-01', 12739, 0, 162739, 100, 0, 162639, 737261, 2, now());
     insert into contracts values ('2027-01', 1, 900000, 12739, 0, 162739, 100, 0, 162639, 737261);
@@ -440,6 +440,21 @@ test "the database refuses a close whose figures don't agree" {
       ("closed_lines_add_up", "update lines set share_cents = 600001 where line = 1"),
       ("closed_lines_add_up", "update lines set earned_in_month_cents = 1 where line = 1"),
       ("closed_lines_add_up", "update lines set earned_cents = 0 where line = 1"),
+      ("taken_back_adds_up", "update totals set taken_back_in_month_cents = 1"),
+      (
+        "taken_back_adds_up",
+        """
+          update totals set taken_back_in_month_cents = 1;
+          update contracts set taken_back_in_month_cents = 1
+          """,
+      ),
+      (
+        "taken_back_adds_up",
+        """
+          update lines set earned_in_month_cents = -1, earned_cents = 149999 where line = 1;
+          update lines set earned_in_month_cents = 12740, earned_cents = 12740 where line = 3
+          """,
+      ),
       // December's shipment is earned again, and then its invoice is billed again.
       (
         "closed_contracts_follow_on",
@@ -545,6 +560,8 @@ test "books that were closed before the checks on closes came in carry on" {
     expect refusal(office.amend(1, 365, support_from("2026-12-01", "2027-01-30", line: 1)))
       == "409 closed_work"
     expect balance_of(office.close("2027-02")) == [59, 0, 0, 59, 306]
+    expect taken_back(office.finance.get("/closes/2027-01")) == 0
+    expect taken_back(office.finance.get("/closes/2027-01/contracts"), "items.0.") == 0
   })
 }
 
@@ -858,7 +875,7 @@ test "progress that was mistyped in a closed month is taken back in the next" {
     expect refusal(office.amend(1, 800_000, `"cancel":[1]`)) == "409 open_work"
 
     february = office.close("2026-02")
-    expect in_month(february) == [-400_000, 0]
+    expect in_month(february) == [-400_000, 0] and taken_back(february) == 400_000
     expect of_lines(office.amend(1, 400_000, `"cancel":[1]`), "share_cents") == [400_000]
   })
 }
@@ -1124,9 +1141,13 @@ fn expect_contract(office: Office, contract: ModelContract) {
   }
 }
 
+fn figures_of(reply: Reply, within: Str = "") -> List<Int> {
+  in_month(reply, within) + [taken_back(reply, within)] + balance_of(reply, within)
+}
+
 fn expect_report(office: Office, report: Report) {
   totals = office.finance.get("/closes/{months[report.month]}")
-  expect in_month(totals) + balance_of(totals) == report.totals
+  expect figures_of(totals) == report.totals
 
   page = office.finance.get("/closes/{months[report.month]}/contracts")
   expect page.int_at("items.size") == report.listed.size
@@ -1134,7 +1155,7 @@ fn expect_report(office: Office, report: Report) {
     item = "items.{at}."
     expect page.int_at("{item}contract_id") == listing.id
     expect page.int_at("{item}price_cents") == listing.price
-    expect in_month(page, item) + balance_of(page, item) == listing.figures
+    expect figures_of(page, item) == listing.figures
     for column, field in ["share_cents", "work_counted", "earned_in_month_cents", "earned_cents"] {
       expect of_lines(page, field, item) == listing.lines.map(line => line[column])
     }
@@ -1165,7 +1186,7 @@ fn compare_with_model(steps: [Step], set_up: [Sql] = []) {
 
       // Each close is a time to see that nothing has reached another contract or an earlier month.
       if after.reports[before.reports.size..] is [closed] {
-        expect in_month(reply) + balance_of(reply) == closed.totals
+        expect figures_of(reply) == closed.totals
         for _, contract in after.contracts { expect_contract(office, contract) }
         for report in after.reports { expect_report(office, report) }
         expect_rows_explain_totals(office, after.reports)

@@ -273,8 +273,9 @@ pub fn ModelContract.is_settled(self) -> Bool {
   @closed_cents() == @closed_billed == @closed_price == @price
 }
 
-// `figures` is what's earned and billed in the month, and then the five numbers of the balance. A
-// line has its share, its counted work, what it earned in the month and what it has earned in all.
+// `figures` is what's earned, billed and taken back in the month, and then the five numbers of the
+// balance. A line has its share, its counted work, what it earned in the month and what it has
+// earned in all.
 pub data Listing { id: Int, price: Int, figures: List<Int>, lines: List<List<Int>> }
 
 fn ModelContract.close(edit self, day: Int) -> Listing {
@@ -304,6 +305,7 @@ fn ModelContract.close(edit self, day: Int) -> Listing {
   in_month: List<Int> = [
     @closed_cents() - before.closed_cents(),
     @closed_billed - before.closed_billed,
+    -lines.map(line => line[2]).filter(cents => cents < 0).sum(),
   ]
   Listing { id: @id, price: @price, figures: in_month + @balance(day), lines }
 }
@@ -371,7 +373,7 @@ pub fn Books.apply(edit self, request: Request) {
       @contracts[id].apply(action, @last_record_id)
     }
     :close(month, _) => {
-      var report = Report { month, totals: List.filled(7, 0), listed: [] }
+      var report = Report { month, totals: List.filled(8, 0), listed: [] }
       for id in @contracts.keys().filter(id => @contracts[id].signed <= month_ends[month]) {
         listing = @contracts[id].close(month_ends[month])
         for at, figure in listing.figures { report.totals[at] += figure }

@@ -126,6 +126,10 @@ pub fn in_month(reply: Reply, within: Str = "") -> List<Int> {
   ["earned", "billed"].map(name => reply.int_at("{within}{name}_in_month_cents"))
 }
 
+pub fn taken_back(reply: Reply, within: Str = "") -> Int {
+  reply.int_at("{within}taken_back_in_month_cents")
+}
+
 // `changes` is the rest of the body's fields, as JSON.
 pub fn Office.amend(self, version: Int, price_cents: Int, changes: Str = `"cancel":[]`) -> Reply {
   body = "\{\"version\":{version},\"reason\":\"Agreed\",\"price_cents\":{price_cents},{changes}}"
