@@ -185,7 +185,7 @@ pub fn Contract.void(edit self, number: Int, mistake: Record, was_counted: Bool)
 
   claim succeeds
     == (1 <= number <= @lines.size
-      and (old @lines)[number - 1].promise.canceled_at is none
+      and (old @lines)[number - 1].promise.can_do_without(mistake)
       and not (mistake.kind == :sign_off and was_counted))
 
   at = @position_of(number)
@@ -269,16 +269,18 @@ spec fn Amendment.names(self, number: Int) -> Bool {
   @cancel.has(number) or any revision in @revise { revision.line == number }
 }
 
-// Whether the line has just the change that was asked for, and still has all that had shipped and
-// the days that closes counted.
-spec fn Revision.is_made(self, before: [Line], after: [Line]) -> Bool {
+// Whether the line has just the change that was asked for, and still has the days that closes
+// counted, the units that the last one counted and those that are held on open days.
+spec fn Revision.is_made(self, before: [Line], after: [Line], first_open_day: Date) -> Bool {
   at = @line - 1
   0 <= at < before.size <= after.size
     and after[at].promise.terms.list_price_cents == @list_price_cents
     and after[at].promise.terms.earns == @earns
     and after[at].promise.canceled_at is none
     and after[at].has_closed_days()
-    and (@earns is not :delivery(_) or before[at].promise.total_of(:shipment) <= @earns.size())
+    and before[at].closed.done <= @earns.size()
+    and (@earns is not :delivery(_)
+      or before[at].promise.holds_at_most(@earns.size(), first_open_day))
 }
 
 spec fn is_canceled(number: Int, before: [Line], after: [Line]) -> Bool {
@@ -301,9 +303,9 @@ spec fn Amendment.spares(self, before: [Line], after: [Line]) -> Bool {
 
 // Whether the lines that were there before have been changed as the amendment says, and in no other
 // way but their shares.
-spec fn Amendment.is_made(self, before: [Line], after: [Line]) -> Bool {
+spec fn Amendment.is_made(self, before: [Line], after: [Line], first_open_day: Date) -> Bool {
   @spares(before, after)
-    and (every revision in @revise { revision.is_made(before, after) })
+    and (every revision in @revise { revision.is_made(before, after, first_open_day) })
     and (every number in @cancel { is_canceled(number, before, after) })
 }
 
@@ -330,7 +332,7 @@ pub fn Contract.amended(self, amendment: Amendment, first_open_day: Date) -> Con
   }
 
   claim if succeeds { is_shared_out(amendment.price_cents, result.lines) }
-  claim if succeeds { amendment.is_made(@lines, result.lines) }
+  claim if succeeds { amendment.is_made(@lines, result.lines, first_open_day) }
   claim if succeeds {
     every i, terms in amendment.add { result.lines[@lines.size + i].promise == Promise { terms } }
   }
@@ -377,7 +379,7 @@ pub fn Contract.amended(self, amendment: Amendment, first_open_day: Date) -> Con
 
 fn Contract.changed_lines(self, amendment: Amendment, first_open_day: Date) -> List<Line> {
   claim if succeeds {
-    result.size == @lines.size and amendment.is_made(@lines, result)
+    result.size == @lines.size and amendment.is_made(@lines, result, first_open_day)
   }
 
   claim if amendment.revise.is_empty() and amendment.cancel.is_empty() {
@@ -395,18 +397,22 @@ fn Contract.changed_lines(self, amendment: Amendment, first_open_day: Date) -> L
   var lines = @lines
   for done, revision in amendment.revise {
     invariant lines.size == @lines.size and amendment.spares(@lines, lines)
-    invariant every i in 0..done { amendment.revise[i].is_made(@lines, lines) }
+    invariant every i in 0..done { amendment.revise[i].is_made(@lines, lines, first_open_day) }
 
     prove every i in 0..done { amendment.revise[i].line != revision.line }
     at = @position_of(revision.line)
-    promise =
-      @lines[at].promise.revised(revision.list_price_cents, revision.earns, @lines[at].closed.done)
+    promise = @lines[at].promise.revised(
+      revision.list_price_cents,
+      revision.earns,
+      @lines[at].closed.done,
+      first_open_day,
+    )
     lines[at] = @lines[at].with_promise(promise, @last_close?.last_day)
   }
 
   for done, number in amendment.cancel {
     invariant lines.size == @lines.size and amendment.spares(@lines, lines)
-    invariant every revision in amendment.revise { revision.is_made(@lines, lines) }
+    invariant every revision in amendment.revise { revision.is_made(@lines, lines, first_open_day) }
     invariant every i in 0..done { is_canceled(amendment.cancel[i], @lines, lines) }
 
     prove every revision in amendment.revise { revision.line != number }

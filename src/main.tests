@@ -917,6 +917,80 @@ test "a contract with any history stays" {
   })
 }
 
+// ## Returns
+
+test "a return is recorded, and refused, as a shipment is" {
+  with_server(() => {
+    office = open_office()
+    _ = office.ship(4, "2027-01-10")
+    returned = office.delivery.post(
+      "/contracts/1/lines/1/returns",
+      `{"dated":"2027-01-10","units":3,"note":"Dented"}`,
+    )
+    expect returned.status() == 201 and returned.text_at("kind") == "return"
+    expect returned.int_at("amount") == 3 and returned.text_at("note") == "Dented"
+    expect office.finance.get("/contracts/1/records").json_at("items.1") == returned.body
+
+    posing = Office { ..office, delivery: office.finance }
+    expect refusal(posing.take_return(1, "2027-01-10")) == "403 wrong_role"
+    expect refusal(office.take_return(1, "2027-03-02")) == "400 future_date"
+    expect refusal(office.take_return(1, "2026-12-14")) == "409 before_signing"
+    expect refusal(office.take_return(1, "2027-01-10", line: 3)) == "409 wrong_method"
+    expect office.take_return(1, "2027-01-10", line: 4).status() == 404
+    for units in [0, -1, 1_000_000_001] {
+      refused = office.take_return(units, "2027-01-10")
+      expect refused.status() == 400 and refused.body == office.ship(units, "2027-01-10").body
+    }
+  })
+}
+
+test "the units held stay within the line's on a record's date and every later one" {
+  with_server(() => {
+    office = open_office(contract_of(400, [line_of(by_units(4), 1)]))
+    shipped = office.ship(4, "2026-01-10")
+    expect refusal(office.take_return(1, "2026-01-09")) == "409 over_returned"
+    expect refusal(office.take_return(5, "2026-01-20")) == "409 over_returned"
+    returned = office.take_return(3, "2026-01-20")
+    expect returned.status() == 201
+    expect refusal(office.take_return(2, "2026-01-15")) == "409 over_returned"
+    expect refusal(office.ship(1, "2026-01-19")) == "409 over_shipped"
+    expect office.ship(3, "2026-01-25").status() == 201
+    expect refusal(office.void(returned)) == "409 over_shipped"
+    expect refusal(office.void(shipped)) == "409 over_returned"
+  })
+}
+
+test "units that came and went in a month hold up an amendment only until it's closed" {
+  with_server(() => {
+    office = open_office(contract_of(400, [line_of(by_units(4), 1)]))
+    _ = office.ship(2, "2026-01-10")
+    _ = office.close("2026-01")
+    _ = office.ship(2, "2026-02-10")
+    _ = office.take_return(2, "2026-02-11")
+    expect refusal(office.amend(1, 300, revising(1, by_units(3)))) == "409 over_shipped"
+    expect refusal(office.amend(1, 200, `"cancel":[1]`)) == "409 open_work"
+    expect taken_back(office.close("2026-02")) == 0
+    expect office.amend(1, 300, revising(1, by_units(3))).status() == 201
+    expect refusal(office.ship(1, "2026-02-10")) == "409 over_shipped"
+    expect office.amend(2, 200, `"cancel":[1]`).status() == 201
+  })
+}
+
+test "a month is closed for an amendment even if it didn't list the contract" {
+  with_server(() => {
+    office = open_office(contract_of(400, [line_of(by_units(4), 1)]))
+    _ = office.ship(4, "2026-01-10")
+    _ = office.bill("I-1", 400, "2026-01-10")
+    _ = office.close("2026-01")
+    _ = office.take_return(1, "2026-02-10")
+    _ = office.ship(1, "2026-02-11")
+    expect refusal(office.amend(1, 400, `"cancel":[1]`)) == "409 open_work"
+    _ = office.close("2026-02")
+    expect office.finance.get("/closes/2026-02/contracts").int_at("items.size") == 0
+    expect office.amend(1, 400, `"cancel":[1]`).status() == 201
+  })
+}
+
 // ## Races, faults and strangers
 
 test "a close and an amendment at once come out as if one had gone first" {
@@ -1009,6 +1083,7 @@ const writes: List<(Int, Text, Text)> = [
   (2, "POST /contracts/1/amendments", `{"version":1,"reason":"Agreed","price_cents":5}`),
   (2, "POST /closes", `{"month":"2026-12"}`),
   (3, "POST /contracts/1/lines/1/shipments", `{"dated":"2027-01-05","units":1}`),
+  (3, "POST /contracts/1/lines/1/returns", `{"dated":"2027-01-05","units":1}`),
   (3, "POST /contracts/1/lines/2/progress", `{"dated":"2027-01-05","percent":1}`),
   (3, "POST /contracts/1/lines/2/sign-off", `{"dated":"2027-01-05","signed_by":"Ann"}`),
   (3, "POST /contracts/1/records/1/void", `{ }`),
@@ -1066,7 +1141,8 @@ test "writes that are waiting for their turn don't outlast their token" {
 fn set_up_staff(name: Str) -> Customer {
   var office = Office { finance: hire(name, "finance"), delivery: hire("{name} 2", "delivery") }
   office.contract_id = office.finance.post("/contracts", bundle.replace("C-1", name)).int_at("id")
-  _ = office.ship(1, "2026-12-20")
+  _ = office.ship(2, "2026-12-20")
+  _ = office.take_return(1, "2026-12-20")
   _ = office.void(office.progress(50, "2026-12-20"))
   _ = office.sign_off("2026-12-20")
   _ = office.bill("I-1", 100, "2026-12-20")

@@ -1,5 +1,5 @@
 // What one line of a contract promises, and how much of that has been done. Work is counted in
-// units shipped, in percent or in days. line.stet turns it into money.
+// units held, in percent or in days. line.stet turns it into money.
 import error
 import json { Json }
 import sql { Row }
@@ -48,11 +48,12 @@ pub spec fn Method.is_like(self, other: Method) -> Bool {
   (self, other) is (:delivery(_), :delivery(_)) | (:progress, :progress) | (:day(_), :day(_))
 }
 
-pub type Kind = shipment | progress | sign_off
-pub Kind is Json
-pub Kind is Row
+pub type Kind = shipment | returned | progress | sign_off
+pub Kind is Json { returned as "return" }
+pub Kind is Row { returned as "return" }
 
-// `amount` is the units in a shipment, the percent that's complete so far, or 0 for a sign-off.
+// `amount` is the units shipped or returned, the percent that's complete so far, or 0 for a
+// sign-off.
 pub data Record is Row { kind: Kind, dated: Date, amount: Work }
 
 // The records are in no particular order, since they can be entered late. `canceled_at` is how much
@@ -67,12 +68,15 @@ pub spec fn Promise.is_signed_off_by(self, day: Date) -> Bool {
   any record in @records { record.is_by(:sign_off, day) }
 }
 
+// The units that had been shipped by the end of `day`, less those that had been returned.
+pub spec fn held_by(records: [Record], day: Date) -> Int {
+  records.sum(record => if record.is_by(:shipment, day) { Int(record.amount) } else { 0 })
+    - records.sum(record => if record.is_by(:returned, day) { Int(record.amount) } else { 0 })
+}
+
 // The work that had been done by the end of `day`, whether or not it was signed off.
 pub fn Promise.performed_by(self, day: Date) -> Int {
-  claim result >= 0
-  claim if @terms.earns is :delivery(_) {
-    result == @records.filter(record => record.is_by(:shipment, day)).sum(record => record.amount)
-  }
+  claim if @terms.earns is :delivery(_) { result == held_by(@records, day) } else { result >= 0 }
 
   // Progress is the highest report so far.
   claim if @terms.earns is :progress {
@@ -97,7 +101,7 @@ pub fn Promise.performed_by(self, day: Date) -> Int {
   }
 
   match @terms.earns {
-    :delivery(_) => @records.sum(record => record.amount_by(:shipment, day))
+    :delivery(_) => @records.sum(record => record.units_added_by(day))
     :progress => @records.map(record => record.amount_by(:progress, day)).max() else 0
     :day(period) => (time.days_between(period.first_day, day) + 1).clamp(0, @size())
   }
@@ -105,6 +109,38 @@ pub fn Promise.performed_by(self, day: Date) -> Int {
 
 fn Record.amount_by(self, kind: Kind, day: Date) -> Work {
   if @kind == kind and @dated <= day { @amount } else { 0 }
+}
+
+fn Record.units_added_by(self, day: Date) -> Int {
+  Int(@amount_by(:shipment, day)) - @amount_by(:returned, day)
+}
+
+data Extremes { least: Int, most: Int }
+
+// The fewest and the most units that are held at the end of any day from `first_day` on.
+fn Promise.held_from(self, first_day: Date) -> Extremes {
+  claim every day: Date {
+    if day >= first_day { result.least <= held_by(@records, day) <= result.most }
+  }
+
+  claim any day: Date { day >= first_day and held_by(@records, day) == result.least }
+  claim any day: Date { day >= first_day and held_by(@records, day) == result.most }
+
+  in_the_end = @records.sum(record => record.units_added_by(end_of_time))
+  in_order = @records.sorted_by(record => record.dated)
+  var least = in_the_end, most = in_the_end, held = 0, reached = first_day
+  for record in in_order {
+    // A day only counts once all of its records are in.
+    if record.dated > reached {
+      least = min(least, held)
+      most = max(most, held)
+      reached = record.dated
+    }
+
+    held += record.units_added_by(reached)
+  }
+
+  Extremes { least, most }
 }
 
 fn Promise.has_sign_off(self) -> Bool { @records.any(record => record.kind == :sign_off) }
@@ -142,9 +178,13 @@ pub fn Promise.counted_by(self, day: Date) -> Work {
   Work(performed)
 }
 
-// So a later month can't find less work than an earlier one did.
-pub proof fn work_never_falls(promise: Promise, day: Date, later: Date) {
+// So a later day can't have less work than an earlier one, unless there's a return between them.
+pub proof fn only_returns_lower_work(promise: Promise, day: Date, later: Date) {
   require day <= later
+  require every record in promise.records {
+    record.is_by(:returned, day) == record.is_by(:returned, later)
+  }
+
   claim promise.performed_by(day) <= promise.performed_by(later)
   claim if promise.counted_by(day) returns first and promise.counted_by(later) returns second {
     first <= second
@@ -153,15 +193,37 @@ pub proof fn work_never_falls(promise: Promise, day: Date, later: Date) {
 
 const end_of_time = Date { year: 9999, month: 12, day: 31 }
 
-pub spec fn Promise.total_of(self, kind: Kind) -> Int {
-  @records.filter(record => record.kind == kind).sum(record => record.amount)
+pub spec fn Promise.holds_at_most(self, units: Int, first_day: Date) -> Bool {
+  every day: Date {
+    if day >= first_day { held_by(@records, day) <= units }
+  }
+}
+
+pub spec fn Promise.can_ship(self, units: Int, dated: Date) -> Bool {
+  @terms.earns is :delivery(goods) and @holds_at_most(goods.units - units, dated)
+}
+
+pub spec fn Promise.can_return(self, units: Int, dated: Date) -> Bool {
+  @terms.earns is :delivery(_) and every day: Date {
+    if day >= dated { held_by(@records, day) >= units }
+  }
+}
+
+// Whether no day's units have left the range from zero to those promised, or got further outside
+// it.
+spec fn Promise.strays_no_further_than(self, before: Promise) -> Bool {
+  every day: Date {
+    min(held_by(before.records, day), 0)
+      <= held_by(@records, day)
+      <= max(held_by(before.records, day), before.size())
+  }
 }
 
 pub spec fn Promise.has_room_for(self, new: Record) -> Bool {
   same_kind = @records.filter(record => record.kind == new.kind)
   match new.kind {
-    :shipment =>
-      @terms.earns is :delivery(goods) and @total_of(:shipment) + new.amount <= goods.units
+    :shipment => @can_ship(new.amount, new.dated)
+    :returned => @can_return(new.amount, new.dated)
     :progress => @terms.earns is :progress and every other in same_kind {
       if other.dated <= new.dated { other.amount <= new.amount } else { other.amount >= new.amount }
     }
@@ -175,12 +237,17 @@ pub fn Promise.record(edit self, new: Record) {
   claim @records == if succeeds { old @records + [new] } else { old @records }
   claim succeeds == (@canceled_at is none and (old self).has_room_for(new))
   claim if succeeds and new.kind == :shipment {
-    every day: Date { @performed_by(day) <= @size() }
+    every day: Date {
+      if day >= new.dated { @performed_by(day) <= @size() }
+    }
   }
+
+  claim @strays_no_further_than(old self)
 
   @check_not_canceled()
   match new.kind {
     :shipment => @check_shipment(new)
+    :returned => @check_return(new)
     :progress => @check_progress(new)
     :sign_off => @check_sign_off()
   }
@@ -194,14 +261,27 @@ fn Promise.check_not_canceled(self) {
   }
 }
 
-fn Promise.check_shipment(self, new: Record) {
+fn Promise.check_is_by_delivery(self) {
   if @terms.earns is not :delivery(_) {
     fail error.conflict("That line isn't earned on delivery.", code: "wrong_method")
   }
+}
 
-  left = @size() - @performed_by(end_of_time)
+fn Promise.check_shipment(self, new: Record) {
+  @check_is_by_delivery()
+
+  // This is negative if a closed month held more units than the line has now.
+  left = @size() - @held_from(new.dated).most
   if new.amount > left {
-    fail error.conflict("That's more than the {left} left to ship.", code: "over_shipped")
+    fail error.conflict("That's more than the {max(left, 0)} left to ship.", code: "over_shipped")
+  }
+}
+
+fn Promise.check_return(self, new: Record) {
+  @check_is_by_delivery()
+  held = @held_from(new.dated).least
+  if new.amount > held {
+    fail error.conflict("That's more than the {held} held from that day on.", code: "over_returned")
   }
 }
 
@@ -238,13 +318,29 @@ pub spec fn Promise.is_without(self, mistake: Record, whole: Promise) -> Bool {
   }
 }
 
+// Voiding a shipment is like a return on its date, and voiding a return is like a shipment.
+pub spec fn Promise.can_do_without(self, mistake: Record) -> Bool {
+  @canceled_at is none and match mistake.kind {
+    :shipment => @can_return(mistake.amount, mistake.dated)
+    :returned => @can_ship(mistake.amount, mistake.dated)
+    :progress | :sign_off => true
+  }
+}
+
 // The promise without one of its records. Of several that are equal, any will do.
 pub fn Promise.without(self, mistake: Record) -> Promise {
   require @records.has(mistake)
-  claim succeeds == (@canceled_at is none)
+  claim succeeds == @can_do_without(mistake)
   claim if succeeds { result.is_without(mistake, self) }
+  claim if succeeds { result.strays_no_further_than(self) }
 
   @check_not_canceled()
+  match mistake.kind {
+    :shipment => @check_return(mistake)
+    :returned => @check_shipment(mistake)
+    :progress | :sign_off => {}
+  }
+
   var records = @records
   _ = records.remove(records.find(mistake) else panic("it's required"))
   Promise { ..self, records }
@@ -266,18 +362,20 @@ pub fn Promise.revised(
   list_price_cents: ListPrice,
   earns: Method,
   closed_work: Work,
+  first_open_day: Date,
 ) -> Promise {
   claim succeeds
     == (@canceled_at is none
       and earns.is_like(@terms.earns)
-      and (earns is not :delivery(_) or max(@total_of(:shipment), closed_work) <= earns.size())
+      and (earns is not :delivery(_)
+        or (closed_work <= earns.size() and @holds_at_most(earns.size(), first_open_day)))
       and (earns.size() <= @size() or @records.all(record => record.kind != :sign_off)))
 
   @check_not_canceled()
   match (@terms.earns, earns) {
     (:delivery(_), :delivery(goods)) => {
-      if goods.units < @performed_by(end_of_time) {
-        fail error.conflict("More than that has already shipped.", code: "over_shipped")
+      if goods.units < @held_from(first_open_day).most {
+        fail error.conflict("More than that is held in an open month.", code: "over_shipped")
       }
 
       if goods.units < closed_work {
@@ -298,9 +396,38 @@ pub fn Promise.revised(
   Promise { ..self, terms: Terms { ..@terms, list_price_cents, earns } }
 }
 
-// The promise with only the work that closed months have counted. It's refused if shipments or
+spec fn Promise.stays_at(self, work: Int, first_day: Date) -> Bool {
+  every day: Date {
+    if day >= first_day {
+      work == if @lacks_sign_off(day) { 0 } else { @performed_by(day) }
+    }
+  }
+}
+
+// Whether just that much work counts on every day from `first_day` on.
+fn Promise.counts_only(self, work: Work, first_day: Date) -> Bool {
+  proved require @canceled_at is none
+  claim result == @stays_at(work, first_day)
+
+  if @counted_by(first_day) != work or @counted_by(end_of_time) != work { return false }
+
+  // Only units can differ in between, and only once they count.
+  if @terms.earns is not :delivery(_) { return true }
+  var counts_from = first_day
+  if @lacks_sign_off(first_day) {
+    sign_offs = @records.filter(record => record.kind == :sign_off)
+    counts_from = (sign_offs.min_by(record => record.dated) else return true).dated
+  }
+
+  @held_from(counts_from) == Extremes { least: work, most: work }
+}
+
+// The promise with only the work that closed months have counted. It's refused if its units or
 // progress count for more or less than that on any open day.
 pub fn Promise.canceled(self, closed_work: Work, first_open_day: Date) -> Promise {
+  claim succeeds
+    == (@canceled_at is none
+      and (@terms.earns is :day(_) or @stays_at(closed_work, first_open_day)))
   claim if succeeds and @terms.earns is not :day(_) {
     every day: Date {
       if day >= first_open_day and @counted_by(day) returns counted { counted == closed_work }
@@ -308,8 +435,7 @@ pub fn Promise.canceled(self, closed_work: Work, first_open_day: Date) -> Promis
   }
 
   @check_not_canceled()
-  if @terms.earns is not :day(_)
-      and [first_open_day, end_of_time].any(day => @counted_by(day) != closed_work) {
+  if @terms.earns is not :day(_) and not @counts_only(closed_work, first_open_day) {
     fail error.conflict("That line's work has changed since the last close.", code: "open_work")
   }
 

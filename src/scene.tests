@@ -91,6 +91,11 @@ pub fn Office.ship(self, units: Int, dated: Str, line: Int = 1) -> Reply {
   @delivery.post("/contracts/{@contract_id}/lines/{line}/shipments", body)
 }
 
+pub fn Office.take_return(self, units: Int, dated: Str, line: Int = 1) -> Reply {
+  body = json.object().put("dated", dated).put("units", units).finish()
+  @delivery.post("/contracts/{@contract_id}/lines/{line}/returns", body)
+}
+
 pub fn Office.progress(self, percent: Int, dated: Str, line: Int = 2) -> Reply {
   body = json.object().put("dated", dated).put("percent", percent).finish()
   @delivery.post("/contracts/{@contract_id}/lines/{line}/progress", body)

@@ -1,4 +1,4 @@
-// Delivery staff record shipments, progress and sign-offs, and void their mistakes.
+// Delivery staff record shipments, returns, progress and sign-offs, and void their mistakes.
 import error
 import json { Json }
 import sql { Row }
@@ -15,6 +15,7 @@ import ./promise { Kind, Record, Units }
 
 pub fn add_routes(edit router: http.Router<Account>) {
   router.change("POST /contracts/:id/lines/:number/shipments", ship)
+  router.change("POST /contracts/:id/lines/:number/returns", take_return)
   router.change("POST /contracts/:id/lines/:number/progress", report_progress)
   router.change("POST /contracts/:id/lines/:number/sign-off", sign_off)
   router.change("POST /contracts/:id/records/:record_id/void", void)
@@ -35,10 +36,22 @@ data RecordView is Json, Row {
   voided_at: Moment?,
 }
 
+// Units that go out or come back.
 data Shipment is Json { dated: Date, units: Units, note: Note? }
 
 fn ship(staff: Delivery, edit tx: Tx, id: Int, number: Int, new: Shipment) -> Created<RecordView> {
   record = Record { kind: :shipment, dated: new.dated, amount: new.units }
+  add(staff, edit tx, id, number, record, new.note)
+}
+
+fn take_return(
+  staff: Delivery,
+  edit tx: Tx,
+  id: Int,
+  number: Int,
+  new: Shipment,
+) -> Created<RecordView> {
+  record = Record { kind: :returned, dated: new.dated, amount: new.units }
   add(staff, edit tx, id, number, record, new.note)
 }
 
