@@ -31,6 +31,7 @@ pub type Sum = of_size(i8) | near_price(Nudge) | near_zero(Nudge)
 
 pub type Job =
   | ship(Pick, Few, When)
+  | take_return(Pick, Few, When)
   | progress(Pick, Few, When)
   | sign_off(Pick, When)
   | void(Pick)
@@ -128,6 +129,10 @@ fn actions_for(contract: ModelContract, job: Job) -> List<Action> {
       day: days[when],
       deed: :shipped(units),
     })
+    :take_return(pick, units, when) => :record(
+      contract.pick(pick, line => line.way is :units(_)),
+      Entry { day: days[when], deed: :returned(units) },
+    )
     :progress(pick, fifths, when) => :record(
       contract.pick(pick, line => line.way == :percent),
       Entry { day: days[when], deed: :reported(fifths * 20) },
@@ -215,6 +220,7 @@ fn send_action(office: Office, contract: ModelContract, action: Action) -> Reply
   match action {
     :record(line, entry) => match entry.deed {
       :shipped(units) => office.ship(units, day_text(entry.day), line)
+      :returned(units) => office.take_return(units, day_text(entry.day), line)
       :reported(percent) => office.progress(percent, day_text(entry.day), line)
       :signed => office.sign_off(day_text(entry.day), line)
     }
@@ -386,6 +392,38 @@ pub fn revised_sign_offs(seed: u64) -> List<Step> {
   steps
 }
 
+pub const taking_back_seeds = 12
+
+// Ships, returns and voids on a contract of goods and a job, and amends it in between. For even
+// seeds, it's settled in the first month.
+pub fn taking_back(seed: u64) -> List<Step> {
+  var rng = random.new(seed)
+  (first, second): (Shape, Shape) = if seed % 4 < 2 { (:goods(4), :job) } else { (:job, :goods(4)) }
+  var steps: List<Step> = [:enter(1, 100, first, second)]
+  if seed % 2 == 0 { steps.push(:on(1, :finish(1))) }
+  steps.push(:close)
+  for month in 1..months.size {
+    for _ in 0..14 {
+      (when, units) = (When(2 * month + rng.below(5) - 1), Few(rng.below(2) + 1))
+      price = Price.moved_by(i8(rng.below(21) - 10))
+      steps.push(:on(1, match rng.below(16) {
+        0..=3 => :ship(0, units, when)
+        4..=6 => :take_return(0, units, when)
+        7 => :progress(0, Few(rng.below(5) + 1), when)
+        8 => :sign_off(0, when)
+        9..=11 => :void(Pick(rng.below(16)))
+        12 | 13 => :amend(FewChanges([:revise(0, :goods(Few(rng.below(4) + 2)))]), price)
+        14 if month >= 3 => :amend(FewChanges([:cancel(Pick(rng.below(2)))]), price)
+        else => :amend(FewChanges([]), price)
+      }))
+    }
+
+    steps.push(:close)
+  }
+
+  steps
+}
+
 fn outcome(books: Books, request: Request) -> Text {
   name = match request {
     :enter(_) => "enter"
@@ -428,6 +466,24 @@ test "the busy histories meet each refusal by itself, and change contracts that 
     amend 409 wrong_method, amend 409 over_shipped, amend 409 closed_work, amend 409 open_work,
     amend 409 no_work_left, amend 409 signed_off,
     unlisted amend, unlisted bill, unlisted record, unlisted void
+    """
+  expect wanted.split(',').map(name => Text(name.trim())).filter(name => not seen.has(name)) == []
+}
+
+test "the histories that take work back meet each of its refusals, and go below what was kept" {
+  var seen = Set<Text>()
+  for seed in 0..taking_back_seeds {
+    play(taking_back(u64(seed)), (books, request, after) => {
+      seen.add(outcome(books, request))
+      lines = after.contracts.values().flat_map(contract => contract.lines)
+      if lines.any(line => 0 < line.closed_work < line.kept_work) { seen.add("closed below kept") }
+    })
+  }
+
+  wanted = """
+    record 409 over_returned, record 409 over_shipped,
+    void 409 over_returned, void 409 over_shipped, void 409 closed_work, void 409 canceled,
+    amend 409 over_shipped, amend 409 open_work, amend 409 below_earned, closed below kept
     """
   expect wanted.split(',').map(name => Text(name.trim())).filter(name => not seen.has(name)) == []
 }

@@ -1354,6 +1354,10 @@ fn expect_contract(office: Office, contract: ModelContract) {
   expect of_lines(reply, "earned_in_closed_months_cents") == lines.map(line => line.closed_cents)
   expect balance_of(reply) == contract.balance(today)
   for at, line in lines {
+    if line.way is not :days(_, _) {
+      expect reply.int_at("lines.{at}.work_performed") == line.performed(today)
+    }
+
     expect reply.json_at("lines.{at}.is_canceled") == "{line.is_canceled}"
     expect reply.json_at("lines.{at}.needs_sign_off") == "{line.needs_sign_off}"
     expect reply.json_at("lines.{at}.awaits_sign_off") == "{line.takes_sign_off()}"
@@ -1449,6 +1453,11 @@ test "the server agrees with a plain model about periods under old closes" {
 test "the server agrees with a plain model about revising lines that are signed off" {
   set_time_limit(5m)
   compare_with_model(history.revised_sign_offs(u64(each(0..6))))
+}
+
+test "the server agrees with a plain model about work that's taken back" {
+  set_time_limit(5m)
+  compare_with_model(history.taking_back(u64(each(0..history.taking_back_seeds))))
 }
 
 test "the server agrees with a plain model about a settled contract that's amended months later" {

@@ -15,7 +15,7 @@ fn reasons(checks: List<(Bool, Text)>) -> List<Text> {
 // ## Lines
 
 pub type Way = units(Int) | percent | days(Int, Int)
-pub type Deed = shipped(Int) | reported(Int) | signed
+pub type Deed = shipped(Int) | returned(Int) | reported(Int) | signed
 pub data Entry { id: Int = 0, day: Int, deed: Deed }
 
 pub data ModelLine {
@@ -55,6 +55,7 @@ pub fn ModelLine.performed(self, day: Int) -> Int {
   var work = @way.all_days().count(passed => passed <= day)
   for entry in @entries.filter(entry => entry.day <= day) {
     if entry.deed is :shipped(units) { work += units }
+    if entry.deed is :returned(units) { work -= units }
     if entry.deed is :reported(percent) { work = max(work, percent) }
   }
 
@@ -76,10 +77,15 @@ pub fn ModelLine.earned(self, day: Int) -> Int {
 }
 
 fn ModelLine.record_refusals(self, new: Entry) -> List<Text> {
+  held = Way.days(new.day, max(new.day, today)).all_days().map(day => @performed(day))
   reasons([(@is_canceled, "409 canceled")]) + reasons(match new.deed {
     :shipped(units) => [
       (@way is not :units(_), "409 wrong_method"),
-      (@performed(today) + units > @size(), "409 over_shipped"),
+      (held.any(count => count + units > @size()), "409 over_shipped"),
+    ]
+    :returned(units) => [
+      (@way is not :units(_), "409 wrong_method"),
+      (held.any(count => count - units < 0), "409 over_returned"),
     ]
     :reported(percent) => [
       (@way != :percent, "409 wrong_method"),
@@ -100,6 +106,17 @@ fn ModelLine.record_refusals(self, new: Entry) -> List<Text> {
 
 pub fn ModelLine.takes_sign_off(self) -> Bool {
   @record_refusals(Entry { day: today, deed: :signed }).is_empty()
+}
+
+fn ModelLine.void_refusals(self, mistake: Entry) -> List<Text> {
+  match mistake.deed {
+    :shipped(units) => @record_refusals(Entry { day: mistake.day, deed: :returned(units) })
+    :returned(units) => @record_refusals(Entry { day: mistake.day, deed: :shipped(units) })
+    else => reasons([
+      (@is_canceled, "409 canceled"),
+      (@used_sign_offs.has(mistake.id), "409 closed_work"),
+    ])
+  }
 }
 
 fn ModelLine.without(self, record_id: Int) -> ModelLine {
@@ -159,12 +176,13 @@ fn ModelContract.refusals(self, action: Action, open_days: [Int]) -> List<Text> 
       @date_refusals(entry.day) + line.record_refusals(entry)
     }
     :void(id) => {
-      line =
-        @lines.first_where(line => line.entries.any(entry => entry.id == id)) else return ["404"]
-      reasons([
-        (line.is_canceled, "409 canceled"),
-        (line.used_sign_offs.has(id), "409 closed_work"),
-      ])
+      for line in @lines {
+        if line.entries.first_where(entry => entry.id == id) is some(mistake) {
+          return line.void_refusals(mistake)
+        }
+      }
+
+      ["404"]
     }
     :bill(day, cents) => {
       totals = Way.days(day, max(day, today)).all_days().map(later => @billed(later) + cents)
