@@ -1,7 +1,8 @@
 #!/usr/bin/env python3
 """Runs the largest contract that the quotas allow through each route of the built server, and then
 closes two months of many contracts while another copy of the server records shipments. The first
-is an opening close, ten years after they were signed.
+is an opening close, ten years after they were signed. Last, one line gets all of a contract's
+records, each on another day.
 
 FULL is how many contracts are at every quota, and SMALL how many ordinary ones there are.
 """
@@ -135,6 +136,32 @@ def close_while_shipping(finance, delivery, last_day):
     return totals
 
 
+def use_busiest_line(finance, delivery):
+    signed = str(second_month - datetime.timedelta(10_000))
+    goods = {"list_price_cents": MAX_CENTS, "earns": {"by": "delivery", "units": 10**9}}
+    contract = {"reference": "busiest", "customer": "Acme", "signed_on": signed, "price_cents": MAX_CENTS}
+    entered = call(finance, "/contracts", {**contract, "lines": [{**goods, "name": "Goods", "needs_sign_off": False}]})
+    path = f"/contracts/{entered['id']}"
+    sql(f"""
+        insert into work_record (contract_id, line, kind, dated, amount, entered_by)
+        select {entered['id']}, 1, (array['return', 'shipment'])[1 + n % 2], date '{signed}' + n, 999999998, 1
+        from generate_series(1, 9998) n order by md5(n::text)""")
+
+    one, two, three = ({"dated": signed, "units": units, "note": "x" * 1000} for units in [1, 2, 3])
+    assert call(delivery, f"{path}/lines/1/shipments", three, 409)["code"] == "over_shipped"
+    shipped = call(delivery, f"{path}/lines/1/shipments", two)
+    assert call(delivery, f"{path}/lines/1/returns", three, 409)["code"] == "over_returned"
+    returned = call(delivery, f"{path}/lines/1/returns", two)
+    assert call(delivery, f"{path}/lines/1/returns", one, 409)["code"] == "over_quota"
+    assert call(delivery, f"{path}/records/{shipped['id']}/void", {}, 409)["code"] == "over_returned"
+    call(delivery, f"{path}/records/{returned['id']}/void", {}, 200)
+    call(delivery, f"{path}/lines/1/returns", two)
+
+    revise = [{**goods, "line": 1, "earns": {"by": "delivery", "units": 1}}]
+    call(finance, f"{path}/amendments", {"version": 1, "reason": "Fewer", "price_cents": 1, "revise": revise})
+    call(finance, f"{path}/amendments", {"version": 2, "reason": "None", "price_cents": 0, "cancel": [1]})
+
+
 def main():
     for port in PORTS:
         wait_until_up(port)
@@ -146,6 +173,7 @@ def main():
     second = close_while_shipping(finance, delivery, second_month)
     assert first["earned_in_month_cents"] + second["earned_in_month_cents"] == second["balance"]["earned_cents"]
     assert call(finance, f"/contracts/{FULL + 1}")["balance"]["earned_cents"] == 100
+    use_busiest_line(finance, delivery)
 
 
 with open("server.log", "w") as log:
