@@ -53,6 +53,24 @@ January's close has these figures:
 "earned_cents":312739,"billed_cents":450000,"billed_ahead_cents":137261,"earned_ahead_cents":0,"remaining_cents":587261
 ```
 
+### A refund
+Going on from there, the customer returns one of the two machines, for $1,500. Record the return and the credit note at once, then close their month, and only then amend the contract. An amendment goes by the last close, so a price that's cut any sooner comes out of the other work.
+
+```sh
+post $DAN /contracts/1/lines/1/returns '{"dated": "2026-03-10", "units": 1}'
+post $FAY /contracts/1/invoices '{"reference": "CN-1", "dated": "2026-03-10", "amount_cents": -150000}'
+post $FAY /closes '{"month": "2026-03"}'
+post $FAY /contracts/1/amendments '{
+  "version": 2, "reason": "One machine returned", "price_cents": 700000,
+  "revise": [{"line": 1, "list_price_cents": 600000, "earns": {"by": "delivery", "units": 3}}]}'
+```
+
+March's close takes back what that machine had earned:
+
+```json
+"taken_back_in_month_cents":150000,"billed_in_month_cents":-150000
+```
+
 ## The API
 Every route but `GET /healthz` needs a bearer token. Amounts are whole cents, and a field with `?` may be left out.
 
