@@ -3,7 +3,7 @@ import json { Json }
 import sql { Row }
 import time { Date, YearMonth }
 import ./balance { Balance, Figures }
-import ./contract { Contract }
+import ./contract { Contract, losses }
 import ./billing
 
 pub data ClosedContract is Row {
@@ -32,6 +32,7 @@ pub data ClosedLine is Row {
 pub data Closing { contract: ClosedContract, lines: List<ClosedLine>, is_listed: Bool }
 
 pub fn close(month: YearMonth, contract_id: Int, before: Contract) -> Closing {
+  require before.last_close is not some(last) or last.last_day < month.last_day()
   spec last_day = month.last_day()
   claim result.contract.month == month and result.contract.contract_id == contract_id
   claim result.lines.size == before.lines.size
@@ -98,6 +99,9 @@ pub fn close(month: YearMonth, contract_id: Int, before: Contract) -> Closing {
 
     ClosedLine { month, contract_id, figures: of_line, first_day_counted: line.first_closed_day }
   })
+
+  prove lines.map(row => max(-row.figures.earned_in_month_cents, 0))
+    == losses(before.lines, after.lines)
 
   Closing {
     contract: ClosedContract { month, contract_id, price_cents: after.price_cents, figures },

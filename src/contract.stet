@@ -215,6 +215,12 @@ pub fn Contract.billed_in_closed_months(self) -> Int { @last_close?.billed_cents
 
 pub fn Contract.price_at_last_close(self) -> Int { @last_close?.price_cents else 0 }
 
+// How far each line's closed total has fallen.
+pub spec fn losses(before: [Line], after: [Line]) -> [Int] {
+  range_list(0, min(before.size, after.size))
+    .map(i => max(before[i].closed.earned_cents - after[i].closed.earned_cents, 0))
+}
+
 // Closes the month that ends on `last_day`. The month gets whatever is dated by then and wasn't in
 // an earlier close, so something that's recorded too late for its own month counts in this one.
 pub fn Contract.close(edit self, last_day: Date) -> Figures {
@@ -230,6 +236,8 @@ pub fn Contract.close(edit self, last_day: Date) -> Figures {
       and @lines[i].is_priced_as((old @lines)[i])
   }
 
+  claim result.taken_back_in_month_cents == losses(old @lines, @lines).sum()
+
   // The next month starts from just where this one ends.
   claim @earned_in_closed_months() == result.balance.earned_cents
   claim @billed_in_closed_months() == result.balance.billed_cents
@@ -240,14 +248,19 @@ pub fn Contract.close(edit self, last_day: Date) -> Figures {
 
   (earned_before, billed_before) = (@earned_in_closed_months(), @billed_in_closed_months())
   billed = @billing.billed_by(last_day)
-  taken_back = @lines.sum(line => max(line.closed.earned_cents - line.earned_by(last_day), 0))
-  @lines = @lines.map(line => line.closed_on(last_day))
+  closed = @lines.map(line => line.closed_on(last_day))
+  taken_back = List.filled_by(
+    closed.size,
+    at => max(@lines[at].closed.earned_cents - closed[at].closed.earned_cents, 0),
+  )
+  prove taken_back == losses(@lines, closed)
+  @lines = closed
   @last_close = LastClose { last_day, price_cents: @price_cents, billed_cents: billed }
   earned = @earned_in_closed_months()
 
   Figures {
     earned_in_month_cents: earned - earned_before,
-    taken_back_in_month_cents: taken_back,
+    taken_back_in_month_cents: taken_back.sum(),
     billed_in_month_cents: billed - billed_before,
     balance: Balance.of(@price_cents, earned, billed),
   }

@@ -129,9 +129,27 @@ fn Promise.held_from(self, first_day: Date) -> Extremes {
   in_the_end = @records.sum(record => record.units_added_by(end_of_time))
   in_order = @records.sorted_by(record => record.dated)
   var least = in_the_end, most = in_the_end, held = 0, reached = first_day
-  for record in in_order {
+  prove held_by(@records, end_of_time) == in_the_end
+  for at, record in in_order {
+    invariant reached >= first_day and every i in 0..at { in_order[i].dated <= reached }
+    invariant held == held_by(in_order[..at], end_of_time) and least <= in_the_end <= most
+    invariant every day: Date {
+      if first_day <= day < reached { least <= held_by(@records, day) <= most }
+    }
+
+    invariant any day: Date { day >= first_day and held_by(@records, day) == least }
+    invariant any day: Date { day >= first_day and held_by(@records, day) == most }
+
     // A day only counts once all of its records are in.
     if record.dated > reached {
+      prove every i in at..in_order.size { in_order[i].dated >= record.dated }
+      prove every day: Date {
+        if reached <= day < record.dated { held_by(@records, day) == held }
+      } by {
+        held_by_first(@records, in_order, at, day)
+      }
+
+      prove held_by(@records, reached) == held
       least = min(least, held)
       most = max(most, held)
       reached = record.dated
@@ -140,7 +158,25 @@ fn Promise.held_from(self, first_day: Date) -> Extremes {
     held += record.units_added_by(reached)
   }
 
+  prove every day: Date {
+    if day >= reached { held_by(@records, day) == held }
+  } by {
+    held_by_first(@records, in_order, in_order.size, day)
+  }
+
   Extremes { least, most }
+}
+
+// In date order, the units held on a day come from the records up to the first that's later.
+proof fn held_by_first(records: [Record], in_order: [Record], count: Int, day: Date) {
+  require is_permutation(in_order, records), 0 <= count <= in_order.size
+  require every i, record in in_order { (record.dated <= day) == (i < count) }
+  claim held_by(records, day) == held_by(in_order[..count], end_of_time)
+
+  prove held_by(records, day) == held_by(in_order, day)
+  prove in_order == in_order[..count] + in_order[count..]
+  prove held_by(in_order[count..], day) == 0
+  prove held_by(in_order[..count], day) == held_by(in_order[..count], end_of_time)
 }
 
 fn Promise.has_sign_off(self) -> Bool { @records.any(record => record.kind == :sign_off) }
@@ -396,30 +432,49 @@ pub fn Promise.revised(
   Promise { ..self, terms: Terms { ..@terms, list_price_cents, earns } }
 }
 
+// The work that counts on a line that isn't canceled.
+spec fn Promise.work_on(self, day: Date) -> Int {
+  if @terms.needs_sign_off and not @is_signed_off_by(day) { return 0 }
+  if @terms.earns is :delivery(_) { held_by(@records, day) } else { @performed_by(day) }
+}
+
 spec fn Promise.stays_at(self, work: Int, first_day: Date) -> Bool {
   every day: Date {
-    if day >= first_day {
-      work == if @lacks_sign_off(day) { 0 } else { @performed_by(day) }
-    }
+    if day >= first_day { @work_on(day) == work }
   }
 }
 
 // Whether just that much work counts on every day from `first_day` on.
 fn Promise.counts_only(self, work: Work, first_day: Date) -> Bool {
-  proved require @canceled_at is none
+  proved require @canceled_at is none and @terms.earns is not :day(_)
   claim result == @stays_at(work, first_day)
 
-  if @counted_by(first_day) != work or @counted_by(end_of_time) != work { return false }
+  (at_first, in_the_end) = (@counted_by(first_day), @counted_by(end_of_time))
+  prove at_first == @work_on(first_day) and in_the_end == @work_on(end_of_time)
+  if at_first != work or in_the_end != work { return false }
 
   // Only units can differ in between, and only once they count.
-  if @terms.earns is not :delivery(_) { return true }
-  var counts_from = first_day
-  if @lacks_sign_off(first_day) {
-    sign_offs = @records.filter(record => record.kind == :sign_off)
-    counts_from = (sign_offs.min_by(record => record.dated) else return true).dated
+  if @terms.earns is :progress {
+    prove every day: Date {
+      if day >= first_day { at_first <= @work_on(day) <= in_the_end }
+    }
+
+    return true
   }
 
+  counts_from = @first_day_that_counts(first_day) else return true
   @held_from(counts_from) == Extremes { least: work, most: work }
+}
+
+// The first day from `first_day` on that doesn't lack a sign-off.
+fn Promise.first_day_that_counts(self, first_day: Date) -> Date? {
+  claim every day: Date {
+    (result is some(first) and day >= first)
+      == (day >= first_day and (not @terms.needs_sign_off or @is_signed_off_by(day)))
+  }
+
+  if not @lacks_sign_off(first_day) { return first_day }
+  @records.filter(record => record.kind == :sign_off).min_by(record => record.dated)?.dated
 }
 
 // The promise with only the work that closed months have counted. It's refused if its units or
