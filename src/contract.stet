@@ -405,7 +405,6 @@ fn Contract.changed_lines(self, amendment: Amendment, first_open_day: Date) -> L
   }
 
   prove every i, revision in amendment.revise { named[i] == revision.line }
-  prove every i, number in amendment.cancel { named[amendment.revise.size + i] == number }
 
   var lines = @lines
   for done, revision in amendment.revise {
@@ -424,11 +423,8 @@ fn Contract.changed_lines(self, amendment: Amendment, first_open_day: Date) -> L
   }
 
   for done, number in amendment.cancel {
-    invariant lines.size == @lines.size and amendment.spares(@lines, lines)
-    invariant every revision in amendment.revise { revision.is_made(@lines, lines, first_open_day) }
     invariant every i in 0..done { is_canceled(amendment.cancel[i], @lines, lines) }
 
-    prove every revision in amendment.revise { revision.line != number }
     at = @position_of(number)
     promise = @lines[at].promise.canceled(@lines[at].closed.done, first_open_day)
     lines[at] = @lines[at].with_promise(promise, @last_close?.last_day)

@@ -137,6 +137,7 @@ fn Promise.held_from(self, first_day: Date) -> Extremes {
       if first_day <= day < reached { least <= held_by(@records, day) <= most }
     }
 
+    // Each is what some day really ends with, so nothing that fits is refused.
     invariant any day: Date { day >= first_day and held_by(@records, day) == least }
     invariant any day: Date { day >= first_day and held_by(@records, day) == most }
 
@@ -450,17 +451,10 @@ fn Promise.counts_only(self, work: Work, first_day: Date) -> Bool {
   claim result == @stays_at(work, first_day)
 
   (at_first, in_the_end) = (@counted_by(first_day), @counted_by(end_of_time))
-  prove at_first == @work_on(first_day) and in_the_end == @work_on(end_of_time)
   if at_first != work or in_the_end != work { return false }
 
   // Only units can differ in between, and only once they count.
-  if @terms.earns is :progress {
-    prove every day: Date {
-      if day >= first_day { at_first <= @work_on(day) <= in_the_end }
-    }
-
-    return true
-  }
+  if @terms.earns is :progress { return true }
 
   counts_from = @first_day_that_counts(first_day) else return true
   @held_from(counts_from) == Extremes { least: work, most: work }
