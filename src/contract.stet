@@ -296,11 +296,13 @@ spec fn Revision.is_made(self, before: [Line], after: [Line], first_open_day: Da
       or before[at].promise.holds_at_most(@earns.size(), first_open_day))
 }
 
-spec fn is_canceled(number: Int, before: [Line], after: [Line]) -> Bool {
+spec fn is_canceled(number: Int, before: [Line], after: [Line], first_open_day: Date) -> Bool {
   at = number - 1
   0 <= at < before.size <= after.size
     and after[at].promise.terms == before[at].promise.terms
     and after[at].promise.canceled_at == some(before[at].closed.done)
+    and (before[at].promise.terms.earns is :day(_)
+      or before[at].promise.stays_at(before[at].closed.done, first_open_day))
 }
 
 // Whether each line has kept what no amendment may change, and all of its promise if it isn't
@@ -319,7 +321,7 @@ spec fn Amendment.spares(self, before: [Line], after: [Line]) -> Bool {
 spec fn Amendment.is_made(self, before: [Line], after: [Line], first_open_day: Date) -> Bool {
   @spares(before, after)
     and (every revision in @revise { revision.is_made(before, after, first_open_day) })
-    and (every number in @cancel { is_canceled(number, before, after) })
+    and (every number in @cancel { is_canceled(number, before, after, first_open_day) })
 }
 
 // `first_open_day` follows the books' latest close. That's later than `last_close` if the contract
@@ -423,7 +425,9 @@ fn Contract.changed_lines(self, amendment: Amendment, first_open_day: Date) -> L
   }
 
   for done, number in amendment.cancel {
-    invariant every i in 0..done { is_canceled(amendment.cancel[i], @lines, lines) }
+    invariant every i in 0..done {
+      is_canceled(amendment.cancel[i], @lines, lines, first_open_day)
+    }
 
     at = @position_of(number)
     promise = @lines[at].promise.canceled(@lines[at].closed.done, first_open_day)

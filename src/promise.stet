@@ -439,7 +439,7 @@ spec fn Promise.work_on(self, day: Date) -> Int {
   if @terms.earns is :delivery(_) { held_by(@records, day) } else { @performed_by(day) }
 }
 
-spec fn Promise.stays_at(self, work: Int, first_day: Date) -> Bool {
+pub spec fn Promise.stays_at(self, work: Int, first_day: Date) -> Bool {
   every day: Date {
     if day >= first_day { @work_on(day) == work }
   }
