@@ -1,6 +1,6 @@
 # Earned and Billed Revenue
 
-An HTTP service on Postgres that spreads a contract's price over its promises, and tracks what has been earned separately from what has been invoiced. Finance enters contracts, invoices and amendments, delivery staff record shipments, progress and sign-offs, and each monthly close reports money billed ahead of work, work done ahead of billing and the value still to be delivered.
+An HTTP service on Postgres that spreads a contract's price over its promises, and tracks what has been earned separately from what has been invoiced. Finance enters contracts, invoices and amendments, delivery staff record shipments, returns, progress and sign-offs, and each monthly close reports money billed ahead of work, work done ahead of billing and the value still to be delivered.
 
 ## Running it
 `stet release` builds the program into out/. It needs Postgres 14 or later, and makes its own tables.
@@ -8,7 +8,7 @@ An HTTP service on Postgres that spreads a contract's price over its promises, a
     export ADMIN_TOKEN=$(openssl rand -hex 16)
     DATABASE_URL=postgres://… out/main
 
-It listens on 127.0.0.1:8080, unless `HOST` or `PORT` says otherwise. `HOSTS` lists any other names that it answers to. Several copies can share one database. To try it on a development database, start it with `kit/bin/with-database out/main`.
+It listens on 127.0.0.1:8080, unless `HOST` or `PORT` says otherwise. `HOSTS` lists any other names that it answers to. Several copies can share one database. A release from before returns can't read a contract that has one, or whose closed work was voided, so stop those copies when you upgrade. To try it on a development database, start it with `kit/bin/with-database out/main`.
 
 ## An example
 This sells $12,000 of equipment, installation and support for $9,000. It needs curl, the same `ADMIN_TOKEN`, and an empty database.
@@ -84,14 +84,17 @@ Every route but `GET /healthz` needs a bearer token. Amounts are whole cents, an
 | `POST /contracts/:id/amendments` | finance | `version` (the contract's current one), `reason`, `price_cents` (the new total), `revise?` (a list of `line`, `list_price_cents` and `earns`), `cancel?` (line numbers), `add?` (new lines) |
 | `POST /closes` | finance | `month`, `opening?` (if true, the first close may skip earlier months, and takes in all that they earned and billed) |
 | `POST /contracts/:id/lines/:number/shipments` | delivery | `dated`, `units`, `note?` |
+| `POST /contracts/:id/lines/:number/returns` | delivery | `dated`, `units`, `note?`. Returned units may ship again |
 | `POST /contracts/:id/lines/:number/progress` | delivery | `dated`, `percent` (a whole number, complete so far), `note?` |
 | `POST /contracts/:id/lines/:number/sign-off` | delivery | `dated`, `signed_by`, `note?` |
-| `POST /contracts/:id/records/:record_id/void` | delivery | Takes back a shipment, a progress report or a sign-off |
+| `POST /contracts/:id/records/:record_id/void` | delivery | Takes back a shipment, a return or a progress report, even from a closed month, or a sign-off that no close has counted work by |
 | `GET /contracts` | any role | A list, which `?reference=` filters |
 | `GET /contracts/:id` | any role | Its lines, shares and balance, as of the end of today |
 | `GET /contracts/:id/records`, `/invoices`, `/amendments` | any role | Its history |
 | `GET /closes`, `GET /closes/:month` | any role | The totals for all contracts |
 | `GET /closes/:month/contracts` | any role | The figures for each contract and line |
+
+A close's `earned_in_month_cents` may be negative. `taken_back_in_month_cents` is the sum of the lines' negative amounts, as a positive number, and has already come off it.
 
 A list has `items`, and a `next` to pass as `?after=` if there are more. A refusal has an `error`, and one for a business rule has a `code` too. Send an `Idempotency-Key` header to retry a write safely.
 
@@ -101,39 +104,44 @@ These are proved of the functions that hold the rules, for every input on which 
 
 **Shares and earning**
 - A contract's shares add up to its price, when it's entered and after every change. At entry, each is within a cent of its exact proportion by list price.
-- Unless a line was canceled, the work that counts by a day is the units shipped by then, the highest progress reported by then, or the days of the period that have come, including its first and last. None counts before the date of a sign-off that's needed, and a later day never has less.
-- A line earns its share in step with the work that's counted, to within a cent. After an amendment, that's the rest of its share over the rest of its work. It never earns more than its share, and earns all of it once all of its work counts.
-- Within the quota, a line takes a record exactly when it isn't canceled and the record suits it: shipments stay within its units, progress doesn't fall, and it has at most one sign-off, if it needs one.
+- Unless a line was canceled, the work that counts by a day is the units shipped by then less those returned, the highest progress reported by then, or the days of the period that have come, including its first and last. None counts before the date of a sign-off that's needed, and a later day has less only if there's a return in between.
+- A line earns its share in step with the work that's counted, to within a cent. After an amendment, that's the rest of its share over the rest of its work, or with less work than was closed then, that part of the cents that were kept, rounded down. It never earns more than its share, and earns all of it once all of its work counts.
+- A line with no work that counts has earned nothing. Whatever is recorded, voided or closed between amendments, the same work earns the same cents, and less work never earns more.
+- Within the quota, a line takes a record exactly when it isn't canceled and the record suits it: on its date and every later one, a shipment keeps the units held within the line's and a return keeps them at zero or more. Progress doesn't fall, and a line has at most one sign-off, if it needs one.
+- Unless its line is canceled, a shipment can be voided exactly when a return of it on its date would fit, a return when such a shipment would, and a progress report always.
 - Recording or voiding work adds or removes just that record, and changes no share, invoice or other line. Recording an invoice changes no line.
 
 **Sign-offs**
 - A line that needs a sign-off has earned nothing on any day before the date of a recorded one, and a close's row for it shows nothing earned.
 - If closed months have earned on such a line, it has a sign-off that isn't voided and is dated by the last close. No record, void, amendment or close can make that false.
+- A sign-off can be voided exactly when its line isn't canceled and no close was found to have counted work on it. Finding those closes is only tested, and the database checks it too.
 - A line awaits a sign-off exactly when it would take one, quota aside, so a canceled line doesn't.
 
 **Invoices**
 - No invoice or credit note takes any day's total billed below zero or above the price, or further above a price that was cut. Within the quota, its amount is refused only if the total on its date or a later one would be below zero, or, for an invoice, above the price.
 
 **Closes**
-- A close's rows show what each line had earned and what had been billed by the month's end, and the month's amounts are exactly the difference from the last close. A contract's price and earnings are the sums of its lines', and its billed ahead, earned ahead and remaining value follow from its price and what's earned and billed.
+- A close's rows show what each line had earned and what had been billed by the month's end, and the month's amounts are exactly the difference from the last close. A contract's price and earnings are the sums of its lines', what it took back is the sum of their negative amounts, and its billed ahead, earned ahead and remaining value follow from its price and what's earned and billed.
 - A contract is left off a month's list only if it's fully earned and billed, and its last row already shows that same price, work and balance. One that has never had a row is left off only while those are all zero.
 
 **Amendments**
 - One that's accepted leaves each line what it earned in closed months. Each line's part of the rest of the price is less than a cent from its exact proportion, by its list price times the fraction of its work that closed months haven't counted.
 - It revises, cancels and adds just the lines that it says, in just the way that it says. Every line keeps its name, its records, how it's earned and its need for a sign-off. One that isn't named, or was canceled before, changes only in its share and where that's spread from.
-- A revised line still has all that had shipped, and the days that closes are on record as having counted. Keeping that record is only tested.
+- A revised line still has the units that the last close counted, those held on any open day, and the days that closes are on record as having counted. Keeping that record, and finding the first open day, are only tested.
+- It cancels a delivery or progress line only if the work that counts on every open day is just what the last close counted.
 - It never raises the number of units or days of a line that has a sign-off. Leaving out voided sign-offs is only tested.
-- One that revises and cancels nothing is refused only for the quota, for a price below what closed months earned, or for leaving money with no work. That the other valid ones are accepted is only tested, as it is for voids.
+- One that revises and cancels nothing is refused only for the quota, for a price below what closed months earned, or for leaving money with no work. That the other valid ones are accepted is only tested.
 
 **Of the whole server:** every route that gets a table of the books to write to has, in the same transaction, first passed the check for its role, which also takes the writers' lock. Those routes, and those that write accounts, have also passed the check that the caller's token hasn't been replaced. That sign-in finds the right role, that the token's check spots a replaced one, and that the lock makes writers take turns, are only tested.
 
 ### Checked as it runs
-The server checks that a loaded contract's shares, closed amounts and sign-offs are consistent, and that a line's counted work is no less than the last close's and no more than was promised. So a month never earns a negative amount.
+The server checks that a loaded contract's shares, closed amounts and sign-offs are consistent, and that a month being closed is later than its last. It checks that a line's counted work is from zero to what was promised, and no less than the last close's if the line is canceled or earned by the day.
 
 The database refuses these, whichever program sends them:
 - Shares that don't add up to the price.
 - Any update or deletion of a close or an invoice, and any new row for a month that's closed.
 - A close that doesn't follow the last one, or whose totals, contracts and lines don't agree with each other. Its totals and each contract's figures have to start from where their last ones ended. Closes that were saved before these checks came in weren't checked again.
+- A close that leaves a line with less than nothing earned, or whose amounts taken back aren't what its lines lost.
 - A close that counts work with no standing sign-off, and voiding a sign-off that a close counted work by.
 - Deleting a work record, or changing its line, kind, date or amount. Changing how a line is earned or whether it needs a sign-off, or undoing its cancellation.
 - A stored token for account 1.
@@ -143,4 +151,4 @@ The rest is only tested: saving and loading, that each route asks the rules befo
 
 The tests compare the server with a plain model of several contracts over generated histories. The model says which requests have to be accepted, and why the others are refused, and gives the figures of each contract and each month's report. Amendments of up to 200 lines are compared with its exact weights, down to the odd cents. Other tests race closes against other writes, retry under simulated faults, and send the database the statements that it has to refuse.
 
-Writes wait while a month is being closed, and get 503 after 30 seconds. Each holds one of a server's 16 connections to the database (`SQL_POOL`), so reads wait too once those are taken. On a four-core machine, closing 50,000 contracts took 5 to 8 seconds, and 250,000 took about a minute.
+Writes wait while a month is being closed, and get 503 after 30 seconds. Each holds one of a server's 16 connections to the database (`SQL_POOL`), so reads wait too once those are taken. On a four-core machine, closing 50,000 contracts took 8 to 15 seconds, and 250,000 took about 40.
