@@ -1,18 +1,16 @@
 # Notes
 
 ## Open questions
-SPEC.md doesn't settle these. Each says what the service does until the owner decides.
-
-- **Has a close counted work by a sign-off if all of it came back within the month?** It hasn't, since a close counts only the work at its month's end. So if units ship, are signed off and are all returned in January, the sign-off can still be voided after January's close.
+None.
 
 ## Rules that must always hold
 1. A contract's shares add up to its price in whole cents, and are in proportion to the list prices.
 2. A line that needs the customer's sign-off earns nothing until that sign-off is recorded.
 3. No line earns more than its share, and a finished line has earned all of it. No cent is earned twice or lost between months: each line's monthly amounts add up to its closed total.
-4. A closed month's report never changes. One from before `taken_back_in_month_cents` shows that as 0.
+4. A closed month's report never changes, so it keeps the customers and references that it was closed with. One from before `taken_back_in_month_cents` shows that as 0.
 5. An amendment leaves each line what closed months earned, and divides the rest in true proportion to the list value of the work that's left, in whole cents that add up to the price.
 6. An invoice never earns anything, and work never bills anything. One contract's billing ahead never hides another's unbilled work.
-7. Only finance enters contracts, amendments, invoices and closes, and only delivery staff record work and sign-offs.
+7. Only finance enters contracts, corrections, amendments, invoices and closes, and only delivery staff record work and sign-offs.
 8. Once a token has been replaced, nothing more is written with it, even by a request that had already begun.
 9. Whichever month is closed first, every cent that was earned or billed by its end is reported in it, and in no later month again.
 10. No amendment adds units or days to a line that stands signed off.
@@ -20,15 +18,19 @@ SPEC.md doesn't settle these. Each says what the service does until the owner de
 12. No return or void changes a share, the price or an invoice.
 13. On its own date and every later one, no return takes the units held below zero, and no shipment takes them above the line's units. Nor does voiding either.
 14. A sign-off that any close has counted work by is never voided, and a day that a close counted is never dropped.
+15. No two contracts have the same reference at once, even when requests race.
+16. A correction changes no price, share, earnings, record or invoice.
 
 ## Other rules
 - **Rounding.** A price's odd cents go to the lines that lost the most by rounding down, and to the earlier on a tie. A line's running total is rounded down, and its last piece of work earns whatever is left.
 - **List prices** are for the whole line, and are at least a cent. A contract's price may be 0.
-- **References** are compared exactly, and can't begin or end with a space or another character that can't be seen.
+- **References** are compared exactly, and can't begin or end with a space or another character that can't be seen. One that a correction gives up is free for any contract, so two months' reports may show it for different ones.
+- **A correction** of a customer or a reference isn't an amendment. Any contract takes any number of them, and the last one wins. It needs no `version` and doesn't raise it, doesn't stop a contract from being deleted, and doesn't put a settled one back on a month's list. It shows in every month that's closed after it, even one that had already ended. A field that's null gets 400.
 - **Time zone and currency.** Days and months are UTC's, and all contracts share one currency.
 - **Reading.** Anyone who's signed in can read everything, including money. Only writing goes by role.
 - **Days.** A period includes its first and last days. Days from before the contract was signed are earned in its first close.
 - **Sign-off** is once for a whole line, and may come before the work is finished. Until then, the line's whole share counts as still to be delivered, and an amendment redistributes all of it. It counts in the month of the date that it bears, if that's still open when it's recorded. It covers units that ship again. Once any close has counted work by it, voiding it gets 409 `closed_work`, even if all that work has been taken back.
+- **Work that all came back within the month** isn't counted by that month's close, which goes by the work at the month's end. So that close counted nothing by the line's sign-off, and doesn't stop it from being voided.
 - **Dates.** Nothing can be dated in the future, or before its contract was signed, apart from a line's period. A signing date stays as it was entered.
 - **Late entries.** A contract, a record or an invoice that's dated in a closed month keeps its date, and counts in the first open month. So does the difference that's made by voiding such a record.
 - **Units held** at a day's end are those shipped by then, less those returned, and are a delivery line's work. Returned units may ship again. A shipment has to fit the units that the line has now, even on days when it had more.
