@@ -1060,6 +1060,20 @@ test "a sign-off stays when its units come back, and covers them when they ship 
   })
 }
 
+test "a sign-off can be voided after a close, if all of its work came back within the month" {
+  with_server(() => {
+    office = open_office(contract_of(400_000, [line_of(by_units(4), 1, needs_sign_off: true)]))
+    _ = office.ship(4, "2026-01-10")
+    signed = office.sign_off("2026-01-15", line: 1)
+    expect office.take_return(4, "2026-01-31").status() == 201
+    expect in_month(office.close("2026-01")) == [0, 0]
+    expect office.void(signed).status() == 200
+
+    expect office.ship(4, "2026-02-02").status() == 201
+    expect in_month(office.close("2026-02")) == [0, 0]
+  })
+}
+
 test "a settled contract is listed again for a late return, and again when that's voided" {
   with_server(() => {
     office = open_office(contract_of(200_000, [line_of(by_units(2), 1)]))
