@@ -186,6 +186,12 @@ pub fn closed_lines_to_write(_: Finance) -> sql.Writable<ClosedLines, sql.Everyo
   ClosedLines.rows()
 }
 
+// Only a trigger writes these.
+pub type FormerDetails {}
+FormerDetails is tables.Shared { name = "former_details" }
+
+pub fn former_details() -> sql.Rows<FormerDetails> { FormerDetails.rows().read_only() }
+
 pub type Amendments {}
 Amendments is tables.Shared { name = "amendment" }
 

@@ -152,9 +152,17 @@ fn list_contracts(
   paging: Paging,
 ) -> Page<ContractReport> {
   _ = find(edit tx, month)
+
+  // A contract that has been corrected since is shown as it was when the month was closed.
   named: sql.Rows<NamedRow> = """
-    select closed_contract.*, reference, customer from {access.closed_contracts()}
-    join {access.contracts()} on contract.id = contract_id where month = {month}
+    select closed_contract.*, coalesce(former.reference, contract.reference) as reference,
+      coalesce(former.customer, contract.customer) as customer
+    from {access.closed_contracts()}
+    join {access.contracts()} on contract.id = contract_id
+    left join lateral (
+      select reference, customer from {access.former_details()}
+      where contract_id = contract.id and month >= {month} order by month limit 1) as former on true
+    where month = {month}
     """
   page = tx.page<NamedRow>(named, "contract_id", paging.page())
 

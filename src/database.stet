@@ -256,6 +256,23 @@ pub Migrations is db.Schema {
       "alter table month_close add column taken_back_in_month_cents bigint not null default 0",
     ),
     db.step("guard_taken_back", guard_taken_back),
+    // The details that a contract was listed under, in `month` and the months back to its row
+    // before. Months after its last row go by the details that it has now.
+    db.step(
+      "create_former_details",
+      """
+        create table former_details (
+          contract_id bigint not null,
+          month text not null,
+          reference text not null,
+          customer text not null,
+          primary key (contract_id, month),
+          foreign key (contract_id, month) references closed_contract)
+        """,
+    ),
+    db_rules.on_update("former_details_are_final", "former_details", "false"),
+    db_rules.on_delete("former_details_are_kept", "former_details", "false"),
+    db.step("keep_former_details", keep_former_details),
   ]
 }
 
@@ -391,4 +408,22 @@ const guard_taken_back: Sql = """
 
   create trigger taken_back_is_right after insert on month_close
     for each row execute function check_taken_back()
+  """
+
+// Whichever program changes a contract's reference or customer, closed months keep the old ones. If
+// it has already been changed since the last month that listed it, no report has these.
+const keep_former_details: Sql = """
+  create function keep_former_details() returns trigger language plpgsql as $$
+  begin
+    update books set id = id;
+    insert into former_details
+      select contract_id, month, old.reference, old.customer from closed_contract
+      where contract_id = old.id order by month desc limit 1
+      on conflict do nothing;
+    return null;
+  end $$;
+
+  create trigger former_details_are_saved after update on contract
+    for each row when ((old.reference, old.customer) <> (new.reference, new.customer))
+    execute function keep_former_details()
   """

@@ -10,7 +10,7 @@ import ./history { Step }
 import ./model { ModelContract, Report, months, today }
 import ./scene {
   Office, admin, balance_of, bundle, by_day, by_progress, by_units, contract_of, hire, in_month,
-  line_of, of_lines, open_office, refusal, skip_days, taken_back,
+  line_of, listed_details, of_lines, open_office, refusal, skip_days, taken_back,
 }
 
 with scenarios
@@ -609,6 +609,22 @@ test "a report lists each contract and line, and nothing that's entered later ch
     february = office.finance.get("/closes/2027-02/contracts")
     expect in_month(february, "items.0.") == [161_507, 100_000]
     for item in [2, 3] { expect in_month(february, "items.{item}.") == [24_246, 0] }
+  })
+}
+
+test "a report keeps its references and customers, whichever program changes a contract's" {
+  with_old_books(office => {
+    january = office.report("2027-01")
+    expect objection_to("update contract set customer = 'Birch'") is none
+    expect objection_to("update contract set reference = 'C-2'") is none
+    _ = office.close("2027-02")
+    expect objection_to("update contract set reference = 'C-3'") is none
+
+    expect office.report("2027-01").body == january.body
+    expect listed_details(january) == ["C-1 Acme"]
+    expect listed_details(office.report("2027-02")) == ["C-2 Birch"]
+    expect breaks("former_details_are_final", "update former_details set customer = 'Cedar'")
+    expect breaks("former_details_are_kept", "delete from former_details")
   })
 }
 

@@ -135,6 +135,18 @@ pub fn taken_back(reply: Reply, within: Str = "") -> Int {
   reply.int_at("{within}taken_back_in_month_cents")
 }
 
+pub fn Office.report(self, month: Str) -> Reply { @finance.get("/closes/{month}/contracts") }
+
+// A contract's reference and customer, as in "C-1 Acme".
+pub fn details_of(reply: Reply, within: Str = "") -> Text {
+  "{reply.text_at("{within}reference")} {reply.text_at("{within}customer")}"
+}
+
+// Those of each contract in a list or a report.
+pub fn listed_details(page: Reply) -> List<Text> {
+  List.filled_by(Size(page.int_at("items.size")), at => details_of(page, "items.{at}."))
+}
+
 // `changes` is the rest of the body's fields, as JSON.
 pub fn Office.amend(self, version: Int, price_cents: Int, changes: Str = `"cancel":[]`) -> Reply {
   body = "\{\"version\":{version},\"reason\":\"Agreed\",\"price_cents\":{price_cents},{changes}}"
