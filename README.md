@@ -79,6 +79,7 @@ Every route but `GET /healthz` needs a bearer token. Amounts are whole cents, an
 | `POST /accounts` | admin | `name`, and `role`: `finance`, `delivery` or `admin` |
 | `POST /accounts/:id/token` | admin | Returns a new token, and ends the account's last one. Account 1's only token is `ADMIN_TOKEN` |
 | `POST /contracts` | finance | As above |
+| `PATCH /contracts/:id` | finance | `customer?`, `reference?`, and at least one of them. Corrects any contract, and isn't an amendment. Months that are already closed keep the old details |
 | `DELETE /contracts/:id` | finance | Only if it has no record, invoice, amendment or close |
 | `POST /contracts/:id/invoices` | finance | `reference`, `dated`, `amount_cents` (negative for a credit note), `note?` |
 | `POST /contracts/:id/amendments` | finance | `version` (the contract's current one), `reason`, `price_cents` (the new total), `revise?` (a list of `line`, `list_price_cents` and `earns`), `cancel?` (line numbers), `add?` (new lines) |

@@ -1,4 +1,4 @@
-// Finance enters contracts, and everyone reads them.
+// Finance enters and corrects contracts, and everyone reads them.
 import error
 import format
 import json { Json }
@@ -21,6 +21,7 @@ pub fn add_routes(edit router: http.Router<Account>) {
   router.change("POST /contracts", enter)
   router.read("GET /contracts", list)
   router.query("GET /contracts/:id", show)
+  router.change("PATCH /contracts/:id", correct)
   router.change("DELETE /contracts/:id", remove)
 }
 
@@ -87,11 +88,15 @@ fn enter(finance: Finance, edit tx: Tx, new: NewContract) -> Created<ContractVie
     values ({new.reference}, {new.customer}, {new.signed_on}, {new.price_cents}, {finance.account_id})
     on conflict (reference) do nothing returning *
     """)
-    else fail error.conflict("Another contract has that reference.", code: "reference_taken")
+    else fail reference_taken()
 
   entered = Contract.new(new.price_cents, new.lines)
   contract_rows.save_lines(edit tx, finance, heading.id.value, entered.lines)
   Created(view(Stored { heading, contract: entered }))
+}
+
+fn reference_taken() -> error.Error {
+  error.conflict("Another contract has that reference.", code: "reference_taken")
 }
 
 data Filter is http.Query { reference: Text? = none }
@@ -104,6 +109,32 @@ fn list(_: SignedIn<Account>, filter: Filter, paging: Paging) -> Page<Heading> {
 
 fn show(_: SignedIn<Account>, edit tx: Tx, id: Int) -> ContractView {
   view(contract_rows.load(edit tx, id))
+}
+
+data Correction { reference: Reference?, customer: Name? }
+Correction is Json { null_is_none = false }
+
+fn Correction.applied_to(self, heading: Heading) -> Heading {
+  Heading {
+    ..heading,
+    reference: @reference else heading.reference,
+    customer: @customer else heading.customer,
+  }
+}
+
+// The database keeps the old details for the months that were closed with them.
+fn correct(finance: Finance, edit tx: Tx, id: Int, correction: Correction) -> ContractView {
+  if correction.reference is none and correction.customer is none {
+    fail error.bad_request("Send a customer, a reference or both.")
+  }
+
+  before = contract_rows.load(edit tx, id)
+  heading = correction.applied_to(before.heading)
+  holder = tx.one<Int>("select id from {access.contracts()} where reference = {heading.reference}")
+  if holder is some(other) and other != id { fail reference_taken() }
+
+  tx.save(access.contracts_to_write(finance), before.heading, heading)
+  view(Stored { heading, contract: before.contract })
 }
 
 // Removes a contract that was entered by mistake. Once it has a history, it takes an amendment.

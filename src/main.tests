@@ -9,8 +9,8 @@ import server/test_db
 import ./history { Step }
 import ./model { ModelContract, Report, months, today }
 import ./scene {
-  Office, admin, balance_of, bundle, by_day, by_progress, by_units, contract_of, hire, in_month,
-  line_of, listed_details, of_lines, open_office, refusal, skip_days, taken_back,
+  Office, admin, balance_of, bundle, by_day, by_progress, by_units, contract_of, details_of, hire,
+  in_month, line_of, listed_details, of_lines, open_office, refusal, skip_days, taken_back,
 }
 
 with scenarios
@@ -1137,6 +1137,148 @@ test "what's taken back is redistributed only once that's closed, and a canceled
   })
 }
 
+// ## Corrections
+
+fn seven_units(reference: Str, customer: Str) -> Text {
+  contract_of(1_000, [line_of(by_units(7), 1)]).replace("C-1", reference).replace("Acme", customer)
+}
+
+fn with_a_typo() -> Office {
+  office = open_office(seven_units("C-1", "Acme Lmited"))
+  expect office.finance.post("/contracts", seven_units("C-2", "Birch")).status() == 201
+  office
+}
+
+test "a corrected customer is shown, and the contract's money and version stay" {
+  with_server(() => {
+    office = with_a_typo()
+    _ = office.ship(3, "2026-01-12")
+    _ = office.bill("I-1", 600, "2026-01-12")
+    corrected = office.correct(customer: "Acme Limited")
+    expect corrected.status() == 200 and corrected.body == office.contract().body
+    expect details_of(corrected) == "C-1 Acme Limited" and corrected.int_at("version") == 1
+    expect balance_of(corrected) == [428, 600, 172, 0, 572]
+
+    list = office.finance.get("/contracts")
+    expect listed_details(list) == ["C-1 Acme Limited", "C-2 Birch"]
+    expect list.int_at("items.0.version") == 1
+    expect office.finance.get("/contracts/1/amendments").int_at("items.size") == 0
+    amended = office.amend(1, 1_400)
+    expect amended.status() == 201 and details_of(amended) == "C-1 Acme Limited"
+  })
+}
+
+test "a contract goes by its corrected reference, and the old one is free" {
+  with_server(() => {
+    office = with_a_typo()
+    expect office.correct("C-100").status() == 200
+    found = office.finance.get("/contracts?reference=C-100")
+    expect listed_details(found) == ["C-100 Acme Lmited"] and found.int_at("items.0.id") == 1
+    expect listed_details(office.finance.get("/contracts?reference=C-1")) == []
+
+    expect office.on(2).correct("C-1").status() == 200
+    expect office.finance.post("/contracts", seven_units("C-2", "Cedar")).status() == 201
+    expect refusal(office.finance.post("/contracts", seven_units("C-100", "Cedar")))
+      == "409 reference_taken"
+  })
+}
+
+test "a correction can't take another contract's reference, but can repeat its own" {
+  with_server(() => {
+    office = with_a_typo()
+    expect refusal(office.correct("C-2", "Acme Limited")) == "409 reference_taken"
+    expect details_of(office.contract()) == "C-1 Acme Lmited"
+    for _ in 0..2 { expect office.correct("C-1", "Acme Limited").status() == 200 }
+    expect details_of(office.contract()) == "C-1 Acme Limited"
+  })
+}
+
+test "a correction needs finance, a contract, and good fields" {
+  with_server(() => {
+    office = with_a_typo()
+    before = office.contract()
+    for body in [
+      `{}`,
+      `{"customer": " "}`,
+      `{"reference": "C-9 "}`,
+      `{"reference": ""}`,
+      `{"customer": "Acme", "price_cents": 900}`,
+      `{"customer": "Acme", "version": 1}`,
+      `{"customer": "Acme", "reference": null}`,
+      `{"customer": null, "reference": "C-9"}`,
+      `{"customer": "\u0000", "reference": "C-9"}`,
+      `{"customer": "Acme", "reference": "C\u00009"}`,
+    ] {
+      expect office.finance.patch("/contracts/1", body).status() == 400
+    }
+
+    expect office.correct(customer: "é".repeat(201)).status() == 400
+    expect office.correct("é".repeat(101)).status() == 400
+    for other in [office.delivery, admin()] {
+      expect refusal(other.patch("/contracts/1", `{"customer": "Acme"}`)) == "403 wrong_role"
+    }
+
+    expect office.on(99).correct(customer: "Acme").status() == 404
+    expect office.on(99).correct("C-2").status() == 404
+    expect office.contract().body == before.body
+    expect office.correct("é".repeat(100), "é".repeat(200)).status() == 200
+  })
+}
+
+test "a month lists the details that it was closed with, whatever is corrected later" {
+  with_server(() => {
+    office = with_a_typo()
+    _ = office.ship(3, "2026-01-12")
+    _ = office.correct("C-100", "Acme Limited")
+    _ = office.close("2026-01")
+    january = office.report("2026-01")
+    expect listed_details(january) == ["C-100 Acme Limited", "C-2 Birch"]
+    expect in_month(january, "items.0.") == [428, 0] and in_month(january, "items.1.") == [0, 0]
+
+    _ = office.close("2026-02")
+    _ = office.correct("C-101")
+    _ = office.correct(customer: "Acme Group")
+    _ = office.on(2).correct("C-100")
+    _ = office.close("2026-03")
+    _ = office.correct("C-2", "Acme Holdings")
+    expect office.report("2026-01").body == january.body
+    expect listed_details(office.report("2026-02")) == ["C-100 Acme Limited", "C-2 Birch"]
+    expect listed_details(office.report("2026-03")) == ["C-101 Acme Group", "C-100 Birch"]
+  })
+}
+
+test "a correction doesn't stop a contract from being removed" {
+  with_server(() => {
+    office = with_a_typo()
+    expect office.on(2).correct(customer: "Birch & Co").status() == 200
+    expect office.finance.delete("/contracts/2").status() == 204
+
+    // Nor does it if a month was closed without the contract.
+    _ = office.close("2026-01")
+    _ = office.finance.post("/contracts", seven_units("C-3", "Cedar"))
+    expect office.on(3).correct("C-4").status() == 200
+    expect office.finance.delete("/contracts/3").status() == 204
+  })
+}
+
+test "a correction doesn't put a settled contract back on the list" {
+  with_server(() => {
+    office = with_a_typo()
+    _ = office.ship(7, "2026-01-12")
+    _ = office.bill("I-1", 1_000, "2026-01-12")
+    for month in ["2026-01", "2026-02"] { _ = office.close(month) }
+    _ = office.correct(customer: "Acme Limited")
+    _ = office.close("2026-03")
+    _ = office.correct("C-100")
+    _ = office.take_return(1, "2026-04-01")
+    _ = office.close("2026-04")
+
+    expect listed_details(office.report("2026-01")) == ["C-1 Acme Lmited", "C-2 Birch"]
+    expect listed_details(office.report("2026-03")) == ["C-2 Birch"]
+    expect listed_details(office.report("2026-04")) == ["C-100 Acme Limited", "C-2 Birch"]
+  })
+}
+
 // ## Races, faults and strangers
 
 test "of two returns and a void at once, only one takes a shipment's units back" {
@@ -1251,6 +1393,7 @@ test "whatever fails, a retry ships once and closes the whole month once" {
 // A request that works for each route that writes, with the account that may send it.
 const writes: List<(Int, Text, Text)> = [
   (2, "POST /contracts", bundle.replace("C-1", "C-3")),
+  (2, "PATCH /contracts/1", `{"customer":"Birch"}`),
   (2, "DELETE /contracts/2", `{ }`),
   (2, "POST /contracts/1/invoices", `{"reference":"I-1","dated":"2027-01-05","amount_cents":5}`),
   (2, "POST /contracts/1/amendments", `{"version":1,"reason":"Agreed","price_cents":5}`),
@@ -1334,6 +1477,9 @@ fn set_up_staff(name: Str) -> Customer {
     800_000,
     `"add":[{"name":"More","list_price_cents":5,"earns":{"by":"progress"},"needs_sign_off":false}]`,
   )
+  _ = office.correct("{name} 1", "Birch")
+  mistake = office.finance.post("/contracts", bundle.replace("C-1", "{name} 3"))
+  _ = office.finance.delete("/contracts/{mistake.int_at("id")}")
   _ = office.finance.post("/contracts", bundle.replace("C-1", "{name} 2"))
 
   Customer {

@@ -108,6 +108,13 @@ pub fn Office.sign_off(self, dated: Str, line: Int = 2) -> Reply {
 
 pub fn Office.contract(self) -> Reply { @finance.get("/contracts/{@contract_id}") }
 
+pub fn Office.correct(self, reference: Str? = none, customer: Str? = none) -> Reply {
+  var body = json.object()
+  if reference is some(text) { body = body.put("reference", text) }
+  if customer is some(text) { body = body.put("customer", text) }
+  @finance.patch("/contracts/{@contract_id}", body.finish())
+}
+
 pub fn Office.bill(self, reference: Str, cents: Int, dated: Str) -> Reply {
   body = json.object().put("reference", reference).put("dated", dated).put("amount_cents", cents)
   @finance.post("/contracts/{@contract_id}/invoices", body.finish())
