@@ -1370,6 +1370,89 @@ test "a line that's enlarged while it's being signed off grows first, or not at 
   })
 }
 
+test "of two corrections to one reference at once, only one gets it" {
+  with_server(() => {
+    office = with_a_typo()
+    replies = simulate(only: [], () => tasks.map_index(2, i => office.on(i + 1).correct("C-7")))
+    winner = if replies[0].status() == 200 { 0 } else { 1 }
+    expect replies[winner].status() == 200 and refusal(replies[1 - winner]) == "409 reference_taken"
+    expect listed_details(office.finance.get("/contracts"))
+      == if winner == 0 {
+        ["C-7 Acme Lmited", "C-2 Birch"]
+      } else {
+        ["C-1 Acme Lmited", "C-7 Birch"]
+      }
+
+    expect breaks("contract_reference_key", "update contract set reference = 'C-7'")
+  })
+}
+
+test "of a correction and a new contract at once, only one gets the reference" {
+  with_server(() => {
+    office = with_a_typo()
+    (corrected, entered) = simulate(
+      only: [],
+      () => tasks.all(
+        () => office.correct("C-7"),
+        () => office.finance.post("/contracts", seven_units("C-7", "Cedar")),
+      ),
+    )
+
+    expect [(200, 409), (409, 201)].has((corrected.status(), entered.status()))
+    expect office.finance.get("/contracts?reference=C-7").int_at("items.size") == 1
+  })
+}
+
+test "an amendment and corrections of each field at once all take effect" {
+  with_server(() => {
+    office = with_a_typo()
+    _ = simulate(only: [], () => tasks.map_index(3, i => match i {
+      0 => office.correct("C-100")
+      1 => office.correct(customer: "Acme Limited")
+      else => office.amend(1, 1_400)
+    }))
+
+    after = office.contract()
+    expect details_of(after) == "C-100 Acme Limited"
+    expect after.int_at("version") == 2 and after.int_at("price_cents") == 1_400
+  })
+}
+
+test "a correction during a close is in its report from the first, or never" {
+  with_server(() => {
+    office = with_a_typo()
+    (first_read, corrected) = simulate(
+      only: [],
+      () => tasks.all(
+        () => {
+          expect office.close("2026-01").status() == 201
+          office.report("2026-01")
+        },
+        () => office.correct("C-100", "Acme Limited"),
+      ),
+    )
+
+    expect corrected.status() == 200 and office.report("2026-01").body == first_read.body
+    expect details_of(first_read, "items.0.") is "C-1 Acme Lmited" | "C-100 Acme Limited"
+  })
+}
+
+test "whatever fails, a correction leaves a closed month alone, and a retry undoes no later one" {
+  set_time_limit(5m)
+  with_server(() => {
+    office = with_a_typo()
+    retrying = Office { ..office, finance: office.finance.with_header("idempotency-key", "typo") }
+    _ = office.close("2026-01")
+    _ = simulate(() => retrying.correct("C-100", "Acme Limited"))
+    expect retrying.correct("C-100", "Acme Limited").status() == 200
+    _ = office.correct(customer: "Acme Group")
+    expect retrying.correct("C-100", "Acme Limited").status() == 200
+
+    expect details_of(office.contract()) == "C-100 Acme Group"
+    expect listed_details(office.report("2026-01")) == ["C-1 Acme Lmited", "C-2 Birch"]
+  })
+}
+
 test "whatever fails, a retry ships once and closes the whole month once" {
   set_time_limit(5m)
   with_server(() => {
