@@ -125,7 +125,7 @@ fn Correction.applied_to(self, heading: Heading) -> Heading {
 // The database keeps the old details for the months that were closed with them.
 fn correct(finance: Finance, edit tx: Tx, id: Int, correction: Correction) -> ContractView {
   if correction.reference is none and correction.customer is none {
-    fail error.bad_request("Send a customer, a reference or both.")
+    fail error.bad_request("Send a customer, a reference or both.", code: "empty_correction")
   }
 
   before = contract_rows.load(edit tx, id)

@@ -41,6 +41,7 @@ pub type Job =
 
 pub type Step =
   | enter(When, u8, Shape, Shape?)  // The first line needs a sign-off if there's a second.
+  | correct(Pick, Pick?, Few?)      // The reference and the customer.
   | remove(Pick)
   | on(Pick, Job)
   | close
@@ -161,16 +162,29 @@ fn actions_for(contract: ModelContract, job: Job) -> List<Action> {
   [action]
 }
 
+// One that some contract was entered with, or one of a few that none ever is.
+fn any_reference(books: Books, pick: Pick) -> Text {
+  if pick < 12 { "C-{pick % books.last_contract_id}" } else { "R-{pick % 3}" }
+}
+
 fn requests_for(books: Books, step: Step) -> List<Request> {
   ids = books.contracts.keys()
   match step {
     :enter(when, size, first, second) => {
       var lines: List<ModelLine> = [first.line(needs_sign_off: second is not none)]
       if second is some(shape) { lines.push(shape.line()) }
-      var contract = ModelContract { signed: max(days[when], 0), lines }
+      reference = "C-{books.last_contract_id}"
+      var contract = ModelContract { reference, signed: max(days[when], 0), lines }
       contract.reprice(Int(size) * 3_001)
       [:enter(contract)]
     }
+    :correct(pick, reference, customer) => [
+      :correct(
+        ids.get(pick % max(ids.size, 1)) else return [],
+        reference.map(choice => any_reference(books, choice)),
+        customer.map(number => "Customer {number}"),
+      ),
+    ]
     :remove(pick) => [:remove(ids.get(pick % max(ids.size, 1)) else return [])]
     :on(pick, job) => {
       id = ids.get(pick % max(ids.size, 1)) else return []
@@ -209,10 +223,11 @@ fn lines_json(lines: [ModelLine]) -> Text {
   "[{objects.join(",")}]"
 }
 
-fn contract_json(contract: ModelContract, reference: Str) -> Text {
+fn contract_json(contract: ModelContract) -> Text {
   """
-    \{"reference":"{reference}","customer":"Acme","signed_on":"{day_text(contract.signed)}",
-     "price_cents":{contract.price},"lines":{lines_json(contract.lines)}}
+    \{"reference":"{contract.reference}","customer":"{contract.customer}",
+     "signed_on":"{day_text(contract.signed)}","price_cents":{contract.price},
+     "lines":{lines_json(contract.lines)}}
     """
 }
 
@@ -238,8 +253,8 @@ fn send_action(office: Office, contract: ModelContract, action: Action) -> Reply
 
 pub fn send(office: Office, books: Books, request: Request) -> Reply {
   match request {
-    :enter(new) =>
-      office.finance.post("/contracts", contract_json(new, "C-{books.last_contract_id}"))
+    :enter(new) => office.finance.post("/contracts", contract_json(new))
+    :correct(id, reference, customer) => office.on(id).correct(reference, customer)
     :remove(id) => office.finance.delete("/contracts/{id}")
     :act(id, action) => send_action(office.on(id), books.contracts[id], action)
     :close(month, opening) => office.close(months[month], opening)
@@ -424,9 +439,26 @@ pub fn taking_back(seed: u64) -> List<Step> {
   steps
 }
 
+pub const correcting_seeds = 6
+
+// A busy history, with a correction after about half of its steps.
+pub fn correcting(seed: u64) -> List<Step> {
+  var rng = random.new(seed), steps = List<Step>()
+  for step in busy_history(seed) {
+    steps.push(step)
+    if rng.below(2) == 0 { continue }
+    reference: Pick? = if rng.below(3) == 0 { none } else { any_pick(edit rng) }
+    customer: Few? = if rng.below(3) == 0 { none } else { Few(rng.below(5) + 1) }
+    steps.push(:correct(any_pick(edit rng), reference, customer))
+  }
+
+  steps
+}
+
 fn outcome(books: Books, request: Request) -> Text {
   name = match request {
     :enter(_) => "enter"
+    :correct(_, _, _) => "correct"
     :remove(_) => "remove"
     :close(_, _) => "close"
     :act(_, :record(_, _)) => "record"
@@ -486,4 +518,23 @@ test "the histories that take work back meet each of its refusals, and go below 
     amend 409 over_shipped, amend 409 open_work, amend 409 below_earned, closed below kept
     """
   expect wanted.split(',').map(name => Text(name.trim())).filter(name => not seen.has(name)) == []
+}
+
+test "the histories that correct meet each refusal, and pass a reference on between closes" {
+  var seen = Set<Text>()
+  for seed in 0..correcting_seeds {
+    play(correcting(u64(seed)), (books, request, after) => {
+      seen.add(outcome(books, request))
+      for row in after.reports.flat_map(report => report.listed) {
+        if after.contracts.any(
+          (id, now) => id != row.id and row.details.starts_with("{now.reference} ")
+        ) {
+          seen.add("passed on")
+        }
+      }
+    })
+  }
+
+  wanted = ["correct", "correct 400 empty_correction", "correct 409 reference_taken", "passed on"]
+  expect wanted.filter(name => not seen.has(name)) == []
 }

@@ -1607,6 +1607,7 @@ fn expect_outcome(reply: Reply, refusals: [Text]) {
 
 fn expect_contract(office: Office, contract: ModelContract) {
   (reply, lines) = (office.on(contract.id).contract(), contract.lines)
+  expect details_of(reply) == contract.details() and reply.int_at("version") == contract.version
   expect of_lines(reply, "share_cents") == lines.map(line => line.share)
   expect of_lines(reply, "work_promised") == lines.map(line => line.size())
   expect of_lines(reply, "earned_cents") == lines.map(line => line.earned(today))
@@ -1636,6 +1637,7 @@ fn expect_report(office: Office, report: Report) {
   for at, listing in report.listed {
     item = "items.{at}."
     expect page.int_at("{item}contract_id") == listing.id
+    expect details_of(page, item) == listing.details
     expect page.int_at("{item}price_cents") == listing.price
     expect figures_of(page, item) == listing.figures
     for column, field in ["share_cents", "work_counted", "earned_in_month_cents", "earned_cents"] {
@@ -1664,7 +1666,9 @@ fn compare_with_model(steps: [Step], set_up: [Sql] = []) {
     history.play(steps, (before, request, after) => {
       reply = history.send(office, before, request)
       expect_outcome(reply, before.refusals(request))
-      if request is :act(id, _) { expect_contract(office, after.contracts[id]) }
+      if request is :act(id, _) | :correct(id, _, _) {
+        expect_contract(office, after.contracts[id])
+      }
 
       // Each close is a time to see that nothing has reached another contract or an earlier month.
       if after.reports[before.reports.size..] is [closed] {
@@ -1717,6 +1721,11 @@ test "the server agrees with a plain model about revising lines that are signed 
 test "the server agrees with a plain model about work that's taken back" {
   set_time_limit(5m)
   compare_with_model(history.taking_back(u64(each(0..history.taking_back_seeds))))
+}
+
+test "the server agrees with a plain model about corrections" {
+  set_time_limit(5m)
+  compare_with_model(history.correcting(u64(each(0..history.correcting_seeds))))
 }
 
 test "the server agrees with a plain model about a settled contract that's amended months later" {

@@ -141,6 +141,8 @@ pub type Action =
 
 pub data ModelContract {
   id: Int = 0,
+  reference: Text = "C-0",
+  customer: Text = "Acme",
   signed: Int,
   lines: List<ModelLine>,
   price: Int = 0,
@@ -151,6 +153,8 @@ pub data ModelContract {
   listed_through: Int = -1,  // The last day of the latest close that listed it.
   has_history: Bool = false,
 }
+
+pub fn ModelContract.details(self) -> Text { "{@reference} {@customer}" }
 
 pub fn ModelContract.billed(self, day: Int) -> Int {
   @invoices.filter(invoice => invoice.0 <= day).sum(invoice => invoice.1)
@@ -294,7 +298,7 @@ pub fn ModelContract.is_settled(self) -> Bool {
 // `figures` is what's earned, billed and taken back in the month, and then the five numbers of the
 // balance. A line has its share, its counted work, what it earned in the month and what it has
 // earned in all.
-pub data Listing { id: Int, price: Int, figures: List<Int>, lines: List<List<Int>> }
+pub data Listing { id: Int, details: Text, price: Int, figures: List<Int>, lines: List<List<Int>> }
 
 fn ModelContract.close(edit self, day: Int) -> Listing {
   before = copy self
@@ -325,7 +329,7 @@ fn ModelContract.close(edit self, day: Int) -> Listing {
     @closed_billed - before.closed_billed,
     -lines.map(line => line[2]).filter(cents => cents < 0).sum(),
   ]
-  Listing { id: @id, price: @price, figures: in_month + @balance(day), lines }
+  Listing { id: @id, details: @details(), price: @price, figures: in_month + @balance(day), lines }
 }
 
 // ## The books
@@ -333,6 +337,7 @@ fn ModelContract.close(edit self, day: Int) -> Listing {
 // A contract is named by its id, and a month by its position in `months`.
 pub type Request =
   | enter(ModelContract)
+  | correct(Int, Text?, Text?)  // The reference and the customer.
   | remove(Int)
   | act(Int, Action)
   | close(Int, Bool)  // Whether it's sent as an opening close.
@@ -364,6 +369,13 @@ fn Books.open_days(self) -> List<Int> {
 pub fn Books.refusals(self, request: Request) -> List<Text> {
   match request {
     :enter(contract) => reasons([(contract.signed > today, "400 future_date")])
+    :correct(id, reference, customer) => reasons([
+      (reference is none and customer is none, "400 empty_correction"),
+      (
+        @contracts.any((other_id, other) => other_id != id and reference == other.reference),
+        "409 reference_taken",
+      ),
+    ])
     :remove(id) => reasons([(@contracts[id].has_history, "409 has_history")])
     :act(id, action) => @contracts[id].refusals(action, @open_days())
     :close(month, opening) => {
@@ -384,6 +396,10 @@ pub fn Books.apply(edit self, request: Request) {
     :enter(contract) => {
       @last_contract_id += 1
       @contracts[@last_contract_id] = ModelContract { ..contract, id: @last_contract_id }
+    }
+    :correct(id, reference, customer) => {
+      if reference is some(text) { @contracts[id].reference = text }
+      if customer is some(text) { @contracts[id].customer = text }
     }
     :remove(id) => @contracts.retain((other, _) => other != id)
     :act(id, action) => {
