@@ -115,6 +115,12 @@ data Correction { reference: Reference?, customer: Name? }
 Correction is Json { null_is_none = false }
 
 fn Correction.applied_to(self, heading: Heading) -> Heading {
+  claim result.reference == (@reference else heading.reference)
+  claim result.customer == (@customer else heading.customer)
+
+  // Nothing else is different, so neither the price nor the version is.
+  claim Heading { ..result, reference: heading.reference, customer: heading.customer } == heading
+
   Heading {
     ..heading,
     reference: @reference else heading.reference,
@@ -124,6 +130,9 @@ fn Correction.applied_to(self, heading: Heading) -> Heading {
 
 // The database keeps the old details for the months that were closed with them.
 fn correct(finance: Finance, edit tx: Tx, id: Int, correction: Correction) -> ContractView {
+  claim access.lines_to_write never called and access.records_to_write never called
+  claim access.invoices_to_write never called and access.amendments_to_write never called
+
   if correction.reference is none and correction.customer is none {
     fail error.bad_request("Send a customer, a reference or both.", code: "empty_correction")
   }
