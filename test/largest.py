@@ -25,12 +25,13 @@ first_month = second_month.replace(day=1) - datetime.timedelta(1)
 SIGNED = str(first_month.replace(year=first_month.year - 10, day=1))
 
 
-def call(token, path, body=None, status=None, port=PORTS[0]):
+def call(token, path, body=None, status=None, port=PORTS[0], method=None):
     data = None if body is None else json.dumps(body).encode()
     headers = {"authorization": f"Bearer {token}", "content-type": "application/json"}
     began = time.monotonic()
     try:
-        reply = urllib.request.urlopen(urllib.request.Request(f"http://127.0.0.1:{port}{path}", data, headers))
+        request = urllib.request.Request(f"http://127.0.0.1:{port}{path}", data, headers, method=method)
+        reply = urllib.request.urlopen(request)
     except urllib.error.HTTPError as refusal:
         reply = refusal
     text = reply.read()
@@ -114,6 +115,17 @@ def use_full_contract(finance, delivery):
         call(finance, "/contracts" + path)
 
 
+def correct_contracts(finance):
+    """Gives a full contract the longest details, and then renames every customer by hand."""
+    report = f"/closes/{first_month:%Y-%m}/contracts"
+    contract, closed = call(finance, "/contracts/1"), call(finance, report)
+    details = {"reference": "\U0001F600" * 100, "customer": "\U0001F600" * 200}
+    assert call(finance, "/contracts/1", details, 200, method="PATCH") == {**contract, **details}
+    assert call(finance, "/contracts/2", details, 409, PORTS[1], "PATCH")["code"] == "reference_taken"
+    sql("update contract set customer = 'Birch'")
+    assert call(finance, report) == closed
+
+
 def close_while_shipping(finance, delivery, last_day):
     month, shipment = f"{last_day:%Y-%m}", {"dated": SIGNED, "units": 1}
     with concurrent.futures.ThreadPoolExecutor() as pool:
@@ -170,6 +182,7 @@ def main():
     enter_small_contracts()
     first = close_while_shipping(finance, delivery, first_month)
     use_full_contract(finance, delivery)
+    correct_contracts(finance)
     second = close_while_shipping(finance, delivery, second_month)
     assert first["earned_in_month_cents"] + second["earned_in_month_cents"] == second["balance"]["earned_cents"]
     assert call(finance, f"/contracts/{FULL + 1}")["balance"]["earned_cents"] == 100
