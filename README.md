@@ -8,7 +8,7 @@ An HTTP service on Postgres that spreads a contract's price over its promises, a
     export ADMIN_TOKEN=$(openssl rand -hex 16)
     DATABASE_URL=postgres://… out/main
 
-It listens on 127.0.0.1:8080, unless `HOST` or `PORT` says otherwise. `HOSTS` lists any other names that it answers to. Several copies can share one database. A release from before returns can't read a contract that has one, or whose closed work was voided, so stop those copies when you upgrade. To try it on a development database, start it with `kit/bin/with-database out/main`.
+It listens on 127.0.0.1:8080, unless `HOST` or `PORT` says otherwise. `HOSTS` lists any other names that it answers to. Several copies can share one database. A release from before returns can't read a contract that has one, or whose closed work was voided, and one from before corrections shows a corrected customer or reference in months that were closed without it. So stop those copies when you upgrade. To try it on a development database, start it with `kit/bin/with-database out/main`.
 
 ## An example
 This sells $12,000 of equipment, installation and support for $9,000. It needs curl, the same `ADMIN_TOKEN`, and an empty database.
@@ -93,7 +93,7 @@ Every route but `GET /healthz` needs a bearer token. Amounts are whole cents, an
 | `GET /contracts/:id` | any role | Its lines, shares and balance, as of the end of today |
 | `GET /contracts/:id/records`, `/invoices`, `/amendments` | any role | Its history |
 | `GET /closes`, `GET /closes/:month` | any role | The totals for all contracts |
-| `GET /closes/:month/contracts` | any role | The figures for each contract and line |
+| `GET /closes/:month/contracts` | any role | The figures for each contract and line, under the customer and reference that it had at that close |
 
 A close's `earned_in_month_cents` may be negative. `taken_back_in_month_cents` is the sum of the lines' negative amounts, as a positive number, and has already come off it.
 
@@ -133,6 +133,9 @@ These are proved of the functions that hold the rules, for every input on which 
 - It never raises the number of units or days of a line that has a sign-off. Leaving out voided sign-offs is only tested.
 - One that revises and cancels nothing is refused only for the quota, for a price below what closed months earned, or for leaving money with no work. That the other valid ones are accepted is only tested.
 
+**Corrections**
+- A correction sets the customer or reference that it names, and leaves the rest of the contract's heading, such as its price and version. Its route never asks to write a line, a record, an invoice or an amendment. That closed months keep their details is only tested.
+
 **Of the whole server:** every route that gets a table of the books to write to has, in the same transaction, first passed the check for its role, which also takes the writers' lock. Those routes, and those that write accounts, have also passed the check that the caller's token hasn't been replaced. That sign-in finds the right role, that the token's check spots a replaced one, and that the lock makes writers take turns, are only tested.
 
 ### Checked as it runs
@@ -140,7 +143,9 @@ The server checks that a loaded contract's shares, closed amounts and sign-offs 
 
 The database refuses these, whichever program sends them:
 - Shares that don't add up to the price.
-- Any update or deletion of a close or an invoice, and any new row for a month that's closed.
+- Two contracts with the same reference.
+- Any update or deletion of a close or an invoice, and any new contract or line in a month that's closed.
+- Any update or deletion of the details that closed months keep for a corrected contract. It saves those itself, whenever a customer or a reference changes.
 - A close that doesn't follow the last one, or whose totals, contracts and lines don't agree with each other. Its totals and each contract's figures have to start from where their last ones ended. Closes that were saved before these checks came in weren't checked again.
 - A close that leaves a line with less than nothing earned, or whose amounts taken back aren't what its lines lost.
 - A close that counts work with no standing sign-off, and voiding a sign-off that a close counted work by.
@@ -150,6 +155,6 @@ The database refuses these, whichever program sends them:
 ### Only tested
 The rest is only tested: saving and loading, that each route asks the rules before it saves, which month may be closed, with or without `opening`, which contracts a close takes in, the order of odd cents, the limits on dates, the replies and their error codes, and accounts.
 
-The tests compare the server with a plain model of several contracts over generated histories. The model says which requests have to be accepted, and why the others are refused, and gives the figures of each contract and each month's report. Amendments of up to 200 lines are compared with its exact weights, down to the odd cents. Other tests race closes against other writes, retry under simulated faults, and send the database the statements that it has to refuse.
+The tests compare the server with a plain model of several contracts over generated histories. The model says which requests have to be accepted, and why the others are refused, and gives the figures of each contract and each month's report. Amendments of up to 200 lines are compared with its exact weights, down to the odd cents. Other tests race closes and corrections against other writes, retry under simulated faults, and send the database the statements that it has to refuse.
 
 Writes wait while a month is being closed, and get 503 after 30 seconds. Each holds one of a server's 16 connections to the database (`SQL_POOL`), so reads wait too once those are taken. On a four-core machine, closing 50,000 contracts took 8 to 15 seconds, and 250,000 took about 40.
