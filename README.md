@@ -101,20 +101,22 @@ A list has `items`, and a `next` to pass as `?after=` if there are more. A refus
 
 ## What's proved, and what isn't
 ### Proved
-These are proved of the functions that hold the rules, for every input on which they return. Each starts from a contract as it was loaded, and ends before its rows are saved.
+These are proved of the functions that hold the rules, one contract at a time, for every input on which they don't panic. Loading the contract, leaving out its voided records, finding the first day that isn't closed, and saving or showing the answer are only tested.
 
 **Shares and earning**
 - A contract's shares add up to its price, when it's entered and after every change. At entry, each is within a cent of its exact proportion by list price.
-- Unless a line was canceled, the work that counts by a day is the units shipped by then less those returned, the highest progress reported by then, or the days of the period that have come, including its first and last. None counts before the date of a sign-off that's needed, and a later day has less only if there's a return in between.
-- A line earns its share in step with the work that's counted, to within a cent. After an amendment, that's the rest of its share over the rest of its work, or with less work than was closed then, that part of the cents that were kept, rounded down. It never earns more than its share, and earns all of it once all of its work counts.
+- The work that *counts* on a day is the units shipped less those returned, the highest progress reported, or the days of the period so far, including its first and last. If the line needs a sign-off, none counts before the sign-off's date. This is proved of lines that aren't canceled.
+- A later day counts less work only if there's a return in between.
+- A line earns its share in step with the work that counts, to within a cent. It never earns more than its share, and earns all of it once all of its work counts.
+- After an amendment, a line earns the rest of its share over the rest of its work. If its work falls below what had been closed by then, the cents that it kept fall in proportion, rounded down.
 - A line with no work that counts has earned nothing. Whatever is recorded, voided or closed between amendments, the same work earns the same cents, and less work never earns more.
-- Within the quota, a line takes a record exactly when it isn't canceled and the record suits it: on its date and every later one, a shipment keeps the units held within the line's and a return keeps them at zero or more. Progress doesn't fall, and a line has at most one sign-off, if it needs one.
+- Quota and limits on dates aside, a line takes a record exactly when it isn't canceled and the record fits. A shipment or a return fits if it takes the units held neither above the line's nor below zero, on its date or later. Progress fits if it doesn't fall, and a sign-off if the line needs one and has none.
 - Unless its line is canceled, a shipment can be voided exactly when a return of it on its date would fit, a return when such a shipment would, and a progress report always.
 - Recording or voiding work adds or removes just that record, and changes no share, invoice or other line. Recording an invoice changes no line.
 
 **Sign-offs**
-- A line that needs a sign-off has earned nothing on any day before the date of a recorded one, and a close's row for it shows nothing earned.
-- If closed months have earned on such a line, it has a sign-off that isn't voided and is dated by the last close. No record, void, amendment or close can make that false.
+- A line that needs a sign-off has earned nothing on any day before the date of a recorded one, and a close before that date shows nothing earned on it.
+- If closed months have earned on such a line, it has a sign-off that's dated by the last close. No record, void, amendment or close can make that false.
 - A sign-off can be voided exactly when its line isn't canceled and no close was found to have counted work on it. Finding those closes is only tested, and the database checks it too.
 - A line awaits a sign-off exactly when it would take one, quota aside, so a canceled line doesn't.
 
@@ -122,21 +124,28 @@ These are proved of the functions that hold the rules, for every input on which 
 - No invoice or credit note takes any day's total billed below zero or above the price, or further above a price that was cut. Within the quota, its amount is refused only if the total on its date or a later one would be below zero, or, for an invoice, above the price.
 
 **Closes**
-- A close's rows show what each line had earned and what had been billed by the month's end, and the month's amounts are exactly the difference from the last close. A contract's price and earnings are the sums of its lines', what it took back is the sum of their negative amounts, and its billed ahead, earned ahead and remaining value follow from its price and what's earned and billed.
-- A contract is left off a month's list only if it's fully earned and billed, and its last row already shows that same price, work and balance. One that has never had a row is left off only while those are all zero.
+- A close's figures for a contract show what each line had earned, and what had been billed, by the month's end. The month's amounts are exactly the difference from the last close.
+- The contract's price and earnings are the sums of its lines', and what it took back is the sum of their negative amounts. Its billed ahead, earned ahead and remaining value follow from its price and what's earned and billed. Adding contracts up into the month's totals isn't proved, but the database checks it.
+- A contract that a close takes in is left off its list only if it's fully earned and billed, and was last listed with that same price, work and balance. One that has never been listed is left off only while those are all zero. That a close takes in every contract that was signed by the month's end is only tested.
 
 **Amendments**
 - One that's accepted leaves each line what it earned in closed months. Each line's part of the rest of the price is less than a cent from its exact proportion, by its list price times the fraction of its work that closed months haven't counted.
-- It revises, cancels and adds just the lines that it says, in just the way that it says. Every line keeps its name, its records, how it's earned and its need for a sign-off. One that isn't named, or was canceled before, changes only in its share and where that's spread from.
-- A revised line still has the units that the last close counted, those held on any open day, and the days that closes are on record as having counted. Keeping that record, and finding the first open day, are only tested.
-- It cancels a delivery or progress line only if the work that counts on every open day is just what the last close counted.
-- It never raises the number of units or days of a line that has a sign-off. Leaving out voided sign-offs is only tested.
+- It revises, cancels and adds just the lines that it says, in just the way that it says. Every line keeps its name, its records, how it's earned and its need for a sign-off. One that isn't named, or was canceled before, keeps all of its terms, and only has its share worked out again.
+- A revised line still has the units that the last close counted, those held on any open day, and the days that closes are on record as having counted. Keeping that record is only tested.
+- It cancels a delivery or progress line only if the work that counts on every open day is just what the last close counted. Work that awaits its sign-off doesn't count, so it doesn't stop the line from being canceled.
+- It never raises the number of units or days of a line that has a sign-off.
 - One that revises and cancels nothing is refused only for the quota, for a price below what closed months earned, or for leaving money with no work. That the other valid ones are accepted is only tested.
 
 **Corrections**
-- A correction sets the customer or reference that it names, and leaves the rest of the contract's heading, such as its price and version. Its route never asks to write a line, a record, an invoice or an amendment. That closed months keep their details is only tested.
+- A correction sets the customer or reference that it names, and leaves the contract's price, signing date and version as they were. Its route never asks to write a line, a record, an invoice or an amendment. That closed months keep their details is only tested.
 
-**Of the whole server:** every route that gets a table of the books to write to has, in the same transaction, first passed the check for its role, which also takes the writers' lock. Those routes, and those that write accounts, have also passed the check that the caller's token hasn't been replaced. That sign-in finds the right role, that the token's check spots a replaced one, and that the lock makes writers take turns, are only tested.
+**Who may write**
+
+These are proved of every route.
+- Before it writes a contract, amendment, invoice or close, it has checked that the caller's role is finance. Before it writes a work record, it has checked that the role is delivery.
+- Before any of those writes, or one to an account, it has run the check that the caller's token hasn't been replaced. Both checks are in the write's own transaction.
+
+It's only tested that sign-in finds the right role, that only an admin writes accounts, and that the token's check spots a replaced one. The lock that makes writers take turns is only tested too, so nothing is proved about requests that race.
 
 ### Checked as it runs
 The server checks that a loaded contract's shares, closed amounts and sign-offs are consistent, and that a month being closed is later than its last. It checks that a line's counted work is from zero to what was promised, and no less than the last close's if the line is canceled or earned by the day.
@@ -144,8 +153,8 @@ The server checks that a loaded contract's shares, closed amounts and sign-offs 
 The database refuses these, whichever program sends them:
 - Shares that don't add up to the price.
 - Two contracts with the same reference.
-- Any update or deletion of a close or an invoice, and any new contract or line in a month that's closed.
-- Any update or deletion of the details that closed months keep for a corrected contract. It saves those itself, whenever a customer or a reference changes.
+- Any update or deletion of a close or an invoice, and adding a contract or a line to a closed month's report.
+- Any update or deletion of the details that closed months keep for a corrected contract. It saves those itself, whenever a customer or a reference changes. It doesn't refuse details that are inserted by hand, which would change the names in a report.
 - A close that doesn't follow the last one, or whose totals, contracts and lines don't agree with each other. Its totals and each contract's figures have to start from where their last ones ended. Closes that were saved before these checks came in weren't checked again.
 - A close that leaves a line with less than nothing earned, or whose amounts taken back aren't what its lines lost.
 - A close that counts work with no standing sign-off, and voiding a sign-off that a close counted work by.
@@ -153,7 +162,7 @@ The database refuses these, whichever program sends them:
 - A stored token for account 1.
 
 ### Only tested
-The rest is only tested: saving and loading, that each route asks the rules before it saves, which month may be closed, with or without `opening`, which contracts a close takes in, the order of odd cents, the limits on dates, the replies and their error codes, and accounts.
+The rest is only tested too: that each route asks the rules before it saves, which month may be closed, with or without `opening`, the order of odd cents, the limits on dates, the replies and their error codes, and accounts.
 
 The tests compare the server with a plain model of several contracts over generated histories. The model says which requests have to be accepted, and why the others are refused, and gives the figures of each contract and each month's report. Amendments of up to 200 lines are compared with its exact weights, down to the odd cents. Other tests race closes and corrections against other writes, retry under simulated faults, and send the database the statements that it has to refuse.
 
