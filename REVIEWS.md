@@ -36,3 +36,29 @@ All of it was on the built server and Postgres 15. I didn't try an upgrade from 
 - **Size:** 204 closes in a row, and 120 contracts at every quota, which closed in 3 seconds. Their other requests took under 0.1. Closing 60,000 contracts of 20 lines took 55 seconds.
 - **Stale statistics:** when 20,000 contracts were loaded after a year with only five, the next two closes took 11 and 27 seconds, and 5 after an `analyze`. With 200,000, the first took 68 seconds, and 49 after. I didn't count that as a bug.
 - **Direct SQL:** changing closes and kept details, deleting or truncating invoices and records, breaking the sum of shares, and voiding a counted sign-off. All were refused.
+
+## 2027-01-07, second review, at fa84936
+No new bug. The one above is still open: a reference that's just U+001D gets 201.
+
+### For the owner to decide
+I tried each of these. None breaks a stated rule, but each could hurt a user. The worst are first, and the numbers go on from those above.
+
+10. **Should a rebate on finished work lower revenue?** All 7 units of a 1,000-cent contract ship, are billed, and are closed in January. The customer keeps them, and gets a credit note for 100. Cutting the price to 900 gets 409 `below_earned`. So February and March show 1,000 earned, and 100 as work done ahead of billing, which nobody will ever bill.
+11. **Should finance alone be able to earn what awaited a sign-off?** A contract's one line, of 1,000 cents, needs a sign-off and has no work. One amendment cancels it, and adds a line that's earned by the day on 2020-01-01 with no sign-off. January's close then earned all 1,000, though delivery staff had recorded nothing.
+12. **Should a correction say who made it?** A contract that has invoices can be given to another customer. If no close has listed it, the old name is gone. The database never keeps who corrected a contract or when, and the log's line doesn't say which contract it was.
+13. **Should an admin be able to write as someone else?** The token from `POST /accounts/2/token` let the admin record an invoice with `entered_by: 2`. That route is also the only way to dismiss someone, and it leaves a working token. No route lists the accounts, so the API can't say who account 2 is.
+14. **Should an amendment that changes nothing move more than odd cents?** Of two 1,000-cent lines, the first ships and is closed, and the price is cut to 1,100. That line is then returned, and the return is closed. An amendment to the same price, with no other change, moved the shares from 1,000 and 100 to 550 and 550. That follows rule 5, but NOTES.md only warns of "a few" cents.
+15. **Should a mistyped invoice be able to keep its number?** `I-1` is entered as 30 in place of 300, and is credited in full. Entering it properly gets 409 `reference_taken`, so it needs a made-up reference. But `I-1` is accepted on another contract, and is billed there too.
+16. **Should an older release refuse to start on a newer database?** README.md says to stop such copies, but nothing enforces it, as after a rollback. One from before corrections showed a closed month under the corrected customer, with no warning. One from before returns gave 500 for a contract that had a return, and for the close.
+17. **Should a close that fails name the contract?** The database accepts a shipment of 8 units on a line of 7 if it's inserted by hand, as an import might do. The whole month's close then gets 500 until that record is voided, and neither the reply nor the panic in the log names the contract. The API can't make such a record.
+18. **Should a lookup by an empty reference find nothing?** `GET /contracts?reference=` lists every contract, and so does a misspelled `?referenc=x`. A script that takes the first item would bill the wrong contract.
+19. **Should a line be cancelable if the first release let it drop closed days?** There, support for 2026 was moved to 2025 after January's close. After an upgrade, canceling it gets 409 `closed_work`. It works once the period has been revised back.
+
+### What I tried
+All of it was on the built server and Postgres 15. I didn't try a close across midnight, a pooler, or a crash of Postgres itself.
+- **Upgrades:** 75 random histories, of about 68,000 writes in all, each run through some of five earlier releases (2714608, e214c98, b9c0c17, 6b0de53 and af969e1) and then this one. None got a 500, and no old report changed. Each close's totals and counted work agreed with a separate calculation, and each line's months added up. In 25 more upgrades, I killed a copy as it started, and then started three at once.
+- **A failing database:** 231 connections were cut, during statements and commits, while four callers retried 876 writes under their keys. Each write was saved exactly once. During an outage, a read got 503 at once, and `/healthz` still said `ok`. A dump that was restored gave the same contracts and reports, and still refused to delete invoices.
+- **Interrupted closes:** a caller who hung up got 201 on retrying with the same key, and a close that was running at SIGTERM finished.
+- **Reads during writes:** about 11,700 reads of two contracts, during 1,200 amendments and nine closes. The shares always added up.
+- **Size:** five years of 500 new contracts a month, whose last close took 7 seconds. Closing 40,000 new contracts took 5 to 7, after an `analyze` and with few or no earlier closes. A total above 2^53 cents was exact.
+- **Odd input:** NUL, half a surrogate pair, names like `NULL` or `{"a",b}`, amounts like `3e2`, dates with a time, page limits, and keys that were sent eight times at once, on another line, or after a new token.
