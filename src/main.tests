@@ -1279,6 +1279,49 @@ test "a correction doesn't put a settled contract back on the list" {
   })
 }
 
+// ## Slips
+
+// Starts on books that an earlier release left, with a period that ended before its contract was
+// signed, and U+001D in every kind of text.
+fn with_old_slips(scene: fn(Office)) {
+  slips: Sql = """
+    with entered as (
+      insert into contract (reference, customer, signed_on, price_cents, entered_by)
+      values ('C-1' || chr(29), chr(29), '2026-01-01', 1000, 1))
+    insert into line (contract_id, number, name, list_price_cents, earns_by, first_day, last_day,
+      needs_sign_off, share_cents)
+    values (1, 1, chr(29), 1000, 'day', '2025-01-01', '2025-12-31', false, 1000);
+    insert into invoice (contract_id, reference, dated, amount_cents, note, entered_by)
+    values (1, 'I-1', '2026-01-12', 300, null, 1), (1, 'I-1' || chr(29), '2026-01-12', 300, chr(29), 1)
+    """
+
+  test_db.run(main, database.Migrations.steps, inserts: slips.statements(), () => {
+    scene(Office { finance: hire("fay", "finance"), delivery: hire("dan", "delivery") })
+  })
+}
+
+test "a contract that was saved with slips can still be read, amended, corrected and closed" {
+  with_old_slips(office => {
+    expect details_of(office.contract()) == "C-1\u{1d} \u{1d}"
+    expect office.contract().text_at("lines.0.name") == "\u{1d}"
+    invoices = office.finance.get("/contracts/1/invoices")
+    expect [0, 1].map(at => invoices.text_at("items.{at}.reference")) == ["I-1", "I-1\u{1d}"]
+    expect listed_details(office.finance.get("/contracts?reference=C-1%1D")) == ["C-1\u{1d} \u{1d}"]
+
+    expect office.amend(1, 900, revising(1, by_day("2025-01-01", "2025-12-31"), 900)).status()
+      == 201
+    amendments = office.finance.get("/contracts/1/amendments")
+    expect amendments.text_at("items.0.replaced.lines.0.terms.name") == "\u{1d}"
+    expect office.correct(customer: "Acme").status() == 200
+
+    expect in_month(office.close("2026-01")) == [900, 600]
+    january = office.report("2026-01")
+    expect listed_details(january) == ["C-1\u{1d} Acme"]
+    expect office.correct("C-1").status() == 200
+    expect office.report("2026-01").body == january.body
+  })
+}
+
 // ## Races, faults and strangers
 
 test "of two returns and a void at once, only one takes a shipment's units back" {
