@@ -1322,6 +1322,51 @@ test "a contract that was saved with slips can still be read, amended, corrected
   })
 }
 
+fn days_of(year: Int, needs_sign_off: Bool = false) -> Text {
+  line_of(by_day("{year}-01-01", "{year}-12-31"), 1_000, needs_sign_off)
+}
+
+test "a period can begin before its contract is signed, but can't end before then" {
+  with_server(() => {
+    office = Office { finance: hire("fay", "finance"), delivery: hire("dan", "delivery") }
+    expect refusal(office.finance.post("/contracts", contract_of(1_000, [days_of(2025)])))
+      == "409 before_signing"
+    expect office.finance.get("/contracts").int_at("items.size") == 0
+
+    just_in = line_of(by_day("2025-12-23", "2026-01-01"), 1_000)
+    expect office.finance.post("/contracts", contract_of(1_000, [just_in])).status() == 201
+    expect in_month(office.close("2026-01")) == [1_000, 0]
+  })
+}
+
+test "an amendment can't add a period that ends before the signing, or revise a line to one" {
+  with_server(() => {
+    office = open_office(contract_of(1_000, [days_of(2026)]))
+    one_day = line_of(by_day("2020-01-01", "2020-01-01"), 1_000)
+    for changes in ["\"add\":[{one_day}]", support_from("2025-01-01", "2025-12-31", line: 1)] {
+      expect refusal(office.amend(1, 1_000, changes)) == "409 before_signing"
+    }
+
+    expect office.contract().int_at("version") == 1
+    expect office.amend(1, 1_000, support_from("2025-12-01", "2026-11-30", line: 1)).status() == 201
+    expect in_month(office.close("2026-01")) == [169, 0]
+  })
+}
+
+test "a saved period that ended before the signing can stay or be put right, but not be copied" {
+  with_old_slips(office => {
+    for changes in [
+      "\"add\":[{days_of(2025)}]",
+      support_from("2025-01-02", "2025-12-31", line: 1),
+    ] {
+      expect refusal(office.amend(1, 1_000, changes)) == "409 before_signing"
+    }
+
+    expect office.amend(1, 900).status() == 201
+    expect office.amend(2, 900, support_from("2026-01-01", "2026-12-31", line: 1)).status() == 201
+  })
+}
+
 // ## Races, faults and strangers
 
 test "of two returns and a void at once, only one takes a shipment's units back" {
