@@ -63,8 +63,11 @@ fn amend(finance: Finance, edit tx: Tx, id: Int, new: NewAmendment) -> Created<C
     add: new.add,
   }
 
-  amended =
-    before.contract.amended(amendment, contract_rows.first_open_day(edit tx, before.heading))
+  amended = before.contract.amended(
+    amendment,
+    before.heading.signed_on,
+    contract_rows.first_open_day(edit tx, before.heading),
+  )
   heading = Heading { ..before.heading, version: new.version + 1, price_cents: amended.price_cents }
   tx.save(access.contracts_to_write(finance), before.heading, heading)
   contract_rows.save_lines(edit tx, finance, id, amended.lines)

@@ -28,17 +28,32 @@ pub type Contract {
   // No record, void, amendment or close leaves closed months with revenue that nobody signed off.
   claim every line in @lines { line.is_signed_off_for(@last_close?.last_day) }
 
-pub fn Contract.new(price_cents: Cents, terms: [Terms]) -> Contract {
+pub fn Contract.new(price_cents: Cents, terms: [Terms], signed_on: Date) -> Contract {
   require not terms.is_empty()
-  claim result.price_cents == price_cents and result.lines.size == terms.size
-  claim every i in 0..terms.size {
-    result.lines[i].promise.terms == terms[i]
-      and is_in_proportion(
-        result.lines[i].share_cents,
-        price_cents,
-        terms[i].list_price_cents,
-        terms.sum(each => each.list_price_cents),
-      )
+  claim succeeds == every each in terms { each.earns.reaches(signed_on) }
+  claim if succeeds {
+    result.price_cents == price_cents and result.lines.size == terms.size
+  }
+
+  claim if succeeds {
+    every i in 0..terms.size {
+      result.lines[i].promise.terms == terms[i]
+        and is_in_proportion(
+          result.lines[i].share_cents,
+          price_cents,
+          terms[i].list_price_cents,
+          terms.sum(each => each.list_price_cents),
+        )
+    }
+  }
+
+  // No line was finished before there was a contract.
+  claim if succeeds {
+    every line in result.lines {
+      every day: Date {
+        if day < signed_on { line.promise.performed_by(day) < line.promise.size() }
+      }
+    }
   }
 
   lines = share_out(price_cents, terms.map(each => Line.new(each)))
@@ -326,7 +341,12 @@ spec fn Amendment.is_made(self, before: [Line], after: [Line], first_open_day: D
 
 // `first_open_day` follows the books' latest close. That's later than `last_close` if the contract
 // has since been left off the list.
-pub fn Contract.amended(self, amendment: Amendment, first_open_day: Date) -> Contract {
+pub fn Contract.amended(
+  self,
+  amendment: Amendment,
+  signed_on: Date,
+  first_open_day: Date,
+) -> Contract {
   claim if succeeds {
     result.price_cents == amendment.price_cents
       and result.lines.size == @lines.size + amendment.add.size
@@ -350,6 +370,14 @@ pub fn Contract.amended(self, amendment: Amendment, first_open_day: Date) -> Con
   claim if succeeds { amendment.is_made(@lines, result.lines, first_open_day) }
   claim if succeeds {
     every i, terms in amendment.add { result.lines[@lines.size + i].promise == Promise { terms } }
+  }
+
+  // A period ends before the signing only if that line already had it.
+  claim if succeeds {
+    every i, line in result.lines {
+      line.promise.terms.earns.reaches(signed_on)
+        or (i < @lines.size and line.promise.terms.earns == @lines[i].promise.terms.earns)
+    }
   }
 
   // No sign-off comes to cover more work than it did, whatever its date.

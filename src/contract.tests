@@ -4,6 +4,12 @@ import ./model { ModelContract, ModelLine }
 import ./promise { Promise, Units, Work }
 import ./samples { date, days, invoice, progress, shipment, sign_off, terms, units }
 
+const new_year = Date { year: 2027, month: 1, day: 1 }
+
+fn signed(price_cents: Cents, lines: [Terms]) -> Contract {
+  Contract.new(price_cents, lines, new_year)
+}
+
 // Closes a month, and returns what it earned and billed.
 fn Contract.month(edit self, last_day: Str) -> (Int, Int) {
   figures = @close(date(last_day))
@@ -12,7 +18,7 @@ fn Contract.month(edit self, last_day: Str) -> (Int, Int) {
 
 // Amends a contract that every close has listed.
 fn Contract.with_changes(self, amendment: Amendment) -> Contract {
-  @amended(amendment, @last_close?.last_day.plus_days(1) else date("2027-01-01"))
+  @amended(amendment, new_year, @last_close?.last_day.plus_days(1) else new_year)
 }
 
 test "a contract's records have a quota" {
@@ -24,14 +30,14 @@ test "a contract's records have a quota" {
 }
 
 test "twelve closes earn a year of support to the cent" {
-  var support = Contract.new(100, [terms(days("2027-01-01", "2027-12-31"))])
+  var support = signed(100, [terms(days("2027-01-01", "2027-12-31"))])
   months = date("2027-01-01").year_month().through(date("2027-12-01").year_month())
   earned = months.map(month => support.close(month.last_day()).earned_in_month_cents)
   expect earned == [8, 8, 8, 8, 9, 8, 9, 8, 8, 9, 8, 9]
 }
 
 test "a month leaves out what's dated after it, and takes in what missed the last close" {
-  var sale = Contract.new(400, [terms(units(4))])
+  var sale = signed(400, [terms(units(4))])
   sale.record(1, shipment(1, "2027-01-31"))
   sale.record(1, shipment(1, "2027-02-01"))
   sale.bill(invoice(50, "2027-01-31"))
@@ -45,7 +51,7 @@ test "a month leaves out what's dated after it, and takes in what missed the las
 }
 
 test "work that waited for a sign-off is all earned in the sign-off's month" {
-  var job = Contract.new(1000, [terms(:progress, needs_sign_off: true)])
+  var job = signed(1000, [terms(:progress, needs_sign_off: true)])
   job.record(1, progress(80, "2027-01-20"))
   expect job.month("2027-01-31") == (0, 0)
   job.record(1, sign_off("2027-03-01"))
@@ -54,7 +60,7 @@ test "work that waited for a sign-off is all earned in the sign-off's month" {
 }
 
 test "a sign-off that a close earned by stays, through an amendment too" {
-  var job = Contract.new(1000, [terms(:progress, needs_sign_off: true)])
+  var job = signed(1000, [terms(:progress, needs_sign_off: true)])
   job.record(1, progress(80, "2027-01-20"))
   job.record(1, sign_off("2027-01-31"))
   expect job.month("2027-01-31") == (800, 0)
@@ -84,8 +90,7 @@ fn Contract.refusal(self, amendment: Amendment) -> Text {
 
 // Shares of 2000 and 500. January is closed, with one of four units and 31 of 100 days earned.
 fn after_january() -> Contract {
-  var sale =
-    Contract.new(2500, [terms(units(4), 4000), terms(days("2027-01-01", "2027-04-10"), 1000)])
+  var sale = signed(2500, [terms(units(4), 4000), terms(days("2027-01-01", "2027-04-10"), 1000)])
   sale.record(1, shipment(1, "2027-01-10"))
   expect sale.month("2027-01-31") == (500 + 155, 0)
   sale
@@ -113,7 +118,7 @@ test "what's earned in an open month is earned again at the new share" {
 }
 
 test "a line that awaits its sign-off has all of its value redistributed" {
-  var job = Contract.new(200, [terms(:progress, needs_sign_off: true), terms(units(1))])
+  var job = signed(200, [terms(:progress, needs_sign_off: true), terms(units(1))])
   job.record(1, progress(100, "2027-01-10"))
   job.record(2, shipment(1, "2027-01-10"))
   expect job.month("2027-01-31") == (100, 0)
@@ -168,7 +173,7 @@ test "an amendment can't undo what has been done, or leave money with no work" {
 test "a line that's signed off can still be repriced, shortened or moved" {
   lines =
     [units(4), days("2027-01-01", "2027-01-31")].map(earns => terms(earns, needs_sign_off: true))
-  var sale = Contract.new(2500, lines)
+  var sale = signed(2500, lines)
   for line in [1, 2] { sale.record(line, sign_off("2027-01-10")) }
   for count in [3, 4] { expect sale.refusal(revising(1, units(count))) == "none" }
   expect sale.refusal(revising(1, :progress)) == "wrong_method"
@@ -185,7 +190,7 @@ type Orders = List<Order> where 1 <= it.size <= max_lines
 fn Order.shipped(self) -> Work { @units - @left % (@units + 1) }
 
 fn partly_shipped(price: Cents, orders: [Order]) -> Contract {
-  var sale = Contract.new(price, orders.map(order => terms(units(order.units), order.list_price)))
+  var sale = signed(price, orders.map(order => terms(units(order.units), order.list_price)))
   for at, order in orders { sale.record(at + 1, shipment(order.shipped(), "2027-01-10")) }
   _ = sale.month("2027-01-31")
   sale

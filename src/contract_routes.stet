@@ -90,7 +90,7 @@ fn enter(finance: Finance, edit tx: Tx, new: NewContract) -> Created<ContractVie
     """)
     else fail reference_taken()
 
-  entered = Contract.new(new.price_cents, new.lines)
+  entered = Contract.new(new.price_cents, new.lines, new.signed_on)
   contract_rows.save_lines(edit tx, finance, heading.id.value, entered.lines)
   Created(view(Stored { heading, contract: entered }))
 }

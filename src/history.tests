@@ -488,7 +488,7 @@ test "the busy histories meet each refusal by itself, and change contracts that 
   }
 
   wanted = """
-    enter, remove, remove 409 has_history, close, close 409 out_of_order,
+    enter, enter 409 before_signing, remove, remove 409 has_history, close, close 409 out_of_order,
     record, record 404, record 400 future_date, record 409 before_signing, record 409 canceled,
     record 409 wrong_method, record 409 over_shipped, record 409 progress_falls,
     record 409 no_sign_off_needed, record 409 already_signed_off,
@@ -496,7 +496,7 @@ test "the busy histories meet each refusal by itself, and change contracts that 
     bill, bill 400 future_date, bill 409 before_signing, bill 409 over_billed, bill 409 over_credited,
     amend, amend 404, amend 400 repeated_line, amend 409 canceled, amend 409 below_earned,
     amend 409 wrong_method, amend 409 over_shipped, amend 409 closed_work, amend 409 open_work,
-    amend 409 no_work_left, amend 409 signed_off,
+    amend 409 no_work_left, amend 409 signed_off, amend 409 before_signing,
     unlisted amend, unlisted bill, unlisted record, unlisted void
     """
   expect wanted.split(',').map(name => Text(name.trim())).filter(name => not seen.has(name)) == []

@@ -42,6 +42,10 @@ fn Way.all_days(self) -> List<Int> {
   List.filled_by(last - first + 1, at => first + at)
 }
 
+fn ModelLine.is_over_before(self, day: Int) -> Bool {
+  @way is :days(_, _) and @way.all_days().all(each => each < day)
+}
+
 pub fn ModelLine.size(self) -> Int {
   if @is_canceled { return @closed_work }
   match @way {
@@ -206,6 +210,7 @@ fn ModelContract.amendment_refusals(self, changes: Changes, open_days: [Int]) ->
     (named.any(number => number > @lines.size), "404"),
     (named.any(number => @lines.get(number - 1)?.is_canceled else false), "409 canceled"),
     (changes.price < @closed_cents(), "409 below_earned"),
+    (changes.add.any(line => line.is_over_before(@signed)), "409 before_signing"),
   ])
 
   for (number, new) in changes.revise {
@@ -214,6 +219,7 @@ fn ModelContract.amendment_refusals(self, changes: Changes, open_days: [Int]) ->
     needed = open_days.map(day => line.performed(day)) + [line.closed_work]
     found += reasons([
       (not line.way.is_like(new.way), "409 wrong_method"),
+      (new.way != line.way and new.is_over_before(@signed), "409 before_signing"),
       (grows and line.entries.any(entry => entry.deed == :signed), "409 signed_off"),
       (new.way is :units(count) and needed.any(units => count < units), "409 over_shipped"),
       (not Set.of(new.way.all_days()).has_all(Set.of(line.closed_days)), "409 closed_work"),
@@ -368,7 +374,10 @@ fn Books.open_days(self) -> List<Int> {
 
 pub fn Books.refusals(self, request: Request) -> List<Text> {
   match request {
-    :enter(contract) => reasons([(contract.signed > today, "400 future_date")])
+    :enter(contract) => reasons([
+      (contract.signed > today, "400 future_date"),
+      (contract.lines.any(line => line.is_over_before(contract.signed)), "409 before_signing"),
+    ])
     :correct(id, reference, customer) => reasons([
       (reference is none and customer is none, "400 empty_correction"),
       (

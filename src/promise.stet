@@ -48,6 +48,11 @@ pub spec fn Method.is_like(self, other: Method) -> Bool {
   (self, other) is (:delivery(_), :delivery(_)) | (:progress, :progress) | (:day(_), :day(_))
 }
 
+// Whether some of the work is left for the day of the signing, or for a later one.
+pub spec fn Method.reaches(self, signed_on: Date) -> Bool {
+  self is not :day(period) or period.last_day >= signed_on
+}
+
 pub type Kind = shipment | returned | progress | sign_off
 pub Kind is Json { returned as "return" }
 pub Kind is Row { returned as "return" }
