@@ -20,6 +20,7 @@ None.
 14. A sign-off that any close has counted work by is never voided, and a day that a close counted is never dropped.
 15. No two contracts have the same reference at once, even when requests race.
 16. A correction changes no price, share, earnings, record or invoice.
+17. No line is given a period whose last day is before its contract's signing date.
 
 ## Other rules
 - **Rounding.** A price's odd cents go to the lines that lost the most by rounding down, and to the earlier on a tie. A line's running total is rounded down, and its last piece of work earns whatever is left.
@@ -28,10 +29,10 @@ None.
 - **A correction** of a customer or a reference isn't an amendment. Any contract takes any number of them, and the last one wins. It needs no `version` and doesn't raise it, doesn't stop a contract from being deleted, and doesn't put a settled one back on a month's list. It shows in every month that's closed after it, even one that had already ended. A field that's null gets 400.
 - **Time zone and currency.** Days and months are UTC's, and all contracts share one currency.
 - **Reading.** Anyone who's signed in can read everything, including money. Only writing goes by role.
-- **Days.** A period includes its first and last days. Days from before the contract was signed are earned in its first close.
+- **Days.** A period includes its first and last days. It may begin before the contract was signed, and those days are earned in its first close. One that ends before then gets 409 `before_signing`, whether its line is entered, added or revised. One like that which is already saved goes on earning, and an amendment may leave it as it is, even while revising the line's list price.
 - **Sign-off** is once for a whole line, and may come before the work is finished. Until then, the line's whole share counts as still to be delivered, and an amendment redistributes all of it. It counts in the month of the date that it bears, if that's still open when it's recorded. It covers units that ship again. Once any close has counted work by it, voiding it gets 409 `closed_work`, even if all that work has been taken back.
 - **Work that all came back within the month** isn't counted by that month's close, which goes by the work at the month's end. So that close counted nothing by the line's sign-off, and doesn't stop it from being voided.
-- **Dates.** Nothing can be dated in the future, or before its contract was signed, apart from a line's period. A signing date stays as it was entered.
+- **Dates.** Nothing can be dated in the future, or before its contract was signed, apart from days of a line's period. A signing date stays as it was entered.
 - **Late entries.** A contract, a record or an invoice that's dated in a closed month keeps its date, and counts in the first open month. So does the difference that's made by voiding such a record.
 - **Units held** at a day's end are those shipped by then, less those returned, and are a delivery line's work. Returned units may ship again. A shipment has to fit the units that the line has now, even on days when it had more.
 - **Progress** can't fall from one date to the next. To lower it, void the report.

@@ -56,6 +56,7 @@ pub fn Contract.new(price_cents: Cents, terms: [Terms], signed_on: Date) -> Cont
     }
   }
 
+  for each in terms { each.earns.check_reaches(signed_on) }
   lines = share_out(price_cents, terms.map(each => Line.new(each)))
     else panic("a new line has a list price, and has earned nothing")
   prove every i in 0..terms.size {
@@ -339,6 +340,14 @@ spec fn Amendment.is_made(self, before: [Line], after: [Line], first_open_day: D
     and (every number in @cancel { is_canceled(number, before, after, first_open_day) })
 }
 
+// Whether a period ends before the signing only where that line already had it.
+spec fn keeps_or_reaches(before: [Line], after: [Line], signed_on: Date) -> Bool {
+  every i, line in after {
+    line.promise.terms.earns.reaches(signed_on)
+      or (i < before.size and line.promise.terms.earns == before[i].promise.terms.earns)
+  }
+}
+
 // `first_open_day` follows the books' latest close. That's later than `last_close` if the contract
 // has since been left off the list.
 pub fn Contract.amended(
@@ -372,13 +381,7 @@ pub fn Contract.amended(
     every i, terms in amendment.add { result.lines[@lines.size + i].promise == Promise { terms } }
   }
 
-  // A period ends before the signing only if that line already had it.
-  claim if succeeds {
-    every i, line in result.lines {
-      line.promise.terms.earns.reaches(signed_on)
-        or (i < @lines.size and line.promise.terms.earns == @lines[i].promise.terms.earns)
-    }
-  }
+  claim if succeeds { keeps_or_reaches(@lines, result.lines, signed_on) }
 
   // No sign-off comes to cover more work than it did, whatever its date.
   claim if succeeds {
@@ -389,10 +392,12 @@ pub fn Contract.amended(
     }
   }
 
-  // One that leaves the lines alone is refused only for its price or the quota.
+  // One that leaves the lines alone is refused only for its price, the quota or a new line's
+  // period.
   claim if amendment.revise.is_empty() and amendment.cancel.is_empty() {
     succeeds
       == (@lines.size + amendment.add.size <= 200
+        and (every terms in amendment.add { terms.earns.reaches(signed_on) })
         and amendment.price_cents >= closed_total(@lines)
         and (amendment.price_cents == closed_total(@lines)
           or has_work_left(@lines)
@@ -403,6 +408,8 @@ pub fn Contract.amended(
     fail error.conflict("The contract would have too many lines.", code: "over_quota")
   }
 
+  for terms in amendment.add { terms.earns.check_reaches(signed_on) }
+
   earned = @earned_in_closed_months()
   if amendment.price_cents < earned {
     fail error.conflict("Closed months have already earned {earned} cents.", code: "below_earned")
@@ -410,7 +417,8 @@ pub fn Contract.amended(
 
   lines = share_out(
     amendment.price_cents,
-    @changed_lines(amendment, first_open_day) + amendment.add.map(terms => Line.new(terms)),
+    @changed_lines(amendment, signed_on, first_open_day)
+      + amendment.add.map(terms => Line.new(terms)),
   )
     else fail error.conflict(
       "No work is left to earn the rest of that price.",
@@ -420,11 +428,17 @@ pub fn Contract.amended(
   Contract { ..self, price_cents: amendment.price_cents, lines }
 }
 
-fn Contract.changed_lines(self, amendment: Amendment, first_open_day: Date) -> List<Line> {
+fn Contract.changed_lines(
+  self,
+  amendment: Amendment,
+  signed_on: Date,
+  first_open_day: Date,
+) -> List<Line> {
   claim if succeeds {
     result.size == @lines.size and amendment.is_made(@lines, result, first_open_day)
   }
 
+  claim if succeeds { keeps_or_reaches(@lines, result, signed_on) }
   claim if amendment.revise.is_empty() and amendment.cancel.is_empty() {
     succeeds and result == @lines
   }
@@ -447,6 +461,7 @@ fn Contract.changed_lines(self, amendment: Amendment, first_open_day: Date) -> L
       revision.list_price_cents,
       revision.earns,
       @lines[at].closed.done,
+      signed_on,
       first_open_day,
     )
     lines[at] = @lines[at].with_promise(promise, @last_close?.last_day)

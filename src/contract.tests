@@ -4,10 +4,10 @@ import ./model { ModelContract, ModelLine }
 import ./promise { Promise, Units, Work }
 import ./samples { date, days, invoice, progress, shipment, sign_off, terms, units }
 
-const new_year = Date { year: 2027, month: 1, day: 1 }
+const signed_on = Date { year: 2025, month: 1, day: 1 }
 
 fn signed(price_cents: Cents, lines: [Terms]) -> Contract {
-  Contract.new(price_cents, lines, new_year)
+  Contract.new(price_cents, lines, signed_on)
 }
 
 // Closes a month, and returns what it earned and billed.
@@ -18,7 +18,7 @@ fn Contract.month(edit self, last_day: Str) -> (Int, Int) {
 
 // Amends a contract that every close has listed.
 fn Contract.with_changes(self, amendment: Amendment) -> Contract {
-  @amended(amendment, new_year, @last_close?.last_day.plus_days(1) else new_year)
+  @amended(amendment, signed_on, @last_close?.last_day.plus_days(1) else date("2027-01-01"))
 }
 
 test "a contract's records have a quota" {

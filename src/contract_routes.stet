@@ -82,6 +82,7 @@ data NewContract is Json {
 
 fn enter(finance: Finance, edit tx: Tx, new: NewContract) -> Created<ContractView> {
   inputs.check_has_come("signed_on", new.signed_on)
+  entered = Contract.new(new.price_cents, new.lines, new.signed_on)
   heading = tx.execute_one<Heading>("""
     insert into {access.contracts_to_write(finance)}
       (reference, customer, signed_on, price_cents, entered_by)
@@ -90,7 +91,6 @@ fn enter(finance: Finance, edit tx: Tx, new: NewContract) -> Created<ContractVie
     """)
     else fail reference_taken()
 
-  entered = Contract.new(new.price_cents, new.lines, new.signed_on)
   contract_rows.save_lines(edit tx, finance, heading.id.value, entered.lines)
   Created(view(Stored { heading, contract: entered }))
 }

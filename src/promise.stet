@@ -53,6 +53,15 @@ pub spec fn Method.reaches(self, signed_on: Date) -> Bool {
   self is not :day(period) or period.last_day >= signed_on
 }
 
+// The first close would earn all of such a period, and closed days can't be taken back.
+pub fn Method.check_reaches(self, signed_on: Date) {
+  claim succeeds == @reaches(signed_on)
+
+  if self is :day(period) and period.last_day < signed_on {
+    fail error.conflict("That period ends before the contract was signed.", code: "before_signing")
+  }
+}
+
 pub type Kind = shipment | returned | progress | sign_off
 pub Kind is Json { returned as "return" }
 pub Kind is Row { returned as "return" }
@@ -404,11 +413,13 @@ pub fn Promise.revised(
   list_price_cents: ListPrice,
   earns: Method,
   closed_work: Work,
+  signed_on: Date,
   first_open_day: Date,
 ) -> Promise {
   claim succeeds
     == (@canceled_at is none
       and earns.is_like(@terms.earns)
+      and (earns == @terms.earns or earns.reaches(signed_on))
       and (earns is not :delivery(_)
         or (closed_work <= earns.size() and @holds_at_most(earns.size(), first_open_day)))
       and (earns.size() <= @size() or @records.all(record => record.kind != :sign_off)))
@@ -427,6 +438,9 @@ pub fn Promise.revised(
     (:progress, :progress) | (:day(_), :day(_)) => {}
     else => fail error.conflict("A line can't change how it's earned.", code: "wrong_method")
   }
+
+  // An earlier release may have saved a period that would be refused now.
+  if earns != @terms.earns { earns.check_reaches(signed_on) }
 
   if @has_sign_off() and earns.size() > @size() {
     fail error.conflict(
