@@ -383,6 +383,15 @@ pub fn Contract.amended(
 
   claim if succeeds { keeps_or_reaches(@lines, result.lines, signed_on) }
 
+  // No units or progress are canceled that a close hasn't counted.
+  claim if succeeds {
+    every i, line in @lines {
+      if result.lines[i].promise.canceled_at != line.promise.canceled_at {
+        line.promise.ends_within(line.closed.done)
+      }
+    }
+  }
+
   // No sign-off comes to cover more work than it did, whatever its date.
   claim if succeeds {
     every i, line in @lines {

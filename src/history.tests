@@ -439,6 +439,32 @@ pub fn taking_back(seed: u64) -> List<Step> {
   steps
 }
 
+pub const canceling_seeds = 8
+
+// Enters contracts of goods or a job that needs a sign-off. Each gets a few records, of which some
+// are taken back, and then an amendment that cancels that line.
+pub fn canceling(seed: u64) -> List<Step> {
+  var rng = random.new(seed), steps = List<Step>()
+  for contract in 1..months.size {
+    (pick, is_goods) = (Pick(contract), rng.below(2) == 0)
+    steps.push(:enter(1, 100, if is_goods { :goods(2) } else { :job }, Shape.service(1, 12)))
+    for _ in 0..rng.below(4) + 2 {
+      when = When(rng.below(2 * contract + 2) + 1)
+      steps.push(:on(pick, match rng.below(8) {
+        0 => :sign_off(0, when)
+        1 | 2 => :void(Pick(rng.below(16)))
+        3 | 4 if is_goods => :take_return(0, 1, when)
+        else => if is_goods { :ship(0, 1, when) } else { :progress(0, 2, when) }
+      }))
+    }
+
+    if rng.below(2) == 0 { steps.push(:close) }
+    steps.push(:on(pick, :amend(FewChanges([:cancel(0)]), :moved_by(0))))
+  }
+
+  steps
+}
+
 pub const correcting_seeds = 6
 
 // A busy history, with a correction after about half of its steps.
@@ -518,6 +544,21 @@ test "the histories that take work back meet each of its refusals, and go below 
     amend 409 over_shipped, amend 409 open_work, amend 409 below_earned, closed below kept
     """
   expect wanted.split(',').map(name => Text(name.trim())).filter(name => not seen.has(name)) == []
+}
+
+test "the histories that cancel meet unsigned work that stands, and some that was taken back" {
+  var seen = Set<Text>()
+  for seed in 0..canceling_seeds {
+    play(canceling(u64(seed)), (books, request, _) => {
+      :act(id, :amend(_)) = request else return
+      line = books.contracts[id].lines[0]
+      if line.takes_sign_off() and not line.entries.is_empty() {
+        seen.add("{if line.way == :percent { "job" } else { "goods" }}: {outcome(books, request)}")
+      }
+    })
+  }
+
+  expect seen == Set.of(["job: amend 409 open_work", "goods: amend 409 open_work", "goods: amend"])
 }
 
 test "the histories that correct meet each refusal, and pass a reference on between closes" {

@@ -1865,6 +1865,11 @@ test "the server agrees with a plain model about work that's taken back" {
   compare_with_model(history.taking_back(u64(each(0..history.taking_back_seeds))))
 }
 
+test "the server agrees with a plain model about canceling lines that need a sign-off" {
+  set_time_limit(5m)
+  compare_with_model(history.canceling(u64(each(0..history.canceling_seeds))))
+}
+
 test "the server agrees with a plain model about corrections" {
   set_time_limit(5m)
   compare_with_model(history.correcting(u64(each(0..history.correcting_seeds))))

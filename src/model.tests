@@ -228,9 +228,11 @@ fn ModelContract.amendment_refusals(self, changes: Changes, open_days: [Int]) ->
 
   for number in changes.cancel {
     line = @lines.get(number - 1) else continue
-    has_open_work =
-      line.way is not :days(_, _) and open_days.any(day => line.work(day) != line.closed_work)
-    found += reasons([(has_open_work, "409 open_work")])
+    if line.way is :days(_, _) { continue }
+    found += reasons([
+      (open_days.any(day => line.work(day) != line.closed_work), "409 open_work"),
+      (line.takes_sign_off() and line.performed(today) > 0, "409 open_work"),
+    ])
   }
 
   if not found.is_empty() { return found }

@@ -464,6 +464,18 @@ pub spec fn Promise.stays_at(self, work: Int, first_day: Date) -> Bool {
   }
 }
 
+// Whether no more units than that are held in the end, and no more progress has been reported. It
+// makes no difference whether they're signed off.
+pub spec fn Promise.ends_within(self, work: Int) -> Bool {
+  match @terms.earns {
+    :delivery(_) => held_by(@records, end_of_time) <= work
+    :progress => every record in @records {
+      if record.kind == :progress { record.amount <= work }
+    }
+    :day(_) => true
+  }
+}
+
 // Whether just that much work counts on every day from `first_day` on.
 fn Promise.counts_only(self, work: Work, first_day: Date) -> Bool {
   proved require @canceled_at is none and @terms.earns is not :day(_)
@@ -495,6 +507,7 @@ fn Promise.first_day_that_counts(self, first_day: Date) -> Date? {
 pub fn Promise.canceled(self, closed_work: Work, first_open_day: Date) -> Promise {
   claim succeeds
     == (@canceled_at is none
+      and @ends_within(closed_work)
       and (@terms.earns is :day(_) or @stays_at(closed_work, first_open_day)))
   claim if succeeds and @terms.earns is not :day(_) {
     every day: Date {
