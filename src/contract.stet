@@ -317,6 +317,7 @@ spec fn is_canceled(number: Int, before: [Line], after: [Line], first_open_day: 
   0 <= at < before.size <= after.size
     and after[at].promise.terms == before[at].promise.terms
     and after[at].promise.canceled_at == some(before[at].closed.done)
+    and before[at].promise.ends_within(before[at].closed.done)
     and (before[at].promise.terms.earns is :day(_)
       or before[at].promise.stays_at(before[at].closed.done, first_open_day))
 }

@@ -124,6 +124,8 @@ test "a line that awaits its sign-off has all of its value redistributed" {
   expect job.month("2027-01-31") == (100, 0)
   job = job.with_changes(Amendment { price_cents: 150 })
   expect job.shares() == [50, 100] and job.month("2027-02-28") == (0, 0)
+  expect job.refusal(Amendment { price_cents: 100, cancel: [1] }) == "open_work"
+  job.void(1, progress(100, "2027-01-10"), was_counted: false)
   expect job.with_changes(Amendment { price_cents: 100, cancel: [1] }).shares() == [0, 100]
 }
 

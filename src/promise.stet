@@ -503,7 +503,7 @@ fn Promise.first_day_that_counts(self, first_day: Date) -> Date? {
 }
 
 // The promise with only the work that closed months have counted. It's refused if its units or
-// progress count for more or less than that on any open day.
+// progress count for more or less than that on any open day, or if any await a sign-off.
 pub fn Promise.canceled(self, closed_work: Work, first_open_day: Date) -> Promise {
   claim succeeds
     == (@canceled_at is none
@@ -516,6 +516,13 @@ pub fn Promise.canceled(self, closed_work: Work, first_open_day: Date) -> Promis
   }
 
   @check_not_canceled()
+  if @terms.earns is not :day(_) and @awaits_sign_off() and @performed_by(end_of_time) > 0 {
+    fail error.conflict(
+      "That line's work awaits a sign-off. Have it signed off and closed, or taken back, first.",
+      code: "open_work",
+    )
+  }
+
   if @terms.earns is not :day(_) and not @counts_only(closed_work, first_open_day) {
     fail error.conflict("That line's work has changed since the last close.", code: "open_work")
   }
