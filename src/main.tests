@@ -1410,6 +1410,24 @@ test "goods that awaited a sign-off can be canceled once they're signed off and 
   })
 }
 
+test "a period that's signed off can move later, but not earlier" {
+  with_server(() => {
+    office = open_office(contract_of(1_000, [days_of(2026, needs_sign_off: true)]))
+    signed = office.sign_off("2026-01-05", line: 1)
+    expect office.amend(1, 1_000, support_from("2026-02-01", "2027-01-31", line: 1)).status() == 201
+    back = support_from("2026-01-01", "2026-12-31", line: 1)
+    expect refusal(office.amend(2, 1_000, back)) == "409 signed_off"
+    _ = office.void(signed)
+    expect office.amend(2, 1_000, back).status() == 201
+
+    _ = office.sign_off("2026-01-05", line: 1)
+    expect in_month(office.close("2026-01")) == [84, 0]
+    expect refusal(office.amend(3, 1_000, support_from("2025-02-01", "2026-01-31", line: 1)))
+      == "409 signed_off"
+    expect in_month(office.close("2026-02")) == [77, 0]
+  })
+}
+
 // ## Races, faults and strangers
 
 test "of two returns and a void at once, only one takes a shipment's units back" {
