@@ -402,6 +402,17 @@ pub fn Contract.amended(
     }
   }
 
+  // Nor does a line that's signed off come to have done more by any day.
+  claim if succeeds {
+    every i, line in @lines {
+      if line.promise.records.any(record => record.kind == :sign_off) {
+        every day: Date {
+          result.lines[i].promise.performed_by(day) <= line.promise.performed_by(day)
+        }
+      }
+    }
+  }
+
   // One that leaves the lines alone is refused only for its price, the quota or a new line's
   // period.
   claim if amendment.revise.is_empty() and amendment.cancel.is_empty() {

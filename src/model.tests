@@ -216,11 +216,15 @@ fn ModelContract.amendment_refusals(self, changes: Changes, open_days: [Int]) ->
   for (number, new) in changes.revise {
     line = @lines.get(number - 1) else continue
     grows = line.way.is_like(new.way) and new.size() > line.size() and not line.is_canceled
+    begins_earlier = (line.way, new.way) is (:days(was, _), :days(first, _)) and first < was
     needed = open_days.map(day => line.performed(day)) + [line.closed_work]
     found += reasons([
       (not line.way.is_like(new.way), "409 wrong_method"),
       (new.way != line.way and new.is_over_before(@signed), "409 before_signing"),
-      (grows and line.entries.any(entry => entry.deed == :signed), "409 signed_off"),
+      (
+        (grows or begins_earlier) and line.entries.any(entry => entry.deed == :signed),
+        "409 signed_off",
+      ),
       (new.way is :units(count) and needed.any(units => count < units), "409 over_shipped"),
       (not Set.of(new.way.all_days()).has_all(Set.of(line.closed_days)), "409 closed_work"),
     ])

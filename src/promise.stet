@@ -48,6 +48,10 @@ pub spec fn Method.is_like(self, other: Method) -> Bool {
   (self, other) is (:delivery(_), :delivery(_)) | (:progress, :progress) | (:day(_), :day(_))
 }
 
+pub spec fn Method.begins_no_earlier_than(self, other: Method) -> Bool {
+  (self, other) is not (:day(own), :day(theirs)) or own.first_day >= theirs.first_day
+}
+
 // Whether some of the work is left for the day of the signing, or for a later one.
 pub spec fn Method.reaches(self, signed_on: Date) -> Bool {
   self is not :day(period) or period.last_day >= signed_on
@@ -404,7 +408,8 @@ pub spec fn Promise.lives_on_in(self, new: Promise) -> Bool {
     and new.terms.needs_sign_off == @terms.needs_sign_off
     and new.terms.earns.is_like(@terms.earns)
     and (@canceled_at is none or new == self)
-    and (new.size() <= @size() or not @has_sign_off())
+    and (not @has_sign_off()
+      or (new.size() <= @size() and new.terms.earns.begins_no_earlier_than(@terms.earns)))
 }
 
 // The promise with another list price, and another number of units or period.
@@ -422,7 +427,8 @@ pub fn Promise.revised(
       and (earns == @terms.earns or earns.reaches(signed_on))
       and (earns is not :delivery(_)
         or (closed_work <= earns.size() and @holds_at_most(earns.size(), first_open_day)))
-      and (earns.size() <= @size() or @records.all(record => record.kind != :sign_off)))
+      and (@records.all(record => record.kind != :sign_off)
+        or (earns.size() <= @size() and earns.begins_no_earlier_than(@terms.earns))))
 
   @check_not_canceled()
   match (@terms.earns, earns) {
