@@ -172,7 +172,7 @@ test "an amendment can't undo what has been done, or leave money with no work" {
   expect sale.refusal(revising(1, units(2))) == "none"
 }
 
-test "a line that's signed off can still be repriced, shortened or moved" {
+test "a line that's signed off can still be repriced, shortened or moved later" {
   lines =
     [units(4), days("2027-01-01", "2027-01-31")].map(earns => terms(earns, needs_sign_off: true))
   var sale = signed(2500, lines)

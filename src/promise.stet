@@ -455,6 +455,15 @@ pub fn Promise.revised(
     )
   }
 
+  if @has_sign_off()
+      and (@terms.earns, earns) is (:day(current), :day(new))
+      and new.first_day < current.first_day {
+    fail error.conflict(
+      "That line has been signed off. Add the earlier days as a new line.",
+      code: "signed_off",
+    )
+  }
+
   Promise { ..self, terms: Terms { ..@terms, list_price_cents, earns } }
 }
 
