@@ -1428,6 +1428,31 @@ test "a period that's signed off can move later, but not earlier" {
   })
 }
 
+test "a control or format character doesn't make a reference new, or stand for a name" {
+  with_server(() => {
+    contract = contract_of(1_000, [line_of(by_units(7), 1_000, needs_sign_off: true)])
+    office = open_office(contract)
+    _ = office.bill("I-1", 300, "2026-01-12")
+    unseen = ["\u{1}", "\u{1d}", "\u{7f}", "\u{80}", "\u{2800}", "\u{fff9}"]
+    for reference in unseen.flat_map(c => ["I-1{c}", "{c}I-1"]) + ["I\u{1d}-1"] {
+      expect office.bill(reference, 300, "2026-01-12").status() == 400
+    }
+
+    expect office.finance.post("/contracts", contract.replace("C-1", `C-1\u001d`)).status() == 400
+    expect office.correct("C-1\u{1d}").status() == 400
+    expect office.correct(customer: "\u{ad}").status() == 400
+    by_nobody = `{"dated":"2026-01-12","signed_by":"\u001d"}`
+    expect office.delivery.post("/contracts/1/lines/1/sign-off", by_nobody).status() == 400
+
+    expect listed_details(office.finance.get("/contracts")) == ["C-1 Acme"]
+    expect office.contract().int_at("balance.billed_cents") == 300
+    expect office.contract().json_at("lines.0.awaits_sign_off") == "true"
+    for reference in ["I 2", "Facture-é"] {
+      expect office.bill(reference, 300, "2026-01-12").status() == 201
+    }
+  })
+}
+
 // ## Races, faults and strangers
 
 test "of two returns and a void at once, only one takes a shipment's units back" {
