@@ -1702,6 +1702,50 @@ test "no write is saved once its sender's token has been replaced" {
   })
 }
 
+// Each field that takes a text, marked by `$`, in a request that works.
+const text_fields: List<(Int, Text, Text)> = [
+  (4, "POST /accounts", `{"name":"$","role":"admin"}`),
+  (2, "POST /contracts", bundle.replace("C-1", "$")),
+  (2, "POST /contracts", bundle.replace("C-1", "C-2").replace("Acme", "$")),
+  (2, "POST /contracts", bundle.replace("C-1", "C-3").replace("Support", "$")),
+  (2, "PATCH /contracts/2", `{"reference":"$"}`),
+  (2, "PATCH /contracts/2", `{"customer":"$"}`),
+  (2, "POST /contracts/1/invoices", `{"reference":"$","dated":"2027-01-05","amount_cents":5}`),
+  (
+    2,
+    "POST /contracts/1/invoices",
+    `{"reference":"I","dated":"2027-01-05","amount_cents":5,"note":"$"}`,
+  ),
+  (2, "POST /contracts/1/amendments", `{"version":1,"reason":"$","price_cents":5}`),
+  (
+    2,
+    "POST /contracts/1/amendments",
+    `{"version":2,"reason":"More","price_cents":5,"add":[`
+      + training.replace("Training", "$")
+      + "]}",
+  ),
+  (3, "POST /contracts/1/lines/1/shipments", `{"dated":"2027-01-05","units":1,"note":"$"}`),
+  (3, "POST /contracts/1/lines/1/returns", `{"dated":"2027-01-05","units":1,"note":"$"}`),
+  (3, "POST /contracts/1/lines/2/progress", `{"dated":"2027-01-05","percent":1,"note":"$"}`),
+  (3, "POST /contracts/1/lines/2/sign-off", `{"dated":"2027-01-05","signed_by":"$"}`),
+  (3, "POST /contracts/2/lines/2/sign-off", `{"dated":"2027-01-05","signed_by":"Ann","note":"$"}`),
+]
+
+test "every field refuses a text that can't be seen, just as it does a blank one" {
+  with_server(() => {
+    _ = open_office()
+    _ = hire("eve", "admin")
+    for (account, route, body) in text_fields {
+      (method, path) = (route.cut(' ').0, route.cut(' ').1 else panic("a route has a path"))
+      sender = new_token_for(account)
+      blank = sender.call(method, path, body.replace("$", " "))
+      unseen = sender.call(method, path, body.replace("$", `\u001d\u00ad \u2800\ufff9`))
+      expect unseen.status() == 400 and unseen.body == blank.body
+      expect [200, 201].has(sender.call(method, path, body.replace("$", "é")).status())
+    }
+  })
+}
+
 test "writes that are waiting for their turn don't outlast their token" {
   with_server(() => {
     office = open_office()
