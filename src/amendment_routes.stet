@@ -12,7 +12,7 @@ import ./contract_routes { ContractView }
 import ./contract_rows { Heading, Stored }
 import ./inputs { Note }
 import ./money { Cents }
-import ./promise { Terms }
+import ./promise { NewLine, Terms }
 
 pub fn add_routes(edit router: http.Router<Account>) {
   router.change("POST /contracts/:id/amendments", amend)
@@ -27,7 +27,7 @@ data NewAmendment is Json {
   price_cents: Cents,
   revise: List<Revision> = [],
   cancel: List<Int> = [],
-  add: List<Terms> = [],
+  add: List<NewLine> = [],
 }
 
 data PastLine { terms: Terms, is_canceled: Bool, share_cents: Cents }
@@ -60,7 +60,7 @@ fn amend(finance: Finance, edit tx: Tx, id: Int, new: NewAmendment) -> Created<C
     price_cents: new.price_cents,
     revise: new.revise,
     cancel: new.cancel,
-    add: new.add,
+    add: new.add.map(line => line.terms()),
   }
 
   amended = before.contract.amended(

@@ -15,7 +15,7 @@ import ./contract_rows { Heading, Stored }
 import ./inputs { Name, Paging, Reference }
 import ./line { Line }
 import ./money { Cents }
-import ./promise { Terms }
+import ./promise { NewLine, Terms }
 
 pub fn add_routes(edit router: http.Router<Account>) {
   router.change("POST /contracts", enter)
@@ -70,7 +70,7 @@ pub fn view(stored: Stored) -> ContractView {
   }
 }
 
-type NewLines = List<Terms> where 1 <= it.size <= max_lines
+type NewLines = List<NewLine> where 1 <= it.size <= max_lines
 
 data NewContract is Json {
   reference: Reference,
@@ -82,7 +82,7 @@ data NewContract is Json {
 
 fn enter(finance: Finance, edit tx: Tx, new: NewContract) -> Created<ContractView> {
   inputs.check_has_come("signed_on", new.signed_on)
-  entered = Contract.new(new.price_cents, new.lines, new.signed_on)
+  entered = Contract.new(new.price_cents, new.lines.map(line => line.terms()), new.signed_on)
   heading = tx.execute_one<Heading>("""
     insert into {access.contracts_to_write(finance)}
       (reference, customer, signed_on, price_cents, entered_by)

@@ -8,7 +8,6 @@ import server/row_ids { Id }
 import ./access { Contracts, Finance }
 import ./billing { Billing, Invoice }
 import ./contract { Contract, LastClose }
-import ./inputs { Name }
 import ./line { Line, Mark }
 import ./money { Cents }
 import ./promise { Goods, ListPrice, Method, Period, Promise, Record, Terms, Units, Work }
@@ -30,7 +29,7 @@ EarnsBy is Row
 data LineRow is Row {
   contract_id: Int,
   number: Int,
-  name: Name,
+  name: Text,
   list_price_cents: ListPrice,
   earns_by: EarnsBy,
   units: Units? = none,

@@ -20,13 +20,31 @@ pub data Period { first_day: Date, last_day: Date }
 pub type Method = delivery(Goods) | progress | day(Period)
 pub Method is Json { tag = :member("by") }
 
-// The list price is for the whole line, and not for each unit. `needs_sign_off` has no default, so
-// that a line can't earn early because it was left out.
+// The list price is for the whole line, and not for each unit. The name is plain text, since an
+// earlier release may have saved one that would be refused now.
 pub data Terms is Json {
+  name: Text,
+  list_price_cents: ListPrice,
+  earns: Method,
+  needs_sign_off: Bool,
+}
+
+// A line as a request gives it. `needs_sign_off` has no default, so that a line can't earn early
+// because it was left out.
+pub data NewLine is Json {
   name: Name,
   list_price_cents: ListPrice,
   earns: Method,
   needs_sign_off: Bool,
+}
+
+pub fn NewLine.terms(self) -> Terms {
+  Terms {
+    name: @name,
+    list_price_cents: @list_price_cents,
+    earns: @earns,
+    needs_sign_off: @needs_sign_off,
+  }
 }
 
 // All of the work that's promised.
