@@ -22,11 +22,14 @@ None.
 16. A correction changes no price, share, earnings, record or invoice.
 17. No line is given a period whose last day is before its contract's signing date.
 18. No amendment cancels shipped units or progress that await a sign-off.
+19. No new reference begins or ends with a character that can't be seen.
+20. Whatever an earlier release saved can still be read, amended, corrected and closed.
 
 ## Other rules
 - **Rounding.** A price's odd cents go to the lines that lost the most by rounding down, and to the earlier on a tie. A line's running total is rounded down, and its last piece of work earns whatever is left.
 - **List prices** are for the whole line, and are at least a cent. A contract's price may be 0.
-- **References** are compared exactly, and can't begin or end with a space or another character that can't be seen. One that a correction gives up is free for any contract, so two months' reports may show it for different ones.
+- **Characters that can't be seen** are Unicode's spaces, control characters, format characters and default ignorables, and U+2800. A name, customer, `signed_by`, reason or note that has no others gets 400. That includes the name of a line or an account.
+- **References** are compared exactly. One gets 400 if it begins or ends with a character that can't be seen, or has a control character anywhere. One like that which is already saved stays, and a search finds it, but a correction can't send it again. One that a correction gives up is free for any contract, so two months' reports may show it for different ones.
 - **A correction** of a customer or a reference isn't an amendment. Any contract takes any number of them, and the last one wins. It needs no `version` and doesn't raise it, doesn't stop a contract from being deleted, and doesn't put a settled one back on a month's list. It shows in every month that's closed after it, even one that had already ended. A field that's null gets 400.
 - **Time zone and currency.** Days and months are UTC's, and all contracts share one currency.
 - **Reading.** Anyone who's signed in can read everything, including money. Only writing goes by role.
