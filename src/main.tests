@@ -1453,6 +1453,21 @@ test "a control or format character doesn't make a reference new, or stand for a
   })
 }
 
+test "a search for an empty reference is refused, and one for none lists every contract" {
+  with_server(() => {
+    finance = with_a_typo().finance
+    for query in ["reference=", "reference", "reference=&limit=1"] {
+      expect finance.get("/contracts?{query}").status() == 400
+    }
+
+    expect listed_details(finance.get("/contracts?reference=C-2")) == ["C-2 Birch"]
+    expect listed_details(finance.get("/contracts?reference=C-3")) == []
+    for path in ["/contracts", "/contracts?referenc=C-2"] {
+      expect listed_details(finance.get(path)) == ["C-1 Acme Lmited", "C-2 Birch"]
+    }
+  })
+}
+
 // ## Races, faults and strangers
 
 test "of two returns and a void at once, only one takes a shipment's units back" {
