@@ -1468,6 +1468,21 @@ test "a search for an empty reference is refused, and one for none lists every c
   })
 }
 
+test "a search lists only a contract that has just that reference, whatever is sent" (other: Text) {
+  with_server(() => {
+    finance = with_a_typo().finance
+    everyone = listed_details(finance.get("/contracts"))
+    for wanted in [other, "C-2{other}", "{other}C-2"] {
+      found = finance.get("/contracts?reference={wanted.percent_encode()}")
+      if wanted.is_empty() or wanted.contains("\u{0}") {
+        expect found.status() == 400
+      } else {
+        expect listed_details(found) == everyone.filter(details => details.cut(' ').0 == wanted)
+      }
+    }
+  })
+}
+
 // ## Races, faults and strangers
 
 test "of two returns and a void at once, only one takes a shipment's units back" {
