@@ -99,7 +99,11 @@ fn reference_taken() -> error.Error {
   error.conflict("Another contract has that reference.", code: "reference_taken")
 }
 
-data Filter is http.Query { reference: Text? = none }
+// It isn't a `Reference`, so that one from before a rule came in can still be found.
+type Sought = Text where not it.is_empty(), "can't be empty"
+
+data Filter { reference: Sought? }
+Filter is http.Query { null_is_none = false }
 
 fn list(_: SignedIn<Account>, filter: Filter, paging: Paging) -> Page<Heading> {
   var rows = access.contracts()
