@@ -1,8 +1,8 @@
 #!/usr/bin/env python3
 """Runs the largest contract that the quotas allow through each route of the built server, and then
 closes two months of many contracts while another copy of the server records shipments. The first
-is an opening close, ten years after they were signed. Last, one line gets all of a contract's
-records, each on another day.
+is an opening close, ten years after they were signed. Then one line gets all of a contract's
+records, each on another day. Last, the largest requests are refused for a slip at their very end.
 
 FULL is how many contracts are at every quota, and SMALL how many ordinary ones there are.
 """
@@ -174,6 +174,36 @@ def use_busiest_line(finance, delivery):
     call(finance, f"{path}/amendments", {"version": 2, "reason": "None", "price_cents": 0, "cancel": [1]})
 
 
+def refuse_slips(finance, delivery):
+    def days(first, last):
+        return {"list_price_cents": MAX_CENTS, "earns": {"by": "day", "first_day": first, "last_day": last}}
+
+    named = {"name": "\u2800" * 199 + "x", "needs_sign_off": True}
+    always, over = days("0001-01-02", "9999-12-31"), days("0001-01-02", "0001-01-02")
+    lines = [{**named, "list_price_cents": 1, "earns": {"by": "delivery", "units": 10**9}}] + [{**named, **always}] * 198
+    contract = {"reference": "slips", "customer": "Acme", "signed_on": SIGNED, "price_cents": MAX_CENTS}
+    assert call(finance, "/contracts", {**contract, "lines": lines + [{**named, **over}]}, 409)["code"] == "before_signing"
+    for field in ["reference", "customer"]:
+        call(finance, "/contracts", {**contract, "lines": lines, field: "\u2800" * 120_000}, 400)
+    entered = call(finance, "/contracts", {**contract, "lines": lines + [{**named, **always}]})
+    path = f"/contracts/{entered['id']}"
+    call(delivery, f"{path}/lines/200/sign-off", {"dated": SIGNED, "signed_by": named["name"]})
+    sql(f"""
+        insert into work_record (contract_id, line, kind, dated, amount, entered_by)
+        select {entered['id']}, 1, 'shipment', date '{SIGNED}' + n % 3000, 1, 1 from generate_series(1, 9999) n""")
+
+    amendment = {"version": 1, "reason": "\u2800" * 999 + "x", "price_cents": MAX_CENTS}
+    for last, cancel, code in [
+        (over, [], "before_signing"),
+        (days("0001-01-01", "9999-12-30"), [], "signed_off"),
+        (always, [1], "open_work"),
+    ]:
+        revise = [{**always, "line": n} for n in range(2, 200)] + [{**last, "line": 200}]
+        assert call(finance, f"{path}/amendments", {**amendment, "revise": revise, "cancel": cancel}, 409)["code"] == code
+    assert call(finance, path)["version"] == 1
+    assert call(finance, "/contracts?reference=" + "x" * 30_000)["items"] == []
+
+
 def main():
     for port in PORTS:
         wait_until_up(port)
@@ -187,6 +217,7 @@ def main():
     assert first["earned_in_month_cents"] + second["earned_in_month_cents"] == second["balance"]["earned_cents"]
     assert call(finance, f"/contracts/{FULL + 1}")["balance"]["earned_cents"] == 100
     use_busiest_line(finance, delivery)
+    refuse_slips(finance, delivery)
 
 
 with open("server.log", "w") as log:
