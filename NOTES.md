@@ -45,7 +45,7 @@ None.
 - **Closes** go in order, from the month in which the earliest contract was signed. A month can be closed once it has ended, and can't be reopened.
 - **An opening close** is a first close that's sent with `opening`. It may be for that earliest month or any later one that has ended, and all that was earned or billed before then counts in it. Earlier months have no report, and can never be closed. Once there's a close, `opening` makes no difference.
 - **Settled contracts.** One that was fully earned and billed before a month began stays in that month's totals. It isn't listed, unless its price or its total billed has changed since it last was, or the month counts more or less of its work.
-- **A line's weight in an amendment** is its list price times the fraction of its work that closed months haven't counted, and isn't rounded. Odd cents are given out afresh, so an amendment that changes nothing can move a few. Saved shares stay as they are until the contract's next amendment.
+- **A line's weight in an amendment** is its list price times the fraction of its work that closed months haven't counted, and isn't rounded. Odd cents are given out afresh, so an amendment that changes nothing can move a few, and more once a close has taken work back. Saved shares stay as they are until the contract's next amendment.
 - **Open months** are all those after the latest close, even for a contract that it didn't list. A day's work is what stands at that day's end.
 - **An amendment has no date,** and applies to every month that's still open. To keep it out of a month that has just ended, close that month first.
 - **Earnings follow the work that counts,** down as well as up. Below the work that was closed at the contract's latest amendment, a line has earned the cents that the amendment kept for it, times the work that counts, over the work that was closed then, rounded down. What's taken back is again value still to be delivered.

@@ -89,7 +89,7 @@ Every route but `GET /healthz` needs a bearer token. Amounts are whole cents, an
 | `POST /contracts/:id/lines/:number/progress` | delivery | `dated`, `percent` (a whole number, complete so far), `note?` |
 | `POST /contracts/:id/lines/:number/sign-off` | delivery | `dated`, `signed_by`, `note?` |
 | `POST /contracts/:id/records/:record_id/void` | delivery | Takes back a shipment, a return or a progress report, even from a closed month, or a sign-off that no close has counted work by |
-| `GET /contracts` | any role | A list, which `?reference=` filters |
+| `GET /contracts` | any role | A list. With `?reference=C-1`, only a contract that has exactly that reference. An empty one gets 400 |
 | `GET /contracts/:id` | any role | Its lines, shares and balance, as of the end of today |
 | `GET /contracts/:id/records`, `/invoices`, `/amendments` | any role | Its history |
 | `GET /closes`, `GET /closes/:month` | any role | The totals for all contracts |
@@ -97,14 +97,22 @@ Every route but `GET /healthz` needs a bearer token. Amounts are whole cents, an
 
 A close's `earned_in_month_cents` may be negative. `taken_back_in_month_cents` is the sum of the lines' negative amounts, as a positive number, and has already come off it.
 
-A list has `items`, and a `next` to pass as `?after=` if there are more. A refusal has an `error`, and one for a business rule has a `code` too. Send an `Idempotency-Key` header to retry a write safely.
+A list has `items`, and a `next` to pass as `?after=` if there are more. Unknown query parameters are ignored, so a misspelled `?referenc=C-1` lists every contract. A refusal has an `error`, and one for a business rule has a `code` too. Send an `Idempotency-Key` header to retry a write safely.
+
+## What to be careful of
+- **Check a period before its first close.** One that ends before the contract was signed gets 409 `before_signing`, but other mistyped periods can't be caught. Closed days are final: no amendment or void takes back what they earned.
+- **References that only look alike are still different.** `I-1` and `l-1` are two invoices, and both are billed. So are two that differ in how an accent is encoded, or by a zero-width space in the middle.
+- **A canceled line takes no returns,** so what it earned stays earned even if its goods come back. To drop just the units that haven't shipped, revise the line's units instead.
+- **A rebate can't lower closed revenue.** The price can't be cut below what closed months earned, so a credit note for finished work that the customer keeps goes on showing as work done ahead of billing.
+- **After a return, an amendment that changes nothing can move more than odd cents.** Once the return is closed, any amendment divides what was taken back among all the work that's left, by its list prices.
 
 ## What's proved, and what isn't
 ### Proved
-These are proved of the functions that hold the rules, one contract at a time, for every input on which they don't panic. Loading the contract, leaving out its voided records, finding the first day that isn't closed, and saving or showing the answer are only tested.
+These are proved of the functions that hold the rules, one contract at a time, for every input on which they don't panic. Reading the request, loading the contract and its signing date, leaving out its voided records, finding the first day that isn't closed, and saving or showing the answer are only tested.
 
 **Shares and earning**
 - A contract's shares add up to its price, when it's entered and after every change. At entry, each is within a cent of its exact proportion by list price.
+- A new contract's lines are refused exactly when one has a period whose last day is before the signing date. So none that's entered was finished before then.
 - The work that *counts* on a day is the units shipped less those returned, the highest progress reported, or the days of the period so far, including its first and last. If the line needs a sign-off, none counts before the sign-off's date. This is proved of lines that aren't canceled.
 - A later day counts less work only if there's a return in between.
 - A line earns its share in step with the work that counts, to within a cent. It never earns more than its share, and earns all of it once all of its work counts.
@@ -132,9 +140,10 @@ These are proved of the functions that hold the rules, one contract at a time, f
 - One that's accepted leaves each line what it earned in closed months. Each line's part of the rest of the price is less than a cent from its exact proportion, by its list price times the fraction of its work that closed months haven't counted.
 - It revises, cancels and adds just the lines that it says, in just the way that it says. Every line keeps its name, its records, how it's earned and its need for a sign-off. One that isn't named, or was canceled before, keeps all of its terms, and only has its share worked out again.
 - A revised line still has the units that the last close counted, those held on any open day, and the days that closes are on record as having counted. Keeping that record is only tested.
-- It cancels a delivery or progress line only if the work that counts on every open day is just what the last close counted. Work that awaits its sign-off doesn't count, so it doesn't stop the line from being canceled.
-- It never raises the number of units or days of a line that has a sign-off.
-- One that revises and cancels nothing is refused only for the quota, for a price below what closed months earned, or for leaving money with no work. That the other valid ones are accepted is only tested.
+- It cancels a delivery or progress line only if the work that counts on every open day is just what the last close counted. Nor does it cancel units that are still held, or progress, beyond what that close counted, even if they await a sign-off.
+- If a line has a sign-off, it never raises the line's number of units or days, makes its period begin earlier, or leaves it with more work done by any day.
+- It leaves a line with a period that ends before the signing date only if that line already had that very period.
+- One that revises and cancels nothing is refused only for the quota, for adding a period that ends before the signing date, for a price below what closed months earned, or for leaving money with no work. That the other valid ones are accepted is only tested.
 
 **Corrections**
 - A correction sets the customer or reference that it names, and leaves the contract's price, signing date and version as they were. Its route never asks to write a line, a record, an invoice or an amendment. That closed months keep their details is only tested.
@@ -162,8 +171,8 @@ The database refuses these, whichever program sends them:
 - A stored token for account 1.
 
 ### Only tested
-The rest is only tested too: that each route asks the rules before it saves, which month may be closed, with or without `opening`, the order of odd cents, the limits on dates, the replies and their error codes, and accounts.
+The rest is only tested too: that each route asks the rules before it saves, which month may be closed, with or without `opening`, the order of odd cents, the other limits on dates, which texts are refused, searches, that what earlier releases saved still works, the replies and their error codes, and accounts.
 
-The tests compare the server with a plain model of several contracts over generated histories. The model says which requests have to be accepted, and why the others are refused, and gives the figures of each contract and each month's report. Amendments of up to 200 lines are compared with its exact weights, down to the odd cents. Other tests race closes and corrections against other writes, retry under simulated faults, and send the database the statements that it has to refuse.
+The tests compare the server with a plain model of several contracts over generated histories. The model says which requests have to be accepted, and why the others are refused, and gives the figures of each contract and each month's report. Amendments of up to 200 lines are compared with its exact weights, down to the odd cents. Every Unicode character is tried in a reference, a name and a note. Other tests race closes and corrections against other writes, retry under simulated faults, and send the database the statements that it has to refuse.
 
 Writes wait while a month is being closed, and get 503 after 30 seconds. Each holds one of a server's 16 connections to the database (`SQL_POOL`), so reads wait too once those are taken. On a four-core machine, closing 50,000 contracts took 8 to 15 seconds, and 250,000 took about 40.

@@ -62,3 +62,6 @@ All of it was on the built server and Postgres 15. I didn't try a close across m
 - **Reads during writes:** about 11,700 reads of two contracts, during 1,200 amendments and nine closes. The shares always added up.
 - **Size:** five years of 500 new contracts a month, whose last close took 7 seconds. Closing 40,000 new contracts took 5 to 7, after an `analyze` and with few or no earlier closes. A total above 2^53 cents was exact.
 - **Odd input:** NUL, half a surrogate pair, names like `NULL` or `{"a",b}`, amounts like `3e2`, dates with a time, page limits, and keys that were sent eight times at once, on another line, or after a new token.
+
+## 2027-01-07, the owner's answers
+The first review's bug is fixed. Questions 3, 4 and 18 now get refusals, though a misspelled parameter is still ignored. So does the period that ends before the signing, in 2 and 11. The rest are settled as the service behaves, and README.md warns of 1, 2, 10 and 14.
