@@ -54,7 +54,7 @@ None.
 - **A price can't rise with no work left.** If all of the work is in closed months, the amendment has to add or extend a line.
 - **Revising a line** can change its list price, units or period, but not how it's earned or whether it needs a sign-off. Fewer units than the last close counted, or than are held on any day of an open month, get 409 `over_shipped`. It can't drop any day that a close counted, even for other days in its place. While it has a sign-off that isn't voided, more units or days than it has now get 409 `signed_off`, and have to be added as a new line. A line that had already outgrown its sign-off goes on earning.
 - **A signed-off period may move later,** if it gets no longer and keeps the days that closes counted. It earns on the new days with no new sign-off. While the sign-off isn't voided, a first day that's earlier than it is now gets 409 `signed_off`, even if the period began then when it was signed off.
-- **Canceling a line** leaves it only what closed months earned. A delivery or progress line gets 409 `open_work` if the work that counts on any day of an open month is more or less than the last close counted. One that awaits its sign-off gets that too while its `work_performed` is above 0, whichever month the work is dated in. A line that's earned by the day does lose its open days, and any that await a sign-off, so to keep them, revise its last day instead. A canceled line shows `awaits_sign_off: false`, and its `needs_sign_off` as entered.
+- **Canceling a line** leaves it only what closed months earned. A delivery or progress line gets 409 `open_work` if the work that counts on any day of an open month is more or less than the last close counted. One that awaits its sign-off gets that too while its `work_performed` is above 0, whichever month the work is dated in. A line that's earned by the day can be canceled with or without its sign-off, and loses the days that no close has counted. To keep those, revise its last day instead. A canceled line shows `awaits_sign_off: false`, and its `needs_sign_off` as entered.
 - **A price may be cut below what has been billed.** The difference shows as billed ahead until it's credited.
 - **Replacing a token** waits for a write that its account is in the middle of, such as a close. Its writes that are still waiting their turn get 401.
 - **Quotas.** An amount is at most 10^12 cents, and a line has at most 10^9 units. A contract has at most 200 lines, 2,000 invoices and 10,000 records that aren't voided.
