@@ -7,7 +7,7 @@ import ./model {
   Action, Books, Changes, Deed, Entry, ModelContract, ModelLine, Request, Way, months, today,
 }
 import ./samples { date }
-import ./scene { Office }
+import ./scene { Office, by_day, by_progress, by_units, contract_of, line_of, revision_of }
 
 // A day before any contract, the first and last days of each month, today and tomorrow.
 const days: List<Int> = [-1, 0, 29, 30, 60, 61, 90, 91, 121, 122, 152, 153, 180, 181, 182]
@@ -17,6 +17,7 @@ pub type Few = Int where 1 <= it <= 5
 pub type Nudge = Int where -1 <= it <= 1
 pub type Pick = Int where 0 <= it <= 19
 
+// A line that's earned on delivery, by progress or by the day.
 pub type Shape = goods(Few) | job | service(When, When)
 
 pub type Change =
@@ -29,7 +30,8 @@ pub type FewChanges = List<Change> where it.size <= 3
 pub type Price = moved_by(i8) | near_earned(Nudge)
 pub type Sum = of_size(i8) | near_price(Nudge) | near_zero(Nudge)
 
-pub type Job =
+// What's done to one contract.
+pub type ContractStep =
   | ship(Pick, Few, When)
   | take_return(Pick, Few, When)
   | progress(Pick, Few, When)
@@ -43,7 +45,7 @@ pub type Step =
   | enter(When, u8, Shape, Shape?)  // The first line needs a sign-off if there's a second.
   | correct(Pick, Pick?, Few?)      // The reference and the customer.
   | remove(Pick)
-  | on(Pick, Job)
+  | on(Pick, ContractStep)
   | close
   | close_month(Pick)
   | open_with(Pick)
@@ -124,8 +126,8 @@ fn ModelContract.finishing(self, day: Int) -> List<Action> {
   actions
 }
 
-fn actions_for(contract: ModelContract, job: Job) -> List<Action> {
-  action: Action = match job {
+fn actions_for(contract: ModelContract, step: ContractStep) -> List<Action> {
+  action: Action = match step {
     :ship(pick, units, when) => :record(contract.pick(pick, line => line.way is :units(_)), Entry {
       day: days[when],
       deed: :shipped(units),
@@ -186,9 +188,9 @@ fn requests_for(books: Books, step: Step) -> List<Request> {
       ),
     ]
     :remove(pick) => [:remove(ids.get(pick % max(ids.size, 1)) else return [])]
-    :on(pick, job) => {
+    :on(pick, contract_step) => {
       id = ids.get(pick % max(ids.size, 1)) else return []
-      actions_for(books.contracts[id], job).map(action => Request.act(id, action))
+      actions_for(books.contracts[id], contract_step).map(action => Request.act(id, action))
     }
     :close => [:close(books.month_due() else return [], false)]
     :close_month(pick) => [:close(pick % months.size, false)]
@@ -202,33 +204,16 @@ fn day_text(day: Int) -> Text {
   "{date("2026-09-01").plus_days(day) else panic("it's near")}"
 }
 
-fn Way.json(self) -> Text {
-  match self {
-    :units(count) => json.object().put("by", "delivery").put("units", count).finish()
-    :percent => `{"by":"progress"}`
-    :days(first, last) => json.object()
-      .put("by", "day")
-      .put("first_day", day_text(first))
-      .put("last_day", day_text(last))
-      .finish()
+fn earns_of(line: ModelLine) -> Text {
+  match line.way {
+    :units(count) => by_units(count)
+    :percent => by_progress
+    :days(first, last) => by_day(day_text(first), day_text(last))
   }
 }
 
-fn ModelLine.fields(self) -> Text { "\"list_price_cents\":{@list_price},\"earns\":{@way.json()}" }
-
-fn lines_json(lines: [ModelLine]) -> Text {
-  objects = lines.map(
-    line => "\{\"name\":\"A line\",\"needs_sign_off\":{line.needs_sign_off},{line.fields()}}"
-  )
-  "[{objects.join(",")}]"
-}
-
-fn contract_json(contract: ModelContract) -> Text {
-  """
-    \{"reference":"{contract.reference}","customer":"{contract.customer}",
-     "signed_on":"{day_text(contract.signed)}","price_cents":{contract.price},
-     "lines":{lines_json(contract.lines)}}
-    """
+fn new_line(line: ModelLine) -> Text {
+  line_of(earns_of(line), line.list_price, line.needs_sign_off)
 }
 
 fn send_action(office: Office, contract: ModelContract, action: Action) -> Reply {
@@ -242,10 +227,11 @@ fn send_action(office: Office, contract: ModelContract, action: Action) -> Reply
     :void(id) => office.delivery.post("/contracts/{office.contract_id}/records/{id}/void", "")
     :bill(day, cents) => office.bill("I-{contract.invoices.size}", cents, day_text(day))
     :amend(changes) => {
-      revise = changes.revise.map(((number, new)) => "\{\"line\":{number},{new.fields()}}")
+      revise =
+        changes.revise.map(((number, new)) => revision_of(number, earns_of(new), new.list_price))
       office.amend(contract.version, changes.price, """
         "revise":[{revise.join(",")}],"cancel":{json.encode(changes.cancel)},
-        "add":{lines_json(changes.add)}
+        "add":[{changes.add.map(new_line).join(",")}]
         """)
     }
   }
@@ -253,7 +239,16 @@ fn send_action(office: Office, contract: ModelContract, action: Action) -> Reply
 
 pub fn send(office: Office, books: Books, request: Request) -> Reply {
   match request {
-    :enter(new) => office.finance.post("/contracts", contract_json(new))
+    :enter(new) => office.finance.post(
+      "/contracts",
+      contract_of(
+        new.price,
+        new.lines.map(new_line),
+        day_text(new.signed),
+        new.reference,
+        new.customer,
+      ),
+    )
     :correct(id, reference, customer) => office.on(id).correct(reference, customer)
     :remove(id) => office.finance.delete("/contracts/{id}")
     :act(id, action) => send_action(office.on(id), books.contracts[id], action)
@@ -299,7 +294,7 @@ fn any_change(edit rng: random.Rng) -> Change {
 }
 
 // It's dated in the month or near it, or now and then tomorrow.
-fn any_job(edit rng: random.Rng, month: Int) -> Job {
+fn any_contract_step(edit rng: random.Rng, month: Int) -> ContractStep {
   (pick, size) = (any_pick(edit rng), i8(rng.below(100) - 40))
   when = When(if rng.below(20) == 0 { 14 } else { (2 * month + rng.below(6) - 1).clamp(0, 14) })
   (nudge, is_near) = (Nudge(rng.below(3) - 1), rng.below(4) == 0)
@@ -328,7 +323,7 @@ fn any_step(edit rng: random.Rng, month: Int) -> Step {
     2 => :remove(pick)
     3 => :close_month(pick)
     4 | 5 => :on(pick, :finish(When(2 * month + 1)))
-    else => :on(pick, any_job(edit rng, month))
+    else => :on(pick, any_contract_step(edit rng, month))
   }
 }
 

@@ -729,7 +729,7 @@ test "the last of a billion units keeps its value through an amendment" {
 }
 
 fn revising(line: Int, earns: Str, list_price_cents: Int = 200_000) -> Text {
-  "\"revise\":[\{\"line\":{line},\"list_price_cents\":{list_price_cents},\"earns\":{earns}}]"
+  "\"revise\":[{scene.revision_of(line, earns, list_price_cents)}]"
 }
 
 fn support_from(first_day: Str, last_day: Str, line: Int = 3) -> Text {
@@ -1140,7 +1140,7 @@ test "what's taken back is redistributed only once that's closed, and a canceled
 // ## Corrections
 
 fn seven_units(reference: Str, customer: Str) -> Text {
-  contract_of(1_000, [line_of(by_units(7), 1)]).replace("C-1", reference).replace("Acme", customer)
+  contract_of(1_000, [line_of(by_units(7), 1)], reference: reference, customer: customer)
 }
 
 fn with_a_typo() -> Office {

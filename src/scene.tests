@@ -60,11 +60,21 @@ pub fn line_of(earns: Str, list_price_cents: Int, needs_sign_off: Bool = false) 
     """
 }
 
-pub fn contract_of(price_cents: Int, lines: [Text], signed_on: Str = "2026-01-01") -> Text {
+pub fn contract_of(
+  price_cents: Int,
+  lines: [Text],
+  signed_on: Str = "2026-01-01",
+  reference: Str = "C-1",
+  customer: Str = "Acme",
+) -> Text {
   """
-    \{"reference":"C-1","customer":"Acme","signed_on":"{signed_on}","price_cents":{price_cents},
-     "lines":[{lines.join(",")}]}
+    \{"reference":"{reference}","customer":"{customer}","signed_on":"{signed_on}",
+     "price_cents":{price_cents},"lines":[{lines.join(",")}]}
     """
+}
+
+pub fn revision_of(line: Int, earns: Str, list_price_cents: Int) -> Text {
+  "\{\"line\":{line},\"list_price_cents\":{list_price_cents},\"earns\":{earns}}"
 }
 
 // One number from each of the lines in a reply, or from those of the object at `within`.
