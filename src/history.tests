@@ -239,15 +239,14 @@ fn send_action(office: Office, contract: ModelContract, action: Action) -> Reply
 
 pub fn send(office: Office, books: Books, request: Request) -> Reply {
   match request {
-    :enter(new) => office.finance.post(
-      "/contracts",
+    :enter(new) => office.enter(
       contract_of(
         new.price,
         new.lines.map(new_line),
         day_text(new.signed),
         new.reference,
         new.customer,
-      ),
+      )
     )
     :correct(id, reference, customer) => office.on(id).correct(reference, customer)
     :remove(id) => office.finance.delete("/contracts/{id}")

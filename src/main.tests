@@ -10,7 +10,8 @@ import ./history { Step }
 import ./model { ModelContract, Report, months, today }
 import ./scene {
   Office, admin, balance_of, bundle, by_day, by_progress, by_units, contract_of, details_of, hire,
-  in_month, line_of, listed_details, of_lines, open_office, refusal, skip_days, taken_back,
+  hire_staff, in_month, line_of, listed_details, of_lines, open_office, refusal, skip_days,
+  taken_back,
 }
 
 with scenarios
@@ -94,14 +95,13 @@ test "the database ends any token that was stored for the first admin, and takes
 
 test "only finance enters a contract, and only once" {
   with_server(() => {
-    (fay, dan) = (hire("fay", "finance"), hire("dan", "delivery"))
+    office = hire_staff()
     expect anonymous().post("/contracts", bundle).status() == 401
-    expect refusal(dan.post("/contracts", bundle)) == "403 wrong_role"
+    expect refusal(office.delivery.post("/contracts", bundle)) == "403 wrong_role"
     expect refusal(admin().post("/contracts", bundle)) == "403 wrong_role"
-    expect refusal(fay.post("/contracts", bundle.replace("2026-12", "2027-12")))
-      == "400 future_date"
-    expect fay.post("/contracts", bundle).int_at("price_cents") == 900_000
-    expect refusal(fay.post("/contracts", bundle)) == "409 reference_taken"
+    expect refusal(office.enter(bundle.replace("2026-12", "2027-12"))) == "400 future_date"
+    expect office.enter(bundle).int_at("price_cents") == 900_000
+    expect refusal(office.enter(bundle)) == "409 reference_taken"
   })
 }
 
@@ -253,7 +253,7 @@ test "a space that can't be seen doesn't make a reference new" {
         expect office.bill(reference, 100, "2027-01-05").status() == 400
       }
 
-      expect office.finance.post("/contracts", bundle.replace("C-1", "C-1{unseen}")).status() == 400
+      expect office.enter(bundle.replace("C-1", "C-1{unseen}")).status() == 400
     }
 
     expect office.bill("Nº\u{a0}1 é", 100, "2027-01-05").status() == 201
@@ -295,9 +295,9 @@ test "each close reports what's billed ahead, earned ahead and still to deliver"
 
 test "months are closed by finance, in order, once each, and only when they're over" {
   with_server(() => {
-    office = Office { finance: hire("fay", "finance"), delivery: hire("dan", "delivery") }
+    office = hire_staff()
     expect refusal(office.close("2026-12")) == "409 no_contracts"
-    _ = office.finance.post("/contracts", bundle)
+    _ = office.enter(bundle)
     expect refusal(Office { ..office, finance: office.delivery }.close("2026-12"))
       == "403 wrong_role"
     expect refusal(office.close("2026-11")) == "409 out_of_order"
@@ -326,7 +326,7 @@ test "an opening close skips the months since a mistyped year, and takes in all 
     expect in_month(february) == [59_000, 100_000]
     expect balance_of(february) == [59_000, 100_000, 41_000, 0, 306_000]
     expect office.finance.get("/closes").json_at("items") == "[{february.body}]"
-    expect office.finance.get("/closes/2026-01").status() == 404
+    expect office.totals("2026-01").status() == 404
     expect office.contract().text_at("signed_on") == "2016-01-01"
 
     expect refusal(office.close("2026-01", opening: true)) == "409 already_closed"
@@ -337,9 +337,9 @@ test "an opening close skips the months since a mistyped year, and takes in all 
 
 test "an opening close still needs a contract, and a month that has ended" {
   with_server(() => {
-    office = Office { finance: hire("fay", "finance"), delivery: hire("dan", "delivery") }
+    office = hire_staff()
     expect refusal(office.close("2027-01", opening: true)) == "409 no_contracts"
-    _ = office.finance.post("/contracts", bundle)
+    _ = office.enter(bundle)
     expect refusal(office.close("2027-03", opening: true)) == "409 month_not_over"
     for bad in ["null", "1", `"true"`] {
       expect office.finance.post("/closes", "\{\"month\":\"2026-12\",\"opening\":{bad}}").status()
@@ -377,7 +377,7 @@ test "the database refuses to add to a closed month, even a row of zeros" {
   with_server(() => {
     office = open_office()
     _ = office.close("2026-12")
-    _ = office.finance.post("/contracts", bundle.replace("C-1", "C-2"))
+    _ = office.enter(bundle.replace("C-1", "C-2"))
     _ = office.amend(1, 900_000, "\"add\":[{training}]")
     rule = "closed_month_takes_no_rows"
     expect breaks(rule, "insert into closed_contract values ('2026-12', 2, 0, 0, 0, 0, 0, 0, 0, 0)")
@@ -551,7 +551,7 @@ fn with_old_books(scene: fn(Office)) {
     """
 
   test_db.run(main, first_release, inserts: closed_january.statements(), () => {
-    scene(Office { finance: hire("fay", "finance"), delivery: hire("dan", "delivery") })
+    scene(hire_staff())
   })
 }
 
@@ -560,8 +560,8 @@ test "books that were closed before the checks on closes came in carry on" {
     expect refusal(office.amend(1, 365, support_from("2026-12-01", "2027-01-30", line: 1)))
       == "409 closed_work"
     expect balance_of(office.close("2027-02")) == [59, 0, 0, 59, 306]
-    expect taken_back(office.finance.get("/closes/2027-01")) == 0
-    expect taken_back(office.finance.get("/closes/2027-01/contracts"), "items.0.") == 0
+    expect taken_back(office.totals("2027-01")) == 0
+    expect taken_back(office.report("2027-01"), "items.0.") == 0
   })
 }
 
@@ -577,36 +577,33 @@ test "the days that the first release's close counted stay in a period that's re
 test "a report lists each contract and line, and nothing that's entered later changes it" {
   with_server(() => {
     office = open_office()
-    _ = office.finance.post("/contracts", bundle.replace("C-1", "C-2"))
-    _ = office.finance.post(
-      "/contracts",
-      bundle.replace("C-1", "C-3").replace("2026-12-15", "2027-02-01"),
-    )
+    _ = office.enter(bundle.replace("C-1", "C-2"))
+    _ = office.enter(bundle.replace("C-1", "C-3").replace("2026-12-15", "2027-02-01"))
     _ = office.ship(1, "2027-01-10")
     _ = office.on(2).bill("I-1", 100_000, "2027-01-10")
     _ = office.close("2026-12")
     january = office.close("2027-01")
     expect balance_of(january) == [175_478, 100_000, 87_261, 162_739, 1_624_522]
 
-    report = office.finance.get("/closes/2027-01/contracts")
+    report = office.report("2027-01")
     expect report.int_at("items.size") == 2 and report.text_at("items.1.reference") == "C-2"
     expect of_lines(report, "earned_in_month_cents", "items.0.") == [150_000, 0, 12_739]
     expect balance_of(report, "items.1.") == [12_739, 100_000, 87_261, 0, 887_261]
     next = office.finance.get("/closes/2027-01/contracts?limit=1").text_at("next")
     expect office.finance.get("/closes/2027-01/contracts?after={next}").json_at("items.0")
       == report.json_at("items.1")
-    expect office.finance.get("/closes/2027-02/contracts").status() == 404
+    expect office.report("2027-02").status() == 404
 
     _ = office.ship(1, "2027-01-10")
     _ = office.bill("I-2", 100_000, "2027-01-10")
-    _ = office.finance.post("/contracts", bundle.replace("C-1", "C-4"))
+    _ = office.enter(bundle.replace("C-1", "C-4"))
     _ = office.close("2027-02")
-    expect office.finance.get("/closes/2027-01").body == january.body
+    expect office.totals("2027-01").body == january.body
     expect office.finance.get("/closes").json_at("items.1") == january.body
-    expect office.finance.get("/closes/2027-01/contracts").body == report.body
+    expect office.report("2027-01").body == report.body
 
     // February catches up on the late shipment, and on January's days of the last two contracts.
-    february = office.finance.get("/closes/2027-02/contracts")
+    february = office.report("2027-02")
     expect in_month(february, "items.0.") == [161_507, 100_000]
     for item in [2, 3] { expect in_month(february, "items.{item}.") == [24_246, 0] }
   })
@@ -641,9 +638,8 @@ test "a contract that's earned and billed in full stays in the totals, and leave
 
     _ = office.bill("CN-1", -5, "2027-02-10")
     expect in_month(office.close("2027-02")) == [0, -5]
-    listed = ["2026-12", "2027-01", "2027-02"].map(
-      month => office.finance.get("/closes/{month}/contracts").int_at("items.size")
-    )
+    listed =
+      ["2026-12", "2027-01", "2027-02"].map(month => office.report(month).int_at("items.size"))
     expect listed == [1, 0, 1]
   })
 }
@@ -657,10 +653,10 @@ test "a contract whose rest is called off is listed once more, with nothing left
     _ = office.amend(1, 300_000, `"cancel":[1,2,3]`)
     for month in ["2027-01", "2027-02"] { _ = office.close(month) }
 
-    january = office.finance.get("/closes/2027-01/contracts")
+    january = office.report("2027-01")
     expect january.int_at("items.size") == 1 and january.int_at("items.0.price_cents") == 300_000
     expect balance_of(january, "items.0.") == [300_000, 300_000, 0, 0, 0]
-    expect office.finance.get("/closes/2027-02/contracts").int_at("items.size") == 0
+    expect office.report("2027-02").int_at("items.size") == 0
   })
 }
 
@@ -672,7 +668,7 @@ test "an amendment redistributes what closed months haven't earned, and is kept"
     _ = office.ship(2, "2027-01-10")
     _ = office.ship(1, "2027-02-10")
     for month in ["2026-12", "2027-01"] { _ = office.close(month) }
-    january = office.finance.get("/closes/2027-01/contracts")
+    january = office.report("2027-01")
 
     // January earned 312,739. The list prices that are left are 600,000, 200,000 and 100,000.
     changes = [
@@ -686,7 +682,7 @@ test "an amendment redistributes what closed months haven't earned, and is kept"
     expect office.contract().body == amended.body and amended.int_at("version") == 2
 
     expect in_month(office.close("2027-02")) == [100_000, 0]
-    expect office.finance.get("/closes/2027-01/contracts").body == january.body
+    expect office.report("2027-01").body == january.body
 
     history = office.delivery.get("/contracts/1/amendments")
     expect history.int_at("items.0.kept_cents") == 312_739
@@ -845,7 +841,7 @@ test "a price that's cut below what was billed leaves the difference billed ahea
 test "a record that was a mistake can be voided, and stays on file" {
   with_server(() => {
     office = open_office()
-    _ = office.finance.post("/contracts", bundle.replace("C-1", "C-2"))
+    _ = office.enter(bundle.replace("C-1", "C-2"))
     (typo, signed) = (office.progress(100, "2027-01-10"), office.sign_off("2027-01-10"))
     expect refusal(Office { ..office, delivery: office.finance }.void(typo)) == "403 wrong_role"
     expect office.on(2).void(typo).status() == 404
@@ -874,7 +870,7 @@ test "of the records that a closed month earned by, only the sign-off can't be v
     for record in counted { expect office.void(record).status() == 200 }
     expect in_month(office.close("2027-01")) == [12_739 - 157_500, 0]
     expect refusal(office.void(signed)) == "409 closed_work"
-    expect office.finance.get("/closes/2026-12").body == december.body
+    expect office.totals("2026-12").body == december.body
   })
 }
 
@@ -914,7 +910,7 @@ test "a contract that was entered by mistake can be removed, and entered again" 
     expect refusal(office.delivery.delete("/contracts/1")) == "403 wrong_role"
     expect office.finance.delete("/contracts/1").status() == 204
     expect office.contract().status() == 404
-    expect office.finance.post("/contracts", bundle).status() == 201
+    expect office.enter(bundle).status() == 201
     expect office.close("2026-12").status() == 201
   })
 }
@@ -1002,7 +998,7 @@ test "a month is closed for an amendment even if it didn't list the contract" {
     _ = office.ship(1, "2026-02-11")
     expect refusal(office.amend(1, 400, `"cancel":[1]`)) == "409 open_work"
     _ = office.close("2026-02")
-    expect office.finance.get("/closes/2026-02/contracts").int_at("items.size") == 0
+    expect office.report("2026-02").int_at("items.size") == 0
     expect office.amend(1, 400, `"cancel":[1]`).status() == 201
   })
 }
@@ -1028,13 +1024,13 @@ test "a refund comes out of the equipment that was returned" {
     february = office.close("2026-02")
     expect in_month(february)[0] == -1_384_932 and taken_back(february) == 1_500_000
     expect balance_of(february) == [4_742_465, 7_500_000, 2_757_535, 0, 4_257_535]
-    report = office.finance.get("/closes/2026-02/contracts")
+    report = office.report("2026-02")
     expect of_lines(report, "earned_in_month_cents", "items.0.") == [-1_500_000, 0, 115_068]
     expect taken_back(report, "items.0.") == 1_500_000
 
     expect of_lines(office.amend(1, 7_500_000, three_units), "share_cents")
       == [4_500_000, 1_500_000, 1_500_000]
-    expect office.finance.get("/closes/2026-01").body == january.body
+    expect office.totals("2026-01").body == january.body
   })
 }
 
@@ -1094,24 +1090,24 @@ test "a settled contract is listed again for a late return, and again when that'
   with_server(() => {
     office = open_office(contract_of(200_000, [line_of(by_units(2), 1)]))
     year = contract_of(365_000, [line_of(by_day("2026-01-01", "2026-12-31"), 1)])
-    _ = office.finance.post("/contracts", year.replace("C-1", "C-2"))
+    _ = office.enter(year.replace("C-1", "C-2"))
     _ = office.ship(2, "2026-01-10")
     _ = office.bill("I-1", 200_000, "2026-01-10")
     for month in ["2026-01", "2026-02"] { _ = office.close(month) }
-    february = office.finance.get("/closes/2026-02/contracts")
+    february = office.report("2026-02")
     expect february.int_at("items.size") == 1 and february.int_at("items.0.contract_id") == 2
 
     returned = office.take_return(1, "2026-02-15")
     totals = office.close("2026-03")
     expect in_month(totals) == [-69_000, 0] and taken_back(totals) == 100_000
     expect balance_of(totals) == [190_000, 200_000, 100_000, 90_000, 375_000]
-    march = office.finance.get("/closes/2026-03/contracts")
+    march = office.report("2026-03")
     expect march.int_at("items.0.contract_id") == 1 and in_month(march, "items.0.") == [-100_000, 0]
     expect balance_of(march, "items.0.") == [100_000, 200_000, 100_000, 0, 100_000]
 
     _ = office.void(returned)
     _ = office.close("2026-04")
-    april = office.finance.get("/closes/2026-04/contracts")
+    april = office.report("2026-04")
     expect april.int_at("items.0.contract_id") == 1 and in_month(april, "items.0.") == [100_000, 0]
     expect taken_back(april, "items.0.") == 0
   })
@@ -1145,7 +1141,7 @@ fn seven_units(reference: Str, customer: Str) -> Text {
 
 fn with_a_typo() -> Office {
   office = open_office(seven_units("C-1", "Acme Lmited"))
-  expect office.finance.post("/contracts", seven_units("C-2", "Birch")).status() == 201
+  expect office.enter(seven_units("C-2", "Birch")).status() == 201
   office
 }
 
@@ -1177,9 +1173,8 @@ test "a contract goes by its corrected reference, and the old one is free" {
     expect listed_details(office.finance.get("/contracts?reference=C-1")) == []
 
     expect office.on(2).correct("C-1").status() == 200
-    expect office.finance.post("/contracts", seven_units("C-2", "Cedar")).status() == 201
-    expect refusal(office.finance.post("/contracts", seven_units("C-100", "Cedar")))
-      == "409 reference_taken"
+    expect office.enter(seven_units("C-2", "Cedar")).status() == 201
+    expect refusal(office.enter(seven_units("C-100", "Cedar"))) == "409 reference_taken"
   })
 }
 
@@ -1255,7 +1250,7 @@ test "a correction doesn't stop a contract from being removed" {
 
     // Nor does it if a month was closed without the contract.
     _ = office.close("2026-01")
-    _ = office.finance.post("/contracts", seven_units("C-3", "Cedar"))
+    _ = office.enter(seven_units("C-3", "Cedar"))
     expect office.on(3).correct("C-4").status() == 200
     expect office.finance.delete("/contracts/3").status() == 204
   })
@@ -1296,7 +1291,7 @@ fn with_old_slips(scene: fn(Office)) {
     """
 
   test_db.run(main, database.Migrations.steps, inserts: slips.statements(), () => {
-    scene(Office { finance: hire("fay", "finance"), delivery: hire("dan", "delivery") })
+    scene(hire_staff())
   })
 }
 
@@ -1328,13 +1323,12 @@ fn days_of(year: Int, needs_sign_off: Bool = false) -> Text {
 
 test "a period can begin before its contract is signed, but can't end before then" {
   with_server(() => {
-    office = Office { finance: hire("fay", "finance"), delivery: hire("dan", "delivery") }
-    expect refusal(office.finance.post("/contracts", contract_of(1_000, [days_of(2025)])))
-      == "409 before_signing"
+    office = hire_staff()
+    expect refusal(office.enter(contract_of(1_000, [days_of(2025)]))) == "409 before_signing"
     expect office.finance.get("/contracts").int_at("items.size") == 0
 
     just_in = line_of(by_day("2025-12-23", "2026-01-01"), 1_000)
-    expect office.finance.post("/contracts", contract_of(1_000, [just_in])).status() == 201
+    expect office.enter(contract_of(1_000, [just_in])).status() == 201
     expect in_month(office.close("2026-01")) == [1_000, 0]
   })
 }
@@ -1438,7 +1432,7 @@ test "a control or format character doesn't make a reference new, or stand for a
       expect office.bill(reference, 300, "2026-01-12").status() == 400
     }
 
-    expect office.finance.post("/contracts", contract.replace("C-1", `C-1\u001d`)).status() == 400
+    expect office.enter(contract.replace("C-1", `C-1\u001d`)).status() == 400
     expect office.correct("C-1\u{1d}").status() == 400
     expect office.correct(customer: "\u{ad}").status() == 400
     by_nobody = `{"dated":"2026-01-12","signed_by":"\u001d"}`
@@ -1607,10 +1601,7 @@ test "of a correction and a new contract at once, only one gets the reference" {
     office = with_a_typo()
     (corrected, entered) = simulate(
       only: [],
-      () => tasks.all(
-        () => office.correct("C-7"),
-        () => office.finance.post("/contracts", seven_units("C-7", "Cedar")),
-      ),
+      () => tasks.all(() => office.correct("C-7"), () => office.enter(seven_units("C-7", "Cedar"))),
     )
 
     expect [(200, 409), (409, 201)].has((corrected.status(), entered.status()))
@@ -1682,7 +1673,7 @@ test "whatever fails, a retry ships once and closes the whole month once" {
     _ = simulate(() => office.close("2026-12"))
     expect in_month(office.close("2026-12")) == [150_000, 0]
 
-    report = office.finance.get("/closes/2026-12/contracts")
+    report = office.report("2026-12")
     expect of_lines(report, "earned_cents", "items.0.") == [150_000, 0, 0]
     expect office.finance.get("/contracts/1/records").int_at("items.size") == 1
   })
@@ -1713,7 +1704,7 @@ test "no write is saved once its sender's token has been replaced" {
   (account, route, body) = writes[each(0..writes.size)]
   with_server(() => {
     office = open_office()
-    _ = office.finance.post("/contracts", bundle.replace("C-1", "C-2"))
+    _ = office.enter(bundle.replace("C-1", "C-2"))
     _ = office.ship(1, "2027-01-05")
     _ = hire("eve", "admin")
 
@@ -1798,7 +1789,7 @@ test "writes that are waiting for their turn don't outlast their token" {
 // Sends each route a request that works, for the searches below to copy.
 fn set_up_staff(name: Str) -> Customer {
   var office = Office { finance: hire(name, "finance"), delivery: hire("{name} 2", "delivery") }
-  office.contract_id = office.finance.post("/contracts", bundle.replace("C-1", name)).int_at("id")
+  office.contract_id = office.enter(bundle.replace("C-1", name)).int_at("id")
   _ = office.ship(2, "2026-12-20")
   _ = office.take_return(1, "2026-12-20")
   _ = office.void(office.progress(50, "2026-12-20"))
@@ -1808,7 +1799,8 @@ fn set_up_staff(name: Str) -> Customer {
   // Both set-ups share the books.
   month = if office.contract_id == 1 { "2026-12" } else { "2027-01" }
   _ = office.close(month)
-  for path in ["/closes/{month}", "/closes/{month}/contracts"] { _ = office.finance.get(path) }
+  _ = office.totals(month)
+  _ = office.report(month)
   _ = office.amend(
     1,
     800_000,
@@ -1820,9 +1812,9 @@ fn set_up_staff(name: Str) -> Customer {
     `"add":[{"name":"More","list_price_cents":5,"earns":{"by":"progress"},"needs_sign_off":false}]`,
   )
   _ = office.correct("{name} 1", "Birch")
-  mistake = office.finance.post("/contracts", bundle.replace("C-1", "{name} 3"))
+  mistake = office.enter(bundle.replace("C-1", "{name} 3"))
   _ = office.finance.delete("/contracts/{mistake.int_at("id")}")
-  _ = office.finance.post("/contracts", bundle.replace("C-1", "{name} 2"))
+  _ = office.enter(bundle.replace("C-1", "{name} 2"))
 
   Customer {
     people: [office.finance, office.delivery],
@@ -1888,10 +1880,10 @@ fn figures_of(reply: Reply, within: Str = "") -> List<Int> {
 }
 
 fn expect_report(office: Office, report: Report) {
-  totals = office.finance.get("/closes/{months[report.month]}")
+  totals = office.totals(months[report.month])
   expect figures_of(totals) == report.totals
 
-  page = office.finance.get("/closes/{months[report.month]}/contracts")
+  page = office.report(months[report.month])
   expect page.int_at("items.size") == report.listed.size
   for at, listing in report.listed {
     item = "items.{at}."
@@ -1909,7 +1901,7 @@ fn expect_report(office: Office, report: Report) {
 fn expect_rows_explain_totals(office: Office, reports: [Report]) {
   var latest = Map<Int, List<Int>>()
   for report in reports {
-    page = office.finance.get("/closes/{months[report.month]}/contracts")
+    page = office.report(months[report.month])
     for at in 0..page.int_at("items.size") {
       latest[page.int_at("items.{at}.contract_id")] = balance_of(page, "items.{at}.")
     }
@@ -1921,7 +1913,7 @@ fn expect_rows_explain_totals(office: Office, reports: [Report]) {
 
 fn compare_with_model(steps: [Step], set_up: [Sql] = []) {
   test_db.run(main, database.Migrations.steps, inserts: set_up, () => {
-    office = Office { finance: hire("fay", "finance"), delivery: hire("dan", "delivery") }
+    office = hire_staff()
     history.play(steps, (before, request, after) => {
       reply = history.send(office, before, request)
       expect_outcome(reply, before.refusals(request))

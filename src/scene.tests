@@ -88,13 +88,20 @@ pub fn of_lines(reply: Reply, field: Str, within: Str = "") -> List<Int> {
 // The people of a business, and the contract that they're working on.
 pub data Office { finance: TestClient, delivery: TestClient, contract_id: Int = 1 }
 
+pub fn hire_staff() -> Office {
+  Office { finance: hire("fay", "finance"), delivery: hire("dan", "delivery") }
+}
+
+// Hires the staff, and enters their first contract.
 pub fn open_office(contract: Str = bundle) -> Office {
-  office = Office { finance: hire("fay", "finance"), delivery: hire("dan", "delivery") }
-  expect office.finance.post("/contracts", contract).status() == 201
+  office = hire_staff()
+  expect office.enter(contract).status() == 201
   office
 }
 
 pub fn Office.on(self, contract_id: Int) -> Office { Office { ..self, contract_id } }
+
+pub fn Office.enter(self, contract: Str) -> Reply { @finance.post("/contracts", contract) }
 
 pub fn Office.ship(self, units: Int, dated: Str, line: Int = 1) -> Reply {
   body = json.object().put("dated", dated).put("units", units).finish()
@@ -151,6 +158,8 @@ pub fn in_month(reply: Reply, within: Str = "") -> List<Int> {
 pub fn taken_back(reply: Reply, within: Str = "") -> Int {
   reply.int_at("{within}taken_back_in_month_cents")
 }
+
+pub fn Office.totals(self, month: Str) -> Reply { @finance.get("/closes/{month}") }
 
 pub fn Office.report(self, month: Str) -> Reply { @finance.get("/closes/{month}/contracts") }
 
