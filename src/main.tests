@@ -9,13 +9,16 @@ import server/test_db
 import ./history { Step }
 import ./model { ModelContract, Report, months, today }
 import ./scene {
-  Office, admin, balance_of, bundle, by_day, by_progress, by_units, contract_of, details_of, hire,
-  hire_staff, in_month, line_of, listed_details, of_lines, open_office, refusal, skip_days,
-  taken_back,
+  Office, Person, new_token_for, send, admin, balance_of, bundle, by_day, by_progress, by_units,
+  contract_of, details_of, hire, hire_staff, in_month, line_of, listed_details, of_lines,
+  open_office, refusal, skip_days, taken_back,
 }
 
 with scenarios
 with Keys, KeyChecks = scene.fake_keys()
+
+// The migrations that the first release had. The server runs the rest as it starts.
+const first_release = database.Migrations.steps[..20]
 
 fn with_server(scene: fn()) { test_db.run(main, database.Migrations.steps, scene) }
 
@@ -84,7 +87,7 @@ test "the first admin's only token is the setting" {
 
 test "the database ends any token that was stored for the first admin, and takes no other" {
   store_token: Sql = "update account set token_hash = sha256('left behind') where id = 1"
-  test_db.run(main, database.Migrations.steps[..20], inserts: [store_token], () => {
+  test_db.run(main, first_release, inserts: [store_token], () => {
     holder = anonymous().with_header("authorization", "Bearer left behind")
     expect holder.get("/contracts").status() == 401 and admin().get("/contracts").status() == 200
     expect breaks("admin_has_no_stored_token", store_token)
@@ -537,7 +540,6 @@ test "the database refuses to take a sign-off from under a closed month" {
 
 // Starts on books that the first release left, with January closed on a year of support.
 fn with_old_books(scene: fn(Office)) {
-  first_release = database.Migrations.steps[..20]
   closed_january: Sql = """
     with entered as (
       insert into contract (reference, customer, signed_on, price_cents, entered_by)
@@ -1679,90 +1681,88 @@ test "whatever fails, a retry ships once and closes the whole month once" {
   })
 }
 
-// A request that works for each route that writes, with the account that may send it.
-const writes: List<(Int, Text, Text)> = [
-  (2, "POST /contracts", bundle.replace("C-1", "C-3")),
-  (2, "PATCH /contracts/1", `{"customer":"Birch"}`),
-  (2, "DELETE /contracts/2", `{ }`),
-  (2, "POST /contracts/1/invoices", `{"reference":"I-1","dated":"2027-01-05","amount_cents":5}`),
-  (2, "POST /contracts/1/amendments", `{"version":1,"reason":"Agreed","price_cents":5}`),
-  (2, "POST /closes", `{"month":"2026-12"}`),
-  (3, "POST /contracts/1/lines/1/shipments", `{"dated":"2027-01-05","units":1}`),
-  (3, "POST /contracts/1/lines/1/returns", `{"dated":"2027-01-05","units":1}`),
-  (3, "POST /contracts/1/lines/2/progress", `{"dated":"2027-01-05","percent":1}`),
-  (3, "POST /contracts/1/lines/2/sign-off", `{"dated":"2027-01-05","signed_by":"Ann"}`),
-  (3, "POST /contracts/1/records/1/void", `{ }`),
-  (4, "POST /accounts", `{"name":"Eve again","role":"admin"}`),
-  (4, "POST /accounts/2/token", `{ }`),
+// A request that works for each route that writes, with someone who may send it.
+const writes: List<(Person, Text, Text)> = [
+  (:fay, "POST /contracts", bundle.replace("C-1", "C-3")),
+  (:fay, "PATCH /contracts/1", `{"customer":"Birch"}`),
+  (:fay, "DELETE /contracts/2", `{ }`),
+  (:fay, "POST /contracts/1/invoices", `{"reference":"I-1","dated":"2027-01-05","amount_cents":5}`),
+  (:fay, "POST /contracts/1/amendments", `{"version":1,"reason":"Agreed","price_cents":5}`),
+  (:fay, "POST /closes", `{"month":"2026-12"}`),
+  (:dan, "POST /contracts/1/lines/1/shipments", `{"dated":"2027-01-05","units":1}`),
+  (:dan, "POST /contracts/1/lines/1/returns", `{"dated":"2027-01-05","units":1}`),
+  (:dan, "POST /contracts/1/lines/2/progress", `{"dated":"2027-01-05","percent":1}`),
+  (:dan, "POST /contracts/1/lines/2/sign-off", `{"dated":"2027-01-05","signed_by":"Ann"}`),
+  (:dan, "POST /contracts/1/records/1/void", `{ }`),
+  (:eve, "POST /accounts", `{"name":"Eve again","role":"admin"}`),
+  (:eve, "POST /accounts/2/token", `{ }`),
 ]
 
-fn new_token_for(account: Int) -> TestClient {
-  scene.with_token("{account}", admin().post("/accounts/{account}/token", "").text_at("token"))
-}
-
 test "no write is saved once its sender's token has been replaced" {
-  (account, route, body) = writes[each(0..writes.size)]
+  (person, route, body) = writes[each(0..writes.size)]
   with_server(() => {
     office = open_office()
     _ = office.enter(bundle.replace("C-1", "C-2"))
     _ = office.ship(1, "2027-01-05")
     _ = hire("eve", "admin")
 
-    (method, path) = (route.cut(' ').0, route.cut(' ').1 else panic("a route has a path"))
-    sender = new_token_for(account).with_slow_body(800ms)
+    sender = new_token_for(person).with_slow_body(800ms)
     (late, successor) = tasks.all(
-      () => sender.call(method, path, body),
+      () => send(sender, route, body),
       () => {
         wait(200ms)
-        new_token_for(account)
+        new_token_for(person)
       },
     )
 
     expect late.status() == 401
-    expect [200, 201, 204].has(successor.call(method, path, body).status())
+    expect [200, 201, 204].has(send(successor, route, body).status())
   })
 }
 
 // Each field that takes a text, marked by `$`, in a request that works.
-const text_fields: List<(Int, Text, Text)> = [
-  (4, "POST /accounts", `{"name":"$","role":"admin"}`),
-  (2, "POST /contracts", bundle.replace("C-1", "$")),
-  (2, "POST /contracts", bundle.replace("C-1", "C-2").replace("Acme", "$")),
-  (2, "POST /contracts", bundle.replace("C-1", "C-3").replace("Support", "$")),
-  (2, "PATCH /contracts/2", `{"reference":"$"}`),
-  (2, "PATCH /contracts/2", `{"customer":"$"}`),
-  (2, "POST /contracts/1/invoices", `{"reference":"$","dated":"2027-01-05","amount_cents":5}`),
+const text_fields: List<(Person, Text, Text)> = [
+  (:eve, "POST /accounts", `{"name":"$","role":"admin"}`),
+  (:fay, "POST /contracts", bundle.replace("C-1", "$")),
+  (:fay, "POST /contracts", bundle.replace("C-1", "C-2").replace("Acme", "$")),
+  (:fay, "POST /contracts", bundle.replace("C-1", "C-3").replace("Support", "$")),
+  (:fay, "PATCH /contracts/2", `{"reference":"$"}`),
+  (:fay, "PATCH /contracts/2", `{"customer":"$"}`),
+  (:fay, "POST /contracts/1/invoices", `{"reference":"$","dated":"2027-01-05","amount_cents":5}`),
   (
-    2,
+    :fay,
     "POST /contracts/1/invoices",
     `{"reference":"I","dated":"2027-01-05","amount_cents":5,"note":"$"}`,
   ),
-  (2, "POST /contracts/1/amendments", `{"version":1,"reason":"$","price_cents":5}`),
+  (:fay, "POST /contracts/1/amendments", `{"version":1,"reason":"$","price_cents":5}`),
   (
-    2,
+    :fay,
     "POST /contracts/1/amendments",
     `{"version":2,"reason":"More","price_cents":5,"add":[`
       + training.replace("Training", "$")
       + "]}",
   ),
-  (3, "POST /contracts/1/lines/1/shipments", `{"dated":"2027-01-05","units":1,"note":"$"}`),
-  (3, "POST /contracts/1/lines/1/returns", `{"dated":"2027-01-05","units":1,"note":"$"}`),
-  (3, "POST /contracts/1/lines/2/progress", `{"dated":"2027-01-05","percent":1,"note":"$"}`),
-  (3, "POST /contracts/1/lines/2/sign-off", `{"dated":"2027-01-05","signed_by":"$"}`),
-  (3, "POST /contracts/2/lines/2/sign-off", `{"dated":"2027-01-05","signed_by":"Ann","note":"$"}`),
+  (:dan, "POST /contracts/1/lines/1/shipments", `{"dated":"2027-01-05","units":1,"note":"$"}`),
+  (:dan, "POST /contracts/1/lines/1/returns", `{"dated":"2027-01-05","units":1,"note":"$"}`),
+  (:dan, "POST /contracts/1/lines/2/progress", `{"dated":"2027-01-05","percent":1,"note":"$"}`),
+  (:dan, "POST /contracts/1/lines/2/sign-off", `{"dated":"2027-01-05","signed_by":"$"}`),
+  (
+    :dan,
+    "POST /contracts/2/lines/2/sign-off",
+    `{"dated":"2027-01-05","signed_by":"Ann","note":"$"}`,
+  ),
 ]
 
 test "every field refuses a text that can't be seen, just as it does a blank one" {
   with_server(() => {
     _ = open_office()
     _ = hire("eve", "admin")
-    for (account, route, body) in text_fields {
-      (method, path) = (route.cut(' ').0, route.cut(' ').1 else panic("a route has a path"))
-      sender = new_token_for(account)
-      blank = sender.call(method, path, body.replace("$", " "))
-      unseen = sender.call(method, path, body.replace("$", `\u001d\u00ad \u2800\ufff9`))
+    for (person, route, body) in text_fields {
+      sender = new_token_for(person)
+      blank = send(sender, route, body.replace("$", " "))
+      unseen = send(sender, route, body.replace("$", `\u001d\u00ad \u2800\ufff9`))
       expect unseen.status() == 400 and unseen.body == blank.body
-      expect [200, 201].has(sender.call(method, path, body.replace("$", "é")).status())
+      expect [200, 201].has(send(sender, route, body.replace("$", "é")).status())
     }
   })
 }
@@ -1775,7 +1775,7 @@ test "writes that are waiting for their turn don't outlast their token" {
       () => tasks.map_index(12, _ => office.progress(1, "2027-01-05").status()),
       () => {
         wait(1s)
-        _ = new_token_for(3)
+        _ = new_token_for(:dan)
         office.finance.get("/contracts/1/records").int_at("items.size")
       },
     )

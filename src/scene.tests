@@ -16,6 +16,24 @@ pub fn with_token(name: Str, token: Str) -> TestClient {
 
 pub fn admin() -> TestClient { with_token("admin", admin_token) }
 
+// Their accounts' ids, when they're hired in this order. `hire_staff` hires the first two.
+pub table Person | account_id: Int {
+  fay            | 2
+  dan            | 3
+  eve            | 4
+}
+
+// Ends the person's last token, and signs them in with the new one.
+pub fn new_token_for(person: Person) -> TestClient {
+  with_token(person.name, admin().post("/accounts/{person.account_id}/token", "").text_at("token"))
+}
+
+// A route is a method and a path, as in "POST /closes".
+pub fn send(sender: TestClient, route: Str, body: Str) -> Reply {
+  (method, path) = route.cut(' ')
+  sender.call(method, path else panic("a route has a path"), body)
+}
+
 pub fn hire(name: Str, role: Str) -> TestClient {
   body = json.object().text("name", name).text("role", role).finish()
   id = admin().post("/accounts", body).int_at("id")
