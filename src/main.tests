@@ -9,9 +9,10 @@ import server/test_db
 import ./history { Step }
 import ./model { ModelContract, Report, months, today }
 import ./scene {
-  Office, Person, new_token_for, send, admin, balance_of, bundle, by_day, by_progress, by_units,
-  contract_of, details_of, hire, hire_staff, in_month, line_of, listed_details, of_lines,
-  open_office, refusal, skip_days, taken_back,
+  Office, Person, adding, revising, training, seven_units, year_of_support,
+  open_office_with_two_contracts, new_token_for, send, admin, balance_of, bundle, by_day,
+  by_progress, by_units, contract_of, details_of, hire, hire_staff, in_month, line_of,
+  listed_details, of_lines, open_office, refusal, skip_days, taken_back,
 }
 
 with scenarios
@@ -38,9 +39,6 @@ fn objection_to(statements: Sql) -> Text? {
 fn breaks(rule: Str, statements: Sql) -> Bool {
   objection_to(statements) is some(reason) and reason.contains(rule)
 }
-
-const training: Str =
-  `{"name":"Training","list_price_cents":100000,"earns":{"by":"progress"},"needs_sign_off":false}`
 
 // ## Accounts
 
@@ -381,7 +379,7 @@ test "the database refuses to add to a closed month, even a row of zeros" {
     office = open_office()
     _ = office.close("2026-12")
     _ = office.enter(bundle.replace("C-1", "C-2"))
-    _ = office.amend(1, 900_000, "\"add\":[{training}]")
+    _ = office.amend(1, 900_000, adding(training))
     rule = "closed_month_takes_no_rows"
     expect breaks(rule, "insert into closed_contract values ('2026-12', 2, 0, 0, 0, 0, 0, 0, 0, 0)")
     expect breaks(rule, "insert into closed_line values ('2026-12', 1, 4, 0, 0, 0, 0)")
@@ -559,7 +557,7 @@ fn with_old_books(scene: fn(Office)) {
 
 test "books that were closed before the checks on closes came in carry on" {
   with_old_books(office => {
-    expect refusal(office.amend(1, 365, support_from("2026-12-01", "2027-01-30", line: 1)))
+    expect refusal(office.amend(1, 365, revising(1, by_day("2026-12-01", "2027-01-30"))))
       == "409 closed_work"
     expect balance_of(office.close("2027-02")) == [59, 0, 0, 59, 306]
     expect taken_back(office.totals("2027-01")) == 0
@@ -569,10 +567,10 @@ test "books that were closed before the checks on closes came in carry on" {
 
 test "the days that the first release's close counted stay in a period that's revised twice" {
   with_old_books(office => {
-    expect office.amend(1, 365, support_from("2026-12-01", "2027-12-31", line: 1)).status() == 201
-    expect refusal(office.amend(2, 365, support_from("2026-12-01", "2027-01-30", line: 1)))
+    expect office.amend(1, 365, revising(1, by_day("2026-12-01", "2027-12-31"))).status() == 201
+    expect refusal(office.amend(2, 365, revising(1, by_day("2026-12-01", "2027-01-30"))))
       == "409 closed_work"
-    expect office.amend(2, 365, support_from("2027-01-01", "2027-12-31", line: 1)).status() == 201
+    expect office.amend(2, 365, revising(1, by_day("2027-01-01", "2027-12-31"))).status() == 201
   })
 }
 
@@ -676,7 +674,7 @@ test "an amendment redistributes what closed months haven't earned, and is kept"
     changes = [
       `"revise":[{"line":1,"list_price_cents":1000000,"earns":{"by":"delivery","units":5}}]`,
       `"cancel":[3]`,
-      "\"add\":[{training}]",
+      adding(training),
     ]
     amended = office.amend(1, 312_739 + 450_000, changes.join(","))
     expect of_lines(amended, "share_cents") == [600_000, 100_000, 12_739, 50_000]
@@ -726,26 +724,18 @@ test "the last of a billion units keeps its value through an amendment" {
   })
 }
 
-fn revising(line: Int, earns: Str, list_price_cents: Int = 200_000) -> Text {
-  "\"revise\":[{scene.revision_of(line, earns, list_price_cents)}]"
-}
-
-fn support_from(first_day: Str, last_day: Str, line: Int = 3) -> Text {
-  revising(line, by_day(first_day, last_day))
-}
-
 test "the days that a close counted stay in a period, however often it's revised" {
   with_server(() => {
     office = open_office()
     for month in ["2026-12", "2027-01"] { _ = office.close(month) }
-    expect office.amend(1, 900_000, support_from("2026-12-01", "2027-12-31")).status() == 201
-    expect refusal(office.amend(2, 900_000, support_from("2026-12-01", "2027-01-30")))
+    expect office.amend(1, 900_000, revising(3, by_day("2026-12-01", "2027-12-31"))).status() == 201
+    expect refusal(office.amend(2, 900_000, revising(3, by_day("2026-12-01", "2027-01-30"))))
       == "409 closed_work"
 
     // No close has counted December's days yet, so they can still be taken out again.
-    expect office.amend(2, 900_000, support_from("2026-12-31", "2027-01-31")).status() == 201
+    expect office.amend(2, 900_000, revising(3, by_day("2026-12-31", "2027-01-31"))).status() == 201
     _ = office.close("2027-02")
-    expect refusal(office.amend(3, 900_000, support_from("2027-01-01", "2027-12-31")))
+    expect refusal(office.amend(3, 900_000, revising(3, by_day("2027-01-01", "2027-12-31"))))
       == "409 closed_work"
   })
 }
@@ -767,7 +757,7 @@ test "more units than were signed off need a line, and a sign-off, of their own"
     expect office.finance.get("/contracts/1/amendments").int_at("items.size") == 0
 
     extra = line_of(by_units(36), 3_600_000, needs_sign_off: true)
-    expect of_lines(office.amend(1, 4_000_000, "\"add\":[{extra}]"), "share_cents")
+    expect of_lines(office.amend(1, 4_000_000, adding(extra)), "share_cents")
       == [400_000, 3_600_000]
     expect office.ship(36, "2026-02-10", line: 2).status() == 201
     expect of_lines(office.contract(), "earned_cents") == [400_000, 0]
@@ -781,12 +771,11 @@ test "a period that's signed off can shrink, but can't grow until the sign-off i
     year = line_of(by_day("2026-01-01", "2026-12-31"), 365_000, needs_sign_off: true)
     office = open_office(contract_of(365_000, [year]))
     signed = office.sign_off("2026-01-15", line: 1)
-    expect refusal(office.amend(1, 365_000, support_from("2026-01-01", "2027-01-01", line: 1)))
+    expect refusal(office.amend(1, 365_000, revising(1, by_day("2026-01-01", "2027-01-01"))))
       == "409 signed_off"
-    expect office.amend(1, 365_000, support_from("2026-01-01", "2026-06-30", line: 1)).status()
-      == 201
+    expect office.amend(1, 365_000, revising(1, by_day("2026-01-01", "2026-06-30"))).status() == 201
 
-    whole_year = support_from("2026-01-01", "2026-12-31", line: 1)
+    whole_year = revising(1, by_day("2026-01-01", "2026-12-31"))
     expect refusal(office.amend(2, 365_000, whole_year)) == "409 signed_off"
     _ = office.void(signed)
     expect office.amend(2, 365_000, whole_year).status() == 201
@@ -1137,19 +1126,9 @@ test "what's taken back is redistributed only once that's closed, and a canceled
 
 // ## Corrections
 
-fn seven_units(reference: Str, customer: Str) -> Text {
-  contract_of(1_000, [line_of(by_units(7), 1)], reference: reference, customer: customer)
-}
-
-fn with_a_typo() -> Office {
-  office = open_office(seven_units("C-1", "Acme Lmited"))
-  expect office.enter(seven_units("C-2", "Birch")).status() == 201
-  office
-}
-
 test "a corrected customer is shown, and the contract's money and version stay" {
   with_server(() => {
-    office = with_a_typo()
+    office = open_office_with_two_contracts()
     _ = office.ship(3, "2026-01-12")
     _ = office.bill("I-1", 600, "2026-01-12")
     corrected = office.correct(customer: "Acme Limited")
@@ -1168,7 +1147,7 @@ test "a corrected customer is shown, and the contract's money and version stay" 
 
 test "a contract goes by its corrected reference, and the old one is free" {
   with_server(() => {
-    office = with_a_typo()
+    office = open_office_with_two_contracts()
     expect office.correct("C-100").status() == 200
     found = office.finance.get("/contracts?reference=C-100")
     expect listed_details(found) == ["C-100 Acme Lmited"] and found.int_at("items.0.id") == 1
@@ -1182,7 +1161,7 @@ test "a contract goes by its corrected reference, and the old one is free" {
 
 test "a correction can't take another contract's reference, but can repeat its own" {
   with_server(() => {
-    office = with_a_typo()
+    office = open_office_with_two_contracts()
     expect refusal(office.correct("C-2", "Acme Limited")) == "409 reference_taken"
     expect details_of(office.contract()) == "C-1 Acme Lmited"
     for _ in 0..2 { expect office.correct("C-1", "Acme Limited").status() == 200 }
@@ -1192,7 +1171,7 @@ test "a correction can't take another contract's reference, but can repeat its o
 
 test "a correction needs finance, a contract, and good fields" {
   with_server(() => {
-    office = with_a_typo()
+    office = open_office_with_two_contracts()
     before = office.contract()
     for body in [
       `{}`,
@@ -1224,7 +1203,7 @@ test "a correction needs finance, a contract, and good fields" {
 
 test "a month lists the details that it was closed with, whatever is corrected later" {
   with_server(() => {
-    office = with_a_typo()
+    office = open_office_with_two_contracts()
     _ = office.ship(3, "2026-01-12")
     _ = office.correct("C-100", "Acme Limited")
     _ = office.close("2026-01")
@@ -1246,7 +1225,7 @@ test "a month lists the details that it was closed with, whatever is corrected l
 
 test "a correction doesn't stop a contract from being removed" {
   with_server(() => {
-    office = with_a_typo()
+    office = open_office_with_two_contracts()
     expect office.on(2).correct(customer: "Birch & Co").status() == 200
     expect office.finance.delete("/contracts/2").status() == 204
 
@@ -1260,7 +1239,7 @@ test "a correction doesn't stop a contract from being removed" {
 
 test "a correction doesn't put a settled contract back on the list" {
   with_server(() => {
-    office = with_a_typo()
+    office = open_office_with_two_contracts()
     _ = office.ship(7, "2026-01-12")
     _ = office.bill("I-1", 1_000, "2026-01-12")
     for month in ["2026-01", "2026-02"] { _ = office.close(month) }
@@ -1319,14 +1298,11 @@ test "a contract that was saved with slips can still be read, amended, corrected
   })
 }
 
-fn days_of(year: Int, needs_sign_off: Bool = false) -> Text {
-  line_of(by_day("{year}-01-01", "{year}-12-31"), 1_000, needs_sign_off)
-}
-
 test "a period can begin before its contract is signed, but can't end before then" {
   with_server(() => {
     office = hire_staff()
-    expect refusal(office.enter(contract_of(1_000, [days_of(2025)]))) == "409 before_signing"
+    expect refusal(office.enter(contract_of(1_000, [year_of_support(2025)])))
+      == "409 before_signing"
     expect office.finance.get("/contracts").int_at("items.size") == 0
 
     just_in = line_of(by_day("2025-12-23", "2026-01-01"), 1_000)
@@ -1337,14 +1313,14 @@ test "a period can begin before its contract is signed, but can't end before the
 
 test "an amendment can't add a period that ends before the signing, or revise a line to one" {
   with_server(() => {
-    office = open_office(contract_of(1_000, [days_of(2026)]))
+    office = open_office(contract_of(1_000, [year_of_support(2026)]))
     one_day = line_of(by_day("2020-01-01", "2020-01-01"), 1_000)
-    for changes in ["\"add\":[{one_day}]", support_from("2025-01-01", "2025-12-31", line: 1)] {
+    for changes in [adding(one_day), revising(1, by_day("2025-01-01", "2025-12-31"))] {
       expect refusal(office.amend(1, 1_000, changes)) == "409 before_signing"
     }
 
     expect office.contract().int_at("version") == 1
-    expect office.amend(1, 1_000, support_from("2025-12-01", "2026-11-30", line: 1)).status() == 201
+    expect office.amend(1, 1_000, revising(1, by_day("2025-12-01", "2026-11-30"))).status() == 201
     expect in_month(office.close("2026-01")) == [169, 0]
   })
 }
@@ -1352,14 +1328,14 @@ test "an amendment can't add a period that ends before the signing, or revise a 
 test "a saved period that ended before the signing can stay or be put right, but not be copied" {
   with_old_slips(office => {
     for changes in [
-      "\"add\":[{days_of(2025)}]",
-      support_from("2025-01-02", "2025-12-31", line: 1),
+      adding(year_of_support(2025)),
+      revising(1, by_day("2025-01-02", "2025-12-31")),
     ] {
       expect refusal(office.amend(1, 1_000, changes)) == "409 before_signing"
     }
 
     expect office.amend(1, 900).status() == 201
-    expect office.amend(2, 900, support_from("2026-01-01", "2026-12-31", line: 1)).status() == 201
+    expect office.amend(2, 900, revising(1, by_day("2026-01-01", "2026-12-31"))).status() == 201
   })
 }
 
@@ -1384,7 +1360,10 @@ test "goods that await a sign-off can't be canceled until they've all come back"
 
 test "days that await a sign-off can be canceled, but progress only once it's voided" {
   with_server(() => {
-    lines = [line_of(by_progress, 1_000, needs_sign_off: true), days_of(2026, needs_sign_off: true)]
+    lines = [
+      line_of(by_progress, 1_000, needs_sign_off: true),
+      year_of_support(2026, needs_sign_off: true),
+    ]
     office = open_office(contract_of(1_000, lines))
     report = office.progress(40, "2026-01-20", line: 1)
     expect office.amend(1, 500, `"cancel":[2]`).status() == 201
@@ -1408,17 +1387,17 @@ test "goods that awaited a sign-off can be canceled once they're signed off and 
 
 test "a period that's signed off can move later, but not earlier" {
   with_server(() => {
-    office = open_office(contract_of(1_000, [days_of(2026, needs_sign_off: true)]))
+    office = open_office(contract_of(1_000, [year_of_support(2026, needs_sign_off: true)]))
     signed = office.sign_off("2026-01-05", line: 1)
-    expect office.amend(1, 1_000, support_from("2026-02-01", "2027-01-31", line: 1)).status() == 201
-    back = support_from("2026-01-01", "2026-12-31", line: 1)
+    expect office.amend(1, 1_000, revising(1, by_day("2026-02-01", "2027-01-31"))).status() == 201
+    back = revising(1, by_day("2026-01-01", "2026-12-31"))
     expect refusal(office.amend(2, 1_000, back)) == "409 signed_off"
     _ = office.void(signed)
     expect office.amend(2, 1_000, back).status() == 201
 
     _ = office.sign_off("2026-01-05", line: 1)
     expect in_month(office.close("2026-01")) == [84, 0]
-    expect refusal(office.amend(3, 1_000, support_from("2025-02-01", "2026-01-31", line: 1)))
+    expect refusal(office.amend(3, 1_000, revising(1, by_day("2025-02-01", "2026-01-31"))))
       == "409 signed_off"
     expect in_month(office.close("2026-02")) == [77, 0]
   })
@@ -1451,7 +1430,7 @@ test "a control or format character doesn't make a reference new, or stand for a
 
 test "a search for an empty reference is refused, and one for none lists every contract" {
   with_server(() => {
-    finance = with_a_typo().finance
+    finance = open_office_with_two_contracts().finance
     for query in ["reference=", "reference", "reference=&limit=1"] {
       expect finance.get("/contracts?{query}").status() == 400
     }
@@ -1466,7 +1445,7 @@ test "a search for an empty reference is refused, and one for none lists every c
 
 test "a search lists only a contract that has just that reference, whatever is sent" (other: Text) {
   with_server(() => {
-    finance = with_a_typo().finance
+    finance = open_office_with_two_contracts().finance
     everyone = listed_details(finance.get("/contracts"))
     for wanted in [other, "C-2{other}", "{other}C-2"] {
       found = finance.get("/contracts?reference={wanted.percent_encode()}")
@@ -1583,7 +1562,7 @@ test "of a shipment that needs a sign-off and its line's cancellation at once, o
 
 test "of two corrections to one reference at once, only one gets it" {
   with_server(() => {
-    office = with_a_typo()
+    office = open_office_with_two_contracts()
     replies = simulate(only: [], () => tasks.map_index(2, i => office.on(i + 1).correct("C-7")))
     winner = if replies[0].status() == 200 { 0 } else { 1 }
     expect replies[winner].status() == 200 and refusal(replies[1 - winner]) == "409 reference_taken"
@@ -1600,7 +1579,7 @@ test "of two corrections to one reference at once, only one gets it" {
 
 test "of a correction and a new contract at once, only one gets the reference" {
   with_server(() => {
-    office = with_a_typo()
+    office = open_office_with_two_contracts()
     (corrected, entered) = simulate(
       only: [],
       () => tasks.all(() => office.correct("C-7"), () => office.enter(seven_units("C-7", "Cedar"))),
@@ -1613,7 +1592,7 @@ test "of a correction and a new contract at once, only one gets the reference" {
 
 test "an amendment and corrections of each field at once all take effect" {
   with_server(() => {
-    office = with_a_typo()
+    office = open_office_with_two_contracts()
     _ = simulate(only: [], () => tasks.map_index(3, i => match i {
       0 => office.correct("C-100")
       1 => office.correct(customer: "Acme Limited")
@@ -1628,7 +1607,7 @@ test "an amendment and corrections of each field at once all take effect" {
 
 test "a correction during a close is in its report from the first, or never" {
   with_server(() => {
-    office = with_a_typo()
+    office = open_office_with_two_contracts()
     (first_read, corrected) = simulate(
       only: [],
       () => tasks.all(
@@ -1648,7 +1627,7 @@ test "a correction during a close is in its report from the first, or never" {
 test "whatever fails, a correction leaves a closed month alone, and a retry undoes no later one" {
   set_time_limit(5m)
   with_server(() => {
-    office = with_a_typo()
+    office = open_office_with_two_contracts()
     retrying = Office { ..office, finance: office.finance.with_header("idempotency-key", "typo") }
     _ = office.close("2026-01")
     _ = simulate(() => retrying.correct("C-100", "Acme Limited"))
