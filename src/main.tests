@@ -4,27 +4,37 @@ import tasks
 import server/access_test { Customer }
 import server/db { Db, Schema }
 import server/request_search
-import server/scenarios { Reply, TestClient, anonymous, set_peer, wait }
+import server/scenarios { Reply, anonymous, set_peer, wait }
 import server/test_db
 import ./history { Step }
 import ./model { ModelContract, Report, months, today }
 import ./scene {
-  Office, Person, adding, revising, training, seven_units, year_of_support,
-  open_office_with_two_contracts, new_token_for, send, admin, balance_of, bundle, by_day,
-  by_progress, by_units, contract_of, details_of, hire, hire_staff, in_month, line_of,
-  listed_details, of_lines, open_office, refusal, skip_days, taken_back,
+  Office, Person, adding, admin, balance_of, bundle, by_day, by_progress, by_units, contract_of,
+  details_of, hire, hire_staff, in_month, line_of, listed_details, new_token_for, of_lines,
+  open_office, open_office_with_two_contracts, refusal, revising, send, seven_units, skip_days,
+  taken_back, training, year_of_support,
 }
 
 with scenarios
 with Keys, KeyChecks = scene.fake_keys()
 
-// The migrations that the first release had. The server runs the rest as it starts.
+pub fn with_server(scene: fn()) { with_saved_data([], scene) }
+
+// The statements are run before the server starts.
+pub fn with_saved_data(statements: [Sql], scene: fn()) {
+  test_db.run(main, database.Migrations.steps, inserts: statements, scene)
+}
+
+// The migrations that the first release had.
 const first_release = database.Migrations.steps[..20]
 
-fn with_server(scene: fn()) { test_db.run(main, database.Migrations.steps, scene) }
+// The statements are run on the first release's tables, which the server then migrates.
+pub fn with_data_of_first_release(statements: [Sql], scene: fn()) {
+  test_db.run(main, first_release, inserts: statements, scene)
+}
 
 // Sends statements that no route would, in one transaction. Returns why the database refused them.
-fn objection_to(statements: Sql) -> Text? {
+pub fn objection_to(statements: Sql) -> Text? {
   with db.Pool = db.new_pool(), Db = test_db.of_scene() {
     db.transaction(tx => {
       for statement in statements.statements() { tx.execute(db.unchecked(statement)) }
@@ -36,7 +46,7 @@ fn objection_to(statements: Sql) -> Text? {
   none
 }
 
-fn breaks(rule: Str, statements: Sql) -> Bool {
+pub fn breaks(rule: Str, statements: Sql) -> Bool {
   objection_to(statements) is some(reason) and reason.contains(rule)
 }
 
@@ -80,15 +90,6 @@ test "of two admins who dismiss each other at once, only one does" {
 test "the first admin's only token is the setting" {
   with_server(() => {
     expect refusal(admin().post("/accounts/1/token", "")) == "409 token_is_a_setting"
-  })
-}
-
-test "the database ends any token that was stored for the first admin, and takes no other" {
-  store_token: Sql = "update account set token_hash = sha256('left behind') where id = 1"
-  test_db.run(main, first_release, inserts: [store_token], () => {
-    holder = anonymous().with_header("authorization", "Bearer left behind")
-    expect holder.get("/contracts").status() == 401 and admin().get("/contracts").status() == 200
-    expect breaks("admin_has_no_stored_token", store_token)
   })
 }
 
@@ -349,231 +350,6 @@ test "an opening close still needs a contract, and a month that has ended" {
   })
 }
 
-test "the database refuses to change a closed month" {
-  with_server(() => {
-    _ = open_office().close("2026-12")
-    expect breaks("close_is_final", "update month_close set earned_cents = 1")
-    expect breaks(
-      "closed_contract_is_final",
-      "update closed_contract set billed_in_month_cents = 1",
-    )
-    expect breaks("closed_line_is_final", "update closed_line set earned_cents = 1")
-    expect breaks("closed_line_is_kept", "delete from closed_line")
-
-    // A foreign key would refuse these first, if the rows that refer to them were left.
-    expect breaks(
-      "closed_contract_is_kept",
-      "with a as (delete from closed_line) delete from closed_contract",
-    )
-    expect breaks(
-      "close_is_kept",
-      """
-        with a as (delete from closed_line), b as (delete from closed_contract) delete from month_close
-        """,
-    )
-  })
-}
-
-test "the database refuses to add to a closed month, even a row of zeros" {
-  with_server(() => {
-    office = open_office()
-    _ = office.close("2026-12")
-    _ = office.enter(bundle.replace("C-1", "C-2"))
-    _ = office.amend(1, 900_000, adding(training))
-    rule = "closed_month_takes_no_rows"
-    expect breaks(rule, "insert into closed_contract values ('2026-12', 2, 0, 0, 0, 0, 0, 0, 0, 0)")
-    expect breaks(rule, "insert into closed_line values ('2026-12', 1, 4, 0, 0, 0, 0)")
-  })
-}
-
-// Closes a December in which a unit shipped and a dollar was billed.
-fn after_december() -> Office {
-  office = open_office()
-  _ = office.ship(1, "2026-12-20")
-  _ = office.bill("I-1", 100, "2026-12-20")
-  _ = office.close("2026-12")
-  office
-}
-
-// The next close, written by hand. It's right until `slip` changes the drafts of its rows.
-fn january_with(slip: Sql) -> Sql {
-  """
-    create temp table totals (like month_close including defaults) on commit drop;
-    create temp table contracts (like closed_contract including defaults) on commit drop;
-    create temp table lines (like closed_line) on commit drop;
-    insert into totals values ('2027-01', 12739, 0, 162739, 100, 0, 162639, 737261, 2, now());
-    insert into contracts values ('2027-01', 1, 900000, 12739, 0, 162739, 100, 0, 162639, 737261);
-    insert into lines values
-      ('2027-01', 1, 1, 600000, 1, 0, 150000),
-      ('2027-01', 1, 2, 150000, 0, 0, 0),
-      ('2027-01', 1, 3, 150000, 31, 12739, 12739);
-    {slip};
-    insert into closed_contract select * from contracts;
-    insert into closed_line select * from lines;
-    insert into month_close select * from totals
-    """
-}
-
-test "the database refuses a close whose figures don't agree" {
-  with_server(() => {
-    office = after_december()
-    slips: List<(Str, Sql)> = [
-      (
-        "close_is_next",
-        """
-          update totals set month = '2027-02'; update contracts set month = '2027-02';
-          update lines set month = '2027-02'
-          """,
-      ),
-      ("closed_balance_is_right", "update contracts set remaining_cents = 0"),
-      ("closed_balance_is_right", "update contracts set billed_ahead_cents = 100"),
-      ("closed_balance_is_right", "update contracts set earned_ahead_cents = 162739"),
-      ("close_adds_up", "update totals set earned_in_month_cents = 0, earned_cents = 150000"),
-      ("close_adds_up", "update totals set billed_in_month_cents = 1, billed_cents = 101"),
-      ("close_adds_up", "update totals set earned_cents = 12739"),
-      ("close_adds_up", "update totals set billed_cents = 0"),
-      ("close_adds_up", "update totals set billed_ahead_cents = 100"),
-      ("close_adds_up", "update totals set earned_ahead_cents = 0"),
-      ("close_adds_up", "update totals set remaining_cents = 0"),
-      ("close_adds_up", "delete from lines; delete from contracts"),
-      ("closed_total_is_not_negative", "update lines set earned_cents = -1 where line = 2"),
-      ("closed_lines_add_up", "delete from lines"),
-      ("closed_lines_add_up", "update lines set share_cents = 600001 where line = 1"),
-      ("closed_lines_add_up", "update lines set earned_in_month_cents = 1 where line = 1"),
-      ("closed_lines_add_up", "update lines set earned_cents = 0 where line = 1"),
-      ("taken_back_adds_up", "update totals set taken_back_in_month_cents = 1"),
-      (
-        "taken_back_adds_up",
-        """
-          update totals set taken_back_in_month_cents = 1;
-          update contracts set taken_back_in_month_cents = 1
-          """,
-      ),
-      (
-        "taken_back_adds_up",
-        """
-          update lines set earned_in_month_cents = -1, earned_cents = 149999 where line = 1;
-          update lines set earned_in_month_cents = 12740, earned_cents = 12740 where line = 3
-          """,
-      ),
-      // December's shipment is earned again, and then its invoice is billed again.
-      (
-        "closed_contracts_follow_on",
-        """
-          update lines set earned_in_month_cents = earned_cents;
-          update contracts set earned_in_month_cents = earned_cents;
-          update totals set earned_in_month_cents = 162739, earned_cents = 312739
-          """,
-      ),
-      (
-        "closed_contracts_follow_on",
-        """
-          update contracts set billed_in_month_cents = 100;
-          update totals set billed_in_month_cents = 100, billed_cents = 200
-          """,
-      ),
-    ]
-
-    for (rule, slip) in slips { expect breaks(rule, january_with(slip)) }
-    expect objection_to(january_with("select 1")) is none
-    expect in_month(office.close("2027-02")) == [11_507, 0]
-  })
-}
-
-test "the database refuses a close that counts work with no standing sign-off" {
-  with_server(() => {
-    office = after_december()
-    rule = "closed_work_is_signed_off"
-    counted = january_with("update lines set work_counted = 1 where line = 2")
-    earned = january_with("""
-      update lines set earned_cents = 1 where line = 2;
-      update lines set earned_cents = earned_cents - 1 where line = 1
-      """)
-    expect breaks(rule, counted) and breaks(rule, earned)
-
-    too_late = office.sign_off("2027-02-01")
-    expect breaks(rule, counted)
-    _ = office.void(too_late)
-    _ = office.void(office.sign_off("2027-01-31"))
-    expect breaks(rule, counted)
-    _ = office.sign_off("2027-01-31")
-    expect objection_to(counted) is none
-  })
-}
-
-test "the database refuses to take a sign-off from under a closed month" {
-  with_server(() => {
-    office = open_office()
-    _ = office.progress(50, "2026-12-20")
-    _ = office.sign_off("2026-12-20")
-    _ = office.amend(1, 900_000, `"cancel":[3]`)
-    _ = office.close("2026-12")
-
-    slips: List<(Str, Sql)> = [
-      (
-        "closed_work_is_signed_off",
-        "update work_record set voided_by = 3, voided_at = now() where id = 2",
-      ),
-      ("record_is_only_voided", "update work_record set dated = '2027-01-01' where id = 2"),
-      ("record_is_only_voided", "update work_record set line = 1 where id = 2"),
-      ("record_is_kept", "delete from work_record where id = 2"),
-      ("line_keeps_its_nature", "update line set needs_sign_off = not needs_sign_off"),
-      (
-        "line_keeps_its_nature",
-        "update line set earns_by = 'progress', units = null where number = 1",
-      ),
-      ("line_keeps_its_nature", "update line set canceled_at = null"),
-      (
-        "one_standing_sign_off",
-        """
-          insert into work_record (contract_id, line, kind, dated, amount, signed_by, entered_by)
-          values (1, 2, 'sign_off', '2027-01-01', 0, 'Ann', 3)
-          """,
-      ),
-    ]
-
-    for (rule, slip) in slips { expect breaks(rule, slip) }
-  })
-}
-
-// Starts on books that the first release left, with January closed on a year of support.
-fn with_old_books(scene: fn(Office)) {
-  closed_january: Sql = """
-    with entered as (
-      insert into contract (reference, customer, signed_on, price_cents, entered_by)
-      values ('C-1', 'Acme', '2027-01-01', 365, 1))
-    insert into line (contract_id, number, name, list_price_cents, earns_by, first_day, last_day,
-      needs_sign_off, share_cents)
-    values (1, 1, 'Support', 365, 'day', '2027-01-01', '2027-12-31', false, 365);
-    insert into month_close values ('2027-01', 31, 0, 31, 0, 0, 31, 334, 1, now());
-    insert into closed_contract values ('2027-01', 1, 365, 31, 0, 31, 0, 0, 31, 334);
-    insert into closed_line values ('2027-01', 1, 1, 365, 31, 31, 31)
-    """
-
-  test_db.run(main, first_release, inserts: closed_january.statements(), () => {
-    scene(hire_staff())
-  })
-}
-
-test "books that were closed before the checks on closes came in carry on" {
-  with_old_books(office => {
-    expect refusal(office.amend(1, 365, revising(1, by_day("2026-12-01", "2027-01-30"))))
-      == "409 closed_work"
-    expect balance_of(office.close("2027-02")) == [59, 0, 0, 59, 306]
-    expect taken_back(office.totals("2027-01")) == 0
-    expect taken_back(office.report("2027-01"), "items.0.") == 0
-  })
-}
-
-test "the days that the first release's close counted stay in a period that's revised twice" {
-  with_old_books(office => {
-    expect office.amend(1, 365, revising(1, by_day("2026-12-01", "2027-12-31"))).status() == 201
-    expect refusal(office.amend(2, 365, revising(1, by_day("2026-12-01", "2027-01-30"))))
-      == "409 closed_work"
-    expect office.amend(2, 365, revising(1, by_day("2027-01-01", "2027-12-31"))).status() == 201
-  })
-}
-
 test "a report lists each contract and line, and nothing that's entered later changes it" {
   with_server(() => {
     office = open_office()
@@ -606,22 +382,6 @@ test "a report lists each contract and line, and nothing that's entered later ch
     february = office.report("2027-02")
     expect in_month(february, "items.0.") == [161_507, 100_000]
     for item in [2, 3] { expect in_month(february, "items.{item}.") == [24_246, 0] }
-  })
-}
-
-test "a report keeps its references and customers, whichever program changes a contract's" {
-  with_old_books(office => {
-    january = office.report("2027-01")
-    expect objection_to("update contract set customer = 'Birch'") is none
-    expect objection_to("update contract set reference = 'C-2'") is none
-    _ = office.close("2027-02")
-    expect objection_to("update contract set reference = 'C-3'") is none
-
-    expect office.report("2027-01").body == january.body
-    expect listed_details(january) == ["C-1 Acme"]
-    expect listed_details(office.report("2027-02")) == ["C-2 Birch"]
-    expect breaks("former_details_are_final", "update former_details set customer = 'Cedar'")
-    expect breaks("former_details_are_kept", "delete from former_details")
   })
 }
 
@@ -779,17 +539,6 @@ test "a period that's signed off can shrink, but can't grow until the sign-off i
     expect refusal(office.amend(2, 365_000, whole_year)) == "409 signed_off"
     _ = office.void(signed)
     expect office.amend(2, 365_000, whole_year).status() == 201
-  })
-}
-
-test "a line that an earlier release enlarged after it was signed off goes on earning" {
-  with_server(() => {
-    office = open_office(contract_of(400_000, [line_of(by_units(4), 1, needs_sign_off: true)]))
-    _ = office.sign_off("2026-01-20", line: 1)
-    expect objection_to("update line set units = 40") is none
-    _ = office.ship(30, "2026-01-25")
-    expect in_month(office.close("2026-01")) == [300_000, 0]
-    expect office.amend(1, 500_000, revising(1, by_units(40))).status() == 201
   })
 }
 
@@ -1257,47 +1006,6 @@ test "a correction doesn't put a settled contract back on the list" {
 
 // ## Slips
 
-// Starts on books that an earlier release left, with a period that ended before its contract was
-// signed, and U+001D in every kind of text.
-fn with_old_slips(scene: fn(Office)) {
-  slips: Sql = """
-    with entered as (
-      insert into contract (reference, customer, signed_on, price_cents, entered_by)
-      values ('C-1' || chr(29), chr(29), '2026-01-01', 1000, 1))
-    insert into line (contract_id, number, name, list_price_cents, earns_by, first_day, last_day,
-      needs_sign_off, share_cents)
-    values (1, 1, chr(29), 1000, 'day', '2025-01-01', '2025-12-31', false, 1000);
-    insert into invoice (contract_id, reference, dated, amount_cents, note, entered_by)
-    values (1, 'I-1', '2026-01-12', 300, null, 1), (1, 'I-1' || chr(29), '2026-01-12', 300, chr(29), 1)
-    """
-
-  test_db.run(main, database.Migrations.steps, inserts: slips.statements(), () => {
-    scene(hire_staff())
-  })
-}
-
-test "a contract that was saved with slips can still be read, amended, corrected and closed" {
-  with_old_slips(office => {
-    expect details_of(office.contract()) == "C-1\u{1d} \u{1d}"
-    expect office.contract().text_at("lines.0.name") == "\u{1d}"
-    invoices = office.finance.get("/contracts/1/invoices")
-    expect [0, 1].map(at => invoices.text_at("items.{at}.reference")) == ["I-1", "I-1\u{1d}"]
-    expect listed_details(office.finance.get("/contracts?reference=C-1%1D")) == ["C-1\u{1d} \u{1d}"]
-
-    expect office.amend(1, 900, revising(1, by_day("2025-01-01", "2025-12-31"), 900)).status()
-      == 201
-    amendments = office.finance.get("/contracts/1/amendments")
-    expect amendments.text_at("items.0.replaced.lines.0.terms.name") == "\u{1d}"
-    expect office.correct(customer: "Acme").status() == 200
-
-    expect in_month(office.close("2026-01")) == [900, 600]
-    january = office.report("2026-01")
-    expect listed_details(january) == ["C-1\u{1d} Acme"]
-    expect office.correct("C-1").status() == 200
-    expect office.report("2026-01").body == january.body
-  })
-}
-
 test "a period can begin before its contract is signed, but can't end before then" {
   with_server(() => {
     office = hire_staff()
@@ -1322,20 +1030,6 @@ test "an amendment can't add a period that ends before the signing, or revise a 
     expect office.contract().int_at("version") == 1
     expect office.amend(1, 1_000, revising(1, by_day("2025-12-01", "2026-11-30"))).status() == 201
     expect in_month(office.close("2026-01")) == [169, 0]
-  })
-}
-
-test "a saved period that ended before the signing can stay or be put right, but not be copied" {
-  with_old_slips(office => {
-    for changes in [
-      adding(year_of_support(2025)),
-      revising(1, by_day("2025-01-02", "2025-12-31")),
-    ] {
-      expect refusal(office.amend(1, 1_000, changes)) == "409 before_signing"
-    }
-
-    expect office.amend(1, 900).status() == 201
-    expect office.amend(2, 900, revising(1, by_day("2026-01-01", "2026-12-31"))).status() == 201
   })
 }
 
@@ -1891,7 +1585,7 @@ fn expect_rows_explain_totals(office: Office, reports: [Report]) {
 }
 
 fn compare_with_model(steps: [Step], set_up: [Sql] = []) {
-  test_db.run(main, database.Migrations.steps, inserts: set_up, () => {
+  with_saved_data(set_up, () => {
     office = hire_staff()
     history.play(steps, (before, request, after) => {
       reply = history.send(office, before, request)
