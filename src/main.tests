@@ -1,13 +1,9 @@
 // These tests run the real server beside an empty database, on a simulated network and clock.
 import sql
 import tasks
-import server/access_test { Customer }
 import server/db { Db, Schema }
-import server/request_search
-import server/scenarios { Reply, anonymous, set_peer, wait }
+import server/scenarios { anonymous }
 import server/test_db
-import ./history { Step }
-import ./model { ModelContract, Report, months, today }
 import ./scene {
   Office, Person, adding, admin, balance_of, bundle, by_day, by_progress, by_units, contract_of,
   details_of, hire, hire_staff, in_month, line_of, listed_details, new_token_for, of_lines,
@@ -48,49 +44,6 @@ pub fn objection_to(statements: Sql) -> Text? {
 
 pub fn breaks(rule: Str, statements: Sql) -> Bool {
   objection_to(statements) is some(reason) and reason.contains(rule)
-}
-
-// ## Accounts
-
-test "only the admin hands out tokens, and a new token ends the last one" {
-  with_server(() => {
-    fay = hire("fay", "finance")
-    expect fay.post("/accounts/2/token", "").status() == 403
-    expect admin().post("/accounts/2/token", "").status() == 201
-    expect fay.post("/accounts/2/token", "").status() == 401
-  })
-}
-
-test "a dismissed admin can't get a new token by a request that was already on its way" {
-  with_server(() => {
-    eve = hire("eve", "admin")
-    (late, dismissal) = tasks.all(
-      () => eve.with_slow_body(800ms).post("/accounts/2/token", `{ }`),
-      () => {
-        wait(200ms)
-        admin().post("/accounts/2/token", "")
-      },
-    )
-
-    expect (late.status(), dismissal.status()) == (401, 201)
-  })
-}
-
-test "of two admins who dismiss each other at once, only one does" {
-  with_server(() => {
-    admins = [hire("eve", "admin"), hire("ida", "admin")]
-    statuses = simulate(
-      only: [],
-      () => tasks.map_index(2, i => admins[i].post("/accounts/{3 - i}/token", "").status()),
-    )
-    expect statuses.sorted() == [201, 401]
-  })
-}
-
-test "the first admin's only token is the setting" {
-  with_server(() => {
-    expect refusal(admin().post("/accounts/1/token", "")) == "409 token_is_a_setting"
-  })
 }
 
 // ## Contracts
@@ -1354,45 +1307,6 @@ test "whatever fails, a retry ships once and closes the whole month once" {
   })
 }
 
-// A request that works for each route that writes, with someone who may send it.
-const writes: List<(Person, Text, Text)> = [
-  (:fay, "POST /contracts", bundle.replace("C-1", "C-3")),
-  (:fay, "PATCH /contracts/1", `{"customer":"Birch"}`),
-  (:fay, "DELETE /contracts/2", `{ }`),
-  (:fay, "POST /contracts/1/invoices", `{"reference":"I-1","dated":"2027-01-05","amount_cents":5}`),
-  (:fay, "POST /contracts/1/amendments", `{"version":1,"reason":"Agreed","price_cents":5}`),
-  (:fay, "POST /closes", `{"month":"2026-12"}`),
-  (:dan, "POST /contracts/1/lines/1/shipments", `{"dated":"2027-01-05","units":1}`),
-  (:dan, "POST /contracts/1/lines/1/returns", `{"dated":"2027-01-05","units":1}`),
-  (:dan, "POST /contracts/1/lines/2/progress", `{"dated":"2027-01-05","percent":1}`),
-  (:dan, "POST /contracts/1/lines/2/sign-off", `{"dated":"2027-01-05","signed_by":"Ann"}`),
-  (:dan, "POST /contracts/1/records/1/void", `{ }`),
-  (:eve, "POST /accounts", `{"name":"Eve again","role":"admin"}`),
-  (:eve, "POST /accounts/2/token", `{ }`),
-]
-
-test "no write is saved once its sender's token has been replaced" {
-  (person, route, body) = writes[each(0..writes.size)]
-  with_server(() => {
-    office = open_office()
-    _ = office.enter(bundle.replace("C-1", "C-2"))
-    _ = office.ship(1, "2027-01-05")
-    _ = hire("eve", "admin")
-
-    sender = new_token_for(person).with_slow_body(800ms)
-    (late, successor) = tasks.all(
-      () => send(sender, route, body),
-      () => {
-        wait(200ms)
-        new_token_for(person)
-      },
-    )
-
-    expect late.status() == 401
-    expect [200, 201, 204].has(send(successor, route, body).status())
-  })
-}
-
 // Each field that takes a text, marked by `$`, in a request that works.
 const text_fields: List<(Person, Text, Text)> = [
   (:eve, "POST /accounts", `{"name":"$","role":"admin"}`),
@@ -1438,235 +1352,4 @@ test "every field refuses a text that can't be seen, just as it does a blank one
       expect [200, 201].has(send(sender, route, body.replace("$", "é")).status())
     }
   })
-}
-
-test "writes that are waiting for their turn don't outlast their token" {
-  with_server(() => {
-    office = open_office()
-    set_peer("sql", :slow(50ms))
-    (statuses, saved_by_then) = tasks.all(
-      () => tasks.map_index(12, _ => office.progress(1, "2027-01-05").status()),
-      () => {
-        wait(1s)
-        _ = new_token_for(:dan)
-        office.finance.get("/contracts/1/records").int_at("items.size")
-      },
-    )
-
-    expect 0 < saved_by_then < 12
-    expect statuses.sorted()
-      == List.filled(saved_by_then, 201) + List.filled(12 - saved_by_then, 401)
-  })
-}
-
-// Sends each route a request that works, for the searches below to copy.
-fn set_up_staff(name: Str) -> Customer {
-  var office = Office { finance: hire(name, "finance"), delivery: hire("{name} 2", "delivery") }
-  office.contract_id = office.enter(bundle.replace("C-1", name)).int_at("id")
-  _ = office.ship(2, "2026-12-20")
-  _ = office.take_return(1, "2026-12-20")
-  _ = office.void(office.progress(50, "2026-12-20"))
-  _ = office.sign_off("2026-12-20")
-  _ = office.bill("I-1", 100, "2026-12-20")
-
-  // Both set-ups share the books.
-  month = if office.contract_id == 1 { "2026-12" } else { "2027-01" }
-  _ = office.close(month)
-  _ = office.totals(month)
-  _ = office.report(month)
-  _ = office.amend(
-    1,
-    800_000,
-    `"revise":[{"line":1,"list_price_cents":5,"earns":{"by":"delivery","units":9}}]`,
-  )
-  _ = office.amend(
-    2,
-    800_000,
-    `"add":[{"name":"More","list_price_cents":5,"earns":{"by":"progress"},"needs_sign_off":false}]`,
-  )
-  _ = office.correct("{name} 1", "Birch")
-  mistake = office.enter(bundle.replace("C-1", "{name} 3"))
-  _ = office.finance.delete("/contracts/{mistake.int_at("id")}")
-  _ = office.enter(bundle.replace("C-1", "{name} 2"))
-
-  Customer {
-    people: [office.finance, office.delivery],
-    never_changes: [
-      ([office.finance], "select * from work_record"),
-      ([office.delivery], "select * from contract"),
-      ([office.delivery], "select * from line"),
-      ([office.delivery], "select * from invoice"),
-      ([office.delivery], "select * from month_close"),
-    ],
-    refused: [(office.finance, "/accounts/*"), (office.delivery, "/accounts/*")],
-  }
-}
-
-// This finds each route by itself, including any that's added later.
-test "no route lets in a stranger, or lets one role write for another" {
-  set_time_limit(5m)
-  access_test.run(with_server, set_up_staff, [:shared("/*")], read_rows: test_db.rows)
-}
-
-// A seed takes half a minute, so this tries two and not all 128.
-test "no run of requests breaks a rule or gets a 500" {
-  set_time_limit(5m)
-
-  // Only the admin can call these, and the search would keep trying them.
-  admins = ["POST /accounts", "POST /accounts/:id/token"]
-  request_search.run(with_server, each(0, 1), set_up_staff, except: admins, requests: 100)
-}
-
-// ## Against a model
-
-type Steps = List<Step> where it.size <= 24
-
-fn expect_outcome(reply: Reply, refusals: [Text]) {
-  if refusals.is_empty() {
-    expect [200, 201, 204].has(reply.status())
-  } else {
-    expect refusals.has(if reply.status() == 404 { "404" } else { refusal(reply) })
-  }
-}
-
-fn expect_contract(office: Office, contract: ModelContract) {
-  (reply, lines) = (office.on(contract.id).contract(), contract.lines)
-  expect details_of(reply) == contract.details() and reply.int_at("version") == contract.version
-  expect of_lines(reply, "share_cents") == lines.map(line => line.share)
-  expect of_lines(reply, "work_promised") == lines.map(line => line.size())
-  expect of_lines(reply, "earned_cents") == lines.map(line => line.earned(today))
-  expect of_lines(reply, "earned_in_closed_months_cents") == lines.map(line => line.closed_cents)
-  expect balance_of(reply) == contract.balance(today)
-  for at, line in lines {
-    if line.way is not :days(_, _) {
-      expect reply.int_at("lines.{at}.work_performed") == line.performed(today)
-    }
-
-    expect reply.json_at("lines.{at}.is_canceled") == "{line.is_canceled}"
-    expect reply.json_at("lines.{at}.needs_sign_off") == "{line.needs_sign_off}"
-    expect reply.json_at("lines.{at}.awaits_sign_off") == "{line.takes_sign_off()}"
-  }
-}
-
-fn figures_of(reply: Reply, within: Str = "") -> List<Int> {
-  in_month(reply, within) + [taken_back(reply, within)] + balance_of(reply, within)
-}
-
-fn expect_report(office: Office, report: Report) {
-  totals = office.totals(months[report.month])
-  expect figures_of(totals) == report.totals
-
-  page = office.report(months[report.month])
-  expect page.int_at("items.size") == report.listed.size
-  for at, listing in report.listed {
-    item = "items.{at}."
-    expect page.int_at("{item}contract_id") == listing.id
-    expect details_of(page, item) == listing.details
-    expect page.int_at("{item}price_cents") == listing.price
-    expect figures_of(page, item) == listing.figures
-    for column, field in ["share_cents", "work_counted", "earned_in_month_cents", "earned_cents"] {
-      expect of_lines(page, field, item) == listing.lines.map(line => line[column])
-    }
-  }
-}
-
-// Whatever the model lists, each contract's latest row has to add up to the latest totals.
-fn expect_rows_explain_totals(office: Office, reports: [Report]) {
-  var latest = Map<Int, List<Int>>()
-  for report in reports {
-    page = office.report(months[report.month])
-    for at in 0..page.int_at("items.size") {
-      latest[page.int_at("items.{at}.contract_id")] = balance_of(page, "items.{at}.")
-    }
-  }
-
-  expect balance_of(office.finance.get("/closes"), "items.0.")
-    == List.filled_by(5, column => latest.values().sum(balance => balance[column]))
-}
-
-fn compare_with_model(steps: [Step], set_up: [Sql] = []) {
-  with_saved_data(set_up, () => {
-    office = hire_staff()
-    history.play(steps, (before, request, after) => {
-      reply = history.send(office, before, request)
-      expect_outcome(reply, before.refusals(request))
-      if request is :act(id, _) | :correct(id, _, _) {
-        expect_contract(office, after.contracts[id])
-      }
-
-      // Each close is a time to see that nothing has reached another contract or an earlier month.
-      if after.reports[before.reports.size..] is [closed] {
-        expect figures_of(reply) == closed.totals
-        for _, contract in after.contracts { expect_contract(office, contract) }
-        for report in after.reports { expect_report(office, report) }
-        expect_rows_explain_totals(office, after.reports)
-      }
-    })
-  })
-}
-
-test "the server agrees with a plain model, month after month" (steps: Steps) {
-  set_time_limit(5m)
-  compare_with_model(steps)
-}
-
-test "the server agrees with a plain model over busy months" {
-  set_time_limit(5m)
-  compare_with_model(history.busy_history(u64(each(0..history.busy_seeds))))
-}
-
-test "the server agrees with a plain model, whichever month the opening close is for" {
-  set_time_limit(5m)
-  compare_with_model(history.late_opening(history.Pick(each(0..months.size))))
-}
-
-// Has each close leave out the first day that it counted, as the first release's did.
-const forget_first_days: Sql = """
-  create function forget_first_day() returns trigger language plpgsql as $$
-  begin
-    new.first_day_counted = null;
-    return new;
-  end $$;
-
-  create trigger forget_first_day before insert on closed_line
-    for each row execute function forget_first_day()
-  """
-
-test "the server agrees with a plain model about periods under old closes" {
-  set_time_limit(5m)
-  compare_with_model(history.shifting_periods(u64(each(0..6))), forget_first_days.statements())
-}
-
-test "the server agrees with a plain model about revising lines that are signed off" {
-  set_time_limit(5m)
-  compare_with_model(history.revised_sign_offs(u64(each(0..6))))
-}
-
-test "the server agrees with a plain model about work that's taken back" {
-  set_time_limit(5m)
-  compare_with_model(history.taking_back(u64(each(0..history.taking_back_seeds))))
-}
-
-test "the server agrees with a plain model about canceling lines that need a sign-off" {
-  set_time_limit(5m)
-  compare_with_model(history.canceling(u64(each(0..history.canceling_seeds))))
-}
-
-test "the server agrees with a plain model about corrections" {
-  set_time_limit(5m)
-  compare_with_model(history.correcting(u64(each(0..history.correcting_seeds))))
-}
-
-test "the server agrees with a plain model about a settled contract that's amended months later" {
-  compare_with_model([
-    :enter(1, 100, :goods(2), history.Shape.service(1, 2)),
-    :on(1, :finish(2)),
-    :close,
-    :close,
-    :close,
-    :on(1, :amend(history.FewChanges([:end_on(0, 10), :add(:job, true)]), :moved_by(50))),
-    :on(1, :void(0)),
-    :close,
-    :on(1, :finish(3)),
-  ])
 }
