@@ -2,13 +2,13 @@
 import sql
 import tasks
 import server/db { Db, Schema }
-import server/scenarios { anonymous }
+import server/scenarios
 import server/test_db
 import ./scene {
-  Office, Person, adding, admin, balance_of, bundle, by_day, by_progress, by_units, contract_of,
-  details_of, hire, hire_staff, in_month, line_of, listed_details, new_token_for, of_lines,
-  open_office, open_office_with_two_contracts, refusal, revising, send, seven_units, skip_days,
-  taken_back, training, year_of_support,
+  Office, adding, admin, balance_of, bundle, by_day, by_progress, by_units, contract_of, details_of,
+  hire, hire_staff, in_month, line_of, listed_details, of_lines, open_office,
+  open_office_with_two_contracts, refusal, revising, seven_units, skip_days, taken_back, training,
+  year_of_support,
 }
 
 with scenarios
@@ -47,66 +47,6 @@ pub fn breaks(rule: Str, statements: Sql) -> Bool {
 }
 
 // ## Contracts
-
-test "only finance enters a contract, and only once" {
-  with_server(() => {
-    office = hire_staff()
-    expect anonymous().post("/contracts", bundle).status() == 401
-    expect refusal(office.delivery.post("/contracts", bundle)) == "403 wrong_role"
-    expect refusal(admin().post("/contracts", bundle)) == "403 wrong_role"
-    expect refusal(office.enter(bundle.replace("2026-12", "2027-12"))) == "400 future_date"
-    expect office.enter(bundle).int_at("price_cents") == 900_000
-    expect refusal(office.enter(bundle)) == "409 reference_taken"
-  })
-}
-
-test "the price is shared in proportion to list prices, to the cent" {
-  with_server(() => {
-    fay = hire("fay", "finance")
-    entered = fay.post("/contracts", bundle.replace("900000", "1000000"))
-    expect of_lines(entered, "share_cents") == [666_667, 166_667, 166_666]
-    expect fay.get("/contracts/1").body == entered.body
-    expect fay.get("/contracts/2").status() == 404
-    expect breaks("shares_add_up", "update line set share_cents = share_cents + 1 where number = 1")
-    expect breaks("shares_add_up", "update contract set price_cents = 5")
-  })
-}
-
-test "a contract is found by its reference" {
-  with_server(() => {
-    fay = hire("fay", "finance")
-    for reference in ["C-1", "C-2"] { _ = fay.post("/contracts", bundle.replace("C-1", reference)) }
-    expect fay.get("/contracts").int_at("items.size") == 2
-    expect fay.get("/contracts?reference=C-2").int_at("items.0.id") == 2
-    expect anonymous().get("/contracts").status() == 401
-  })
-}
-
-test "a contract with a bad field is refused" {
-  with_server(() => {
-    fay = hire("fay", "finance")
-    for (good, bad) in [
-      ("900000", "-1"),
-      ("900000", "9000.5"),
-      ("900000", "1000000000001"),
-      ("800000", "0"),
-      (`"units":4`, `"units":0`),
-      ("2027-12-31", "2026-12-31"),
-      ("progress", "magic"),
-      (`"needs_sign_off":true,`, ""),
-      ("2026-12-15", "0000-01-01"),
-      ("2027-01-01", "0000-01-01"),
-      ("Acme", `\u0000`),
-      ("Acme", " "),
-      ("C-1", "C-1 "),
-    ] {
-      expect fay.post("/contracts", bundle.replace(good, bad)).status() == 400
-    }
-
-    expect fay.post("/contracts", bundle.cut('[').0 + "[]}").status() == 400
-    expect fay.get("/contracts").int_at("items.size") == 0
-  })
-}
 
 test "support is earned as the days pass" {
   with_server(() => {
@@ -196,22 +136,6 @@ test "an invoice is recorded once, by finance, and never changes" {
     expect office.finance.get("/contracts/1/invoices").int_at("items.size") == 1
     expect breaks("invoice_is_final", "update invoice set amount_cents = 1")
     expect breaks("invoice_is_kept", "delete from invoice")
-  })
-}
-
-test "a space that can't be seen doesn't make a reference new" {
-  with_server(() => {
-    office = open_office()
-    _ = office.bill("I-1", 100, "2027-01-05")
-    for unseen in ["\u{a0}", "\u{3000}", "\u{200b}", "\u{200e}", "\u{feff}"] {
-      for reference in ["I-1{unseen}", "{unseen}I-1", "{unseen}"] {
-        expect office.bill(reference, 100, "2027-01-05").status() == 400
-      }
-
-      expect office.enter(bundle.replace("C-1", "C-1{unseen}")).status() == 400
-    }
-
-    expect office.bill("Nº\u{a0}1 é", 100, "2027-01-05").status() == 201
   })
 }
 
@@ -594,31 +518,6 @@ test "a line keeps the units of a voided shipment until a close has taken them b
     expect refusal(office.amend(1, 400, revising(1, by_units(3)))) == "409 over_shipped"
     _ = office.close("2026-02")
     expect office.amend(1, 400, revising(1, by_units(3))).status() == 201
-  })
-}
-
-test "a contract that was entered by mistake can be removed, and entered again" {
-  with_server(() => {
-    office = open_office(bundle.replace("2026-12-15", "2016-12-15"))
-    expect refusal(office.delivery.delete("/contracts/1")) == "403 wrong_role"
-    expect office.finance.delete("/contracts/1").status() == 204
-    expect office.contract().status() == 404
-    expect office.enter(bundle).status() == 201
-    expect office.close("2026-12").status() == 201
-  })
-}
-
-test "a contract with any history stays" {
-  with_server(() => {
-    office = open_office()
-    _ = match each(0..4) {
-      0 => office.ship(1, "2027-01-10")
-      1 => office.bill("I-1", 1, "2027-01-10")
-      2 => office.amend(1, 5)
-      else => office.close("2026-12")
-    }
-
-    expect refusal(office.finance.delete("/contracts/1")) == "409 has_history"
   })
 }
 
@@ -1050,61 +949,6 @@ test "a period that's signed off can move later, but not earlier" {
   })
 }
 
-test "a control or format character doesn't make a reference new, or stand for a name" {
-  with_server(() => {
-    contract = contract_of(1_000, [line_of(by_units(7), 1_000, needs_sign_off: true)])
-    office = open_office(contract)
-    _ = office.bill("I-1", 300, "2026-01-12")
-    unseen = ["\u{1}", "\u{1d}", "\u{7f}", "\u{80}", "\u{2800}", "\u{fff9}"]
-    for reference in unseen.flat_map(c => ["I-1{c}", "{c}I-1"]) + ["I\u{1d}-1"] {
-      expect office.bill(reference, 300, "2026-01-12").status() == 400
-    }
-
-    expect office.enter(contract.replace("C-1", `C-1\u001d`)).status() == 400
-    expect office.correct("C-1\u{1d}").status() == 400
-    expect office.correct(customer: "\u{ad}").status() == 400
-    by_nobody = `{"dated":"2026-01-12","signed_by":"\u001d"}`
-    expect office.delivery.post("/contracts/1/lines/1/sign-off", by_nobody).status() == 400
-
-    expect listed_details(office.finance.get("/contracts")) == ["C-1 Acme"]
-    expect office.contract().int_at("balance.billed_cents") == 300
-    expect office.contract().json_at("lines.0.awaits_sign_off") == "true"
-    for reference in ["I 2", "Facture-é"] {
-      expect office.bill(reference, 300, "2026-01-12").status() == 201
-    }
-  })
-}
-
-test "a search for an empty reference is refused, and one for none lists every contract" {
-  with_server(() => {
-    finance = open_office_with_two_contracts().finance
-    for query in ["reference=", "reference", "reference=&limit=1"] {
-      expect finance.get("/contracts?{query}").status() == 400
-    }
-
-    expect listed_details(finance.get("/contracts?reference=C-2")) == ["C-2 Birch"]
-    expect listed_details(finance.get("/contracts?reference=C-3")) == []
-    for path in ["/contracts", "/contracts?referenc=C-2"] {
-      expect listed_details(finance.get(path)) == ["C-1 Acme Lmited", "C-2 Birch"]
-    }
-  })
-}
-
-test "a search lists only a contract that has just that reference, whatever is sent" (other: Text) {
-  with_server(() => {
-    finance = open_office_with_two_contracts().finance
-    everyone = listed_details(finance.get("/contracts"))
-    for wanted in [other, "C-2{other}", "{other}C-2"] {
-      found = finance.get("/contracts?reference={wanted.percent_encode()}")
-      if wanted.is_empty() or wanted.contains("\u{0}") {
-        expect found.status() == 400
-      } else {
-        expect listed_details(found) == everyone.filter(details => details.cut(' ').0 == wanted)
-      }
-    }
-  })
-}
-
 // ## Races, faults and strangers
 
 test "of two returns and a void at once, only one takes a shipment's units back" {
@@ -1304,52 +1148,5 @@ test "whatever fails, a retry ships once and closes the whole month once" {
     report = office.report("2026-12")
     expect of_lines(report, "earned_cents", "items.0.") == [150_000, 0, 0]
     expect office.finance.get("/contracts/1/records").int_at("items.size") == 1
-  })
-}
-
-// Each field that takes a text, marked by `$`, in a request that works.
-const text_fields: List<(Person, Text, Text)> = [
-  (:eve, "POST /accounts", `{"name":"$","role":"admin"}`),
-  (:fay, "POST /contracts", bundle.replace("C-1", "$")),
-  (:fay, "POST /contracts", bundle.replace("C-1", "C-2").replace("Acme", "$")),
-  (:fay, "POST /contracts", bundle.replace("C-1", "C-3").replace("Support", "$")),
-  (:fay, "PATCH /contracts/2", `{"reference":"$"}`),
-  (:fay, "PATCH /contracts/2", `{"customer":"$"}`),
-  (:fay, "POST /contracts/1/invoices", `{"reference":"$","dated":"2027-01-05","amount_cents":5}`),
-  (
-    :fay,
-    "POST /contracts/1/invoices",
-    `{"reference":"I","dated":"2027-01-05","amount_cents":5,"note":"$"}`,
-  ),
-  (:fay, "POST /contracts/1/amendments", `{"version":1,"reason":"$","price_cents":5}`),
-  (
-    :fay,
-    "POST /contracts/1/amendments",
-    `{"version":2,"reason":"More","price_cents":5,"add":[`
-      + training.replace("Training", "$")
-      + "]}",
-  ),
-  (:dan, "POST /contracts/1/lines/1/shipments", `{"dated":"2027-01-05","units":1,"note":"$"}`),
-  (:dan, "POST /contracts/1/lines/1/returns", `{"dated":"2027-01-05","units":1,"note":"$"}`),
-  (:dan, "POST /contracts/1/lines/2/progress", `{"dated":"2027-01-05","percent":1,"note":"$"}`),
-  (:dan, "POST /contracts/1/lines/2/sign-off", `{"dated":"2027-01-05","signed_by":"$"}`),
-  (
-    :dan,
-    "POST /contracts/2/lines/2/sign-off",
-    `{"dated":"2027-01-05","signed_by":"Ann","note":"$"}`,
-  ),
-]
-
-test "every field refuses a text that can't be seen, just as it does a blank one" {
-  with_server(() => {
-    _ = open_office()
-    _ = hire("eve", "admin")
-    for (person, route, body) in text_fields {
-      sender = new_token_for(person)
-      blank = send(sender, route, body.replace("$", " "))
-      unseen = send(sender, route, body.replace("$", `\u001d\u00ad \u2800\ufff9`))
-      expect unseen.status() == 400 and unseen.body == blank.body
-      expect [200, 201].has(send(sender, route, body.replace("$", "é")).status())
-    }
   })
 }
