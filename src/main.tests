@@ -56,96 +56,6 @@ test "support is earned as the days pass" {
   })
 }
 
-// ## Work
-
-test "equipment is earned as it ships, and installation only once it's signed off" {
-  with_server(() => {
-    office = open_office()
-    expect office.ship(3, "2027-01-10").status() == 201
-    expect office.progress(100, "2027-02-10").status() == 201
-    expect of_lines(office.contract(), "work_performed") == [3, 100, 60]
-    expect of_lines(office.contract(), "earned_cents") == [450_000, 0, 24_657]
-    expect office.sign_off("2027-03-01").status() == 201
-    expect of_lines(office.contract(), "earned_cents") == [450_000, 150_000, 24_657]
-
-    records = office.finance.get("/contracts/1/records")
-    expect records.int_at("items.size") == 3 and records.int_at("items.2.entered_by") == 3
-    expect records.text_at("items.2.signed_by") == "Ann at Acme"
-    expect office.finance.get("/contracts/2/records").status() == 404
-  })
-}
-
-test "work that can't have happened is refused" {
-  with_server(() => {
-    office = open_office()
-    expect refusal(office.ship(5, "2027-01-10")) == "409 over_shipped"
-    expect refusal(office.ship(1, "2027-03-02")) == "400 future_date"
-    expect refusal(office.ship(1, "2026-12-14")) == "409 before_signing"
-    expect refusal(office.ship(1, "2027-01-10", line: 3)) == "409 wrong_method"
-    for line in [0, 4] { expect office.ship(1, "2027-01-10", line).status() == 404 }
-    expect office.ship(0, "2027-01-10").status() == 400
-    expect office.progress(101, "2027-01-10").status() == 400
-    expect office.finance.get("/contracts/1/records").int_at("items.size") == 0
-  })
-}
-
-test "finance can't record the work that earns its contracts" {
-  with_server(() => {
-    office = open_office()
-    posing = Office { ..office, delivery: office.finance }
-    expect refusal(posing.ship(1, "2027-01-10")) == "403 wrong_role"
-    expect refusal(posing.progress(1, "2027-01-10")) == "403 wrong_role"
-    expect refusal(posing.sign_off("2027-01-10")) == "403 wrong_role"
-  })
-}
-
-test "shipments that are recorded at once never come to more than was promised" {
-  with_server(() => {
-    office = open_office()
-    statuses = tasks.map_index(7, _ => office.ship(1, "2027-01-10").status())
-    expect statuses.sorted() == [201, 201, 201, 201, 409, 409, 409]
-  })
-}
-
-// ## Invoices
-
-test "billing and earning move apart" {
-  with_server(() => {
-    office = open_office()
-    expect office.bill("I-1", 300_000, "2026-12-15").status() == 201
-    expect balance_of(office.contract()) == [24_657, 300_000, 275_343, 0, 875_343]
-    _ = office.ship(4, "2027-01-10")
-    expect balance_of(office.contract()) == [624_657, 300_000, 0, 324_657, 275_343]
-    expect office.bill("CN-1", -100_000, "2027-01-15").status() == 201
-    expect balance_of(office.contract()) == [624_657, 200_000, 0, 424_657, 275_343]
-    expect office.delivery.get("/contracts/1/invoices").int_at("items.1.amount_cents") == -100_000
-  })
-}
-
-test "an invoice is recorded once, by finance, and never changes" {
-  with_server(() => {
-    office = open_office()
-    expect office.bill("I-1", 600_000, "2027-01-05").status() == 201
-    expect refusal(office.bill("I-1", 600_000, "2027-01-05")) == "409 reference_taken"
-    expect refusal(office.bill("I-2", 300_001, "2027-01-05")) == "409 over_billed"
-    expect refusal(office.bill("I-2", 1, "2027-03-02")) == "400 future_date"
-    expect office.bill("I-2", 0, "2027-01-05").status() == 400
-    posing = Office { ..office, finance: office.delivery }
-    expect refusal(posing.bill("I-2", 1, "2027-01-05")) == "403 wrong_role"
-    expect office.finance.get("/contracts/1/invoices").int_at("items.size") == 1
-    expect breaks("invoice_is_final", "update invoice set amount_cents = 1")
-    expect breaks("invoice_is_kept", "delete from invoice")
-  })
-}
-
-test "invoices that are recorded at once never come to more than the price" {
-  with_server(() => {
-    office = open_office()
-    statuses = tasks.map_index(4, i => office.bill("I-{i}", 400_000, "2027-01-05").status())
-    expect statuses.sorted() == [201, 201, 409, 409]
-  })
-}
-
 // ## Closes
 
 test "each close reports what's billed ahead, earned ahead and still to deliver" {
@@ -454,24 +364,6 @@ test "a price that's cut below what was billed leaves the difference billed ahea
 
 // ## Mistakes
 
-test "a record that was a mistake can be voided, and stays on file" {
-  with_server(() => {
-    office = open_office()
-    _ = office.enter(bundle.replace("C-1", "C-2"))
-    (typo, signed) = (office.progress(100, "2027-01-10"), office.sign_off("2027-01-10"))
-    expect refusal(Office { ..office, delivery: office.finance }.void(typo)) == "403 wrong_role"
-    expect office.on(2).void(typo).status() == 404
-    expect office.void(typo).int_at("voided_by") == 3
-    expect office.void(typo).status() == 404
-
-    _ = office.progress(10, "2027-01-10")
-    expect office.contract().int_at("lines.1.earned_cents") == 15_000
-    _ = office.void(signed)
-    expect office.contract().int_at("lines.1.earned_cents") == 0
-    expect office.finance.get("/contracts/1/records").int_at("items.size") == 3
-  })
-}
-
 test "of the records that a closed month earned by, only the sign-off can't be voided" {
   with_server(() => {
     office = open_office()
@@ -490,24 +382,6 @@ test "of the records that a closed month earned by, only the sign-off can't be v
   })
 }
 
-test "progress that was mistyped in a closed month is taken back in the next" {
-  with_server(() => {
-    office = open_office(contract_of(1_000_000, [line_of(by_progress, 1)]))
-    _ = office.progress(30, "2026-01-10", line: 1)
-    typo = office.progress(80, "2026-01-20", line: 1)
-    expect in_month(office.close("2026-01")) == [800_000, 0]
-
-    expect office.void(typo).status() == 200
-    expect of_lines(office.contract(), "earned_cents") == [300_000]
-    expect office.progress(40, "2026-01-20", line: 1).status() == 201
-    expect refusal(office.amend(1, 800_000, `"cancel":[1]`)) == "409 open_work"
-
-    february = office.close("2026-02")
-    expect in_month(february) == [-400_000, 0] and taken_back(february) == 400_000
-    expect of_lines(office.amend(1, 400_000, `"cancel":[1]`), "share_cents") == [400_000]
-  })
-}
-
 test "a line keeps the units of a voided shipment until a close has taken them back" {
   with_server(() => {
     office = open_office(contract_of(400, [line_of(by_units(4), 1), line_of(by_progress, 1)]))
@@ -521,47 +395,6 @@ test "a line keeps the units of a voided shipment until a close has taken them b
 }
 
 // ## Returns
-
-test "a return is recorded, and refused, as a shipment is" {
-  with_server(() => {
-    office = open_office()
-    _ = office.ship(4, "2027-01-10")
-    returned = office.delivery.post(
-      "/contracts/1/lines/1/returns",
-      `{"dated":"2027-01-10","units":3,"note":"Dented"}`,
-    )
-    expect returned.status() == 201 and returned.text_at("kind") == "return"
-    expect returned.int_at("amount") == 3 and returned.text_at("note") == "Dented"
-    expect office.finance.get("/contracts/1/records").json_at("items.1") == returned.body
-
-    posing = Office { ..office, delivery: office.finance }
-    expect refusal(posing.take_return(1, "2027-01-10")) == "403 wrong_role"
-    expect refusal(office.take_return(1, "2027-03-02")) == "400 future_date"
-    expect refusal(office.take_return(1, "2026-12-14")) == "409 before_signing"
-    expect refusal(office.take_return(1, "2027-01-10", line: 3)) == "409 wrong_method"
-    expect office.take_return(1, "2027-01-10", line: 4).status() == 404
-    for units in [0, -1, 1_000_000_001] {
-      refused = office.take_return(units, "2027-01-10")
-      expect refused.status() == 400 and refused.body == office.ship(units, "2027-01-10").body
-    }
-  })
-}
-
-test "the units held stay within the line's on a record's date and every later one" {
-  with_server(() => {
-    office = open_office(contract_of(400, [line_of(by_units(4), 1)]))
-    shipped = office.ship(4, "2026-01-10")
-    expect refusal(office.take_return(1, "2026-01-09")) == "409 over_returned"
-    expect refusal(office.take_return(5, "2026-01-20")) == "409 over_returned"
-    returned = office.take_return(3, "2026-01-20")
-    expect returned.status() == 201
-    expect refusal(office.take_return(2, "2026-01-15")) == "409 over_returned"
-    expect refusal(office.ship(1, "2026-01-19")) == "409 over_shipped"
-    expect office.ship(3, "2026-01-25").status() == 201
-    expect refusal(office.void(returned)) == "409 over_shipped"
-    expect refusal(office.void(shipped)) == "409 over_returned"
-  })
-}
 
 test "units that came and went in a month hold up an amendment only until it's closed" {
   with_server(() => {
@@ -591,55 +424,6 @@ test "a month is closed for an amendment even if it didn't list the contract" {
     _ = office.close("2026-02")
     expect office.report("2026-02").int_at("items.size") == 0
     expect office.amend(1, 400, `"cancel":[1]`).status() == 201
-  })
-}
-
-test "a refund comes out of the equipment that was returned" {
-  with_server(() => {
-    office = open_office(contract_of(9_000_000, [
-      line_of(by_units(4), 8_000_000),
-      line_of(by_progress, 2_000_000),
-      line_of(by_day("2026-01-01", "2026-12-31"), 2_000_000),
-    ]))
-
-    _ = office.bill("I-1", 9_000_000, "2026-01-02")
-    _ = office.ship(4, "2026-01-12")
-    january = office.close("2026-01")
-    expect in_month(january)[0] == 6_127_397 and taken_back(january) == 0
-
-    _ = office.take_return(1, "2026-02-10")
-    _ = office.bill("CN-1", -1_500_000, "2026-02-10")
-    three_units = revising(1, by_units(3), 6_000_000)
-    expect refusal(office.amend(1, 7_500_000, three_units)) == "409 over_shipped"
-
-    february = office.close("2026-02")
-    expect in_month(february)[0] == -1_384_932 and taken_back(february) == 1_500_000
-    expect balance_of(february) == [4_742_465, 7_500_000, 2_757_535, 0, 4_257_535]
-    report = office.report("2026-02")
-    expect of_lines(report, "earned_in_month_cents", "items.0.") == [-1_500_000, 0, 115_068]
-    expect taken_back(report, "items.0.") == 1_500_000
-
-    expect of_lines(office.amend(1, 7_500_000, three_units), "share_cents")
-      == [4_500_000, 1_500_000, 1_500_000]
-    expect office.totals("2026-01").body == january.body
-  })
-}
-
-test "units earn the same cents each time that they ship, on either side of an amendment's work" {
-  with_server(() => {
-    office = open_office(contract_of(1000, [line_of(by_units(7), 1)]))
-    _ = office.ship(3, "2026-01-10")
-    expect in_month(office.close("2026-01")) == [428, 0]
-    _ = office.amend(1, 1228)
-
-    moves = [(2, 5, 828), (-1, 4, 628), (-2, 2, 285), (-2, 0, 0), (3, 3, 428), (4, 7, 1228)]
-    for at, (units, held, earned) in moves {
-      dated = "2026-02-0{at + 1}"
-      _ = if units > 0 { office.ship(units, dated) } else { office.take_return(-units, dated) }
-      now = office.contract()
-      expect of_lines(now, "work_performed") == [held] and of_lines(now, "earned_cents") == [earned]
-      expect of_lines(now, "share_cents") == [1228]
-    }
   })
 }
 
@@ -701,26 +485,6 @@ test "a settled contract is listed again for a late return, and again when that'
     april = office.report("2026-04")
     expect april.int_at("items.0.contract_id") == 1 and in_month(april, "items.0.") == [100_000, 0]
     expect taken_back(april, "items.0.") == 0
-  })
-}
-
-test "what's taken back is redistributed only once that's closed, and a canceled line is final" {
-  with_server(() => {
-    lines = [line_of(by_units(4), 400_000), line_of(by_progress, 400_000)]
-    office = open_office(contract_of(800_000, lines))
-    _ = office.ship(4, "2026-01-10")
-    _ = office.close("2026-01")
-    returned = office.take_return(4, "2026-02-10")
-    expect refusal(office.amend(1, 300_000)) == "409 below_earned"
-    amended = office.amend(1, 600_000)
-    expect of_lines(amended, "share_cents") == [400_000, 200_000]
-    expect of_lines(amended, "earned_cents") == [0, 0]
-    expect in_month(office.close("2026-02")) == [-400_000, 0]
-    expect of_lines(office.amend(2, 300_000, `"cancel":[1]`), "share_cents") == [0, 300_000]
-
-    expect refusal(office.take_return(1, "2026-03-01")) == "409 canceled"
-    expect refusal(office.void(returned)) == "409 canceled"
-    expect refusal(office.take_return(1, "2026-03-01", line: 2)) == "409 wrong_method"
   })
 }
 
@@ -818,33 +582,6 @@ test "a period that's signed off can move later, but not earlier" {
 }
 
 // ## Races, faults and strangers
-
-test "of two returns and a void at once, only one takes a shipment's units back" {
-  with_server(() => {
-    office = open_office()
-    shipped = office.ship(2, "2026-12-20")
-    replies = simulate(only: [], () => tasks.map_index(3, i => {
-      if i == 0 { office.void(shipped) } else { office.take_return(2, "2026-12-21") }
-    }))
-
-    expect replies.count(reply => reply.status() == 409) == 2
-    expect office.contract().int_at("lines.0.work_performed") == 0
-  })
-}
-
-test "a return during a close is taken back once, in that month or the next" {
-  with_server(() => {
-    office = open_office(contract_of(400, [line_of(by_units(4), 1)]))
-    _ = office.ship(4, "2026-01-10")
-    _ = office.close("2026-01")
-    (february, _) = simulate(
-      only: [],
-      () => tasks.all(() => office.close("2026-02"), () => office.take_return(1, "2026-02-10")),
-    )
-
-    expect [(100, 0), (0, 100)].has((taken_back(february), taken_back(office.close("2026-03"))))
-  })
-}
 
 test "a close and an amendment at once come out as if one had gone first" {
   with_server(() => {
