@@ -6,7 +6,7 @@ import ../history
 import ../main { with_server }
 import ../scene {
   Office, adding, balance_of, by_day, by_progress, by_units, contract_of, in_month, line_of,
-  of_lines, open_office, refusal, revising, taken_back, training,
+  of_lines, open_office, refusal, revising, seven_units, taken_back, training,
 }
 
 with scenarios
@@ -82,6 +82,24 @@ test "a price that's cut below what was billed leaves the difference billed ahea
     expect balance_of(office.close("2026-12")) == [0, 300_000, 300_000, 0, 0]
     expect office.bill("CN-1", -300_000, "2027-01-15").status() == 201
     expect in_month(office.close("2027-01")) == [0, -300_000]
+  })
+}
+
+test "a rebate on finished work can't cut the price, and stays earned ahead" {
+  with_server(() => {
+    office = open_office(seven_units())
+    _ = office.ship(7, "2026-01-12")
+    _ = office.bill("I-1", 1_000, "2026-01-12")
+    _ = office.close("2026-01")
+    expect office.bill("CN-1", -100, "2026-02-10").status() == 201
+    expect refusal(office.amend(1, 900)) == "409 below_earned"
+
+    february = office.close("2026-02")
+    expect in_month(february) == [0, -100] and balance_of(february) == [1_000, 900, 0, 100, 0]
+    _ = office.close("2026-03")
+    march = office.report("2026-03")
+    expect march.int_at("items.size") == 1
+    expect balance_of(march, "items.0.") == [1_000, 900, 0, 100, 0]
   })
 }
 

@@ -5,7 +5,7 @@ import server/scenarios
 import ../main { with_server }
 import ../scene {
   Office, balance_of, bundle, by_day, by_units, contract_of, hire_staff, in_month, line_of,
-  of_lines, open_office, refusal, skip_days, taken_back,
+  listed_details, of_lines, open_office, refusal, skip_days, taken_back,
 }
 
 with scenarios
@@ -221,5 +221,22 @@ test "a settled contract is listed again for a late return, and again when that'
     april = office.report("2026-04")
     expect april.int_at("items.0.contract_id") == 1 and in_month(april, "items.0.") == [100_000, 0]
     expect taken_back(april, "items.0.") == 0
+  })
+}
+
+test "a contract with a price of 0 is listed only in a month that counts its work" {
+  with_server(() => {
+    goods = line_of(by_units(7), 1_000)
+    office = open_office(contract_of(0, [goods]))
+    _ = office.enter(contract_of(0, [goods], reference: "C-2"))
+    _ = office.on(2).ship(3, "2026-01-12")
+    for month in ["2026-01", "2026-02"] { _ = office.close(month) }
+
+    january = office.report("2026-01")
+    expect listed_details(january) == ["C-2 Acme"] and in_month(january, "items.0.") == [0, 0]
+    expect of_lines(january, "work_counted", "items.0.") == [3]
+    expect listed_details(office.report("2026-02")) == []
+    expect office.finance.delete("/contracts/1").status() == 204
+    expect refusal(office.finance.delete("/contracts/2")) == "409 has_history"
   })
 }

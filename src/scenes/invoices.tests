@@ -3,7 +3,9 @@ import keys { KeyChecks }
 import tasks
 import server/scenarios
 import ../main { breaks, with_server }
-import ../scene { Office, balance_of, open_office, refusal }
+import ../scene {
+  Office, balance_of, in_month, open_office, open_office_with_two_contracts, refusal,
+}
 
 with scenarios
 with Keys, KeyChecks = scene.fake_keys()
@@ -34,6 +36,20 @@ test "an invoice is recorded once, by finance, and never changes" {
     expect office.finance.get("/contracts/1/invoices").int_at("items.size") == 1
     expect breaks("invoice_is_final", "update invoice set amount_cents = 1")
     expect breaks("invoice_is_kept", "delete from invoice")
+  })
+}
+
+test "an invoice's reference is compared exactly, within its contract, and a credit doesn't free it" {
+  with_server(() => {
+    office = open_office_with_two_contracts()
+    expect office.on(2).bill("I-1", 100, "2026-01-12").status() == 201
+    for reference in ["I-1", "i-1", "l-1", "I\u{200b}-1"] {
+      expect office.bill(reference, 100, "2026-01-12").status() == 201
+    }
+
+    expect office.bill("CN-1", -100, "2026-01-12").status() == 201
+    expect refusal(office.bill("I-1", 100, "2026-01-12")) == "409 reference_taken"
+    expect in_month(office.close("2026-01")) == [0, 400]
   })
 }
 

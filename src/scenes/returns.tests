@@ -5,7 +5,7 @@ import server/scenarios
 import ../main { with_server }
 import ../scene {
   Office, balance_of, by_day, by_progress, by_units, contract_of, in_month, line_of, of_lines,
-  open_office, refusal, revising, taken_back,
+  open_office, refusal, revising, seven_units, taken_back,
 }
 
 with scenarios
@@ -118,6 +118,32 @@ test "what's taken back is redistributed only once that's closed, and a canceled
     expect refusal(office.take_return(1, "2026-03-01")) == "409 canceled"
     expect refusal(office.void(returned)) == "409 canceled"
     expect refusal(office.take_return(1, "2026-03-01", line: 2)) == "409 wrong_method"
+  })
+}
+
+test "once a return is closed, an amendment that changes nothing divides what was taken back" {
+  with_server(() => {
+    office = open_office(contract_of(2_000, List.filled(2, line_of(by_units(1), 1_000))))
+    _ = office.ship(1, "2026-01-12")
+    expect in_month(office.close("2026-01")) == [1_000, 0]
+    expect of_lines(office.amend(1, 1_100), "share_cents") == [1_000, 100]
+
+    _ = office.take_return(1, "2026-02-10")
+    expect taken_back(office.close("2026-02")) == 1_000
+    expect of_lines(office.amend(2, 1_100), "share_cents") == [550, 550]
+  })
+}
+
+test "a line that's cut to the units that shipped still takes a return" {
+  with_server(() => {
+    office = open_office(seven_units())
+    _ = office.ship(3, "2026-01-12")
+    expect in_month(office.close("2026-01")) == [428, 0]
+    expect office.amend(1, 428, revising(1, by_units(3), 1_000)).status() == 201
+    expect office.take_return(1, "2026-02-10").status() == 201
+
+    february = office.close("2026-02")
+    expect in_month(february) == [-143, 0] and balance_of(february) == [285, 0, 0, 285, 143]
   })
 }
 

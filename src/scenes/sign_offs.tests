@@ -1,16 +1,31 @@
-// What a sign-off stops an amendment from doing, and when one can be voided. canceling.tests has
-// the work that still awaits one.
+// When a sign-off counts, what it stops an amendment from doing, and when it can be voided.
+// canceling.tests has the lines that are canceled while they await one.
 import keys { KeyChecks }
 import tasks
 import server/scenarios
 import ../main { with_server }
 import ../scene {
-  adding, balance_of, by_day, by_units, contract_of, in_month, line_of, of_lines, open_office,
-  refusal, revising, taken_back, year_of_support,
+  adding, balance_of, by_day, by_progress, by_units, contract_of, in_month, line_of, of_lines,
+  open_office, refusal, revising, taken_back, year_of_support,
 }
 
 with scenarios
 with Keys, KeyChecks = scene.fake_keys()
+
+test "a sign-off that's dated in a closed month earns in the next, and leaves that report alone" {
+  with_server(() => {
+    office = open_office(contract_of(1_000, [line_of(by_progress, 1_000, needs_sign_off: true)]))
+    _ = office.progress(100, "2026-01-20", line: 1)
+    totals = office.close("2026-01")
+    expect in_month(totals) == [0, 0]
+    january = office.report("2026-01")
+
+    expect office.sign_off("2026-01-25", line: 1).status() == 201
+    expect in_month(office.close("2026-02")) == [1_000, 0]
+    expect office.totals("2026-01").body == totals.body
+    expect office.report("2026-01").body == january.body
+  })
+}
 
 // ## Amending a line that's signed off
 
