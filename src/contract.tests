@@ -183,6 +183,22 @@ test "a line that's signed off can still be repriced, shortened or moved later" 
   expect sale.refusal(revising(2, days("2026-12-31", "2027-01-31"))) == "signed_off"
 }
 
+test "of several reasons to refuse a revision, the same one is always given" {
+  lines =
+    [units(4), days("2027-01-01", "2027-01-31")].map(earns => terms(earns, needs_sign_off: true))
+  var sale = signed(2500, lines)
+  for line in [1, 2] { sale.record(line, sign_off("2027-01-10")) }
+  _ = sale.month("2027-01-31")
+
+  // Each of these would drop closed days, and is too long or too early for the sign-off.
+  expect sale.refusal(revising(2, units(40))) == "wrong_method"
+  expect sale.refusal(revising(2, days("2024-01-01", "2024-12-31"))) == "before_signing"
+  expect sale.refusal(revising(2, days("2026-12-31", "2027-01-30"))) == "signed_off"
+  expect sale.refusal(revising(2, days("2027-01-02", "2027-12-31"))) == "signed_off"
+  canceled = sale.with_changes(Amendment { price_cents: 2500, cancel: [2] })
+  expect canceled.refusal(revising(2, units(40))) == "canceled"
+}
+
 // ## Amendments of any size
 
 // What's left wraps around, so that it's never more than the units.

@@ -5,6 +5,7 @@ import server/scenarios { Reply }
 import ../history { Step }
 import ../main { with_saved_data }
 import ../model { ModelContract, Report, months, today }
+import ./old_releases { forget_first_days }
 import ../scene {
   Office, balance_of, details_of, hire_staff, in_month, of_lines, refusal, taken_back,
 }
@@ -112,18 +113,6 @@ test "the server agrees with a plain model, whichever month the opening close is
   set_time_limit(5m)
   compare_with_model(history.late_opening(history.Pick(each(0..months.size))))
 }
-
-// Has each close leave out the first day that it counted, as the first release's did.
-const forget_first_days: Sql = """
-  create function forget_first_day() returns trigger language plpgsql as $$
-  begin
-    new.first_day_counted = null;
-    return new;
-  end $$;
-
-  create trigger forget_first_day before insert on closed_line
-    for each row execute function forget_first_day()
-  """
 
 test "the server agrees with a plain model about periods under old closes" {
   set_time_limit(5m)

@@ -4,8 +4,9 @@ import sql
 import server/scenarios { anonymous }
 import ../main { breaks, objection_to, with_data_of_first_release, with_saved_data, with_server }
 import ../scene {
-  Office, adding, admin, balance_of, by_day, by_units, contract_of, details_of, hire_staff,
-  in_month, line_of, listed_details, open_office, refusal, revising, taken_back, year_of_support,
+  Office, adding, admin, balance_of, by_day, by_progress, by_units, contract_of, details_of,
+  hire_staff, in_month, line_of, listed_details, open_office, refusal, revising, taken_back,
+  year_of_support,
 }
 
 with scenarios
@@ -58,6 +59,16 @@ test "the days that the first release's close counted stay in a period that's re
   })
 }
 
+test "a line that the first release let drop closed days can be canceled once it has them again" {
+  with_old_books(office => {
+    _ = office.amend(1, 365)
+    expect objection_to("update line set first_day = '2026-01-01', last_day = '2026-12-31'") is none
+    expect refusal(office.amend(2, 31, `"cancel":[1]`)) == "409 closed_work"
+    expect office.amend(2, 365, revising(1, by_day("2027-01-01", "2027-12-31"))).status() == 201
+    expect office.amend(3, 31, `"cancel":[1]`).status() == 201
+  })
+}
+
 test "a report keeps its references and customers, whichever program changes a contract's" {
   with_old_books(office => {
     january = office.report("2027-01")
@@ -71,6 +82,47 @@ test "a report keeps its references and customers, whichever program changes a c
     expect listed_details(office.report("2027-02")) == ["C-2 Birch"]
     expect breaks("former_details_are_final", "update former_details set customer = 'Cedar'")
     expect breaks("former_details_are_kept", "delete from former_details")
+  })
+}
+
+// Has each close leave out the first day that it counted, as the first release's did.
+pub const forget_first_days: Sql = """
+  create function forget_first_day() returns trigger language plpgsql as $$
+  begin
+    new.first_day_counted = null;
+    return new;
+  end $$;
+
+  create trigger forget_first_day before insert on closed_line
+    for each row execute function forget_first_day()
+  """
+
+test "a close saves the first days that old closes counted, for each of its contracts and lines" {
+  with_saved_data(forget_first_days.statements(), () => {
+    office = hire_staff()
+    for id in 1..=3 {
+      lines = [1, 2].map(line => line_of(by_day("2026-01-{id}{line - 1}", "2026-01-31"), 1))
+      _ = office.enter(contract_of(1_000, lines, reference: "C-{id}"))
+    }
+
+    _ = office.close("2026-01")
+    expect objection_to("drop trigger forget_first_day on closed_line") is none
+
+    // A canceled line counts no more days, so February can't take its first day from the period.
+    for (id, line) in [(1, 2), (3, 1)] {
+      from_new_year = revising(line, by_day("2026-01-01", "2026-01-31"))
+      expect office.on(id).amend(1, 1_000, from_new_year).status() == 201
+      expect office.on(id).amend(2, 1_000, "\"cancel\":[{line}]").status() == 201
+    }
+
+    _ = office.close("2026-02")
+    check_first_days: Sql = """
+      select require_rule('first_days',
+        array_agg(to_char(first_day_counted, 'DD') order by contract_id, line)
+          = array['10', '11', '20', '21', '30', '31'])
+      from closed_line where month = '2026-02'
+      """
+    expect objection_to(check_first_days) is none
   })
 }
 
