@@ -1,4 +1,5 @@
-// Amending a contract.
+// Amending a contract. Each rule on what an amendment may change is here, with its refusal. The
+// terms that the claims use are at the end.
 part of contract
 
 // It restates the list price with the units or the period, since one seldom changes without the
@@ -13,69 +14,13 @@ pub data Amendment {
   add: List<Terms> = [],
 }
 
-spec fn Amendment.names(self, number: Int) -> Bool {
-  @cancel.has(number) or any revision in @revise { revision.line == number }
-}
+// `first_open_day` follows the books' latest close. That's later than the contract's `last_close`
+// if it has since been left off the list.
+pub data KeyDates { signed_on: Date, first_open_day: Date }
 
-// Whether the line has just the change that was asked for, and still has the days that closes
-// counted, the units that the last one counted and those that are held on open days.
-spec fn Revision.is_made(self, before: [Line], after: [Line], first_open_day: Date) -> Bool {
-  at = @line - 1
-  0 <= at < before.size <= after.size
-    and after[at].promise.terms.list_price_cents == @list_price_cents
-    and after[at].promise.terms.earns == @earns
-    and after[at].promise.canceled_at is none
-    and after[at].has_closed_days()
-    and before[at].closed.done <= @earns.size()
-    and (@earns is not :delivery(_)
-      or before[at].promise.holds_at_most(@earns.size(), first_open_day))
-}
+// ## The whole amendment
 
-spec fn is_canceled(number: Int, before: [Line], after: [Line], first_open_day: Date) -> Bool {
-  at = number - 1
-  0 <= at < before.size <= after.size
-    and after[at].promise.terms == before[at].promise.terms
-    and after[at].promise.canceled_at == some(before[at].closed.done)
-    and before[at].promise.ends_within(before[at].closed.done)
-    and (before[at].promise.terms.earns is :day(_)
-      or before[at].promise.stays_at(before[at].closed.done, first_open_day))
-}
-
-// Whether each line has kept what no amendment may change, and all of its promise if it isn't
-// named.
-spec fn Amendment.spares(self, before: [Line], after: [Line]) -> Bool {
-  before.size <= after.size and every i in 0..before.size {
-    before[i].promise.lives_on_in(after[i].promise)
-      and after[i].closed == before[i].closed
-      and after[i].first_closed_day == before[i].first_closed_day
-      and (@names(i + 1) or after[i].promise == before[i].promise)
-  }
-}
-
-// Whether the lines that were there before have been changed as the amendment says, and in no other
-// way but their shares.
-spec fn Amendment.is_made(self, before: [Line], after: [Line], first_open_day: Date) -> Bool {
-  @spares(before, after)
-    and (every revision in @revise { revision.is_made(before, after, first_open_day) })
-    and (every number in @cancel { is_canceled(number, before, after, first_open_day) })
-}
-
-// Whether a period ends before the signing only where that line already had it.
-spec fn keeps_or_reaches(before: [Line], after: [Line], signed_on: Date) -> Bool {
-  every i, line in after {
-    line.promise.terms.earns.reaches(signed_on)
-      or (i < before.size and line.promise.terms.earns == before[i].promise.terms.earns)
-  }
-}
-
-// `first_open_day` follows the books' latest close. That's later than `last_close` if the contract
-// has since been left off the list.
-pub fn Contract.amended(
-  self,
-  amendment: Amendment,
-  signed_on: Date,
-  first_open_day: Date,
-) -> Contract {
+pub fn Contract.amended(self, amendment: Amendment, dates: KeyDates) -> Contract {
   claim if succeeds {
     result.price_cents == amendment.price_cents
       and result.lines.size == @lines.size + amendment.add.size
@@ -96,12 +41,12 @@ pub fn Contract.amended(
   }
 
   claim if succeeds { is_shared_out(amendment.price_cents, result.lines) }
-  claim if succeeds { amendment.is_made(@lines, result.lines, first_open_day) }
+  claim if succeeds { amendment.is_made(@lines, result.lines, dates) }
   claim if succeeds {
     every i, terms in amendment.add { result.lines[@lines.size + i].promise == Promise { terms } }
   }
 
-  claim if succeeds { keeps_or_reaches(@lines, result.lines, signed_on) }
+  claim if succeeds { keeps_or_reaches(@lines, result.lines, dates.signed_on) }
 
   // No units or progress are canceled that a close hasn't counted.
   claim if succeeds {
@@ -137,7 +82,7 @@ pub fn Contract.amended(
   claim if amendment.revise.is_empty() and amendment.cancel.is_empty() {
     succeeds
       == (@lines.size + amendment.add.size <= 200
-        and (every terms in amendment.add { terms.earns.reaches(signed_on) })
+        and (every terms in amendment.add { terms.earns.reaches(dates.signed_on) })
         and amendment.price_cents >= closed_total(@lines)
         and (amendment.price_cents == closed_total(@lines)
           or has_work_left(@lines)
@@ -148,7 +93,7 @@ pub fn Contract.amended(
     fail error.conflict("The contract would have too many lines.", code: "over_quota")
   }
 
-  for terms in amendment.add { terms.earns.check_reaches(signed_on) }
+  for terms in amendment.add { terms.earns.check_reaches(dates.signed_on) }
 
   earned = @earned_in_closed_months()
   if amendment.price_cents < earned {
@@ -157,8 +102,7 @@ pub fn Contract.amended(
 
   lines = share_out(
     amendment.price_cents,
-    @changed_lines(amendment, signed_on, first_open_day)
-      + amendment.add.map(terms => Line.new(terms)),
+    @changed_lines(amendment, dates) + amendment.add.map(terms => Line.new(terms)),
   )
     else fail error.conflict(
       "No work is left to earn the rest of that price.",
@@ -168,17 +112,12 @@ pub fn Contract.amended(
   Contract { ..self, price_cents: amendment.price_cents, lines }
 }
 
-fn Contract.changed_lines(
-  self,
-  amendment: Amendment,
-  signed_on: Date,
-  first_open_day: Date,
-) -> List<Line> {
+fn Contract.changed_lines(self, amendment: Amendment, dates: KeyDates) -> List<Line> {
   claim if succeeds {
-    result.size == @lines.size and amendment.is_made(@lines, result, first_open_day)
+    result.size == @lines.size and amendment.is_made(@lines, result, dates)
   }
 
-  claim if succeeds { keeps_or_reaches(@lines, result, signed_on) }
+  claim if succeeds { keeps_or_reaches(@lines, result, dates.signed_on) }
   claim if amendment.revise.is_empty() and amendment.cancel.is_empty() {
     succeeds and result == @lines
   }
@@ -193,29 +132,261 @@ fn Contract.changed_lines(
   var lines = @lines
   for done, revision in amendment.revise {
     invariant lines.size == @lines.size and amendment.spares(@lines, lines)
-    invariant every i in 0..done { amendment.revise[i].is_made(@lines, lines, first_open_day) }
+    invariant every i in 0..done { amendment.revise[i].is_made(@lines, lines, dates) }
 
     prove every i in 0..done { amendment.revise[i].line != revision.line }
     at = @position_of(revision.line)
-    promise = @lines[at].promise.revised(
-      revision.list_price_cents,
-      revision.earns,
-      @lines[at].closed.done,
-      signed_on,
-      first_open_day,
-    )
-    lines[at] = @lines[at].with_promise(promise, @last_close?.last_day)
+    lines[at] = revised(@lines[at], revision, dates, @last_close)
   }
 
   for done, number in amendment.cancel {
-    invariant every i in 0..done {
-      is_canceled(amendment.cancel[i], @lines, lines, first_open_day)
-    }
+    invariant lines.size == @lines.size and amendment.spares(@lines, lines)
+    invariant every revision in amendment.revise { revision.is_made(@lines, lines, dates) }
+    invariant every i in 0..done { is_canceled(amendment.cancel[i], @lines, lines, dates) }
 
     at = @position_of(number)
-    promise = @lines[at].promise.canceled(@lines[at].closed.done, first_open_day)
-    lines[at] = @lines[at].with_promise(promise, @last_close?.last_day)
+    lines[at] = canceled(@lines[at], dates, @last_close)
   }
 
   lines
+}
+
+// ## Revising a line
+
+// The line with another list price, and another number of units or period.
+fn revised(line: Line, revision: Revision, dates: KeyDates, last_close: LastClose?) -> Line {
+  proved require line.is_signed_off_for(last_close?.last_day)
+  claim succeeds
+    == (line.promise.canceled_at is none
+      and is_same_method(line.promise.terms.earns, revision.earns)
+      and (revision.earns == line.promise.terms.earns or revision.earns.reaches(dates.signed_on))
+      and has_held_units(line.promise, revision.earns, dates)
+      and is_within_sign_off(line.promise, revision.earns)
+      and has_closed_work(line, revision.earns, last_close))
+  claim if succeeds { lives_on_in(line.promise, result.promise) }
+
+  (promise, earns) = (line.promise, revision.earns)
+  promise.check_not_canceled()
+  check_same_method(promise.terms.earns, earns)
+
+  // An earlier release may have saved a period that would be refused now.
+  if earns != promise.terms.earns { earns.check_reaches(dates.signed_on) }
+
+  check_keeps_held_units(promise, earns, dates)
+  check_within_sign_off(promise, earns)
+  terms = Terms { ..promise.terms, list_price_cents: revision.list_price_cents, earns }
+  changed = Promise { ..promise, terms }
+  check_keeps_closed_work(line, changed, last_close)
+  line.with_promise(changed)
+}
+
+fn check_same_method(current: Method, new: Method) {
+  match (current, new) {
+    (:delivery(_), :delivery(_)) | (:progress, :progress) | (:day(_), :day(_)) => {}
+    else => fail error.conflict("A line can't change how it's earned.", code: "wrong_method")
+  }
+}
+
+fn check_keeps_held_units(promise: Promise, earns: Method, dates: KeyDates) {
+  if earns is :delivery(goods) and goods.units < promise.held_from(dates.first_open_day).most {
+    fail error.conflict("More than that is held in an open month.", code: "over_shipped")
+  }
+}
+
+// A sign-off mustn't come to cover work that the customer never accepted.
+fn check_within_sign_off(promise: Promise, earns: Method) {
+  if not promise.has_sign_off() { return }
+  if earns.size() > promise.size() {
+    fail error.conflict(
+      "That line has been signed off. Add the extra work as a new line.",
+      code: "signed_off",
+    )
+  }
+
+  if (promise.terms.earns, earns) is (:day(current), :day(new))
+      and new.first_day < current.first_day {
+    fail error.conflict(
+      "That line has been signed off. Add the earlier days as a new line.",
+      code: "signed_off",
+    )
+  }
+}
+
+// The changed promise needs the units that the last close counted, or the very days that closes
+// have counted. Other days can't make up for those.
+fn check_keeps_closed_work(line: Line, changed: Promise, last_close: LastClose?) {
+  closed_work = line.closed.done
+  match changed.terms.earns {
+    :delivery(goods) => if goods.units < closed_work {
+      fail error.conflict("The last close counted more units than that.", code: "over_shipped")
+    }
+    :progress => {}  // It's always out of 100.
+    :day(period) => {
+      counted = if last_close is some(close) { changed.counted_by(close.last_day) } else { 0 }
+      drops_a_day = line.first_closed_day is some(first)
+        and (first < period.first_day
+          or time.days_between(first, period.last_day) + 1 < closed_work)
+      if counted < closed_work or drops_a_day {
+        fail error.conflict(
+          "That would undo work that a closed month counted.",
+          code: "closed_work",
+        )
+      }
+    }
+  }
+}
+
+// ## Canceling a line
+
+// The line with only the work that closed months have counted.
+fn canceled(line: Line, dates: KeyDates, last_close: LastClose?) -> Line {
+  proved require line.is_signed_off_for(last_close?.last_day)
+  claim succeeds
+    == (line.promise.canceled_at is none
+      and has_no_open_work(line, dates)
+      and has_closed_work(line, line.promise.terms.earns, last_close))
+  claim if succeeds and line.promise.terms.earns is not :day(_) {
+    every day: Date {
+      if day >= dates.first_open_day and line.promise.counted_by(day) returns counted {
+        counted == line.closed.done
+      }
+    }
+  }
+
+  line.promise.check_not_canceled()
+  check_no_open_work(line, dates)
+  changed = Promise { ..line.promise, canceled_at: line.closed.done }
+
+  // The first release let a period lose days that a close had counted.
+  check_keeps_closed_work(line, changed, last_close)
+  line.with_promise(changed)
+}
+
+// Units and progress have to stand just where the last close left them. Open days are simply lost.
+fn check_no_open_work(line: Line, dates: KeyDates) {
+  proved require line.promise.canceled_at is none
+
+  if line.promise.terms.earns is :day(_) { return }
+  if line.promise.has_work_awaiting_sign_off() {
+    fail error.conflict(
+      "That line's work awaits a sign-off. Have it signed off and closed, or taken back, first.",
+      code: "open_work",
+    )
+  }
+
+  if not line.promise.counts_only(line.closed.done, dates.first_open_day) {
+    fail error.conflict("That line's work has changed since the last close.", code: "open_work")
+  }
+}
+
+// ## The terms that the claims use
+// These say again what the code above does, and mustn't be merged with it.
+
+spec fn Amendment.names(self, number: Int) -> Bool {
+  @cancel.has(number) or any revision in @revise { revision.line == number }
+}
+
+// Whether the line has just the change that was asked for, and still has the days that closes
+// counted, the units that the last one counted and those that are held on open days.
+spec fn Revision.is_made(self, before: [Line], after: [Line], dates: KeyDates) -> Bool {
+  at = @line - 1
+  0 <= at < before.size <= after.size
+    and after[at].promise.terms.list_price_cents == @list_price_cents
+    and after[at].promise.terms.earns == @earns
+    and after[at].promise.canceled_at is none
+    and has_closed_days(after[at], @earns)
+    and before[at].closed.done <= @earns.size()
+    and has_held_units(before[at].promise, @earns, dates)
+}
+
+spec fn is_canceled(number: Int, before: [Line], after: [Line], dates: KeyDates) -> Bool {
+  at = number - 1
+  0 <= at < before.size <= after.size
+    and after[at].promise.terms == before[at].promise.terms
+    and after[at].promise.canceled_at == some(before[at].closed.done)
+    and has_no_open_work(before[at], dates)
+}
+
+// Whether each line has kept what no amendment may change, and all of its promise if it isn't
+// named.
+spec fn Amendment.spares(self, before: [Line], after: [Line]) -> Bool {
+  before.size <= after.size and every i in 0..before.size {
+    lives_on_in(before[i].promise, after[i].promise)
+      and after[i].closed == before[i].closed
+      and after[i].first_closed_day == before[i].first_closed_day
+      and (@names(i + 1) or after[i].promise == before[i].promise)
+  }
+}
+
+// Whether the lines that were there before have been changed as the amendment says, and in no other
+// way but their shares.
+spec fn Amendment.is_made(self, before: [Line], after: [Line], dates: KeyDates) -> Bool {
+  @spares(before, after)
+    and (every revision in @revise { revision.is_made(before, after, dates) })
+    and (every number in @cancel { is_canceled(number, before, after, dates) })
+}
+
+// Whether a period ends before the signing only where that line already had it.
+spec fn keeps_or_reaches(before: [Line], after: [Line], signed_on: Date) -> Bool {
+  every i, line in after {
+    line.promise.terms.earns.reaches(signed_on)
+      or (i < before.size and line.promise.terms.earns == before[i].promise.terms.earns)
+  }
+}
+
+// Whether `new` is this promise in all that no amendment may change.
+spec fn lives_on_in(promise: Promise, new: Promise) -> Bool {
+  new.records == promise.records
+    and new.terms.name == promise.terms.name
+    and new.terms.needs_sign_off == promise.terms.needs_sign_off
+    and is_same_method(promise.terms.earns, new.terms.earns)
+    and (promise.canceled_at is none or new == promise)
+    and (not promise.has_sign_off()
+      or (new.size() <= promise.size() and begins_no_earlier(new.terms.earns, promise.terms.earns)))
+}
+
+spec fn is_same_method(current: Method, new: Method) -> Bool {
+  (current, new) is (:delivery(_), :delivery(_)) | (:progress, :progress) | (:day(_), :day(_))
+}
+
+spec fn is_within_sign_off(promise: Promise, earns: Method) -> Bool {
+  promise.records.all(record => record.kind != :sign_off)
+    or (earns.size() <= promise.size() and begins_no_earlier(earns, promise.terms.earns))
+}
+
+spec fn begins_no_earlier(new: Method, current: Method) -> Bool {
+  (new, current) is not (:day(own), :day(theirs)) or own.first_day >= theirs.first_day
+}
+
+// Whether `earns` has the units that are held on each open day.
+spec fn has_held_units(promise: Promise, earns: Method, dates: KeyDates) -> Bool {
+  earns is not :delivery(_) or promise.holds_at_most(earns.size(), dates.first_open_day)
+}
+
+// Whether `earns` has as much work as the last close counted. A period also needs the days that
+// were counted, and as many of them by that close.
+spec fn has_closed_work(line: Line, earns: Method, last_close: LastClose?) -> Bool {
+  line.closed.done <= earns.size()
+    and has_closed_days(line, earns)
+    and (earns is not :day(period)
+      or line.closed.done == 0
+      or (last_close is some(close)
+        and time.days_between(period.first_day, close.last_day) + 1 >= line.closed.done))
+}
+
+// Whether `earns` has each of the days that closes are on record as having counted.
+spec fn has_closed_days(line: Line, earns: Method) -> Bool {
+  if line.first_closed_day is some(first) and earns is :day(period) {
+    period.first_day <= first and time.days_between(first, period.last_day) + 1 >= line.closed.done
+  } else {
+    true
+  }
+}
+
+// Whether the line has no units or progress that the last close didn't count, even ones that await
+// a sign-off, and none have been taken back since.
+spec fn has_no_open_work(line: Line, dates: KeyDates) -> Bool {
+  line.promise.ends_within(line.closed.done)
+    and (line.promise.terms.earns is :day(_)
+      or line.promise.stays_at(line.closed.done, dates.first_open_day))
 }

@@ -7,7 +7,7 @@ import server/http { Created, SignedIn }
 import server/owned
 import server/verbs { Verbs }
 import ./access { Account, Finance }
-import ./contract { Amendment, Revision }
+import ./contract { Amendment, KeyDates, Revision }
 import ./contract_routes { ContractView }
 import ./contract_rows { Heading, Stored }
 import ./inputs { Note }
@@ -63,11 +63,11 @@ fn amend(finance: Finance, edit tx: Tx, id: Int, new: NewAmendment) -> Created<C
     add: new.add.map(line => line.terms()),
   }
 
-  amended = before.contract.amended(
-    amendment,
-    before.heading.signed_on,
-    contract_rows.first_open_day(edit tx, before.heading),
-  )
+  amended = before.contract.amended(amendment, KeyDates {
+    signed_on: before.heading.signed_on,
+    first_open_day: contract_rows.first_open_day(edit tx, before.heading),
+  })
+
   heading = Heading { ..before.heading, version: new.version + 1, price_cents: amended.price_cents }
   tx.save(access.contracts_to_write(finance), before.heading, heading)
   contract_rows.save_lines(edit tx, finance, id, amended.lines)

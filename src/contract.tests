@@ -16,7 +16,8 @@ fn Contract.month(edit self, last_day: Str) -> (Int, Int) {
 
 // Amends a contract that every close has listed.
 fn Contract.with_changes(self, amendment: Amendment) -> Contract {
-  @amended(amendment, signed_on, @last_close?.last_day.plus_days(1) else date("2027-01-01"))
+  first_open_day = @last_close?.last_day.plus_days(1) else date("2027-01-01")
+  @amended(amendment, KeyDates { signed_on, first_open_day })
 }
 
 test "a contract's records have a quota" {

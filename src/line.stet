@@ -3,7 +3,7 @@ import error
 import sql { Row }
 import time { Date }
 import ./money { Cents, Weight }
-import ./promise { Method, Promise, Record, Terms, Work }
+import ./promise { Promise, Record, Terms, Work }
 
 // How much work had counted at some point, and what it had earned.
 pub data Mark is Row { done: Work = 0, earned_cents: Cents = 0 }
@@ -171,33 +171,6 @@ pub fn Line.with_open_value(self, open_cents: Cents) -> Line {
   Line { ..self, share_cents: @closed.earned_cents + open_cents, base: @closed }
 }
 
-// Whether the line's period has each of the days that closes have counted.
-pub spec fn Line.has_closed_days(self) -> Bool {
-  if @first_closed_day is some(first) and @promise.terms.earns is :day(period) {
-    period.first_day <= first and time.days_between(first, period.last_day) + 1 >= @closed.done
-  } else {
-    true
-  }
-}
-
-// Whether new terms would leave out a day that a close has counted. Other days can't make up for
-// it.
-fn Line.drops_closed_days(self, earns: Method) -> Bool {
-  first = @first_closed_day else return false
-  :day(period) = earns else return false
-  first < period.first_day or time.days_between(first, period.last_day) + 1 < @closed.done
-}
-
-// Refuses a changed period that wouldn't show, as of the last close, the days that it counted.
-fn Line.check_keeps_closed_days(self, changed: Promise, closed_through: Date?) {
-  claim if succeeds { @closed.done <= changed.size() }
-
-  counted = if closed_through is some(day) { changed.counted_by(day) } else { 0 }
-  if counted < @closed.done or @drops_closed_days(changed.terms.earns) {
-    fail error.conflict("That would undo work that a closed month counted.", code: "closed_work")
-  }
-}
-
 // `was_counted` is whether any close has counted work on the line. `closed` only tells of the last.
 pub fn Line.void(edit self, mistake: Record, was_counted: Bool) {
   require was_counted or @closed.done == 0
@@ -216,18 +189,11 @@ pub fn Line.void(edit self, mistake: Record, was_counted: Bool) {
 }
 
 // The line with another promise. It has only what closed months earned, until it gets a new share.
-pub fn Line.with_promise(self, take promise: Promise, closed_through: Date?) -> Line {
-  proved require @promise.lives_on_in(promise)
-  proved require promise.terms.earns is :day(_) or @closed.done <= promise.size()
-  claim if succeeds {
-    result.closed == @closed and result.first_closed_day == @first_closed_day
-  }
+// amendment.stet decides which promises it may be given.
+pub fn Line.with_promise(self, take promise: Promise) -> Line {
+  proved require @closed.done <= promise.size()
+  claim result.promise == promise
+  claim result.closed == @closed and result.first_closed_day == @first_closed_day
 
-  claim if succeeds { result.promise == promise and result.has_closed_days() }
-  claim if succeeds and @is_signed_off_for(closed_through) {
-    result.is_signed_off_for(closed_through)
-  }
-
-  if promise.terms.earns is :day(_) { @check_keeps_closed_days(promise, closed_through) }
   Line { ..self, promise, share_cents: @closed.earned_cents, base: @closed }
 }

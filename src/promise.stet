@@ -62,14 +62,6 @@ pub fn Method.size(self) -> Work {
   }
 }
 
-pub spec fn Method.is_like(self, other: Method) -> Bool {
-  (self, other) is (:delivery(_), :delivery(_)) | (:progress, :progress) | (:day(_), :day(_))
-}
-
-pub spec fn Method.begins_no_earlier_than(self, other: Method) -> Bool {
-  (self, other) is not (:day(own), :day(theirs)) or own.first_day >= theirs.first_day
-}
-
 // Whether some of the work is left for the day of the signing, or for a later one.
 pub spec fn Method.reaches(self, signed_on: Date) -> Bool {
   self is not :day(period) or period.last_day >= signed_on
@@ -92,11 +84,15 @@ pub Kind is Row { returned as "return" }
 // sign-off.
 pub data Record is Row { kind: Kind, dated: Date, amount: Work }
 
+const end_of_time = Date { year: 9999, month: 12, day: 31 }
+
 // The records are in no particular order, since they can be entered late. `canceled_at` is how much
 // work had counted when the rest was canceled.
 pub data Promise { terms: Terms, records: List<Record> = [], canceled_at: Work? = none }
 
 pub fn Promise.size(self) -> Work { @canceled_at else @terms.earns.size() }
+
+// ## The work that has been done
 
 pub spec fn Record.is_by(self, kind: Kind, day: Date) -> Bool { @kind == kind and @dated <= day }
 
@@ -151,10 +147,10 @@ fn Record.units_added_by(self, day: Date) -> Int {
   Int(@amount_by(:shipment, day)) - @amount_by(:returned, day)
 }
 
-data Extremes { least: Int, most: Int }
+pub data Extremes { least: Int, most: Int }
 
 // The fewest and the most units that are held at the end of any day from `first_day` on.
-fn Promise.held_from(self, first_day: Date) -> Extremes {
+pub fn Promise.held_from(self, first_day: Date) -> Extremes {
   claim every day: Date {
     if day >= first_day { result.least <= held_by(@records, day) <= result.most }
   }
@@ -216,7 +212,7 @@ proof fn held_by_first(records: [Record], in_order: [Record], count: Int, day: D
   prove held_by(in_order[..count], day) == held_by(in_order[..count], end_of_time)
 }
 
-fn Promise.has_sign_off(self) -> Bool { @records.any(record => record.kind == :sign_off) }
+pub fn Promise.has_sign_off(self) -> Bool { @records.any(record => record.kind == :sign_off) }
 
 pub fn Promise.lacks_sign_off(self, day: Date) -> Bool {
   claim result == (@terms.needs_sign_off and not @is_signed_off_by(day))
@@ -232,6 +228,10 @@ pub fn Promise.awaits_sign_off(self) -> Bool {
   }
 
   @terms.needs_sign_off and not @has_sign_off() and @canceled_at is none
+}
+
+pub fn Promise.has_work_awaiting_sign_off(self) -> Bool {
+  @awaits_sign_off() and @performed_by(end_of_time) > 0
 }
 
 // The work that has earned something by the end of `day`.
@@ -264,7 +264,57 @@ pub proof fn only_returns_lower_work(promise: Promise, day: Date, later: Date) {
   }
 }
 
-const end_of_time = Date { year: 9999, month: 12, day: 31 }
+// The work that counts on a line that isn't canceled.
+spec fn Promise.work_on(self, day: Date) -> Int {
+  if @terms.needs_sign_off and not @is_signed_off_by(day) { return 0 }
+  if @terms.earns is :delivery(_) { held_by(@records, day) } else { @performed_by(day) }
+}
+
+pub spec fn Promise.stays_at(self, work: Int, first_day: Date) -> Bool {
+  every day: Date {
+    if day >= first_day { @work_on(day) == work }
+  }
+}
+
+// Whether no more units than that are held in the end, and no more progress has been reported. It
+// makes no difference whether they're signed off.
+pub spec fn Promise.ends_within(self, work: Int) -> Bool {
+  match @terms.earns {
+    :delivery(_) => held_by(@records, end_of_time) <= work
+    :progress => every record in @records {
+      if record.kind == :progress { record.amount <= work }
+    }
+    :day(_) => true
+  }
+}
+
+// Whether just that much work counts on every day from `first_day` on.
+pub fn Promise.counts_only(self, work: Work, first_day: Date) -> Bool {
+  proved require @canceled_at is none and @terms.earns is not :day(_)
+  claim result == @stays_at(work, first_day)
+
+  (at_first, in_the_end) = (@counted_by(first_day), @counted_by(end_of_time))
+  if at_first != work or in_the_end != work { return false }
+
+  // Only units can differ in between, and only once they count.
+  if @terms.earns is :progress { return true }
+
+  counts_from = @first_day_that_counts(first_day) else return true
+  @held_from(counts_from) == Extremes { least: work, most: work }
+}
+
+// The first day from `first_day` on that doesn't lack a sign-off.
+fn Promise.first_day_that_counts(self, first_day: Date) -> Date? {
+  claim every day: Date {
+    (result is some(first) and day >= first)
+      == (day >= first_day and (not @terms.needs_sign_off or @is_signed_off_by(day)))
+  }
+
+  if not @lacks_sign_off(first_day) { return first_day }
+  @records.filter(record => record.kind == :sign_off).min_by(record => record.dated)?.dated
+}
+
+// ## Recording and voiding work
 
 pub spec fn Promise.holds_at_most(self, units: Int, first_day: Date) -> Bool {
   every day: Date {
@@ -328,7 +378,7 @@ pub fn Promise.record(edit self, new: Record) {
   @records.push(new)
 }
 
-fn Promise.check_not_canceled(self) {
+pub fn Promise.check_not_canceled(self) {
   if @canceled_at is not none {
     fail error.conflict("That line was canceled.", code: "canceled")
   }
@@ -417,148 +467,4 @@ pub fn Promise.without(self, mistake: Record) -> Promise {
   var records = @records
   _ = records.remove(records.find(mistake) else panic("it's required"))
   Promise { ..self, records }
-}
-
-// Whether `new` is this promise in all that no amendment may change.
-pub spec fn Promise.lives_on_in(self, new: Promise) -> Bool {
-  new.records == @records
-    and new.terms.name == @terms.name
-    and new.terms.needs_sign_off == @terms.needs_sign_off
-    and new.terms.earns.is_like(@terms.earns)
-    and (@canceled_at is none or new == self)
-    and (not @has_sign_off()
-      or (new.size() <= @size() and new.terms.earns.begins_no_earlier_than(@terms.earns)))
-}
-
-// The promise with another list price, and another number of units or period.
-pub fn Promise.revised(
-  self,
-  list_price_cents: ListPrice,
-  earns: Method,
-  closed_work: Work,
-  signed_on: Date,
-  first_open_day: Date,
-) -> Promise {
-  claim succeeds
-    == (@canceled_at is none
-      and earns.is_like(@terms.earns)
-      and (earns == @terms.earns or earns.reaches(signed_on))
-      and (earns is not :delivery(_)
-        or (closed_work <= earns.size() and @holds_at_most(earns.size(), first_open_day)))
-      and (@records.all(record => record.kind != :sign_off)
-        or (earns.size() <= @size() and earns.begins_no_earlier_than(@terms.earns))))
-
-  @check_not_canceled()
-  match (@terms.earns, earns) {
-    (:delivery(_), :delivery(goods)) => {
-      if goods.units < @held_from(first_open_day).most {
-        fail error.conflict("More than that is held in an open month.", code: "over_shipped")
-      }
-
-      if goods.units < closed_work {
-        fail error.conflict("The last close counted more units than that.", code: "over_shipped")
-      }
-    }
-    (:progress, :progress) | (:day(_), :day(_)) => {}
-    else => fail error.conflict("A line can't change how it's earned.", code: "wrong_method")
-  }
-
-  // An earlier release may have saved a period that would be refused now.
-  if earns != @terms.earns { earns.check_reaches(signed_on) }
-
-  if @has_sign_off() and earns.size() > @size() {
-    fail error.conflict(
-      "That line has been signed off. Add the extra work as a new line.",
-      code: "signed_off",
-    )
-  }
-
-  if @has_sign_off()
-      and (@terms.earns, earns) is (:day(current), :day(new))
-      and new.first_day < current.first_day {
-    fail error.conflict(
-      "That line has been signed off. Add the earlier days as a new line.",
-      code: "signed_off",
-    )
-  }
-
-  Promise { ..self, terms: Terms { ..@terms, list_price_cents, earns } }
-}
-
-// The work that counts on a line that isn't canceled.
-spec fn Promise.work_on(self, day: Date) -> Int {
-  if @terms.needs_sign_off and not @is_signed_off_by(day) { return 0 }
-  if @terms.earns is :delivery(_) { held_by(@records, day) } else { @performed_by(day) }
-}
-
-pub spec fn Promise.stays_at(self, work: Int, first_day: Date) -> Bool {
-  every day: Date {
-    if day >= first_day { @work_on(day) == work }
-  }
-}
-
-// Whether no more units than that are held in the end, and no more progress has been reported. It
-// makes no difference whether they're signed off.
-pub spec fn Promise.ends_within(self, work: Int) -> Bool {
-  match @terms.earns {
-    :delivery(_) => held_by(@records, end_of_time) <= work
-    :progress => every record in @records {
-      if record.kind == :progress { record.amount <= work }
-    }
-    :day(_) => true
-  }
-}
-
-// Whether just that much work counts on every day from `first_day` on.
-fn Promise.counts_only(self, work: Work, first_day: Date) -> Bool {
-  proved require @canceled_at is none and @terms.earns is not :day(_)
-  claim result == @stays_at(work, first_day)
-
-  (at_first, in_the_end) = (@counted_by(first_day), @counted_by(end_of_time))
-  if at_first != work or in_the_end != work { return false }
-
-  // Only units can differ in between, and only once they count.
-  if @terms.earns is :progress { return true }
-
-  counts_from = @first_day_that_counts(first_day) else return true
-  @held_from(counts_from) == Extremes { least: work, most: work }
-}
-
-// The first day from `first_day` on that doesn't lack a sign-off.
-fn Promise.first_day_that_counts(self, first_day: Date) -> Date? {
-  claim every day: Date {
-    (result is some(first) and day >= first)
-      == (day >= first_day and (not @terms.needs_sign_off or @is_signed_off_by(day)))
-  }
-
-  if not @lacks_sign_off(first_day) { return first_day }
-  @records.filter(record => record.kind == :sign_off).min_by(record => record.dated)?.dated
-}
-
-// The promise with only the work that closed months have counted. It's refused if its units or
-// progress count for more or less than that on any open day, or if any await a sign-off.
-pub fn Promise.canceled(self, closed_work: Work, first_open_day: Date) -> Promise {
-  claim succeeds
-    == (@canceled_at is none
-      and @ends_within(closed_work)
-      and (@terms.earns is :day(_) or @stays_at(closed_work, first_open_day)))
-  claim if succeeds and @terms.earns is not :day(_) {
-    every day: Date {
-      if day >= first_open_day and @counted_by(day) returns counted { counted == closed_work }
-    }
-  }
-
-  @check_not_canceled()
-  if @terms.earns is not :day(_) and @awaits_sign_off() and @performed_by(end_of_time) > 0 {
-    fail error.conflict(
-      "That line's work awaits a sign-off. Have it signed off and closed, or taken back, first.",
-      code: "open_work",
-    )
-  }
-
-  if @terms.earns is not :day(_) and not @counts_only(closed_work, first_open_day) {
-    fail error.conflict("That line's work has changed since the last close.", code: "open_work")
-  }
-
-  Promise { ..self, canceled_at: closed_work }
 }
