@@ -46,13 +46,15 @@ pub fn Contract.amended(self, amendment: Amendment, dates: KeyDates) -> Contract
     every i, terms in amendment.add { result.lines[@lines.size + i].promise == Promise { terms } }
   }
 
-  claim if succeeds { keeps_or_reaches(@lines, result.lines, dates.signed_on) }
+  claim if succeeds {
+    no_new_period_ends_before_signing(@lines, result.lines, dates.signed_on)
+  }
 
   // No units or progress are canceled that a close hasn't counted.
   claim if succeeds {
     every i, line in @lines {
       if result.lines[i].promise.canceled_at != line.promise.canceled_at {
-        line.promise.ends_within(line.closed.done)
+        line.promise.has_no_work_beyond(line.closed.done)
       }
     }
   }
@@ -82,7 +84,7 @@ pub fn Contract.amended(self, amendment: Amendment, dates: KeyDates) -> Contract
   claim if amendment.revise.is_empty() and amendment.cancel.is_empty() {
     succeeds
       == (@lines.size + amendment.add.size <= 200
-        and (every terms in amendment.add { terms.earns.reaches(dates.signed_on) })
+        and (every terms in amendment.add { not terms.earns.ends_before(dates.signed_on) })
         and amendment.price_cents >= closed_total(@lines)
         and (amendment.price_cents == closed_total(@lines)
           or has_work_left(@lines)
@@ -93,7 +95,7 @@ pub fn Contract.amended(self, amendment: Amendment, dates: KeyDates) -> Contract
     fail error.conflict("The contract would have too many lines.", code: "over_quota")
   }
 
-  for terms in amendment.add { terms.earns.check_reaches(dates.signed_on) }
+  for terms in amendment.add { terms.earns.refuse_if_ended_before(dates.signed_on) }
 
   earned = @earned_in_closed_months()
   if amendment.price_cents < earned {
@@ -117,7 +119,10 @@ fn Contract.changed_lines(self, amendment: Amendment, dates: KeyDates) -> List<L
     result.size == @lines.size and amendment.is_made(@lines, result, dates)
   }
 
-  claim if succeeds { keeps_or_reaches(@lines, result, dates.signed_on) }
+  claim if succeeds {
+    no_new_period_ends_before_signing(@lines, result, dates.signed_on)
+  }
+
   claim if amendment.revise.is_empty() and amendment.cancel.is_empty() {
     succeeds and result == @lines
   }
@@ -156,21 +161,33 @@ fn Contract.changed_lines(self, amendment: Amendment, dates: KeyDates) -> List<L
 // The line with another list price, and another number of units or period.
 fn revised(line: Line, revision: Revision, dates: KeyDates, last_close: LastClose?) -> Line {
   proved require line.is_signed_off_for(last_close?.last_day)
+  spec wanted = Promise {
+    ..line.promise,
+    terms: Terms {
+      ..line.promise.terms,
+      list_price_cents: revision.list_price_cents,
+      earns: revision.earns,
+    },
+  }
+
   claim succeeds
     == (line.promise.canceled_at is none
       and is_same_method(line.promise.terms.earns, revision.earns)
-      and (revision.earns == line.promise.terms.earns or revision.earns.reaches(dates.signed_on))
+      and (revision.earns == line.promise.terms.earns
+        or not revision.earns.ends_before(dates.signed_on))
       and has_held_units(line.promise, revision.earns, dates)
-      and is_within_sign_off(line.promise, revision.earns)
+      and stays_within_sign_off(line.promise, wanted)
       and has_closed_work(line, revision.earns, last_close))
-  claim if succeeds { lives_on_in(line.promise, result.promise) }
+  claim if succeeds {
+    result.promise == wanted and keeps_what_is_fixed(line.promise, wanted)
+  }
 
   (promise, earns) = (line.promise, revision.earns)
   promise.check_not_canceled()
   check_same_method(promise.terms.earns, earns)
 
   // An earlier release may have saved a period that would be refused now.
-  if earns != promise.terms.earns { earns.check_reaches(dates.signed_on) }
+  if earns != promise.terms.earns { earns.refuse_if_ended_before(dates.signed_on) }
 
   check_keeps_held_units(promise, earns, dates)
   check_within_sign_off(promise, earns)
@@ -311,7 +328,8 @@ spec fn is_canceled(number: Int, before: [Line], after: [Line], dates: KeyDates)
 // named.
 spec fn Amendment.spares(self, before: [Line], after: [Line]) -> Bool {
   before.size <= after.size and every i in 0..before.size {
-    lives_on_in(before[i].promise, after[i].promise)
+    keeps_what_is_fixed(before[i].promise, after[i].promise)
+      and stays_within_sign_off(before[i].promise, after[i].promise)
       and after[i].closed == before[i].closed
       and after[i].first_closed_day == before[i].first_closed_day
       and (@names(i + 1) or after[i].promise == before[i].promise)
@@ -327,31 +345,31 @@ spec fn Amendment.is_made(self, before: [Line], after: [Line], dates: KeyDates) 
 }
 
 // Whether a period ends before the signing only where that line already had it.
-spec fn keeps_or_reaches(before: [Line], after: [Line], signed_on: Date) -> Bool {
+spec fn no_new_period_ends_before_signing(before: [Line], after: [Line], signed_on: Date) -> Bool {
   every i, line in after {
-    line.promise.terms.earns.reaches(signed_on)
+    not line.promise.terms.earns.ends_before(signed_on)
       or (i < before.size and line.promise.terms.earns == before[i].promise.terms.earns)
   }
 }
 
-// Whether `new` is this promise in all that no amendment may change.
-spec fn lives_on_in(promise: Promise, new: Promise) -> Bool {
-  new.records == promise.records
-    and new.terms.name == promise.terms.name
-    and new.terms.needs_sign_off == promise.terms.needs_sign_off
-    and is_same_method(promise.terms.earns, new.terms.earns)
-    and (promise.canceled_at is none or new == promise)
-    and (not promise.has_sign_off()
-      or (new.size() <= promise.size() and begins_no_earlier(new.terms.earns, promise.terms.earns)))
+// Whether the promise has kept what no amendment may change. Nothing of a canceled one may.
+spec fn keeps_what_is_fixed(before: Promise, after: Promise) -> Bool {
+  after.records == before.records
+    and after.terms.name == before.terms.name
+    and after.terms.needs_sign_off == before.terms.needs_sign_off
+    and is_same_method(before.terms.earns, after.terms.earns)
+    and (before.canceled_at is none or after == before)
 }
 
 spec fn is_same_method(current: Method, new: Method) -> Bool {
   (current, new) is (:delivery(_), :delivery(_)) | (:progress, :progress) | (:day(_), :day(_))
 }
 
-spec fn is_within_sign_off(promise: Promise, earns: Method) -> Bool {
-  promise.records.all(record => record.kind != :sign_off)
-    or (earns.size() <= promise.size() and begins_no_earlier(earns, promise.terms.earns))
+// Whether a promise that's signed off, on whatever date, has neither grown nor come to begin
+// earlier.
+spec fn stays_within_sign_off(before: Promise, after: Promise) -> Bool {
+  before.records.all(record => record.kind != :sign_off)
+    or (after.size() <= before.size() and begins_no_earlier(after.terms.earns, before.terms.earns))
 }
 
 spec fn begins_no_earlier(new: Method, current: Method) -> Bool {
@@ -386,7 +404,7 @@ spec fn has_closed_days(line: Line, earns: Method) -> Bool {
 // Whether the line has no units or progress that the last close didn't count, even ones that await
 // a sign-off, and none have been taken back since.
 spec fn has_no_open_work(line: Line, dates: KeyDates) -> Bool {
-  line.promise.ends_within(line.closed.done)
+  line.promise.has_no_work_beyond(line.closed.done)
     and (line.promise.terms.earns is :day(_)
       or line.promise.stays_at(line.closed.done, dates.first_open_day))
 }

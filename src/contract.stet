@@ -32,7 +32,7 @@ pub type Contract {
 
 pub fn Contract.new(price_cents: Cents, terms: [Terms], signed_on: Date) -> Contract {
   require not terms.is_empty()
-  claim succeeds == every each in terms { each.earns.reaches(signed_on) }
+  claim succeeds == every each in terms { not each.earns.ends_before(signed_on) }
   claim if succeeds {
     result.price_cents == price_cents and result.lines.size == terms.size
   }
@@ -58,7 +58,7 @@ pub fn Contract.new(price_cents: Cents, terms: [Terms], signed_on: Date) -> Cont
     }
   }
 
-  for each in terms { each.earns.check_reaches(signed_on) }
+  for each in terms { each.earns.refuse_if_ended_before(signed_on) }
   lines = share_out(price_cents, terms.map(each => Line.new(each)))
     else panic("a new line has a list price, and has earned nothing")
   prove every i in 0..terms.size {

@@ -62,14 +62,13 @@ pub fn Method.size(self) -> Work {
   }
 }
 
-// Whether some of the work is left for the day of the signing, or for a later one.
-pub spec fn Method.reaches(self, signed_on: Date) -> Bool {
-  self is not :day(period) or period.last_day >= signed_on
+pub spec fn Method.ends_before(self, day: Date) -> Bool {
+  self is :day(period) and period.last_day < day
 }
 
 // The first close would earn all of such a period, and closed days can't be taken back.
-pub fn Method.check_reaches(self, signed_on: Date) {
-  claim succeeds == @reaches(signed_on)
+pub fn Method.refuse_if_ended_before(self, signed_on: Date) {
+  claim fails == @ends_before(signed_on)
 
   if self is :day(period) and period.last_day < signed_on {
     fail error.conflict("That period ends before the contract was signed.", code: "before_signing")
@@ -278,7 +277,7 @@ pub spec fn Promise.stays_at(self, work: Int, first_day: Date) -> Bool {
 
 // Whether no more units than that are held in the end, and no more progress has been reported. It
 // makes no difference whether they're signed off.
-pub spec fn Promise.ends_within(self, work: Int) -> Bool {
+pub spec fn Promise.has_no_work_beyond(self, work: Int) -> Bool {
   match @terms.earns {
     :delivery(_) => held_by(@records, end_of_time) <= work
     :progress => every record in @records {
