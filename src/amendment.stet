@@ -21,62 +21,21 @@ pub data KeyDates { signed_on: Date, first_open_day: Date }
 // ## The whole amendment
 
 pub fn Contract.amended(self, amendment: Amendment, dates: KeyDates) -> Contract {
+  // It makes just the changes that it names, each within the rules on revising and canceling.
   claim if succeeds {
     result.price_cents == amendment.price_cents
-      and result.lines.size == @lines.size + amendment.add.size
       and result.billing == @billing
       and result.last_close == @last_close
+      and amendment.is_made(@lines, result.lines, dates)
+      and amendment.adds_its_lines(@lines, result.lines)
   }
 
-  // Each line keeps what it earned in closed months, and only the rest of the price is divided.
-  claim if succeeds {
-    every i in 0..@lines.size {
-      result.lines[i].closed == @lines[i].closed
-        and result.lines[i].share_cents >= @lines[i].closed.earned_cents
-    }
-  }
-
-  claim if succeeds {
-    every i in @lines.size..result.lines.size { result.lines[i].closed.earned_cents == 0 }
-  }
-
+  // Only what closed months haven't earned is divided, and that's by the work that's left.
   claim if succeeds { is_shared_out(amendment.price_cents, result.lines) }
-  claim if succeeds { amendment.is_made(@lines, result.lines, dates) }
-  claim if succeeds {
-    every i, terms in amendment.add { result.lines[@lines.size + i].promise == Promise { terms } }
-  }
 
+  // It gives no line a period that was over before the contract was signed.
   claim if succeeds {
     no_new_period_ends_before_signing(@lines, result.lines, dates.signed_on)
-  }
-
-  // No units or progress are canceled that a close hasn't counted.
-  claim if succeeds {
-    every i, line in @lines {
-      if result.lines[i].promise.canceled_at != line.promise.canceled_at {
-        line.promise.has_no_work_beyond(line.closed.done)
-      }
-    }
-  }
-
-  // No sign-off comes to cover more work than it did, whatever its date.
-  claim if succeeds {
-    every i, line in @lines {
-      if line.promise.records.any(record => record.kind == :sign_off) {
-        result.lines[i].promise.size() <= line.promise.size()
-      }
-    }
-  }
-
-  // Nor does a line that's signed off come to have done more by any day.
-  claim if succeeds {
-    every i, line in @lines {
-      if line.promise.records.any(record => record.kind == :sign_off) {
-        every day: Date {
-          result.lines[i].promise.performed_by(day) <= line.promise.performed_by(day)
-        }
-      }
-    }
   }
 
   // One that leaves the lines alone is refused only for its price, the quota or a new line's
@@ -89,6 +48,26 @@ pub fn Contract.amended(self, amendment: Amendment, dates: KeyDates) -> Contract
         and (amendment.price_cents == closed_total(@lines)
           or has_work_left(@lines)
           or not amendment.add.is_empty()))
+  }
+
+  // The last two are about harm. They use none of the terms above, so they'd outlast a slip in one.
+  // No line loses what it earned in closed months.
+  claim if succeeds {
+    every i, line in @lines {
+      result.lines[i].closed == line.closed
+        and result.lines[i].share_cents >= line.closed.earned_cents
+    }
+  }
+
+  // No line that's signed off comes to have done more by any day.
+  claim if succeeds {
+    every i, line in @lines {
+      if line.promise.records.any(record => record.kind == :sign_off) {
+        every day: Date {
+          result.lines[i].promise.performed_by(day) <= line.promise.performed_by(day)
+        }
+      }
+    }
   }
 
   if @lines.size + amendment.add.size > max_lines {
@@ -342,6 +321,14 @@ spec fn Amendment.is_made(self, before: [Line], after: [Line], dates: KeyDates) 
   @spares(before, after)
     and (every revision in @revise { revision.is_made(before, after, dates) })
     and (every number in @cancel { is_canceled(number, before, after, dates) })
+}
+
+// Whether the lines after those are the new ones, with no records and nothing earned.
+spec fn Amendment.adds_its_lines(self, before: [Line], after: [Line]) -> Bool {
+  after.size == before.size + @add.size and every i, terms in @add {
+    after[before.size + i].promise == Promise { terms }
+      and after[before.size + i].closed.earned_cents == 0
+  }
 }
 
 // Whether a period ends before the signing only where that line already had it.

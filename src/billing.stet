@@ -4,6 +4,7 @@ import sql { Row }
 import time { Date }
 import ./money { Cents, max_cents }
 
+// Claims write this as a number on purpose, so that a slip here fails a proof.
 const max_invoices = 2_000
 
 // A negative amount is a credit note.

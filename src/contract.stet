@@ -10,7 +10,8 @@ import ./promise { ListPrice, Method, Promise, Record, Terms }
 
 part amendment
 
-// Every request loads a whole contract, so its size has quotas.
+// Every request loads a whole contract, so its size has quotas. Claims write each quota as a
+// number on purpose, so that a slip in its constant fails a proof.
 pub const max_lines = 200
 const max_records = 10_000
 
@@ -174,7 +175,7 @@ spec fn Contract.differs_only_in(self, number: Int, before: Contract) -> Bool {
 }
 
 pub fn Contract.record(edit self, number: Int, new: Record) {
-  claim @billing == old @billing and @differs_only_in(number, old self)
+  claim @differs_only_in(number, old self)
   claim if succeeds {
     @lines[number - 1].promise.records == (old @lines)[number - 1].promise.records + [new]
   }
