@@ -219,7 +219,7 @@ fn check_keeps_closed_work(line: Line, changed: Promise, last_close: LastClose?)
     :progress => {}  // It's always out of 100.
     :day(period) => {
       counted = if last_close is some(close) { changed.counted_by(close.last_day) } else { 0 }
-      drops_a_day = line.first_closed_day is some(first)
+      drops_a_day = line.first_day_counted is some(first)
         and (first < period.first_day
           or time.days_between(first, period.last_day) + 1 < closed_work)
       if counted < closed_work or drops_a_day {
@@ -310,7 +310,7 @@ spec fn Amendment.spares(self, before: [Line], after: [Line]) -> Bool {
     keeps_what_is_fixed(before[i].promise, after[i].promise)
       and stays_within_sign_off(before[i].promise, after[i].promise)
       and after[i].closed == before[i].closed
-      and after[i].first_closed_day == before[i].first_closed_day
+      and after[i].first_day_counted == before[i].first_day_counted
       and (@names(i + 1) or after[i].promise == before[i].promise)
   }
 }
@@ -381,7 +381,7 @@ spec fn has_closed_work(line: Line, earns: Method, last_close: LastClose?) -> Bo
 
 // Whether `earns` has each of the days that closes are on record as having counted.
 spec fn has_closed_days(line: Line, earns: Method) -> Bool {
-  if line.first_closed_day is some(first) and earns is :day(period) {
+  if line.first_day_counted is some(first) and earns is :day(period) {
     period.first_day <= first and time.days_between(first, period.last_day) + 1 >= line.closed.done
   } else {
     true

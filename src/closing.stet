@@ -97,7 +97,7 @@ pub fn close(month: YearMonth, contract_id: Int, before: Contract) -> Closing {
       earned_cents: line.closed.earned_cents,
     }
 
-    ClosedLine { month, contract_id, figures: of_line, first_day_counted: line.first_closed_day }
+    ClosedLine { month, contract_id, figures: of_line, first_day_counted: line.first_day_counted }
   })
 
   prove lines.map(row => max(-row.figures.earned_in_month_cents, 0))

@@ -110,7 +110,7 @@ fn share_out(price_cents: Cents, lines: [Line]) -> List<Line>? {
     shared.size == lines.size and every i in 0..lines.size {
       shared[i].promise == lines[i].promise
         and shared[i].closed == lines[i].closed
-        and shared[i].first_closed_day == lines[i].first_closed_day
+        and shared[i].first_day_counted == lines[i].first_day_counted
     }
   }
 

@@ -200,10 +200,10 @@ fn replaced_first_day(edit tx: Tx, row: ClosedRow) -> Date? {
 fn Parts.contract(self, price_cents: Cents) -> Contract {
   var records = @lines.map(_ => List<Record>()), closed = @lines.map(_ => Mark {})
   for row in @records { records[row.line - 1].push(row.record) }
-  var first_closed_days = List<Date?>.filled(@lines.size, none)
+  var first_day_counteds = List<Date?>.filled(@lines.size, none)
   for row in @closed {
     closed[row.line - 1] = row.mark
-    first_closed_days[row.line - 1] = row.first_day_counted
+    first_day_counteds[row.line - 1] = row.first_day_counted
   }
 
   lines = @lines.map(
@@ -216,7 +216,7 @@ fn Parts.contract(self, price_cents: Cents) -> Contract {
       row.share_cents,
       Mark { done: row.base_work, earned_cents: row.base_cents },
       closed[row.number - 1],
-      first_closed_days[row.number - 1],
+      first_day_counteds[row.number - 1],
     )
   )
 

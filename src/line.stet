@@ -11,14 +11,14 @@ pub data Mark is Row { done: Work = 0, earned_cents: Cents = 0 }
 // `closed` is where the line stood at the end of the last closed month, and `base` is what `closed`
 // was when the share was last set. The rest of the share is spread evenly over the work after
 // `base`, and what `base` had earned over the work before it. If it's earned by the day, closes
-// have counted the `closed.done` days that begin with `first_closed_day`. That isn't always the
+// have counted the `closed.done` days that begin with `first_day_counted`. That isn't always the
 // period's first day, which an amendment can move back.
 pub type Line {
   pub readonly promise: Promise,
   pub readonly share_cents: Cents,
   pub readonly base: Mark,
   pub readonly closed: Mark,
-  pub readonly first_closed_day: Date? = none,
+  pub readonly first_day_counted: Date? = none,
 }
   claim is_consistent(@promise.size(), @share_cents, @base, @closed)
 
@@ -57,11 +57,11 @@ pub fn Line.restore(
   share_cents: Cents,
   base: Mark,
   closed: Mark,
-  first_closed_day: Date? = none,
+  first_day_counted: Date? = none,
 ) -> Line {
   require is_consistent(promise.size(), share_cents, base, closed)
 
-  Line { promise, share_cents, base, closed, first_closed_day }
+  Line { promise, share_cents, base, closed, first_day_counted }
 }
 
 // Whether the line has any sign-off that its closed months needed, dated by the end of the last
@@ -142,7 +142,7 @@ pub fn Line.closed_on(self, last_day: Date) -> Line {
 
   closed = Mark { done: @promise.counted_by(last_day), earned_cents: @earned_by(last_day) }
   if closed.done > @closed.done and @promise.terms.earns is :day(period) {
-    return Line { ..self, closed, first_closed_day: period.first_day }
+    return Line { ..self, closed, first_day_counted: period.first_day }
   }
 
   Line { ..self, closed }
@@ -165,7 +165,7 @@ pub fn Line.with_open_value(self, open_cents: Cents) -> Line {
   require @closed.earned_cents + open_cents <= money.max_cents
   proved require open_cents == 0 or @closed.done < @promise.size()
   claim result.promise == @promise and result.closed == @closed and result.base == @closed
-  claim result.first_closed_day == @first_closed_day
+  claim result.first_day_counted == @first_day_counted
   claim result.share_cents == @closed.earned_cents + open_cents
 
   Line { ..self, share_cents: @closed.earned_cents + open_cents, base: @closed }
@@ -193,7 +193,7 @@ pub fn Line.void(edit self, mistake: Record, was_counted: Bool) {
 pub fn Line.with_promise(self, take promise: Promise) -> Line {
   proved require @closed.done <= promise.size()
   claim result.promise == promise
-  claim result.closed == @closed and result.first_closed_day == @first_closed_day
+  claim result.closed == @closed and result.first_day_counted == @first_day_counted
 
   Line { ..self, promise, share_cents: @closed.earned_cents, base: @closed }
 }
