@@ -127,27 +127,69 @@ data ClosedRow is Row {
   billed_cents: Int,
 }
 
+// One line's rows.
+data LineParts {
+  row: LineRow,
+  records: List<Record> = [],
+  closed: Mark = Mark {},
+  first_day_counted: Date? = none,
+}
+
+fn LineParts.line(self) -> Line {
+  Line.restore(
+    Promise { terms: @row.terms(), records: @records, canceled_at: @row.canceled_at },
+    @row.share_cents,
+    Mark { done: @row.base_work, earned_cents: @row.base_cents },
+    @closed,
+    @first_day_counted,
+  )
+}
+
 // One contract's rows, with its lines in order.
 data Parts {
-  lines: List<LineRow> = [],
-  records: List<RecordRow> = [],
+  heading: Heading,
+  lines: List<LineParts> = [],
   invoices: List<Invoice> = [],
-  closed: List<ClosedRow> = [],
+  last_close: LastClose? = none,
+}
+
+fn Parts.line(self, number: Int) -> edit LineParts { @lines[number - 1] }
+
+fn Parts.add_closed(edit self, row: ClosedRow) {
+  edit line = @line(row.line)
+  line.closed = row.mark
+  line.first_day_counted = row.first_day_counted
+  @last_close = LastClose {
+    last_day: row.month.last_day(),
+    price_cents: row.price_cents,
+    billed_cents: row.billed_cents,
+  }
+}
+
+fn Parts.stored(self) -> Stored {
+  lines = @lines.map(parts => parts.line())
+  billing = Billing { invoices: @invoices }
+  Stored {
+    heading: @heading,
+    contract: Contract.restore(@heading.price_cents, lines, billing, @last_close),
+  }
 }
 
 pub fn load_all(edit tx: Tx, headings: [Heading]) -> List<Stored> {
   ids = headings.map(each => each.id.value)
-  var parts = Map.of(ids, id => (id, Parts {}))
+  var parts = Map.of(headings, each => (each.id.value, Parts { heading: each }))
 
   lines =
     tx.all<LineRow>("select * from {access.lines()} where contract_id = any({ids}) order by number")
-  for row in take lines { parts[row.contract_id].lines.push(row) }
+  for row in take lines { parts[row.contract_id].lines.push(LineParts { row }) }
 
   records = tx.all<RecordRow>("""
     select contract_id, line, kind, dated, amount from {access.records()}
     where contract_id = any({ids}) and voided_at is null
     """)
-  for row in records { parts[row.contract_id].records.push(row) }
+  for row in records {
+    parts[row.contract_id].line(row.line).records.push(row.record)
+  }
 
   invoices = tx.all<InvoiceRow>("""
     select contract_id, dated, amount_cents from {access.invoices()} where contract_id = any({ids})
@@ -163,70 +205,49 @@ pub fn load_all(edit tx: Tx, headings: [Heading]) -> List<Stored> {
       where contract_id = wanted.id order by month desc limit 1) as latest
     join {access.closed_lines()} using (contract_id, month)
     """)
-  amended = Set.of(headings.filter(each => each.version > 1).map(each => each.id.value))
+  for row in closed { parts[row.contract_id].add_closed(row) }
+
+  repair_first_release_closes(edit tx, edit parts, closed)
+  parts.map((_, each) => each.stored())
+}
+
+// The first release's closes didn't save the first day that they counted. It's the one that the
+// period had at the time, which is still its first unless an amendment has moved it.
+fn repair_first_release_closes(edit tx: Tx, edit parts: Map<Int, Parts>, closed: [ClosedRow]) {
+  var may_have_moved = List<ClosedRow>()
   for row in closed {
-    edit of_contract = parts[row.contract_id]
-
-    // The first release's closes didn't save the first day that they counted. It's the one that the
-    // period had at the time, which is still its first unless an amendment has moved it.
-    var first_day_counted = row.first_day_counted
-    if first_day_counted is none
-        and row.mark.done > 0
-        and of_contract.lines[row.line - 1].first_day is some(current) {
-      replaced = if amended.has(row.contract_id) { replaced_first_day(edit tx, row) } else { none }
-      first_day_counted = replaced else current
-    }
-
-    of_contract.closed.push(ClosedRow { ..row, first_day_counted })
+    if row.first_day_counted is not none or row.mark.done == 0 { continue }
+    edit line = parts[row.contract_id].line(row.line)
+    line.first_day_counted = line.row.first_day else continue
+    if parts[row.contract_id].heading.version > 1 { may_have_moved.push(row) }
   }
 
-  headings.map(each => Stored {
-    heading: each,
-    contract: parts[each.id.value].contract(each.price_cents),
-  })
+  for replaced in replaced_first_days(edit tx, may_have_moved) {
+    parts[replaced.contract_id].line(replaced.line).first_day_counted = replaced.first_day
+  }
 }
 
-// The first day that a line had before the first amendment since its close, if there has been one.
-fn replaced_first_day(edit tx: Tx, row: ClosedRow) -> Date? {
-  try tx.one<Date?>("""
-    select (replaced -> 'lines' -> {row.line - 1}::int -> 'terms' -> 'earns' ->> 'first_day')::date
-    from {access.amendments()}
-    where contract_id = {row.contract_id}
-      and entered_at > (select closed_at from {access.closes()} where month = {row.month})
-    order by version limit 1
+data ReplacedFirstDay is Row { contract_id: Int, line: Int, first_day: Date }
+
+// The first day that each line had before the first amendment since its close, if there has been
+// one.
+fn replaced_first_days(edit tx: Tx, closed: [ClosedRow]) -> List<ReplacedFirstDay> {
+  if closed.is_empty() { return [] }
+  ids = closed.map(row => row.contract_id)
+  numbers = closed.map(row => row.line)
+  months = closed.map(row => row.month)
+  tx.all<ReplacedFirstDay>("""
+    select contract_id, line, first_day::date
+    from unnest({ids}::bigint[], {numbers}::bigint[], {months}::text[]) as wanted (id, line, month)
+    cross join lateral (
+      select contract_id, replaced -> 'lines' -> (wanted.line - 1)::int -> 'terms' -> 'earns'
+        ->> 'first_day' as first_day
+      from {access.amendments()}
+      where contract_id = wanted.id
+        and entered_at > (select closed_at from {access.closes()} where month = wanted.month)
+      order by version limit 1) as earliest
+    where first_day is not null
     """)
-}
-
-fn Parts.contract(self, price_cents: Cents) -> Contract {
-  var records = @lines.map(_ => List<Record>()), closed = @lines.map(_ => Mark {})
-  for row in @records { records[row.line - 1].push(row.record) }
-  var first_day_counteds = List<Date?>.filled(@lines.size, none)
-  for row in @closed {
-    closed[row.line - 1] = row.mark
-    first_day_counteds[row.line - 1] = row.first_day_counted
-  }
-
-  lines = @lines.map(
-    row => Line.restore(
-      Promise {
-        terms: row.terms(),
-        records: records[row.number - 1],
-        canceled_at: row.canceled_at,
-      },
-      row.share_cents,
-      Mark { done: row.base_work, earned_cents: row.base_cents },
-      closed[row.number - 1],
-      first_day_counteds[row.number - 1],
-    )
-  )
-
-  last_close = @closed.first().map(row => LastClose {
-    last_day: row.month.last_day(),
-    price_cents: row.price_cents,
-    billed_cents: row.billed_cents,
-  })
-
-  Contract.restore(price_cents, lines, Billing { invoices: @invoices }, last_close)
 }
 
 // Adds the lines that are new, and updates the others.
