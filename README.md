@@ -1,21 +1,39 @@
 # Earned and Billed Revenue
 
-An HTTP service on Postgres that spreads a contract's price over its promises, and tracks what has been earned separately from what has been invoiced. Finance enters contracts, invoices and amendments, delivery staff record shipments, returns, progress and sign-offs, and each monthly close reports money billed ahead of work, work done ahead of billing and the value still to be delivered.
+This service is for a business that sells several things for one price, such as equipment, its installation and a year of support, and bills for them in stages. It works out how much of that price has been earned so far, and keeps that apart from how much has been invoiced. It's an HTTP API that keeps its data in Postgres.
 
-## Running it
-`stet release` builds the program into out/. It needs Postgres 14 or later, and makes its own tables.
+## How it works
+Finance enters each contract. A contract has one price, and a **line** for each thing that it promises. Each line has a list price, which is what the whole line would cost by itself. The service divides the contract's price among the lines in proportion to their list prices, and a line's part is its **share**.
 
+A line earns its share in one of three ways:
+- **On delivery.** The line has a number of units, and earns an equal part for each one that ships. A unit that's returned takes its part back.
+- **By progress.** The line earns the percentage that's been reported as complete.
+- **By the day.** The line has a period, and earns an equal part for each day of it, including the first and the last.
+
+Any line can also need a **sign-off**, which is the customer's acceptance. Its work doesn't count, and so earns nothing, until then. Delivery staff enter shipments, returns, progress and sign-offs, which are a contract's **records**, and can **void** one that was a mistake. Finance enters invoices and credit notes, which never earn anything.
+
+Once a month has ended, finance **closes** it. A close saves a report that never changes. It says what was earned and billed in the month, and where each contract stands:
+- **Billed ahead** is money that has been billed and not yet earned.
+- **Earned ahead** is work that has been done and not yet billed.
+- **Remaining** is the part of the price that's still to be earned.
+
+If the deal changes, finance enters an **amendment**, which can set a new price and revise, cancel or add lines. Each line keeps what it earned in closed months, and the rest of the price is divided among the work that's left. NOTES.md has the finer rules.
+
+## An example, from starting the server to reading a close
+You need Stet, Postgres 14 or later, curl and openssl. From the project's folder, these commands build the server and start it on a development database, which is empty the first time. The server makes its own tables.
+
+    stet build
     export ADMIN_TOKEN=$(openssl rand -hex 16)
-    DATABASE_URL=postgres://… out/main
+    kit/bin/with-database tmp/main &
 
-It listens on 127.0.0.1:8080, unless `HOST` or `PORT` says otherwise. `HOSTS` lists any other names that it answers to. Several copies can share one database. A release from before returns can't read a contract that has one, or whose closed work was voided, and one from before corrections shows a corrected customer or reference in months that were closed without it. So stop those copies when you upgrade. To try it on a development database, start it with `kit/bin/with-database out/main`.
-
-## An example
-This sells $12,000 of equipment, installation and support for $9,000. It needs curl, the same `ADMIN_TOKEN`, and an empty database.
+Run the rest in the same shell. It adds Fay in finance and Dan in delivery, sells $12,000 of equipment, installation and support for $9,000, and closes two months.
 
 ```sh
 URL=${URL:-http://127.0.0.1:8080}
 post() { curl -sS --fail-with-body -w '\n' "$URL$2" -H "Authorization: Bearer $1" --json "$3"; }
+
+# Wait for the server to start.
+curl -s --retry 60 --retry-delay 1 --retry-all-errors -w '\n' "$URL/healthz"
 
 post $ADMIN_TOKEN /accounts '{"name": "Fay", "role": "finance"}'
 post $ADMIN_TOKEN /accounts '{"name": "Dan", "role": "delivery"}'
@@ -46,7 +64,7 @@ post $FAY /closes '{"month": "2026-02"}'
 curl -sS "$URL/closes/2026-02/contracts" -H "Authorization: Bearer $FAY"
 ```
 
-January's close has these figures:
+The last command reads February's report, contract by contract. The reply to January's close has the figures below. January earned $3,127.39 and billed $4,500, so $1,372.61 is billed ahead, and $5,872.61 of the price remains.
 
 ```json
 "earned_in_month_cents":312739,"taken_back_in_month_cents":0,"billed_in_month_cents":450000
@@ -71,14 +89,27 @@ March's close takes back what that machine had earned:
 "taken_back_in_month_cents":150000,"billed_in_month_cents":-150000
 ```
 
+When you've finished, `kill $!` stops the server and its database.
+
+## Running it in production
+`stet release` proves and tests the program, and builds it into out/. Give it a database, and a secret of at least 16 bytes for the admin's token:
+
+    ADMIN_TOKEN=… DATABASE_URL=postgres://… out/main
+
+It listens on 127.0.0.1:8080, unless `HOST` or `PORT` says otherwise. `HOSTS` lists any other names that it answers to. Several copies can share one database.
+
+**Stop the old copies when you upgrade,** since they may misread what a newer release saves. One that has no route for returns can't read a contract that has a return, or whose closed work was voided. One that can't correct a contract shows a corrected customer or reference in months that were closed without it.
+
+**Writes wait while a month is being closed,** and get 503 after 30 seconds. Each holds one of a server's 16 connections to the database (`SQL_POOL`), so reads wait too once those are taken. On a four-core machine, closing 50,000 contracts took 8 to 15 seconds, and 250,000 took about 40.
+
 ## The API
-Every route but `GET /healthz` needs a bearer token. Amounts are whole cents, and a field with `?` may be left out.
+Every route but `GET /healthz` needs a bearer token. Only writing goes by role, so anyone who's signed in can read everything, including money. Amounts are whole cents, and a field with `?` may be left out.
 
 | Route | Who | Body, or what it shows |
 |-|-|-|
 | `POST /accounts` | admin | `name`, and `role`: `finance`, `delivery` or `admin` |
 | `POST /accounts/:id/token` | admin | Returns a new token, and ends the account's last one. Account 1's only token is `ADMIN_TOKEN` |
-| `POST /contracts` | finance | As above |
+| `POST /contracts` | finance | `reference`, `customer`, `signed_on`, `price_cents` and `lines`, as in the example |
 | `PATCH /contracts/:id` | finance | `customer?`, `reference?`, and at least one of them. Corrects any contract, and isn't an amendment. Months that are already closed keep the old details |
 | `DELETE /contracts/:id` | finance | Only if it has no record, invoice, amendment or close |
 | `POST /contracts/:id/invoices` | finance | `reference`, `dated`, `amount_cents` (negative for a credit note), `note?` |
@@ -106,73 +137,46 @@ A list has `items`, and a `next` to pass as `?after=` if there are more. Unknown
 - **A rebate can't lower closed revenue.** The price can't be cut below what closed months earned, so a credit note for finished work that the customer keeps goes on showing as work done ahead of billing.
 - **After a return, an amendment that changes nothing can move more than odd cents.** Once the return is closed, any amendment divides what was taken back among all the work that's left, by its list prices.
 
-## What's proved, and what isn't
-### Proved
-These are proved of the functions that hold the rules, one contract at a time, for every input on which they don't panic. Reading the request, loading the contract and its signing date, leaving out its voided records, finding the first day that isn't closed, and saving or showing the answer are only tested.
+## What's proved, and what's only tested
+### What finance can rely on
+Stet proves these of the code that does the arithmetic:
+1. **A contract's shares always add up to its price,** in whole cents. When it's entered, each is within a cent of its exact proportion.
+2. **No line earns more than its share,** and a line has earned all of it once all of its work counts.
+3. **A line that needs a sign-off has earned nothing** on any day before the date of a recorded one.
+4. **An amendment leaves each line what it earned in closed months,** and divides only the rest of the price.
+5. **No cent of a contract is counted twice or lost between closes.** What it earned and billed in a month is exactly the difference from its last close.
+6. **No invoice takes the total billed above the price,** and no credit note takes it below zero, on any day.
 
-**Shares and earning**
-- A contract's shares add up to its price, when it's entered and after every change. At entry, each is within a cent of its exact proportion by list price.
-- A new contract's lines are refused exactly when one has a period whose last day is before the signing date. So none that's entered was finished before then.
-- The work that *counts* on a day is the units shipped less those returned, the highest progress reported, or the days of the period so far, including its first and last. If the line needs a sign-off, none counts before the sign-off's date. This is proved of lines that aren't canceled.
-- A later day counts less work only if there's a return in between.
-- A line earns its share in step with the work that counts, to within a cent. It never earns more than its share, and earns all of it once all of its work counts.
-- After an amendment, a line earns the rest of its share over the rest of its work. If its work falls below what had been closed by then, the cents that it kept fall in proportion, rounded down.
-- A line with no work that counts has earned nothing. Whatever is recorded, voided or closed between amendments, the same work earns the same cents, and less work never earns more.
-- Quota and limits on dates aside, a line takes a record exactly when it isn't canceled and the record fits. A shipment or a return fits if it takes the units held neither above the line's nor below zero, on its date or later. Progress fits if it doesn't fall, and a sign-off if the line needs one and has none.
-- Unless its line is canceled, a shipment can be voided exactly when a return of it on its date would fit, a return when such a shipment would, and a progress report always.
-- Recording or voiding work adds or removes just that record, and changes no share, invoice or other line. Recording an invoice changes no line.
+The proofs are about one contract at a time, and cover every input on which the code doesn't stop with an internal error (a panic). Reading the request, loading the contract with its dates, standing records and last close, and saving or showing the answer are only tested. That a closed month's report never changes isn't proved either, but the database guards it.
 
-**Sign-offs**
-- A line that needs a sign-off has earned nothing on any day before the date of a recorded one, and a close before that date shows nothing earned on it.
-- If closed months have earned on such a line, it has a sign-off that's dated by the last close. No record, void, amendment or close can make that false.
-- A sign-off can be voided exactly when its line isn't canceled and no close was found to have counted work on it. Finding those closes is only tested, and the database checks it too.
-- A line awaits a sign-off exactly when it would take one, quota aside, so a canceled line doesn't.
-
-**Invoices**
-- No invoice or credit note takes any day's total billed below zero or above the price, or further above a price that was cut. Within the quota, its amount is refused only if the total on its date or a later one would be below zero, or, for an invoice, above the price.
-
-**Closes**
-- A close's figures for a contract show what each line had earned, and what had been billed, by the month's end. The month's amounts are exactly the difference from the last close.
-- The contract's price and earnings are the sums of its lines', and what it took back is the sum of their negative amounts. Its billed ahead, earned ahead and remaining value follow from its price and what's earned and billed. Adding contracts up into the month's totals isn't proved, but the database checks it.
-- A contract that a close takes in is left off its list only if it's fully earned and billed, and was last listed with that same price, work and balance. One that has never been listed is left off only while those are all zero. That a close takes in every contract that was signed by the month's end is only tested.
-
-**Amendments**
-- One that's accepted leaves each line what it earned in closed months. Each line's part of the rest of the price is less than a cent from its exact proportion, by its list price times the fraction of its work that closed months haven't counted.
-- It revises, cancels and adds just the lines that it says, in just the way that it says. Every line keeps its name, its records, how it's earned and its need for a sign-off. One that isn't named, or was canceled before, keeps all of its terms, and only has its share worked out again.
-- A revised line still has the units that the last close counted, those held on any open day, and the days that closes are on record as having counted. Keeping that record is only tested.
-- It cancels a delivery or progress line only if the work that counts on every open day is just what the last close counted. Nor does it cancel units that are still held, or progress, beyond what that close counted, even if they await a sign-off.
-- If a line has a sign-off, it never raises the line's number of units or days, makes its period begin earlier, or leaves it with more work done by any day.
-- It leaves a line with a period that ends before the signing date only if that line already had that very period.
-- One that revises and cancels nothing is refused only for the quota, for adding a period that ends before the signing date, for a price below what closed months earned, or for leaving money with no work. That the other valid ones are accepted is only tested.
-
-**Corrections**
-- A correction sets the customer or reference that it names, and leaves the contract's price, signing date and version as they were. Its route never asks to write a line, a record, an invoice or an amendment. That closed months keep their details is only tested.
-
-**Who may write**
-
-These are proved of every route.
-- Before it writes a contract, amendment, invoice or close, it has checked that the caller's role is finance. Before it writes a work record, it has checked that the role is delivery.
-- Before any of those writes, or one to an account, it has run the check that the caller's token hasn't been replaced. Both checks are in the write's own transaction.
-
-It's only tested that sign-in finds the right role, that only an admin writes accounts, and that the token's check spots a replaced one. The lock that makes writers take turns is only tested too, so nothing is proved about requests that race.
+### Also proved
+`stet prove --list-claims` prints each claim in full.
+- **Earning.** On a line that isn't canceled, the work that counts is the units shipped less those returned, the highest progress reported, or the days so far. A line earns its share in step with that work, to within a cent, and after an amendment it earns the rest of its share over the rest of its work. Between amendments, the same work always earns the same cents, and less work never earns more.
+- **Records and invoices.** Apart from the checks on dates and references, each is accepted exactly when it fits the contract, such as a return of no more units than are held, and is within the quota. A shipment, return or progress report can be voided exactly when its line isn't canceled and the units held would stay from zero to the line's units. Recording or voiding work changes no share, invoice or other line, and an invoice changes no line.
+- **Sign-offs.** If closed months have earned on a line that needs one, it has one that's dated by the last close. It can't be voided once a close is found to have counted work on its line. Finding those closes is only tested.
+- **Closes.** A contract's figures agree with its lines' and with each other. One that a close takes in is left off the list only if it's fully earned and billed, and nothing has moved since it was last listed. Which contracts a close takes in is only tested, and the database checks the month's totals.
+- **Amendments.** One makes just the changes that it names, and each line's part of the rest of the price is within a cent of its exact proportion. A revised line keeps its closed units, those held on open days, and the days that are on record as closed. Keeping that record is only tested. No progress or units still held are canceled beyond what the last close counted, and a signed-off line never grows or begins earlier. That every valid amendment is accepted is only tested.
+- **Periods.** No line is entered, added or revised to a new period that ends before the contract was signed.
+- **Corrections.** One sets just the customer or reference that it names, and its route never asks to write a line, a record, an invoice or an amendment.
+- **Who may write.** Every route checks for the finance role before it writes a contract, amendment, invoice or close, and for the delivery role before it writes a record. Before those, or a write to an account, it runs the check that the caller's token hasn't been replaced. Both are in the write's own transaction.
 
 ### Checked as it runs
-The server checks that a loaded contract's shares, closed amounts and sign-offs are consistent, and that a month being closed is later than its last. It checks that a line's counted work is from zero to what was promised, and no less than the last close's if the line is canceled or earned by the day.
-
-The database refuses these, whichever program sends them:
-- Shares that don't add up to the price.
-- Two contracts with the same reference.
+The server checks that a loaded contract's shares, closed amounts, work and sign-offs are consistent. The database refuses these, whichever program sends them:
+- Shares that don't add up to the price, or two contracts with the same reference.
 - Any update or deletion of a close or an invoice, and adding a contract or a line to a closed month's report.
-- Any update or deletion of the details that closed months keep for a corrected contract. It saves those itself, whenever a customer or a reference changes. It doesn't refuse details that are inserted by hand, which would change the names in a report.
-- A close that doesn't follow the last one, or whose totals, contracts and lines don't agree with each other. Its totals and each contract's figures have to start from where their last ones ended. Closes that were saved before these checks came in weren't checked again.
-- A close that leaves a line with less than nothing earned, or whose amounts taken back aren't what its lines lost.
+- Any update or deletion of the customer and reference that closed months keep for a corrected contract. It doesn't refuse ones that are inserted by hand, which would change the names in a report.
+- A close that doesn't follow on from the last one, whose totals, contracts and lines don't agree, or that leaves a line with less than nothing earned. Closes that were saved before these checks came in weren't checked again.
 - A close that counts work with no standing sign-off, and voiding a sign-off that a close counted work by.
-- Deleting a work record, or changing its line, kind, date or amount. Changing how a line is earned or whether it needs a sign-off, or undoing its cancellation.
+- Deleting a record, or changing its line, kind, date or amount.
+- Changing how a line is earned or whether it needs a sign-off, or undoing its cancellation.
 - A stored token for account 1.
 
 ### Only tested
-The rest is only tested too: that each route asks the rules before it saves, which month may be closed, with or without `opening`, the order of odd cents, the other limits on dates, which texts are refused, searches, that what earlier releases saved still works, the replies and their error codes, and accounts.
+Everything else is only tested. That includes:
+- Requests that race. Writers take turns at a lock, and nothing is proved about it.
+- That sign-in finds the right role, that only an admin writes accounts, and that a replaced token is noticed.
+- That each route asks the rules before it saves, and its replies and error codes.
+- Which month may be closed, the other limits on dates, the order of odd cents, which texts are refused, and searches.
+- That closed months keep their customers and references, and that what earlier releases saved still works.
 
-The tests compare the server with a plain model of several contracts over generated histories. The model says which requests have to be accepted, and why the others are refused, and gives the figures of each contract and each month's report. Amendments of up to 200 lines are compared with its exact weights, down to the odd cents. Every Unicode character is tried in a reference, a name and a note. Other tests race closes and corrections against other writes, retry under simulated faults, and send the database the statements that it has to refuse.
-
-Writes wait while a month is being closed, and get 503 after 30 seconds. Each holds one of a server's 16 connections to the database (`SQL_POOL`), so reads wait too once those are taken. On a four-core machine, closing 50,000 contracts took 8 to 15 seconds, and 250,000 took about 40.
+The tests compare the server with a separate, plain model of the rules over generated histories. Others race writes against each other, retry them under simulated faults, and send the database the statements that it has to refuse. `stet test --scripts` runs them all, along with the example's requests.

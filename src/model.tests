@@ -1,5 +1,5 @@
-// A slow, plain version of the books, to compare the server with. It's written from NOTES.md, and
-// shares no code with the server. A day is a number, from 0 for 1 September 2026.
+// A slow, plain version of the books, to compare the server with. It's written from NOTES.md and
+// README.md, and shares no code with the server. A day is a number, from 0 for 1 September 2026.
 import big { Integer }
 
 pub const months: List<Text> = ["2026-09", "2026-10", "2026-11", "2026-12", "2027-01", "2027-02"]

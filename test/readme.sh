@@ -7,7 +7,6 @@ block() { sed -n "/^\`\`\`$1\$/,/^\`\`\`\$/p" "$readme" | grep -v '^```'; }
 export ADMIN_TOKEN=a-long-token-for-this-test
 "$PROGRAM" 2> server.log &
 trap "kill $!" EXIT
-curl -sS --fail --retry 60 --retry-delay 1 --retry-all-errors "$URL/healthz" > /dev/null 2>&1
 
 block sh > example.sh
 block json > promised
